@@ -1,4 +1,4 @@
-fn at(x: X, y: Y) -> Point { Point { x, y } }
+import ./helpers { at }
 
 test "pieces that cross, touch or overlap aren't apart" {
   expect not are_apart(at(0, 0), at(10, 10), at(0, 10), at(10, 0))
