@@ -1,5 +1,6 @@
 // Exact geometry on the sheet of paper. Every coordinate is a whole number of tenths of a
 // millimeter, so whether two pieces of line meet never depends on rounding.
+part geometry_lemmas
 
 pub const sheet_width = 6000
 pub const sheet_height = 7500
@@ -72,73 +73,4 @@ pub fn ink_between(a: Point, b: Point) -> Int {
   squared = squared_distance(a, b)
   root = squared.isqrt()
   if root * root == squared { root } else { root + 1 }
-}
-
-// Whether the point that's s/n of the way from a to b is also t/n of the way from c to d.
-spec fn coincide(a: Point, b: Point, c: Point, d: Point, s: Int, t: Int, n: Int) -> Bool {
-  (n - s) * a.x + s * b.x == (n - t) * c.x + t * d.x
-    and (n - s) * a.y + s * b.y == (n - t) * c.y + t * d.y
-}
-
-// This checks `are_apart` against what a crossing is, without its reasoning about sides.
-pub proof fn apart_pieces_share_no_point(
-  a: Point,
-  b: Point,
-  c: Point,
-  d: Point,
-  s: Int,
-  t: Int,
-  n: Int,
-) {
-  require n > 0 and 0 <= s <= n and 0 <= t <= n
-  require are_apart(a, b, c, d)
-  claim not coincide(a, b, c, d, s, t, n)
-
-  blend_is_between(a.x, b.x, s, n)
-  blend_is_between(a.y, b.y, s, n)
-  blend_is_between(c.x, d.x, t, n)
-  blend_is_between(c.y, d.y, t, n)
-  shared_point_is_on_neither_side(a, b, c, d, s, t, n)
-  shared_point_is_on_neither_side(c, d, a, b, t, s, n)
-}
-
-proof fn blend_is_between(from: Int, to: Int, s: Int, n: Int) {
-  require 0 <= s <= n
-  claim n * min(from, to) <= (n - s) * from + s * to <= n * max(from, to)
-}
-
-proof fn shared_point_is_on_neither_side(
-  a: Point,
-  b: Point,
-  c: Point,
-  d: Point,
-  s: Int,
-  t: Int,
-  n: Int,
-) {
-  require n > 0 and 0 <= t <= n
-  claim if coincide(a, b, c, d, s, t, n) { not are_on_one_side(a, b, c, d) }
-
-  spec x = (n - t) * c.x + t * d.x - n * a.x
-  spec y = (n - t) * c.y + t * d.y - n * a.y
-  prove (n - t) * side(a, b, c) + t * side(a, b, d) == (b.x - a.x) * y - (b.y - a.y) * x
-  if coincide(a, b, c, d, s, t, n) {
-    prove x == s * (b.x - a.x) and y == s * (b.y - a.y)
-    prove (n - t) * side(a, b, c) + t * side(a, b, d) == 0
-    blend_is_between(side(a, b, c), side(a, b, d), t, n)
-  }
-}
-
-// Likewise, two pieces that are joined at b and don't double back have only b in common.
-pub proof fn joined_pieces_share_only_their_joint(
-  a: Point,
-  b: Point,
-  c: Point,
-  s: Int,
-  t: Int,
-  n: Int,
-) {
-  require n > 0 and 0 < s <= n and 0 <= t <= n
-  require a != b and not doubles_back(a, b, c)
-  claim not coincide(b, a, b, c, s, t, n)
 }

@@ -2,6 +2,8 @@
 // of a line runs straight from point i to point i + 1, so a line can't have a gap in it.
 import ./geometry { Area, Point, are_apart, doubles_back, ink_between }
 
+part line_lemmas
+
 // Each piece has some length, meets the next only at their joint, and meets no other at all.
 pub spec fn is_uncrossed(points: [Point]) -> Bool {
   every j in 0..points.size - 1 {

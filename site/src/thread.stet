@@ -1,6 +1,6 @@
 // The drawing itself. Its points can only be changed here, and each edit either keeps the rules
 // below or is refused and changes nothing. The pen and the brushes only propose edits.
-import ./geometry { Point, ink_between }
+import ./geometry { Area, Point, ink_between }
 import ./line { ink_along, is_clear, is_uncrossed, length }
 
 // Ink is measured like the sheet, in whole tenths of a millimeter.
@@ -71,4 +71,123 @@ pub fn Thread.extend(edit self, point: Point) -> ignorable Bool {
 
   @ink += cost
   true
+}
+
+// Bends a piece, by putting a new point between its ends.
+pub fn Thread.split(edit self, piece: Int, point: Point) -> ignorable Bool {
+  require 0 <= piece < @points.size - 1
+  spec before = old @points
+  claim @points == if result { before[..piece + 1] + [point] + before[piece + 1..] } else { before }
+  claim @limit == old @limit and @allowance == old @allowance
+
+  (a, b) = (@points[piece], @points[piece + 1])
+  cost = ink_between(a, point) + ink_between(point, b) - ink_between(a, b)
+  if cost > @limit - @ink { return false }
+  @points.insert(piece + 1, point)
+  if not (line.is_piece_clear(@points, piece) and line.is_piece_clear(@points, piece + 1)) {
+    _ = @points.remove(piece + 1)
+    return false
+  }
+
+  proof line.split_stays_uncrossed(before, @points, piece)
+  proof line.length_around(before, piece, piece + 1)
+  proof line.length_around(@points, piece, piece + 2)
+  @ink += cost
+  true
+}
+
+// Cuts a corner, by taking out a point and running the line straight past it.
+pub fn Thread.skip(edit self, index: Int) -> ignorable Bool {
+  require 0 < index < @points.size - 1
+  spec before = old @points
+  claim @points == if result { before[..index] + before[index + 1..] } else { before }
+  claim @limit == old @limit and @allowance == old @allowance
+
+  (a, corner, b) = (@points[index - 1], @points[index], @points[index + 1])
+  cost = ink_between(a, b) - ink_between(a, corner) - ink_between(corner, b)
+  if cost > @limit - @ink { return false }
+  _ = @points.remove(index)
+  if not line.is_piece_clear(@points, index - 1) {
+    @points.insert(index, corner)
+    return false
+  }
+
+  proof line.length_around(before, index - 1, index + 1)
+  proof line.length_around(@points, index - 1, index)
+  @ink += cost
+  true
+}
+
+// Opens a way through a piece that blocks the pen. The piece's first point is joined to the tip in
+// place of its second, and that second point becomes the tip. The rest of the line stays just where
+// it was, and is only traveled the other way, so it's still a single line.
+pub fn Thread.rejoin(edit self, piece: Int) -> ignorable Bool {
+  require 0 <= piece < @points.size - 2
+  spec before = old @points
+  claim @points
+    == if result { before[..piece + 1] + before[piece + 1..].reversed() } else { before }
+  claim @limit == old @limit and @allowance == old @allowance
+
+  (a, b, tip) = (@points[piece], @points[piece + 1], @points[@points.size - 1])
+  cost = ink_between(a, tip) - ink_between(a, b)
+  if cost > @limit - @ink { return false }
+  rejoined = @points[..piece + 1] + @points[piece + 1..].reversed()
+  if not line.is_piece_clear(rejoined, piece) { return false }
+
+  proof line.rejoin_stays_uncrossed(before, rejoined, piece)
+  proof line.length_around(before, piece, piece + 1)
+  proof line.length_around(rejoined, piece, piece + 1)
+  proof line.length_reversed(before[piece + 1..])
+  @points = rejoined
+  @ink += cost
+  true
+}
+
+pub data Move { index: Int, to: Point }
+
+// Moves points about inside an area, one after another. A move that would break a rule is left out,
+// and so is one that involves anything outside the area, or either end of the line.
+pub fn Thread.nudge(edit self, area: Area, moves: [Move]) {
+  spec before = old @points
+  claim @points.size == before.size
+  claim every i in 0..before.size {
+    @points[i] == before[i] or (area.has(before[i]) and area.has(@points[i]))
+  }
+
+  claim @limit == old @limit and @allowance == old @allowance
+
+  nearby = line.pieces_in(@points, area)
+  for move in moves {
+    invariant line.has_all_in(@points, area, nearby)
+
+    if 0 < move.index < @points.size - 1 { @shift(move.index, move.to, area, nearby) }
+  }
+}
+
+fn Thread.shift(edit self, index: Int, to: Point, area: Area, nearby: [Int]) {
+  proved require 0 < index < @points.size - 1 and line.has_all_in(@points, area, nearby)
+  spec before = old @points
+  claim line.has_all_in(@points, area, nearby)
+  claim @points.size == before.size
+  claim every i in 0..before.size {
+    @points[i] == before[i] or (area.has(before[i]) and area.has(@points[i]))
+  }
+
+  claim @limit == old @limit and @allowance == old @allowance
+
+  (a, from, b) = (@points[index - 1], @points[index], @points[index + 1])
+  if not (area.has(a) and area.has(from) and area.has(to) and area.has(b)) { return }
+  cost = ink_between(a, to) + ink_between(to, b) - ink_between(a, from) - ink_between(from, b)
+  if cost > @limit - @ink { return }
+  @points[index] = to
+  is_allowed = line.is_clear_within(@points, index - 1, area, nearby)
+    and line.is_clear_within(@points, index, area, nearby)
+  if not is_allowed {
+    @points[index] = from
+    return
+  }
+
+  proof line.length_around(before, index - 1, index + 1)
+  proof line.length_around(@points, index - 1, index + 1)
+  @ink += cost
 }

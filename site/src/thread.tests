@@ -34,3 +34,39 @@ test "a line from outside has to keep the rules" {
   expect Thread.of([at(0, 0), at(0, 9)], 8) is none
   expect Thread.of([], 0) is not none
 }
+
+// The middle point of this line is at the bottom of a dip, and the line's last piece runs below it.
+fn dip() -> List<Point> { [at(10, 10), at(20, 20), at(30, 10), at(40, 30), at(0, 30)] }
+
+test "a split can bend a piece, but not across the line" {
+  var thread = through(dip())
+  expect not thread.split(0, at(15, 35))
+  expect thread.points == dip()
+  expect thread.split(0, at(10, 20))
+  expect thread.points[..3] == [at(10, 10), at(10, 20), at(20, 20)] and thread.ink == 98
+}
+
+test "a corner can't be cut across the line" {
+  var thread = through([at(0, 0), at(20, 30), at(40, 0), at(30, 0), at(20, 20)])
+  expect not thread.skip(1)
+  expect thread.skip(3)
+}
+
+test "a rejoin leaves the tip on the far side of what blocked it" {
+  var thread = through([at(0, 50), at(40, 50), at(60, 50), at(100, 50), at(100, 0), at(50, 40)])
+  expect not thread.extend(at(50, 60))
+  expect thread.rejoin(1)
+  expect thread.points == [at(0, 50), at(40, 50), at(50, 40), at(100, 0), at(100, 50), at(60, 50)]
+  expect thread.extend(at(50, 60))
+}
+
+test "a nudge makes the moves that it can, and leaves out the rest" {
+  var thread = through(dip())
+  thread.nudge(Area.around(at(20, 20), 50), [
+    Move { index: 1, to: at(20, 30) },
+    Move { index: 2, to: at(30, 5) },
+    Move { index: 3, to: at(90, 30) },
+    Move { index: 0, to: at(5, 5) },
+  ])
+  expect thread.points == [at(10, 10), at(20, 20), at(30, 5), at(40, 30), at(0, 30)]
+}
