@@ -1,0 +1,21 @@
+// Paints pictures on canvases.
+import browser
+import ./tones { Tones }
+
+// A tone becomes that much of the ink's color over a clear ground, so the paper shows through.
+pub fn show_tones(canvas: HTMLCanvasElement, tones: Tones) {
+  canvas.width = tones.columns
+  canvas.height = tones.rows
+  pen = canvas.get_context("2d") else return
+  var pixels = List<u8>()
+  for tone in tones.values {
+    pixels.extend([34, 30, 38, u8((tone * 255.0).to_int_clamped(0, 255))])
+  }
+
+  image = pen.create_image_data(tones.columns, tones.rows)
+  image.data.update((edit bytes) => {
+    for i, byte in pixels { bytes[i] = byte }
+  })
+
+  pen.put_image_data(image, 0, 0)
+}
