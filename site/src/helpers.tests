@@ -1,3 +1,25 @@
-import ./geometry { Point, X, Y }
+import ./geometry { Area, Point, X, Y, ink_between }
+import ./tones { Tones }
 
 pub fn at(x: X, y: Y) -> Point { Point { x, y } }
+
+pub fn flat_gray(tone: F64) -> Tones { Tones.painted(4, _ => tone) }
+
+// A straight line from left to right, in pieces like the pen's.
+pub fn level_line(from: X, to: X, y: Y) -> List<Point> {
+  var points = List<Point>()
+  for x in from..=to by 40 { points.push(at(x, y)) }
+  points
+}
+
+// The length of the pieces that start within a square around a point.
+pub fn ink_near(points: [Point], center: Point, reach: u16) -> Int {
+  var ink = 0
+  for i in 1..points.size {
+    if Area.around(center, reach).has(points[i - 1]) {
+      ink += ink_between(points[i - 1], points[i])
+    }
+  }
+
+  ink
+}
