@@ -1,0 +1,77 @@
+// One press of the pen, from when the hand comes down until the line has caught up with it.
+import random { Rng }
+import ./curl { Aim, Brush, Radius }
+import ./geometry { Point }
+import ./pen { Manner, Progress }
+import ./thread { Thread }
+import ./tones { Tones }
+import ./vector { Vector }
+
+// `rounds` is how much a nib curls the line in one tick.
+pub table Nib | manner: Manner | aim: Aim     | radius: Radius | rounds: Int {
+  guided      | :slip_through  | :follow_face | 400            | 3
+  freehand    | :slip_through  | :crowd       | 250            | 2
+  bare        | :stop          | :smooth      | 120            | 0
+}
+
+const strides_per_tick = 24
+const strides_per_round = 4
+
+pub type Stroke {
+  nib: Nib,
+  // These are the places that the hand has been, and the pen has yet to reach.
+  waypoints: Deque<Point>,
+  is_held: Bool = true,
+  rng: Rng,
+}
+
+pub fn Stroke.new(thread: Thread, nib: Nib, start: Point) -> Stroke {
+  var stroke = Stroke { nib, waypoints: Deque<Point>(), rng: random.new(thread.ink) }
+
+  // A dot can't curl, so a new line begins with a small hook.
+  if thread.points.is_empty() {
+    for i in 0..5 {
+      stroke.lead_to((Vector.of(start) + Vector.at_angle(F64(i) * 0.9) * 70.0).point())
+    }
+  }
+
+  stroke.lead_to(start)
+  stroke
+}
+
+pub fn Stroke.lead_to(edit self, point: Point) {
+  if @is_held { @waypoints.push_back(point) }
+}
+
+pub fn Stroke.release(edit self) { @is_held = false }
+
+pub fn Stroke.is_over(self) -> Bool { not @is_held and @waypoints.is_empty() }
+
+// Draws for a sixtieth of a second, and returns how the pen's last stride went. The line gets the
+// same curling in a tick however far it runs, so the slower the hand, the darker the line.
+pub fn Stroke.tick(edit self, edit thread: Thread, face: Tones) -> Progress {
+  var progress = Progress.arrived, strides = 0, rounds = 0
+  while strides < strides_per_tick {
+    goal = @waypoints.first() else break
+    progress = pen.step(edit thread, goal, @nib.manner)
+    if progress is not :moved {
+      _ = @waypoints.pop_front()
+      continue
+    }
+
+    // A fast pen is followed up all along its way, so that it's never left lying against a strand.
+    strides += 1
+    if (strides - 1) % strides_per_round == 0 {
+      @curl_at_tip(edit thread, face)
+      rounds += 1
+    }
+  }
+
+  for _ in rounds..@nib.rounds { @curl_at_tip(edit thread, face) }
+  progress
+}
+
+fn Stroke.curl_at_tip(edit self, edit thread: Thread, face: Tones) {
+  center = thread.tip() else return
+  curl.work(edit thread, Brush { center, radius: @nib.radius, aim: @nib.aim }, face, edit @rng)
+}
