@@ -11,7 +11,7 @@ const longest_move = 11.0
 const shortest_piece = 18
 const longest_piece = 46
 
-pub type Aim = follow_face | crowd | smooth
+pub type Aim = follow_face | crowd | loosen | smooth | reach(Point)
 
 pub type Radius = u16 where 1 <= it <= 1000
 pub data Brush { center: Point, radius: Radius, aim: Aim }
@@ -22,6 +22,8 @@ data Urge { gap: F64 = tightest_gap, hunger: F64 = 0.0, pull: Vector = Vector {}
 
 // Moves each point under the brush a little. It takes some dozens of rounds to fill the brush.
 pub fn work(edit thread: Thread, brush: Brush, face: Tones, edit rng: Rng) {
+  claim thread.limit == old thread.limit and thread.allowance == old thread.allowance
+
   around = strands.within(thread.points, Area.around(brush.center, brush.radius + 160))
   var moves = List<Move>()
   for strand in around {
@@ -60,7 +62,9 @@ fn urge_at(here: Vector, aim: Aim, around: [Strand], face: Tones) -> Urge {
       cover = cover_near(here, around, 160.0)
       Urge { gap: gap_for(cover * 1.3), hunger: ((full_cover - cover) * 10.0).clamp(0.0, 0.8) }
     }
+    :loosen => Urge { hunger: -0.9 }
     :smooth => Urge {}
+    :reach(goal) => Urge { gap: 70.0, pull: (Vector.of(goal) - here).limited_to(30.0) }
   }
 }
 

@@ -41,11 +41,12 @@ pub fn Thread.tip(self) -> Point? { @points.last() }
 // The ink that edits can still use.
 pub fn Thread.spare(self) -> Int { @limit - @ink }
 
-// Until the spool is unlocked, the line can only grow in one place by what it gives up in another.
-pub fn Thread.lock_spool(edit self) {
-  claim identical(self, Thread { ..old self, limit: old @ink })
+// Until the spool is unlocked, a line of this length can only grow in one place by what it gives up
+// in another.
+pub fn Thread.lock_spool(edit self, at: Int) {
+  claim identical(self, Thread { ..old self, limit: at.clamp(old @ink, old @allowance) })
 
-  @limit = @ink
+  @limit = at.clamp(@ink, @allowance)
 }
 
 pub fn Thread.unlock_spool(edit self) {

@@ -23,7 +23,7 @@ test "the last unit of ink can be used, and no more" {
 
 test "a locked spool gives no ink" {
   var thread = through([at(0, 0), at(10, 0)])
-  thread.lock_spool()
+  thread.lock_spool(thread.ink)
   expect not thread.extend(at(11, 0))
   thread.unlock_spool()
   expect thread.extend(at(11, 0))
