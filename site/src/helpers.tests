@@ -1,4 +1,6 @@
 import ./geometry { Area, Point, X, Y, ink_between }
+import ./stroke { Stroke }
+import ./thread { Allowance, Thread }
 import ./tones { Tones }
 
 pub fn at(x: X, y: Y) -> Point { Point { x, y } }
@@ -22,4 +24,20 @@ pub fn ink_near(points: [Point], center: Point, reach: u16) -> Int {
   }
 
   ink
+}
+
+// Sweeps the guided nib slowly to and fro over the dark parts of a face.
+pub fn swept_portrait(face: Tones, allowance: Allowance) -> Thread {
+  var thread = Thread(allowance)
+  var stroke = Stroke(thread, :guided, at(3000, 600))
+  for row in 0..13 {
+    for i in 0..200 {
+      place = at(X(if row % 2 == 0 { i * 30 } else { 6000 - i * 30 }), Y(600 + row * 520))
+      if face.at(place) < 0.1 { continue }
+      stroke.lead_to(place)
+      _ = stroke.tick(edit thread, face)
+    }
+  }
+
+  thread
 }

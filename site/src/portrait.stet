@@ -12,7 +12,13 @@ const bridge = Vector { x: 3000.0, y: 3550.0 }
 const scale = 12.0
 
 pub fn paint(face: Face, columns: Int) -> Tones {
-  Tones.painted(columns, place => tone_at(face, (place - bridge) / scale))
+  Tones.painted(columns, place => tone_at(face, (place - bridge) / scale) * vignette(place))
+}
+
+// The shoulders fade away before they reach the edge of the sheet.
+fn vignette(place: Vector) -> F64 {
+  below(place.y + squared((place.x - bridge.x) / 170.0), 7230.0, 220.0)
+    * below((place.x - bridge.x).abs(), 2750.0, 200.0)
 }
 
 fn tone_at(face: Face, upright: Vector) -> F64 {

@@ -1,0 +1,62 @@
+// One sitter, the lineup that they'll stand in, and the ink that's allowed for their portrait.
+import random
+import ./curl
+import ./face { Face }
+import ./geometry { Point, sheet_height, sheet_width }
+import ./portrait
+import ./strands { thread_width }
+import ./thread { Allowance }
+import ./visitor { Verdict }
+
+pub const lineup_size = 6
+pub const units_per_meter = 10_000
+
+// `ink` is a share of what it would take to match every gray in the face.
+pub table Company | difference: F64 | ink: F64 {
+  neighbors       | 0.8             | 1.25
+  cousins         | 0.55            | 1.05
+  siblings        | 0.38            | 0.9
+  doubles         | 0.25            | 0.8
+}
+
+pub fn Company.harder(self) -> Company { Company.all[min(Int(self) + 1, Company.all.size - 1)] }
+
+pub type Place = Int where 0 <= it < lineup_size
+
+pub type Sitting { pub readonly lineup: List<Face>, pub readonly sitter: Place }
+  where lineup.size == lineup_size
+
+// The faces are all made alike, from one that isn't shown, before the sitter is drawn by lot. So
+// nothing about the lineup gives the sitter away.
+pub fn Sitting.new(seed: Int, company: Company) -> Sitting {
+  var rng = random.new(seed)
+  ancestor = Face.random(edit rng)
+  var lineup = List<Face>()
+  for _ in 0..lineup_size { lineup.push(ancestor.relative(edit rng, company.difference)) }
+  Sitting { lineup, sitter: Place(rng.below(lineup_size)) }
+}
+
+pub fn Sitting.face(self) -> Face { @lineup[@sitter] }
+
+// The allowance is a whole number of meters.
+pub fn Sitting.allowance(self, company: Company) -> Allowance {
+  tones = portrait.paint(@face(), 40)
+  cover = tones.values.sum(curl.cover_for) / F64(tones.values.size)
+  needed = cover * F64(sheet_width * sheet_height) / thread_width
+  (needed * company.ink / F64(units_per_meter)).ceil().to_int_clamped(1, 1000) * units_per_meter
+}
+
+pub fn Sitting.verdict_on(self, points: [Point]) -> Verdict {
+  claim 0 <= result.choice < lineup_size
+  claim every face in @lineup {
+    visitor.unlikeness(points, @lineup[result.choice]) <= visitor.unlikeness(points, face)
+  }
+
+  visitor.choose(visitor.glimpse_of_line(points), @lineup.map(visitor.glimpse_of_face))
+}
+
+// The visitor is never told who sat. Change the sitter, and the verdict stays the same.
+pub proof fn verdict_ignores_the_sitter(a: Sitting, b: Sitting, points: [Point]) {
+  require identical(a.lineup, b.lineup)
+  claim a.verdict_on(points) == b.verdict_on(points)
+}

@@ -1,0 +1,32 @@
+import ./helpers { swept_portrait }
+
+test "the visitor picks out whichever face was drawn, and not the one that was meant" {
+  set_time_limit(120s)
+  sitting = Sitting(11, :cousins)
+  drawn = each(Int(sitting.sitter), (sitting.sitter + 1) % lineup_size)
+  thread = swept_portrait(portrait.paint(sitting.lineup[drawn], 120), sitting.allowance(:cousins))
+  expect sitting.verdict_on(thread.points).choice == drawn
+}
+
+test "the sitter stands in each place about equally often" {
+  var counts = [0; lineup_size]
+  for seed in 0..600 { counts[Sitting(seed, :cousins).sitter] += 1 }
+  expect counts.all(count => 70 <= count <= 130)
+}
+
+test "no two faces in a lineup are the same, and all are posed alike" (
+  seed: Int,
+  company: Company,
+) {
+  lineup = Sitting(seed, company).lineup
+  expect lineup.all(
+    face => lineup.count(other => other == face) == 1 and face.pose == lineup[0].pose
+  )
+}
+
+test "closer company comes with less ink, in whole meters" {
+  sitting = Sitting(3, :neighbors)
+  expect sitting.allowance(:doubles) < sitting.allowance(:neighbors)
+  expect sitting.allowance(:neighbors) % 10_000 == 0
+  expect Company.all.map(company => company.harder()) == [:cousins, :siblings, :doubles, :doubles]
+}
