@@ -1,6 +1,67 @@
-import test_tabs { open_tab, role }
+import test_tabs { css, open_blank_tab, open_tab, role, wait }
+import ./page_helpers { darkness, draw, has_line_at, meters_left }
 
-test "the page shows a face" with test_tabs {
+with test_tabs
+
+test "the line appears where the hand went, and its length comes off the spool" {
   tab = open_tab("/")
-  expect tab.is_visible(role(:img, "The sitter"))
+  full = meters_left(tab)
+  tab.click("Bare")
+  draw(tab, [(1000.0, 1000.0), (5000.0, 1000.0), (5000.0, 4000.0)])
+  expect has_line_at(tab, 3000.0, 1000.0) and has_line_at(tab, 5000.0, 3000.0)
+  expect not has_line_at(tab, 3000.0, 1100.0) and not has_line_at(tab, 1000.0, 3000.0)
+  expect darkness(tab, "#from-afar", 3000.0, 1000.0) > 20
+    and darkness(tab, "#from-afar", 3000.0, 2000.0) == 0
+
+  // The two sides come to 70 cm, and the hook at the start to about 3.
+  expect 0.71 < full - meters_left(tab) < 0.75
+}
+
+test "a second press carries on from the end of the first" {
+  tab = open_tab("/")
+  tab.click("Bare")
+  draw(tab, [(1000.0, 1000.0), (3000.0, 1000.0)])
+  expect not has_line_at(tab, 4000.0, 1000.0)
+  draw(tab, [(5000.0, 1000.0)])
+  expect has_line_at(tab, 4000.0, 1000.0)
+}
+
+test "the bare nib stops at its own line, and the others get past it" {
+  tab = open_tab("/")
+  tab.click("Bare")
+  draw(tab, [(200.0, 3000.0), (5800.0, 3000.0), (3000.0, 1000.0), (3000.0, 5000.0)])
+  expect tab.has_text(role(:status), "Your own line is in the way.")
+  expect darkness(tab, "#from-afar", 3000.0, 4000.0) == 0
+  tab.click("Freehand")
+  draw(tab, [(3000.0, 5000.0)])
+  expect not tab.has_text(role(:status), "Your own line is in the way.")
+  expect darkness(tab, "#from-afar", 3000.0, 4000.0) > 20
+}
+
+test "lingering on bare background darkens it freehand, but not when guided" {
+  tab = open_tab("/")
+  draw(tab, [(300.0, 300.0)], pause: 1500ms)
+  expect darkness(tab, "#sitter", 300.0, 300.0) == 0
+    and darkness(tab, "#from-afar", 400.0, 400.0) < 60
+  tab.click("Freehand")
+  draw(tab, [(5600.0, 400.0)], pause: 1500ms)
+  expect darkness(tab, "#from-afar", 5600.0, 400.0) > 180
+}
+
+test "a second finger is ignored, and a canceled touch ends the stroke" {
+  tab = open_blank_tab()
+  tab.add_touch_screen()
+  tab.visit("/")
+  tab.click("Freehand")
+  tab.finger_down(css("#sheet"), 100.0, 100.0)
+  tab.finger_down(css("#sheet"), 400.0, 100.0, finger: 2)
+  tab.finger_move(css("#sheet"), 400.0, 300.0, finger: 2)
+  wait(300ms)
+  tab.cancel_touch()
+  wait(300ms)
+  left = meters_left(tab)
+  wait(1s)
+  expect meters_left(tab) == left
+  expect darkness(tab, "#from-afar", 1040.0, 1040.0) > 20
+    and darkness(tab, "#from-afar", 2600.0, 1040.0) == 0
 }

@@ -2,7 +2,7 @@
 // where it's fed, or straightens where it's drawn off. This only proposes edits to the thread.
 import random { Rng }
 import ./geometry { Area, Point, squared_distance }
-import ./strands { Strand, cover_near, full_cover, gap_for, tightest_gap, widest_gap }
+import ./strands { Strands, full_cover, gap_for, tightest_gap, widest_gap }
 import ./thread { Move, Thread }
 import ./tones { Tones }
 import ./vector { Vector }
@@ -24,15 +24,15 @@ data Urge { gap: F64 = tightest_gap, hunger: F64 = 0.0, pull: Vector = Vector {}
 pub fn work(edit thread: Thread, brush: Brush, face: Tones, edit rng: Rng) {
   claim thread.limit == old thread.limit and thread.allowance == old thread.allowance
 
-  around = strands.within(thread.points, Area.around(brush.center, brush.radius + 160))
+  around = Strands.around(thread.points, brush.center, brush.radius + 160)
   var moves = List<Move>()
-  for strand in around {
-    (index, here) = (strand.piece, strand.a)
+  for index in around.pieces {
+    here = Vector.of(thread.points[index])
     depth = 1.0 - (here - Vector.of(brush.center)).length() / F64(brush.radius)
     if index == 0 or depth <= 0.0 { continue }
     urge = urge_at(here, brush.aim, around, face)
     force = urge.pull
-      + strands.repulsion(here, index, around, urge.gap)
+      + around.repulsion(here, index, urge.gap)
       + buckling(thread.points, index, urge, edit rng)
     moves.push(Move {
       index,
@@ -49,17 +49,17 @@ pub fn work(edit thread: Thread, brush: Brush, face: Tones, edit rng: Rng) {
 // The share of the paper to ink for a tone. The palest grays are left bare, for contrast.
 pub fn cover_for(tone: F64) -> F64 { full_cover * ((tone - 0.08) / 0.8).clamp(0.0, 1.0) }
 
-fn urge_at(here: Vector, aim: Aim, around: [Strand], face: Tones) -> Urge {
+fn urge_at(here: Vector, aim: Aim, around: Strands, face: Tones) -> Urge {
   match aim {
     :follow_face => {
       wanted = cover_for(face.at(here.point()))
       gap = gap_for(wanted)
-      lack = wanted - cover_near(here, around, min(gap * 1.5, widest_gap))
+      lack = wanted - around.cover_near(here, min(gap * 1.5, widest_gap))
       hunger = (lack / max(wanted, 0.05) * 4.0).clamp(-0.5, 1.0)
       Urge { gap, hunger, pull: toward_darker(face, here) * 8.0 }
     }
     :crowd => {
-      cover = cover_near(here, around, 160.0)
+      cover = around.cover_near(here, 160.0)
       Urge { gap: gap_for(cover * 1.3), hunger: ((full_cover - cover) * 10.0).clamp(0.0, 0.8) }
     }
     :loosen => Urge { hunger: -0.9 }

@@ -12,14 +12,7 @@ pub data Point { x: X, y: Y }
 // A rectangle, with its edges.
 pub data Area { left: Int, top: Int, right: Int, bottom: Int }
 
-pub fn Area.around(center: Point, reach: u16) -> Area {
-  Area {
-    left: center.x - reach,
-    top: center.y - reach,
-    right: center.x + reach,
-    bottom: center.y + reach,
-  }
-}
+pub fn Area.around(center: Point, reach: u16) -> Area { Area.spanning(center, center).grown(reach) }
 
 pub fn Area.spanning(a: Point, b: Point) -> Area {
   Area { left: min(a.x, b.x), top: min(a.y, b.y), right: max(a.x, b.x), bottom: max(a.y, b.y) }
@@ -27,6 +20,33 @@ pub fn Area.spanning(a: Point, b: Point) -> Area {
 
 pub fn Area.has(self, point: Point) -> Bool {
   @left <= point.x <= @right and @top <= point.y <= @bottom
+}
+
+pub fn Area.including(self, point: Point) -> Area {
+  Area {
+    left: min(@left, point.x),
+    top: min(@top, point.y),
+    right: max(@right, point.x),
+    bottom: max(@bottom, point.y),
+  }
+}
+
+pub fn Area.grown(self, margin: u16) -> Area {
+  Area {
+    left: @left - margin,
+    top: @top - margin,
+    right: @right + margin,
+    bottom: @bottom + margin,
+  }
+}
+
+pub fn Area.overlap(self, other: Area) -> Area {
+  Area {
+    left: max(@left, other.left),
+    top: max(@top, other.top),
+    right: min(@right, other.right),
+    bottom: min(@bottom, other.bottom),
+  }
 }
 
 // Whether the straight piece from a to b lies wholly beyond one of this area's edges.

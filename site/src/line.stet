@@ -63,6 +63,15 @@ pub fn pieces_in(points: [Point], area: Area) -> List<Int> {
   pieces
 }
 
+// Narrows the pieces that may enter an area down to those that may enter a part of it.
+pub fn narrowed(points: [Point], area: Area, nearby: [Int], part: Area) -> List<Int> {
+  proved require has_all_in(points, area, nearby)
+  proved require area.overlap(part) == part
+  claim has_all_in(points, part, result)
+
+  nearby.filter(piece => not part.is_missed_by(points[piece], points[piece + 1]))
+}
+
 pub spec fn has_all_in(points: [Point], area: Area, pieces: [Int]) -> Bool {
   (every piece in pieces { 0 <= piece < points.size - 1 })
     and (every j in 0..points.size - 1 {

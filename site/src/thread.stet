@@ -157,11 +157,24 @@ pub fn Thread.nudge(edit self, area: Area, moves: [Move]) {
 
   claim @limit == old @limit and @allowance == old @allowance
 
+  // Moves tend to come in runs along the thread, so a run shares one short list of pieces to test.
   nearby = line.pieces_in(@points, area)
+  var spot = area, close = copy nearby
   for move in moves {
-    invariant line.has_all_in(@points, area, nearby)
+    invariant line.has_all_in(@points, area, nearby) and line.has_all_in(@points, spot, close)
+    invariant area.overlap(spot) == spot
 
-    if 0 < move.index < @points.size - 1 { @shift(move.index, move.to, area, nearby) }
+    index = move.index
+    if not (0 < index < @points.size - 1) { continue }
+    reach = Area.spanning(@points[index - 1], @points[index + 1])
+      .including(@points[index])
+      .including(move.to)
+    if spot == area or spot.overlap(reach) != reach {
+      spot = area.overlap(reach.grown(100))
+      close = line.narrowed(@points, area, nearby, spot)
+    }
+
+    @shift(index, move.to, spot, close)
   }
 }
 
@@ -170,10 +183,8 @@ fn Thread.shift(edit self, index: Int, to: Point, area: Area, nearby: [Int]) {
   spec before = old @points
   claim line.has_all_in(@points, area, nearby)
   claim @points.size == before.size
-  claim every i in 0..before.size {
-    @points[i] == before[i] or (area.has(before[i]) and area.has(@points[i]))
-  }
-
+  claim every i in 0..before.size { i == index or @points[i] == before[i] }
+  claim @points == before or (area.has(before[index]) and area.has(@points[index]))
   claim @limit == old @limit and @allowance == old @allowance
 
   (a, from, b) = (@points[index - 1], @points[index], @points[index + 1])

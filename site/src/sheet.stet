@@ -1,0 +1,68 @@
+// The sheet of paper: the face in pale gray, the line over it, and marks that follow the hand.
+import ./canvas { LineCanvas, TonesCanvas }
+import ./geometry { Point, sheet_height, sheet_width }
+import ./studio
+import ./vector { Vector }
+
+// Only the pointer that came down first draws, so a second finger or a palm does nothing.
+var pointer: Int? = none
+
+fn point_of(event: PointerEvent) -> Point {
+  (Vector { x: event.x, y: event.y } * (F64(sheet_width) / event.width)).point()
+}
+
+fn press(event: PointerEvent) {
+  if event.button != 0 or @pointer is not none { return }
+  @pointer = event.id
+  studio.press(point_of(event))
+}
+
+fn follow(event: PointerEvent) {
+  if @pointer is none or @pointer == event.id { studio.move_hand(point_of(event)) }
+}
+
+fn lift(event: PointerEvent) {
+  if @pointer == event.id { let_go() }
+}
+
+fn let_go() {
+  @pointer = none
+  studio.release()
+}
+
+pub view Sheet() {
+  // A button that's let go in another window is never reported.
+  task let_go_on_leaving {
+    loop {
+      await Window.wait_for(["blur"])
+      let_go()
+    }
+  }
+
+  <div
+    id="sheet"
+    class="sheet"
+    on.pointerdown={press(event)}
+    on.pointermove={follow(event)}
+    on.pointerup={lift(event)}
+    on.pointercancel={lift(event)}
+    on.pointerleave={if @pointer is none { studio.withdraw_hand() }}
+  >
+    <TonesCanvas class="guide" tones={studio.face}/>
+    <LineCanvas class="line" points={studio.thread.points} role="img" aria-label="Your drawing"/>
+    <svg viewBox="0 0 {sheet_width} {sheet_height}" aria-hidden="true"><PenMarks/></svg>
+  </div>
+}
+
+view PenMarks() {
+  live tip = studio.thread.tip()
+  live is_resting = studio.gesture is :resting
+
+  if studio.hand is some(hand) {
+    <circle class="ring" cx={hand.x} cy={hand.y} r={studio.nib.radius}/>
+    if @is_resting and @tip is some(tip) {
+      <line class="lead" x1={tip.x} y1={tip.y} x2={hand.x} y2={hand.y}/>
+    }
+  }
+  if @tip is some(tip) { <circle class="tip" cx={tip.x} cy={tip.y} r="55"/> }
+}

@@ -1,0 +1,19 @@
+// The page's words for things.
+import ./stroke { Nib }
+
+// Lengths are rounded down, so that the page never promises ink that isn't there.
+pub fn meters(ink: Int) -> Text { "{ink / 10_000}.{(ink % 10_000 / 100).zero_pad(2)} m" }
+
+pub table nib_name(nib: Nib) -> Str {
+  :guided   => "Guided"
+  :freehand => "Freehand"
+  :bare     => "Bare"
+}
+
+pub table nib_hint(nib: Nib) -> Str {
+  :guided   => "Curls while you linger, until it matches the gray beneath."
+  :freehand => "Curls for as long as you linger. You judge how dark."
+  :bare     => "No curls, and your own line is a wall. Don’t get boxed in."
+}
+
+expect meters(450_000) == "45.00 m" and meters(10_599) == "1.05 m" and meters(99) == "0.00 m"
