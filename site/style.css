@@ -52,6 +52,10 @@ h1 em { color: var(--red); white-space: nowrap }
 .sheet .guide { opacity: 0.36 }
 .sheet .ring { fill: none; stroke: var(--red); stroke-width: 12; opacity: 0.6 }
 .sheet .lead { stroke: var(--red); stroke-width: 20; stroke-dasharray: 1 60; stroke-linecap: round }
+.sheet .source { stroke-width: 22; stroke-dasharray: 60 45; opacity: 1 }
+.sheet .goal { fill: #c23a2c22; stroke-width: 26; opacity: 1 }
+.sheet .flow-line { stroke: var(--red); stroke-width: 60; stroke-dasharray: 0 150; stroke-linecap: round; animation: flow 0.35s linear infinite }
+@keyframes flow { to { stroke-dashoffset: -150 } }
 .sheet .tip { fill: var(--red); stroke: var(--paper); stroke-width: 20 }
 
 .advice { padding-top: 0.8rem; min-height: 2.5rem; text-align: center; font: italic 1.05rem/1.2 var(--font-heading) }
@@ -70,7 +74,7 @@ h1 em { color: var(--red); white-space: nowrap }
 .pictures figcaption { padding-top: 0.45rem }
 
 .tools { grid-area: tools; display: flex; flex-direction: column; gap: 1.4rem; padding-bottom: 3.4rem }
-.choice { display: grid; gap: 0.5rem }
+.choice { display: grid; gap: 0.5rem; align-content: start; min-height: 6.6rem }
 .choice .segmented { display: flex; width: 100% }
 .choice .segmented button { flex: 1 1 auto }
 .hint { min-height: 2.9em; font-size: 0.875rem; line-height: 1.45; color: var(--faded) }
@@ -78,3 +82,10 @@ h1 em { color: var(--red); white-space: nowrap }
 .spool p { color: var(--faded) }
 .spool strong { font: 2.1rem var(--font-heading); font-variant-numeric: lining-nums tabular-nums; color: var(--ink) }
 .spool progress { width: 100% }
+
+.tool-pair { display: grid; grid-template-columns: 1fr 1fr; gap: 0.6rem }
+.tool-pair button { flex-direction: column; gap: 0.4rem; height: auto; padding: 0.9rem 0.5rem; background: #fcf9f166; font-size: 0.95rem }
+.tool-pair svg { width: 1.6rem; height: 1.6rem }
+.tool-pair [aria-pressed="true"] { background: var(--ink); border-color: var(--ink); color: var(--paper) }
+
+.corrections { display: flex; justify-content: space-between }

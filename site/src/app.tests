@@ -65,3 +65,73 @@ test "a second finger is ignored, and a canceled touch ends the stroke" {
   expect darkness(tab, "#from-afar", 1040.0, 1040.0) > 20
     and darkness(tab, "#from-afar", 2600.0, 1040.0) == 0
 }
+
+test "slack is pushed from a tangle to a plain stretch, without touching the spool" {
+  tab = open_tab("/")
+  tab.click("Freehand")
+  draw(tab, [(2000.0, 3000.0)], pause: 1500ms)
+  draw(tab, [(5500.0, 3000.0)], pause: 0ms)
+  left = meters_left(tab)
+  expect darkness(tab, "#from-afar", 2000.0, 3150.0) > 150
+    and darkness(tab, "#from-afar", 4000.0, 3200.0) < 20
+
+  tab.click("Push slack")
+  draw(tab, [(2000.0, 3000.0), (4000.0, 3000.0)])
+  wait(2s)
+  expect darkness(tab, "#from-afar", 2000.0, 3150.0) < 100
+    and darkness(tab, "#from-afar", 4000.0, 3200.0) > 50
+  expect left <= meters_left(tab) < left + 0.06
+  expect tab.has_text(role(:status), "cm of slack across.")
+}
+
+test "a tap winds back as much slack as the page says" {
+  tab = open_tab("/")
+  tab.click("Freehand")
+  draw(tab, [(2000.0, 3000.0)], pause: 1500ms)
+  left = meters_left(tab)
+  tab.click("Push slack")
+  draw(tab, [(2000.0, 3000.0)])
+  wait(2s)
+  said = tab.texts(role(:status))[0].words().list()[2].to_float() else panic("no length was given")
+  expect said > 20.0 and (meters_left(tab) - left).is_near(said / 100.0, 0.011)
+}
+
+test "a push from bare paper says that nothing moved, and isn't a step to undo" {
+  tab = open_tab("/")
+  tab.click("Push slack")
+  draw(tab, [(2000.0, 3000.0), (4000.0, 3000.0)])
+  expect tab.has_text(role(:status), "Nothing moved.") and tab.is_disabled("Undo")
+}
+
+test "strokes and clearing can be undone and redone, ink and all" {
+  tab = open_tab("/")
+  full = meters_left(tab)
+  tab.click("Bare")
+  draw(tab, [(1000.0, 1000.0), (3000.0, 1000.0)])
+  after_one = meters_left(tab)
+  draw(tab, [(5000.0, 1000.0)])
+  tab.click("Undo")
+  expect has_line_at(tab, 2000.0, 1000.0) and not has_line_at(tab, 4000.0, 1000.0)
+  expect meters_left(tab) == after_one
+  tab.click("Redo")
+  tab.click("Clear")
+  expect meters_left(tab) == full and not has_line_at(tab, 2000.0, 1000.0)
+  tab.click("Undo")
+  expect has_line_at(tab, 2000.0, 1000.0) and has_line_at(tab, 4000.0, 1000.0)
+}
+
+test "undoing in the middle of a push puts it all back, and frees the spool" {
+  tab = open_tab("/")
+  tab.click("Freehand")
+  draw(tab, [(2000.0, 3000.0)], pause: 1500ms)
+  left = meters_left(tab)
+  tab.click("Push slack")
+  draw(tab, [(2000.0, 3000.0)], pause: 0ms)
+  expect meters_left(tab) > left
+  tab.click("Undo")
+  wait(1s)
+  expect meters_left(tab) == left
+  tab.click("Draw")
+  draw(tab, [(5000.0, 3000.0)])
+  expect meters_left(tab) < left - 0.25
+}

@@ -4,9 +4,8 @@ import ./blur
 import ./canvas { TonesCanvas }
 import ./geometry { Point }
 import ./sheet { Sheet }
-import ./stroke { Nib }
 import ./studio
-import ./wording { meters }
+import ./toolbox { Corrections, Nibs, SlackHint, Spool, Tools }
 
 pub view Easel() {
   <main class="studio light">
@@ -20,15 +19,21 @@ pub view Easel() {
     </div>
     <div class="tools">
       <Spool/>
-      <Nibs/>
+      <Tools/>
+      if studio.tool is :pen { <Nibs/> } else { <SlackHint/> }
+      <Corrections/>
     </div>
   </main>
 }
 
-fn advice() -> Str {
+fn advice() -> Text {
   match studio.notice {
-    :blocked => "Your own line is in the way. Go around it."
-    :dry => "The spool is empty."
+    :blocked => "Your own line is in the way. Go around it, or undo."
+    :dry => "The spool is empty. Push slack to where it’s needed."
+    :pushed(ink) => "You pushed {ink / 100} cm of slack across."
+    :wound_back(ink) => "You wound {ink / 100} cm back on the spool."
+    :stuck => "Nothing moved. Take slack from curls, and push it where there’s room."
+    :quiet if studio.tool is :slack => "Drag from where it’s too dark to where it’s too light."
     :quiet if studio.thread.points.is_empty() =>
       "Press on the face and wander. Go slowly where it’s dark."
     :quiet => "The pen never lifts: it carries on from the red dot."
@@ -57,29 +62,5 @@ view Pictures() {
       <TonesCanvas id="from-afar" tones={@from_afar} role="img" aria-label="Your drawing, blurred"/>
       <figcaption>"Your line, from afar"</figcaption>
     </figure>
-  </div>
-}
-
-view Spool() {
-  live allowance = studio.thread.allowance
-  live left = @allowance - studio.thread.ink
-
-  <div class="spool">
-    <p><strong id="ink-left">{meters(@left)}</strong> " of {@allowance / 10_000} m left"</p>
-    <progress aria-label="Ink left" max={@allowance} value={@left}></progress>
-  </div>
-}
-
-view Nibs() {
-  <div class="choice">
-    <h2>"Nib"</h2>
-    <div class="segmented" role="group" aria-label="Nib">
-      for nib in Nib.all {
-        <button aria-pressed={studio.nib == nib} on.click={studio.choose_nib(nib)}>
-          {wording.nib_name(nib)}
-        </button>
-      }
-    </div>
-    <p class="hint">{wording.nib_hint(studio.nib)}</p>
   </div>
 }

@@ -1,6 +1,7 @@
 // The sheet of paper: the face in pale gray, the line over it, and marks that follow the hand.
 import ./canvas { LineCanvas, TonesCanvas }
 import ./geometry { Point, sheet_height, sheet_width }
+import ./slack
 import ./studio
 import ./vector { Vector }
 
@@ -22,12 +23,16 @@ fn follow(event: PointerEvent) {
 }
 
 fn lift(event: PointerEvent) {
-  if @pointer == event.id { let_go() }
-}
-
-fn let_go() {
+  if @pointer != event.id { return }
   @pointer = none
   studio.release()
+  if event.touch { studio.withdraw_hand() }
+}
+
+fn lose_pointer() {
+  @pointer = none
+  studio.interrupt()
+  studio.withdraw_hand()
 }
 
 pub view Sheet() {
@@ -35,7 +40,7 @@ pub view Sheet() {
   task let_go_on_leaving {
     loop {
       await Window.wait_for(["blur"])
-      let_go()
+      lose_pointer()
     }
   }
 
@@ -45,12 +50,14 @@ pub view Sheet() {
     on.pointerdown={press(event)}
     on.pointermove={follow(event)}
     on.pointerup={lift(event)}
-    on.pointercancel={lift(event)}
+    on.pointercancel={if @pointer == event.id { lose_pointer() }}
     on.pointerleave={if @pointer is none { studio.withdraw_hand() }}
   >
     <TonesCanvas class="guide" tones={studio.face}/>
     <LineCanvas class="line" points={studio.thread.points} role="img" aria-label="Your drawing"/>
-    <svg viewBox="0 0 {sheet_width} {sheet_height}" aria-hidden="true"><PenMarks/></svg>
+    <svg viewBox="0 0 {sheet_width} {sheet_height}" aria-hidden="true">
+      if studio.tool is :pen { <PenMarks/> } else { <SlackMarks/> }
+    </svg>
   </div>
 }
 
@@ -65,4 +72,22 @@ view PenMarks() {
     }
   }
   if @tip is some(tip) { <circle class="tip" cx={tip.x} cy={tip.y} r="55"/> }
+}
+
+view SlackMarks() {
+  match studio.gesture {
+    :aiming(from) => <Flow from={from} to={studio.destination}/>
+    :pushing(push) => <Flow from={push.from} to={push.to}/>
+    else => if studio.hand is some(hand) {
+      <circle class="ring source" cx={hand.x} cy={hand.y} r={slack.radius}/>
+    }
+  }
+}
+
+view Flow(from: Point, to: Point?) {
+  <circle class="ring source" cx={from.x} cy={from.y} r={slack.radius}/>
+  if to is some(goal) {
+    <line class="flow-line" x1={from.x} y1={from.y} x2={goal.x} y2={goal.y}/>
+    <circle class="ring goal" cx={goal.x} cy={goal.y} r={slack.radius}/>
+  }
 }

@@ -1,17 +1,20 @@
 // The state of the studio: who's sitting, the drawing so far, and what the hand is doing to it.
-import ./geometry { Point }
+import extra/undo
+import ./geometry { Point, squared_distance }
 import ./pen { Progress }
 import ./portrait
 import ./sitting { Company, Sitting }
+import ./slack { Push }
 import ./stroke { Nib, Stroke }
 import ./thread { Thread }
 
 const tick_ms = 16.0
 
-pub type Gesture = resting | drawing(Stroke)
+pub type Tool = pen | slack
+pub type Gesture = resting | drawing(Stroke) | aiming(from: Point) | pushing(Push)
 
 // What the page last had to tell the person about their drawing.
-pub type Notice = quiet | blocked | dry
+pub type Notice = quiet | blocked | dry | pushed(ink: Int) | wound_back(ink: Int) | stuck
 
 pub var company = Company.neighbors
 pub var seed = Random.below(1_000_000_000)
@@ -19,6 +22,7 @@ pub live sitting = Sitting(@seed, @company)
 pub live face = portrait.paint(@sitting.face(), 240)
 
 pub var thread = Thread(@sitting.allowance(@company))
+pub var tool = Tool.pen
 pub var nib = Nib.guided
 pub var gesture = Gesture.resting
 pub var notice = Notice.quiet
@@ -26,17 +30,44 @@ pub var notice = Notice.quiet
 // Where the pointer is, while it's over the sheet.
 pub var hand: Point? = none
 
-pub fn choose_nib(choice: Nib) {
+// Each gesture that changes the line is one step to undo.
+var history = undo.History<Thread>.new(max_steps: 40)
+var before_gesture: Thread? = none
+pub live can_undo = @history.can_undo() or @before_gesture is not none
+pub live can_redo = @history.can_redo()
+
+pub fn choose_tool(choice: Tool) {
   finish_gesture()
+  @tool = choice
+}
+
+pub fn choose_nib(choice: Nib) {
+  choose_tool(:pen)
   @nib = choice
-  @notice = :quiet
+}
+
+pub fn go_back() {
+  finish_gesture()
+  @history.undo(edit @thread)
+}
+
+pub fn go_forward() {
+  finish_gesture()
+  @history.redo(edit @thread)
+}
+
+pub fn clear_sheet() {
+  finish_gesture()
+  @history.change(edit @thread, it => it = Thread(it.allowance))
 }
 
 pub fn press(point: Point) {
   finish_gesture()
   @hand = point
-  @notice = :quiet
-  @gesture = :drawing(Stroke(@thread, @nib, point))
+  match @tool {
+    :pen => begin(:drawing(Stroke(@thread, @nib, point)))
+    :slack => @gesture = :aiming(point)
+  }
 }
 
 pub fn move_hand(point: Point) {
@@ -46,23 +77,68 @@ pub fn move_hand(point: Point) {
 
 pub fn withdraw_hand() { @hand = none }
 
-pub fn release() {
-  if edit @gesture is :drawing(stroke) { stroke.release() }
+// Where slack would go if the hand let go now. It's none while the hand is still near the start.
+pub live destination = if @gesture is :aiming(from)
+    and @hand is some(hand)
+    and squared_distance(from, hand) > 250 * 250 {
+  some(hand)
+} else {
+  none
 }
 
-// Lets the pen catch up at once, so that something else can be done to the drawing.
-fn finish_gesture() {
-  release()
+pub fn release() {
+  if @gesture is :aiming(from) { begin(:pushing(Push(@thread, from, @destination))) }
+  interrupt()
+}
+
+// What has been drawn stays, but a push that's only being aimed is called off.
+pub fn interrupt() {
+  if edit @gesture is :drawing(stroke) { stroke.release() }
+  if @gesture is :aiming(_) { @gesture = :resting }
+}
+
+// Lets the pen catch up at once, or cuts a push short, so that something else can be done.
+pub fn finish_gesture() {
+  interrupt()
   while @gesture is :drawing(_) { tick() }
+  end_gesture()
+  @notice = :quiet
+}
+
+fn begin(take gesture: Gesture) {
+  @before_gesture = @thread
+  @gesture = gesture
+}
+
+fn end_gesture() {
+  @gesture = :resting
+  before = @before_gesture.take() else return
+  if before != @thread { @history.record(before) }
 }
 
 fn tick() {
-  if edit @gesture is :drawing(stroke) {
-    progress = stroke.tick(edit @thread, @face)
-    is_over = stroke.is_over()
-    report(progress)
-    if is_over { @gesture = :resting }
+  var is_over = false
+  match edit @gesture {
+    :drawing(stroke) => {
+      report(stroke.tick(edit @thread, @face))
+      is_over = stroke.is_over()
+    }
+    :pushing(push) => {
+      push.tick(edit @thread, @face)
+      is_over = push.is_over()
+      if is_over { @notice = outcome_of(push) }
+    }
+    :resting | :aiming(_) => {}
   }
+
+  if is_over { end_gesture() }
+}
+
+fn outcome_of(push: Push) -> Notice {
+  wound_back = push.ink_at_start - @thread.ink
+  ink = if push.to is none { wound_back } else { push.drawn_off - wound_back }
+  if ink < 100 { return :stuck }
+  if push.to is none { :wound_back(ink) } else { :pushed(ink) }
 }
 
 fn report(progress: Progress) {
@@ -76,7 +152,7 @@ fn report(progress: Progress) {
 
 // The line grows at the same pace on any screen, unless the device can't keep up.
 task keep_time {
-  run while @gesture is not :resting
+  run while @gesture is :drawing(_) | :pushing(_)
 
   var last_frame = await Window.next_frame(), owed = 0.0
   loop {

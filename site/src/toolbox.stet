@@ -1,0 +1,69 @@
+// The controls beside the sheet.
+import icons { Icon }
+import ./stroke { Nib }
+import ./studio
+import ./wording { meters }
+
+pub view Spool() {
+  live allowance = studio.thread.allowance
+  live left = @allowance - studio.thread.ink
+
+  <div class="spool">
+    <p><strong id="ink-left">{meters(@left)}</strong> " of {@allowance / 10_000} m left"</p>
+    <progress aria-label="Ink left" max={@allowance} value={@left}></progress>
+  </div>
+}
+
+pub view Nibs() {
+  <div class="choice">
+    <h2>"Nib"</h2>
+    <div class="segmented" role="group" aria-label="Nib">
+      for nib in Nib.all {
+        <button aria-pressed={studio.nib == nib} on.click={studio.choose_nib(nib)}>
+          {wording.nib_name(nib)}
+        </button>
+      }
+    </div>
+    <p class="hint">{wording.nib_hint(studio.nib)}</p>
+  </div>
+}
+
+pub view Tools() {
+  <div class="tool-pair" role="group" aria-label="Tool">
+    <button aria-pressed={studio.tool is :pen} on.click={studio.choose_tool(:pen)}>
+      <Icon name={icons.line_squiggle}/>
+      "Draw"
+    </button>
+    <button aria-pressed={studio.tool is :slack} on.click={studio.choose_tool(:slack)}>
+      <Icon name={icons.hand_grab}/>
+      "Push slack"
+    </button>
+  </div>
+}
+
+pub view SlackHint() {
+  <div class="choice">
+    <h2>"Slack"</h2>
+    <p class="hint">
+      "Drag to straighten the curls where you start, and pile that thread up where you let go. It costs no ink. Tap to wind slack back on the spool."
+    </p>
+  </div>
+}
+
+pub view Corrections() {
+  <div class="corrections">
+    <button class="ghost" disabled={not studio.can_undo} on.click={studio.go_back()}>
+      <Icon name={icons.undo_2}/>"Undo"
+    </button>
+    <button class="ghost" disabled={not studio.can_redo} on.click={studio.go_forward()}>
+      <Icon name={icons.redo_2}/>"Redo"
+    </button>
+    <button
+      class="ghost"
+      disabled={studio.thread.points.is_empty()}
+      on.click={studio.clear_sheet()}
+    >
+      <Icon name={icons.eraser}/>"Clear"
+    </button>
+  </div>
+}
