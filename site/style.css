@@ -89,3 +89,134 @@ h1 em { color: var(--red); white-space: nowrap }
 .tool-pair [aria-pressed="true"] { background: var(--ink); border-color: var(--ink); color: var(--paper) }
 
 .corrections { display: flex; justify-content: space-between }
+
+.step-back { display: grid; gap: 0.5rem; margin-top: auto }
+.step-back button { height: 3.25rem; font-size: 1.1rem }
+
+/* The gallery. The wall is measured in hundredths of its own width. */
+
+.gallery {
+  --gold: #d9b56a;
+  --wall-width: min(96vw, 170dvh);
+  --unit: calc(var(--wall-width) / 100);
+  display: grid;
+  grid-template: minmax(8rem, 1fr) auto minmax(calc(var(--unit) * 17), 1.4fr) / 100%;
+  min-height: 100dvh;
+  overflow: clip;
+  color: #f3ecdc;
+  background: #1d332c;
+}
+
+.speech { z-index: 2; align-self: center; padding: 1rem; text-align: center; animation: appear 0.8s 1.8s both }
+.decided .speech { animation: none }
+.speech h1 { font-size: clamp(1.6rem, 3.4vw, 2.8rem); font-style: italic }
+.speech p { margin-top: 0.6rem; font-size: 1.05rem; color: #d5d9c9 }
+.speech strong { color: var(--gold) }
+
+.room { position: relative; transform-origin: 50% 40%; animation: step-back 3s cubic-bezier(0.5, 0, 0.2, 1) }
+
+/* These are the pool of light on the wall, and the floor. */
+.room::before, .room::after { content: ""; position: absolute; inset-inline: 0 }
+.room::before { top: -50%; bottom: -30%; background: radial-gradient(ellipse 46% 50% at 50% 50%, #55796655, transparent) }
+
+.room::after {
+  top: calc(100% + var(--unit) * 5);
+  height: 100dvh;
+  border-top: calc(var(--unit) * 1.1) solid #142520;
+  background:
+    linear-gradient(#0007, #0000 6rem),
+    repeating-linear-gradient(#5a3d29 0 1.3rem, #412b1c 1.3rem 1.38rem, #543825 1.38rem 3rem, #412b1c 3rem 3.08rem);
+}
+
+.wall {
+  position: relative;
+  z-index: 1;
+  display: grid;
+  grid-template-columns: repeat(3, 11%) 22% repeat(3, 11%);
+  column-gap: 1.5%;
+  justify-content: center;
+  align-items: start;
+  width: var(--wall-width);
+  margin: auto;
+}
+
+.frame { position: relative; aspect-ratio: 4 / 5; background: var(--paper); box-shadow: 0 8px 18px #0008 }
+.frame canvas { position: absolute; inset: 0; width: 100%; height: 100% }
+
+.drawing { grid-area: 1 / 4; padding: 0 calc(var(--unit) * 0.5) }
+
+.drawing .frame {
+  outline: calc(var(--unit) * 0.8) ridge #b8924a;
+  box-shadow: 0 calc(var(--unit) * 1.4) calc(var(--unit) * 2.6) #000a;
+}
+
+.drawing .line { filter: blur(calc(var(--unit) * 0.17)); animation: blur-away 3s ease-in }
+.drawing .haze { opacity: 0.5; animation: appear 3s ease-in }
+
+.drawing figcaption {
+  display: grid;
+  width: fit-content;
+  margin: calc(var(--unit) * 2) auto 0;
+  padding: 0.35rem 0.8rem;
+  font-size: 0.75rem;
+  text-align: center;
+  color: var(--ink);
+  background: #efe7d3;
+}
+
+.drawing em { font: italic 0.9rem var(--font-heading) }
+
+.candidate { position: relative; margin-top: calc(var(--unit) * 3) }
+.candidate .frame { outline: 3px solid #0f1b17; filter: brightness(0.8); transition: filter 0.4s, outline-color 0.4s, scale 0.4s }
+.decided .candidate .frame { filter: none }
+.candidate.noticed .frame { outline: 4px solid var(--gold); filter: none; scale: 1.05 }
+.candidate figcaption { display: flex; gap: 0.5rem; justify-content: center; align-items: baseline; margin-top: 0.7rem; font-size: 0.85rem }
+.candidate b { font: 1.2rem var(--font-heading) }
+.candidate.noticed figcaption { color: var(--gold) }
+
+.rosette {
+  position: absolute;
+  top: -2.1rem;
+  left: 50%;
+  translate: -50%;
+  padding: 0.15rem 0.7rem;
+  border-radius: 1rem;
+  font-size: 0.8rem;
+  font-weight: 600;
+  white-space: nowrap;
+  background: var(--red);
+}
+
+.visitor {
+  position: absolute;
+  top: calc(var(--unit) * 20.5);
+  width: calc(var(--unit) * 8.4);
+  translate: -50%;
+  transition: left 0.7s ease-in-out;
+  animation: wander-in 3.2s ease-out;
+}
+
+.visitor svg { display: block; width: 100% }
+.visitor .shadow { fill: #0005 }
+.visitor .legs, .visitor .shoes { fill: #17141c }
+.visitor .coat { fill: #c9a05c }
+.visitor .seam { stroke: #a37e42; stroke-width: 2 }
+.visitor .sleeve { fill: none; stroke: #b88f4c; stroke-width: 15; stroke-linecap: round; stroke-linejoin: round }
+.visitor .skin { fill: #d9a583 }
+.visitor .locks { fill: #6b3f26 }
+.visitor .beret, .visitor .scarf { fill: var(--red) }
+.visitor .head { transform-origin: 60px 62px; animation: ponder 1.5s ease-in-out infinite alternate }
+.decided .visitor .head { animation: none }
+
+.exits { z-index: 2; display: flex; flex-wrap: wrap; gap: 0.6rem; justify-content: center; align-self: end; padding: 1.25rem 1rem }
+.exits button { height: 2.75rem; padding-inline: 1.1rem; font-size: 1rem }
+
+@keyframes step-back { from { scale: 2.7 } }
+@keyframes blur-away { from { filter: blur(0) } }
+@keyframes appear { from { opacity: 0 } }
+@keyframes wander-in { 0%, 40% { left: -25% } }
+@keyframes ponder { from { rotate: -7deg } to { rotate: 7deg } }
+
+@media (prefers-reduced-motion: reduce) {
+  .gallery *, .sheet * { animation: none !important; transition: none !important }
+}

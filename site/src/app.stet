@@ -1,5 +1,7 @@
 import ./easel { Easel }
+import ./gallery { Gallery }
+import ./visit
 
 view Page() {
-  <Easel/>
+  if visit.verdict is some(verdict) { <Gallery verdict={verdict}/> } else { <Easel/> }
 }

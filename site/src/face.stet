@@ -58,16 +58,17 @@ pub fn Face.random(edit rng: Rng) -> Face {
 }
 
 // A face that's `difference` of the way from this one to a stranger's, and sits in the same pose.
+// Only a distant one may have other hair, or differ in wearing glasses.
 pub fn Face.relative(self, edit rng: Rng, difference: F64) -> Face {
   stranger = Face.random(edit rng)
   var relative = copy self
   for i, amount in stranger.amounts { relative.amounts[i] += (amount - @amounts[i]) * difference }
-  if rng.chance(difference - 0.5) {
+  if rng.chance((difference - 0.55) * 1.7) {
     relative.hair = stranger.hair
     relative.whiskers = stranger.whiskers
   }
 
-  if rng.chance(difference - 0.4) { relative.has_glasses = stranger.has_glasses }
+  if rng.chance(difference - 0.45) { relative.has_glasses = stranger.has_glasses }
   relative
 }
 

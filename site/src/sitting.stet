@@ -13,10 +13,10 @@ pub const units_per_meter = 10_000
 
 // `ink` is a share of what it would take to match every gray in the face.
 pub table Company | difference: F64 | ink: F64 {
-  neighbors       | 0.8             | 1.25
-  cousins         | 0.55            | 1.05
-  siblings        | 0.38            | 0.9
-  doubles         | 0.25            | 0.8
+  neighbors       | 0.9             | 1.25
+  cousins         | 0.68            | 1.05
+  siblings        | 0.45            | 0.9
+  doubles         | 0.28            | 0.8
 }
 
 pub fn Company.harder(self) -> Company { Company.all[min(Int(self) + 1, Company.all.size - 1)] }

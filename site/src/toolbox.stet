@@ -2,6 +2,7 @@
 import icons { Icon }
 import ./stroke { Nib }
 import ./studio
+import ./visit
 import ./wording { meters }
 
 pub view Spool() {
@@ -31,7 +32,7 @@ pub view Nibs() {
 pub view Tools() {
   <div class="tool-pair" role="group" aria-label="Tool">
     <button aria-pressed={studio.tool is :pen} on.click={studio.choose_tool(:pen)}>
-      <Icon name={icons.line_squiggle}/>
+      <Icon name={icons.pencil}/>
       "Draw"
     </button>
     <button aria-pressed={studio.tool is :slack} on.click={studio.choose_tool(:slack)}>
@@ -64,6 +65,22 @@ pub view Corrections() {
       on.click={studio.clear_sheet()}
     >
       <Icon name={icons.eraser}/>"Clear"
+    </button>
+  </div>
+}
+
+pub view StepBack() {
+  <div class="step-back">
+    <p class="hint">
+      if visit.can_begin {
+        "A visitor will try to pick your sitter from six {studio.company.name}."
+      } else {
+        "Draw at least a meter of line, and you can hang it in the gallery."
+      }
+    </p>
+    <button class="primary" disabled={not visit.can_begin} on.click={visit.begin()}>
+      <Icon name={icons.footprints}/>
+      "Step back"
     </button>
   </div>
 }

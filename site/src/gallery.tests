@@ -1,0 +1,70 @@
+import test_tabs { BrowserTab, css, open_tab, role, wait }
+import ./page_helpers { darkness, draw, meters_left }
+
+with test_tabs
+
+fn scribble(tab: BrowserTab) {
+  tab.click("Bare")
+  draw(tab, [(500.0, 1000.0), (5500.0, 1000.0), (500.0, 2000.0), (5500.0, 2000.0)])
+}
+
+test "there's no stepping back until a meter has been drawn" {
+  tab = open_tab("/")
+  tab.click("Bare")
+  draw(tab, [(500.0, 500.0), (5500.0, 500.0)])
+  expect tab.is_disabled("Step back")
+  draw(tab, [(5500.0, 6000.0)])
+  expect not tab.is_disabled("Step back")
+}
+
+test "the visitor looks at each face, and nothing gives the sitter away until she has chosen" {
+  tab = open_tab("/")
+  tab.set_frame_rate(10)
+  scribble(tab)
+  tab.click("Step back")
+  wait(3300ms)
+  for place in 1..=6 {
+    expect tab.texts(css(".noticed b")) == ["{place}"]
+    expect tab.count(css(".rosette")) == 0 and tab.count(css(".likeness")) == 0
+    wait(750ms)
+  }
+
+  expect tab.count(css(".rosette")) == 1 and tab.count(css(".likeness")) == 6
+}
+
+test "the face that's marked as the sitter is the one that was on the sheet" {
+  tab = open_tab("/")
+  places = [
+    (3000.0, 1500.0), (1200.0, 3000.0), (1000.0, 5000.0), (3000.0, 6000.0), (4500.0, 6800.0),
+  ]
+  tones = places.map(((x, y)) => darkness(tab, "#sitter", x, y))
+  scribble(tab)
+  tab.click("Step back")
+  tab.click("Skip to her choice")
+  wait(4s)
+  differences = [1, 2, 3, 4, 5, 6].map(number => {
+    var total = 0
+    for i, (x, y) in places {
+      total += (darkness(tab, "[aria-label='Face {number}']", x, y) - tones[i]).abs()
+    }
+
+    total
+  })
+
+  closest = differences.find(differences.min() else 0) else panic("the lineup is empty")
+  expect tab.texts(css(".candidate:has(.rosette) b")) == ["{closest + 1}"]
+}
+
+test "the drawing is as it was after a visit, and the next visit starts from the beginning" {
+  tab = open_tab("/")
+  scribble(tab)
+  left = meters_left(tab)
+  tab.click("Step back")
+  tab.click("Skip to her choice")
+  wait(4s)
+  expect tab.count(css(".rosette")) == 1
+  tab.click("Keep drawing")
+  expect meters_left(tab) == left and page_helpers.has_line_at(tab, 3000.0, 1000.0)
+  tab.click("Step back")
+  expect tab.is_visible("Skip to her choice") and tab.count(css(".rosette")) == 0
+}

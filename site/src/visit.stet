@@ -1,0 +1,38 @@
+// The state of a visit to the gallery. The verdict is reached at once, and then acted out.
+import ./sitting { lineup_size, units_per_meter }
+import ./studio
+import ./visitor { Verdict }
+
+pub type Moment = stepping_back | looking_at(place: Int) | decided
+
+// This is none while the person is in the studio.
+pub var verdict: Verdict? = none
+pub var moment = Moment.stepping_back
+
+// With less than this, there's nothing for a visitor to go on.
+pub const least_ink = units_per_meter
+pub live can_begin = studio.thread.ink >= least_ink
+
+pub fn begin() {
+  studio.finish_gesture()
+  studio.withdraw_hand()
+  if not @can_begin { return }
+  @verdict = studio.sitting.verdict_on(studio.thread.points)
+  @moment = :stepping_back
+}
+
+pub fn skip_to_the_verdict() { @moment = :decided }
+
+pub fn leave() { @verdict = none }
+
+task act_out {
+  run while @verdict is not none and @moment is not :decided
+
+  await sleep(3200ms)
+  for place in 0..lineup_size {
+    @moment = :looking_at(place)
+    await sleep(750ms)
+  }
+
+  @moment = :decided
+}
