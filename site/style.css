@@ -88,7 +88,14 @@ h1 em { color: var(--red); white-space: nowrap }
 .tool-pair svg { width: 1.6rem; height: 1.6rem }
 .tool-pair [aria-pressed="true"] { background: var(--ink); border-color: var(--ink); color: var(--paper) }
 
-.corrections { display: flex; justify-content: space-between }
+.corrections { display: flex; padding-top: 0.6rem; margin-bottom: -0.8rem; border-top: 1px solid #3a2c1422 }
+.corrections button { flex: 1 }
+
+.sitters { background: var(--paper); color: var(--ink) }
+.sitters h2 { font-size: 1.7rem; font-weight: 400 }
+.companies { display: grid; gap: 0.5rem; margin-block: 1rem }
+.companies button { justify-content: space-between; flex-wrap: wrap; height: auto; padding: 0.8rem 1rem; font-weight: 400; white-space: normal }
+.companies b { font: 1.2rem var(--font-heading) }
 
 .step-back { display: grid; gap: 0.5rem; margin-top: auto }
 .step-back button { height: 3.25rem; font-size: 1.1rem }

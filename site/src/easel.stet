@@ -5,7 +5,7 @@ import ./canvas { TonesCanvas }
 import ./geometry { Point }
 import ./sheet { Sheet }
 import ./studio
-import ./toolbox { Corrections, Nibs, SlackHint, Spool, StepBack, Tools }
+import ./toolbox { Corrections, Extras, Nibs, SlackHint, Spool, StepBack, Tools }
 
 pub view Easel() {
   <main class="studio light">
@@ -22,6 +22,7 @@ pub view Easel() {
       <Tools/>
       if studio.tool is :pen { <Nibs/> } else { <SlackHint/> }
       <Corrections/>
+      <Extras/>
       <StepBack/>
     </div>
   </main>

@@ -5,6 +5,7 @@ import ./canvas { LineCanvas, TonesCanvas }
 import ./face { Face }
 import ./figure { Figure }
 import ./portrait
+import ./sitter_dialog { SitterDialog }
 import ./studio
 import ./visit
 import ./visitor { Verdict }
@@ -36,7 +37,7 @@ pub view Gallery(verdict: Verdict) {
         </div>
       </div>
     </div>
-    <Exits/>
+    <Exits is_recognized={verdict.choice == studio.sitting.sitter}/>
   </main>
 }
 
@@ -96,11 +97,18 @@ view Candidate(face: Face, place: Int, verdict: Verdict, is_noticed: Bool) {
   </figure>
 }
 
-view Exits() {
+view Exits(is_recognized: Bool) {
+  var is_asking = false
+  live suggested = if is_recognized { studio.company.harder() } else { studio.company }
+
   <div class="exits">
     if visit.moment is :decided {
-      <button autofocus on.click={visit.leave()}>
+      <button class.primary={not is_recognized} autofocus on.click={visit.leave()}>
         <Icon name={icons.arrow_left}/>"Keep drawing"
+      </button>
+      <button on.click={studio.download()}><Icon name={icons.download}/>"Download"</button>
+      <button class.primary={is_recognized} on.click={@is_asking = true}>
+        "Next sitter"<Icon name={icons.arrow_right}/>
       </button>
     } else {
       <button class="ghost" autofocus on.click={visit.skip_to_the_verdict()}>
@@ -108,4 +116,7 @@ view Exits() {
       </button>
     }
   </div>
+  if @is_asking {
+    <SitterDialog suggested={@suggested} on.close={@is_asking = false}/>
+  }
 }

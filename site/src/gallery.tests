@@ -1,5 +1,9 @@
 import test_tabs { BrowserTab, css, open_tab, role, wait }
-import ./page_helpers { darkness, draw, meters_left }
+import ./helpers { swept_portrait }
+import ./page_helpers { darkness, draw, meters_left, open_with }
+import ./saved { Saved }
+import ./sitting { Sitting }
+import ./svg_path
 
 with test_tabs
 
@@ -67,4 +71,39 @@ test "the drawing is as it was after a visit, and the next visit starts from the
   expect meters_left(tab) == left and page_helpers.has_line_at(tab, 3000.0, 1000.0)
   tab.click("Step back")
   expect tab.is_visible("Skip to her choice") and tab.count(css(".rosette")) == 0
+}
+
+// Hangs a careful portrait of one face in a lineup whose sitter is the first.
+fn hang_portrait_of(place: Int) -> BrowserTab {
+  sitting = Sitting(11, :cousins)
+  expect sitting.sitter == 0
+  thread = swept_portrait(portrait.paint(sitting.lineup[place], 120), sitting.allowance(:cousins))
+  tab = open_with(Saved { seed: 11, company: :cousins, line: svg_path.of(thread.points) })
+  tab.click("Step back")
+  tab.click("Skip to her choice")
+  verdict = sitting.verdict_on(thread.points)
+  expect tab.texts(css(".likeness"))
+    == [0, 1, 2, 3, 4, 5].map(i => "{verdict.likeness(i).to_fixed(1)}% alike")
+  expect tab.texts(css(".drawing span")) == ["One line, {meters(thread.ink)}"]
+  tab
+}
+
+test "a good likeness is recognized, and a closer lineup is suggested next" {
+  set_time_limit(3m)
+  tab = hang_portrait_of(0)
+  expect tab.has_text(role(:status), "It’s number 1.")
+    and tab.has_text(role(:status), "She’s right.")
+  tab.click("Next sitter")
+  expect tab.is_focused("Siblings")
+  tab.click("Siblings")
+  expect tab.is_disabled("Step back")
+}
+
+test "a portrait of someone else in the lineup is taken for them" {
+  set_time_limit(3m)
+  tab = hang_portrait_of(4)
+  expect tab.has_text(role(:status), "It’s number 5.") and tab.texts(css(".noticed b")) == ["5"]
+  expect tab.has_text(role(:status), "Your sitter is number 1.")
+  tab.click("Next sitter")
+  expect tab.is_focused("Cousins")
 }

@@ -106,3 +106,24 @@ pub fn is_piece_clear(points: [Point], piece: Int) -> Bool {
   span = Area.spanning(points[piece], points[piece + 1])
   is_clear_within(points, piece, span, pieces_in(points, span))
 }
+
+// Pieces in a row lie near each other, so many of them can share one list of pieces to test.
+pub fn is_whole_line_clear(points: [Point]) -> Bool {
+  claim result == is_uncrossed(points)
+
+  var area = Area.around(points.first() else return true, 0)
+  var nearby = pieces_in(points, area)
+  for piece in 0..points.size - 1 {
+    invariant has_all_in(points, area, nearby)
+    invariant every earlier in 0..piece { is_clear(points, earlier) }
+
+    if not (area.has(points[piece]) and area.has(points[piece + 1])) {
+      area = Area.spanning(points[piece], points[piece + 1]).grown(300)
+      nearby = pieces_in(points, area)
+    }
+
+    if not is_clear_within(points, piece, area, nearby) { return false }
+  }
+
+  true
+}

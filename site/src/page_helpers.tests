@@ -1,4 +1,13 @@
-import test_tabs { BrowserTab, css, wait }
+import json
+import test_tabs { BrowserTab, css, open_blank_tab, wait }
+import ./saved { Saved }
+
+pub fn open_with(drawing: Saved) -> BrowserTab {
+  tab = open_blank_tab()
+  tab.store(:local, "drawing", json.encode(drawing))
+  tab.visit("/")
+  tab
+}
 
 // Places here are in the sheet's own units, whatever its size on the screen.
 pub fn point_at(tab: BrowserTab, x: F64, y: F64) {

@@ -1,12 +1,17 @@
 // The state of the studio: who's sitting, the drawing so far, and what the hand is doing to it.
+import browser
+import storage
 import extra/undo
 import ./geometry { Point, squared_distance }
 import ./pen { Progress }
 import ./portrait
+import ./saved { Saved }
 import ./sitting { Company, Sitting }
 import ./slack { Push }
 import ./stroke { Nib, Stroke }
+import ./svg_path
 import ./thread { Thread }
+import ./visit
 
 const tick_ms = 16.0
 
@@ -16,12 +21,17 @@ pub type Gesture = resting | drawing(Stroke) | aiming(from: Point) | pushing(Pus
 // What the page last had to tell the person about their drawing.
 pub type Notice = quiet | blocked | dry | pushed(ink: Int) | wound_back(ink: Int) | stuck
 
-pub var company = Company.neighbors
-pub var seed = Random.below(1_000_000_000)
+const most_seeds = 1_000_000_000
+
+var first_sitter = Saved { seed: Random.below(most_seeds), company: :neighbors }
+live saved = storage.slot("drawing", @first_sitter, on.outside_change: follow_another_tab())
+
+pub var company = @saved.value.company
+var seed = @saved.value.seed
 pub live sitting = Sitting(@seed, @company)
 pub live face = portrait.paint(@sitting.face(), 240)
 
-pub var thread = Thread(@sitting.allowance(@company))
+pub var thread = @saved.value.thread()
 pub var tool = Tool.pen
 pub var nib = Nib.guided
 pub var gesture = Gesture.resting
@@ -49,16 +59,49 @@ pub fn choose_nib(choice: Nib) {
 pub fn go_back() {
   finish_gesture()
   @history.undo(edit @thread)
+  save()
 }
 
 pub fn go_forward() {
   finish_gesture()
   @history.redo(edit @thread)
+  save()
 }
 
 pub fn clear_sheet() {
   finish_gesture()
   @history.change(edit @thread, it => it = Thread(it.allowance))
+  save()
+}
+
+pub fn call_new_sitter(company: Company) {
+  open(Saved { seed: Random.below(most_seeds), company })
+  save()
+}
+
+pub fn download() {
+  Files.download(File([svg_path.picture(@thread.points)], "a-face-from-far-away.svg"))
+}
+
+fn save() {
+  @saved.set(Saved { seed: @seed, company: @company, line: svg_path.of(@thread.points) })
+}
+
+// Every tab shows the same drawing, so that one that was left open can't overwrite newer work.
+fn follow_another_tab() {
+  visit.leave()
+  open(@saved.value)
+}
+
+fn open(drawing: Saved) {
+  @seed = drawing.seed
+  @company = drawing.company
+  @thread = drawing.thread()
+  @gesture = :resting
+  @before_gesture = none
+  @history.clear()
+  @tool = :pen
+  @notice = :quiet
 }
 
 pub fn press(point: Point) {
@@ -113,7 +156,9 @@ fn begin(take gesture: Gesture) {
 fn end_gesture() {
   @gesture = :resting
   before = @before_gesture.take() else return
-  if before != @thread { @history.record(before) }
+  if before == @thread { return }
+  @history.record(before)
+  save()
 }
 
 fn tick() {

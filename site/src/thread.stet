@@ -1,7 +1,7 @@
 // The drawing itself. Its points can only be changed here, and each edit either keeps the rules
 // below or is refused and changes nothing. The pen and the brushes only propose edits.
 import ./geometry { Area, Point, ink_between }
-import ./line { ink_along, is_clear, is_uncrossed, length }
+import ./line { ink_along, is_uncrossed, length }
 
 // Ink is measured like the sheet, in whole tenths of a millimeter.
 pub type Allowance = Int where 0 <= it <= 100_000_000
@@ -24,12 +24,7 @@ pub fn Thread.of(points: [Point], allowance: Allowance) -> Thread? {
   claim (result is not none) == (is_uncrossed(points) and length(points) <= allowance)
   claim if result is some(thread) { thread.points == points and thread.allowance == allowance }
 
-  for piece in 0..points.size - 1 {
-    invariant every earlier in 0..piece { is_clear(points, earlier) }
-
-    if not line.is_piece_clear(points, piece) { return none }
-  }
-
+  if not line.is_whole_line_clear(points) { return none }
   ink = ink_along(points)
   if ink > allowance { return none }
   Thread { points, ink, allowance, limit: allowance }

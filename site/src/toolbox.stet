@@ -1,5 +1,6 @@
 // The controls beside the sheet.
 import icons { Icon }
+import ./sitter_dialog { SitterDialog }
 import ./stroke { Nib }
 import ./studio
 import ./visit
@@ -69,14 +70,27 @@ pub view Corrections() {
   </div>
 }
 
+pub view Extras() {
+  var is_asking = false
+
+  <div class="corrections">
+    <button class="ghost" on.click={@is_asking = true}>
+      <Icon name={icons.user_round_plus}/>"New sitter"
+    </button>
+    <button class="ghost" disabled={studio.thread.ink == 0} on.click={studio.download()}>
+      <Icon name={icons.download}/>"Download"
+    </button>
+  </div>
+  if @is_asking {
+    <SitterDialog suggested={studio.company} on.close={@is_asking = false}/>
+  }
+}
+
 pub view StepBack() {
   <div class="step-back">
     <p class="hint">
-      if visit.can_begin {
-        "A visitor will try to pick your sitter from six {studio.company.name}."
-      } else {
-        "Draw at least a meter of line, and you can hang it in the gallery."
-      }
+      "A visitor will try to pick your sitter from six {studio.company.name}."
+      if not visit.can_begin { " First, draw at least a meter." }
     </p>
     <button class="primary" disabled={not visit.can_begin} on.click={visit.begin()}>
       <Icon name={icons.footprints}/>

@@ -1,4 +1,5 @@
 // The page's words for things.
+import ./sitting { Company }
 import ./stroke { Nib }
 
 // Lengths are rounded down, so that the page never promises ink that isn't there.
@@ -14,6 +15,20 @@ pub table nib_hint(nib: Nib) -> Str {
   :guided   => "Curls while you linger, until it matches the gray beneath."
   :freehand => "Curls for as long as you linger. You judge how dark."
   :bare     => "No curls, and your own line is a wall. Don’t get boxed in."
+}
+
+pub table company_name(company: Company) -> Str {
+  :neighbors => "Neighbors"
+  :cousins   => "Cousins"
+  :siblings  => "Siblings"
+  :doubles   => "Doubles"
+}
+
+pub table company_hint(company: Company) -> Str {
+  :neighbors => "A passing resemblance, and ink to spare"
+  :cousins   => "A family look, and just enough ink"
+  :siblings  => "Much alike, and a little short of ink"
+  :doubles   => "Hard to tell apart, and short of ink"
 }
 
 expect meters(450_000) == "45.00 m" and meters(10_599) == "1.05 m" and meters(99) == "0.00 m"

@@ -1,0 +1,94 @@
+import json
+import test_tabs { BrowserTab, css, open_tab, role, wait }
+import ./geometry
+import ./helpers { at }
+import ./page_helpers { darkness, draw, has_line_at, meters_left, open_with }
+
+with test_tabs
+
+fn draw_a_line(tab: BrowserTab) {
+  tab.click("Bare")
+  draw(tab, [(1000.0, 1000.0), (5000.0, 1000.0)])
+}
+
+fn sitter_tones(tab: BrowserTab) -> List<Int> {
+  [1200.0, 2500.0, 3500.0, 4700.0, 6000.0].map(y => darkness(tab, "#sitter", 2000.0, y))
+}
+
+test "a reload brings back the same sitter, line and ink" {
+  tab = open_tab("/")
+  draw_a_line(tab)
+  (left, tones) = (meters_left(tab), sitter_tones(tab))
+  tab.reload()
+  expect meters_left(tab) == left
+    and sitter_tones(tab) == tones
+    and has_line_at(tab, 3000.0, 1000.0)
+}
+
+test "a saved line that crosses itself, or can't be read, gives a blank sheet" {
+  line = each("m0,0 4000,4000 0,-4000 -4000,4000", "nonsense")
+  tab = open_with(Saved { seed: 1, company: :cousins, line })
+  expect tab.is_disabled("Clear") and not has_line_at(tab, 1000.0, 1000.0)
+}
+
+test "a second tab follows the first, and can't undo over its work" {
+  tab = open_tab("/")
+  draw_a_line(tab)
+  tab.store(:local, "drawing", json.encode(Saved {
+    seed: 1,
+    company: :doubles,
+    line: "m0,3000 6000,0",
+  }))
+
+  expect has_line_at(tab, 3000.0, 3000.0) and not has_line_at(tab, 3000.0, 1000.0)
+  expect tab.is_disabled("Undo") and tab.has_text(css(".step-back"), "six doubles")
+}
+
+test "a new sitter replaces the drawing only once a lineup is chosen" {
+  tab = open_tab("/")
+  draw_a_line(tab)
+  tones = sitter_tones(tab)
+  tab.click("New sitter")
+  expect tab.has_text(role(:dialog), "This replaces your drawing for good.")
+  tab.click("Cancel")
+  expect has_line_at(tab, 3000.0, 1000.0)
+
+  tab.click("New sitter")
+  tab.click("Siblings")
+  expect tab.is_disabled("Undo") and not has_line_at(tab, 3000.0, 1000.0)
+  tab.reload()
+  expect sitter_tones(tab) != tones and tab.has_text(css(".step-back"), "six siblings")
+}
+
+test "the download is the drawing, as a single path" {
+  tab = open_with(Saved { seed: 1, company: :cousins, line: "m100,200 3000,4000" })
+  tab.click("Download")
+  wait(1s)
+  file = tab.downloads()[0]
+  expect file.name == "a-face-from-far-away.svg"
+  expect file.text().contains(` d="m100,200 3000,4000"/>`)
+    and file.text().split_text("<path").list().size == 2
+}
+
+test "the pen stops when the spool is empty, and slack can refill it" {
+  allowance = Sitting(1, :doubles).allowance(:doubles)
+
+  // This goes to and fro until less than a meter is left.
+  var thread = Thread(allowance), y = 100
+  while thread.spare() > 8000 {
+    thread.extend(at(if y % 120 == 100 { 500 } else { 5500 }, geometry.Y(y)))
+    y += 60
+  }
+
+  tab = open_with(Saved { seed: 1, company: :doubles, line: svg_path.of(thread.points) })
+  expect tab.texts(css(".spool p")) == ["0.{thread.spare() / 100} m of {allowance / 10_000} m left"]
+  tab.click("Freehand")
+  draw(tab, [(3000.0, 6500.0)], pause: 2s)
+  draw(tab, [(200.0, 7300.0)])
+  expect meters_left(tab) == 0.0 and tab.has_text(role(:status), "The spool is empty.")
+  expect not has_line_at(tab, 200.0, 7300.0)
+  tab.click("Push slack")
+  draw(tab, [(3000.0, 6500.0)])
+  wait(2s)
+  expect meters_left(tab) > 0.1
+}
