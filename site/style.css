@@ -33,7 +33,7 @@ h1 em { color: var(--red); white-space: nowrap }
 }
 
 .studio > header { grid-area: title }
-.studio h1 { font-size: 2.1rem }
+.studio h1 { margin-bottom: 0.3rem; font-size: 2.1rem }
 
 .easel { grid-area: easel }
 
@@ -61,7 +61,7 @@ h1 em { color: var(--red); white-space: nowrap }
 .advice { padding-top: 0.8rem; min-height: 2.5rem; text-align: center; font: italic 1.05rem/1.2 var(--font-heading) }
 
 .pictures { grid-area: pictures; display: grid; gap: 1rem; align-content: start }
-.pictures figure { max-width: calc((100dvh - 14rem) * 0.4) }
+.pictures figure { max-width: calc((100dvh - 15.5rem) * 0.4) }
 .pictures canvas { display: block; width: 100%; aspect-ratio: 4 / 5; background: var(--paper); box-shadow: 0 1px 3px #3a2c1444 }
 
 .pictures figcaption, .choice h2 {
@@ -91,8 +91,9 @@ h1 em { color: var(--red); white-space: nowrap }
 .corrections { display: flex; padding-top: 0.6rem; margin-bottom: -0.8rem; border-top: 1px solid #3a2c1422 }
 .corrections button { flex: 1 }
 
-.sitters { background: var(--paper); color: var(--ink) }
-.sitters h2 { font-size: 1.7rem; font-weight: 400 }
+.sitters, .help { background: var(--paper); color: var(--ink) }
+.help p { margin-block: 0.8rem }
+.sitters h2, .help h2 { font-size: 1.7rem; font-weight: 400 }
 .companies { display: grid; gap: 0.5rem; margin-block: 1rem }
 .companies button { justify-content: space-between; flex-wrap: wrap; height: auto; padding: 0.8rem 1rem; font-weight: 400; white-space: normal }
 .companies b { font: 1.2rem var(--font-heading) }

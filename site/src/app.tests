@@ -1,5 +1,5 @@
 import test_tabs { css, open_blank_tab, open_tab, role, wait }
-import ./page_helpers { darkness, draw, has_line_at, meters_left }
+import ./page_helpers { darkness, draw, has_line_at, meters_left, point_at }
 
 with test_tabs
 
@@ -134,4 +134,44 @@ test "undoing in the middle of a push puts it all back, and frees the spool" {
   tab.click("Draw")
   draw(tab, [(5000.0, 3000.0)])
   expect meters_left(tab) < left - 0.25
+}
+
+test "the keyboard can draw, and the pen stops when the focus leaves the sheet" {
+  tab = open_tab("/")
+  tab.click("Freehand")
+  tab.focus(css("#sheet"))
+  tab.press("space")
+  for _ in 0..5 { tab.press("shift+right") }
+  wait(300ms)
+  expect darkness(tab, "#from-afar", 4000.0, 3750.0) > 20
+  tab.press("tab")
+  wait(100ms)
+  left = meters_left(tab)
+  wait(1s)
+  expect meters_left(tab) == left
+  tab.press("ctrl+z")
+  expect tab.is_disabled("Clear")
+}
+
+test "Escape calls off a push that's being aimed" {
+  tab = open_tab("/")
+  tab.click("Freehand")
+  draw(tab, [(2000.0, 3000.0)], pause: 600ms)
+  left = meters_left(tab)
+  tab.press("s")
+  point_at(tab, 2000.0, 3000.0)
+  tab.pointer_down()
+  tab.press("escape")
+  tab.pointer_up()
+  wait(500ms)
+  expect meters_left(tab) == left and tab.attribute("Push slack", "aria-pressed") == "true"
+}
+
+test "the face under the line can be hidden" {
+  tab = open_tab("/")
+  expect darkness(tab, ".guide", 2200.0, 3000.0) == darkness(tab, "#sitter", 2200.0, 3000.0)
+  tab.click("Show the face under the line")
+  expect tab.count(css(".guide")) == 0
+  tab.press("f")
+  expect tab.count(css(".guide")) == 1
 }

@@ -1,5 +1,7 @@
 // The studio's screen: the sheet, with the pictures to compare on one side and the tools on the
 // other.
+import widgets/dialog
+import widgets/shortcuts
 import ./blur
 import ./canvas { TonesCanvas }
 import ./geometry { Point }
@@ -7,25 +9,72 @@ import ./sheet { Sheet }
 import ./studio
 import ./toolbox { Corrections, Extras, Nibs, SlackHint, Spool, StepBack, Tools }
 
+type Command = undo | redo | draw | push_slack | toggle_face | call_off
+
+const commands = [
+  shortcuts.Command { id: Command.draw, label: "Draw", keys: "d" },
+  shortcuts.Command { id: Command.push_slack, label: "Push slack", keys: "s" },
+  shortcuts.Command { id: Command.call_off, label: "Stop the pen, or call off a push", keys: "escape" },
+  shortcuts.Command { id: Command.toggle_face, label: "Show or hide the face", keys: "f" },
+  shortcuts.Command { id: Command.undo, label: "Undo", keys: "mod+z" },
+  shortcuts.Command { id: Command.redo, label: "Redo", keys: "mod+shift+z" },
+]
+
+var shows_face = true
+
+fn run(command: Command) {
+  match command {
+    :undo => studio.go_back()
+    :redo => studio.go_forward()
+    :draw => studio.choose_tool(:pen)
+    :push_slack => studio.choose_tool(:slack)
+    :toggle_face => @shows_face = not @shows_face
+    :call_off => studio.finish_gesture()
+  }
+}
+
 pub view Easel() {
-  <main class="studio light">
+  var listener = shortcuts.Listener()
+  var shows_help = false
+
+  <main class="studio light" on.keydown={if @listener.press(event, commands) is some(command) { run(command) }}>
     <header>
       <h1>"A Face From " <em>"Far Away"</em></h1>
+      <button class="link" on.click={@shows_help = true}>"How it works"</button>
     </header>
     <Pictures/>
     <div class="easel">
-      <Sheet/>
+      <Sheet shows_face={@shows_face}/>
       <p class="advice" role="status">{advice()}</p>
     </div>
     <div class="tools">
       <Spool/>
       <Tools/>
       if studio.tool is :pen { <Nibs/> } else { <SlackHint/> }
+      <label><input type="checkbox" role="switch" checked={edit @shows_face}/>"Show the face under the line"</label>
       <Corrections/>
       <Extras/>
       <StepBack/>
     </div>
+    if @shows_help { <Help on.close={@shows_help = false}/> }
   </main>
+}
+
+view Help(on.close) {
+  <dialog.Dialog class="help light" aria-label="How it works" on.close={on.close()}>
+    <h2>"How it works"</h2>
+    <p>
+      <b>"It’s always one line."</b>
+      " Where the pen would cross it, the two strands trade ends and bounce apart, so you can wander anywhere. Only the bare nib is stopped."
+    </p>
+    <p>
+      <b>"The visitor only sees a blur."</b>
+      " She picks the face whose lights and darks fall most like yours. The outline of the hair counts for a lot."
+    </p>
+    <p><b>"Without a pointer,"</b> " tab to the sheet. The arrow keys move the pen, and Space starts or stops it."</p>
+    <shortcuts.Sheet commands={commands}/>
+    <footer><button on.click={on.close()}>"Close"</button></footer>
+  </dialog.Dialog>
 }
 
 fn advice() -> Text {

@@ -5,55 +5,83 @@ import ./slack
 import ./studio
 import ./vector { Vector }
 
-// Only the pointer that came down first draws, so a second finger or a palm does nothing.
-var pointer: Int? = none
-
 fn point_of(event: PointerEvent) -> Point {
   (Vector { x: event.x, y: event.y } * (F64(sheet_width) / event.width)).point()
 }
 
-fn press(event: PointerEvent) {
-  if event.button != 0 or @pointer is not none { return }
-  @pointer = event.id
-  studio.press(point_of(event))
+// The arrow keys stand in for the pointer, and Space puts it down or picks it up.
+fn steer(event: KeyEvent) {
+  middle = Point { x: sheet_width / 2, y: sheet_height / 2 }
+  hand = studio.hand else (studio.thread.tip() else middle)
+  if direction_of(event.key) is some(direction) {
+    studio.move_hand((Vector.of(hand) + direction * (if event.shift { 400.0 } else { 100.0 })).point())
+  } else if event.key != " " {
+    return
+  } else if not event.repeat {
+    if studio.is_pressing { studio.release() } else { studio.press(hand) }
+  }
+
+  event.prevent_default()
 }
 
-fn follow(event: PointerEvent) {
-  if @pointer is none or @pointer == event.id { studio.move_hand(point_of(event)) }
+table direction_of(key: Str) -> Vector? {
+  "ArrowLeft" => Vector { x: -1.0 }
+  "ArrowRight" => Vector { x: 1.0 }
+  "ArrowUp" => Vector { y: -1.0 }
+  "ArrowDown" => Vector { y: 1.0 }
+  else => none
 }
 
-fn lift(event: PointerEvent) {
-  if @pointer != event.id { return }
-  @pointer = none
-  studio.release()
-  if event.touch { studio.withdraw_hand() }
-}
+pub view Sheet(shows_face: Bool) {
+  // Only the pointer that came down first draws, so a second finger or a palm does nothing.
+  var pointer: Int? = none
 
-fn lose_pointer() {
-  @pointer = none
-  studio.interrupt()
-  studio.withdraw_hand()
-}
+  fn press(event: PointerEvent) {
+    if event.button != 0 or @pointer is not none { return }
+    @pointer = event.id
+    studio.press(point_of(event))
+  }
 
-pub view Sheet() {
+  fn follow(event: PointerEvent) {
+    if @pointer is none or @pointer == event.id { studio.move_hand(point_of(event)) }
+  }
+
+  fn lift(event: PointerEvent) {
+    if @pointer != event.id { return }
+    @pointer = none
+    studio.release()
+    if event.touch { studio.withdraw_hand() }
+  }
+
+  fn lose_hand() {
+    @pointer = none
+    studio.interrupt()
+    studio.withdraw_hand()
+  }
+
   // A button that's let go in another window is never reported.
   task let_go_on_leaving {
     loop {
       await Window.wait_for(["blur"])
-      lose_pointer()
+      lose_hand()
     }
   }
 
   <div
     id="sheet"
     class="sheet"
+    role="application"
+    aria-label="The sheet. The arrow keys move the pen, and Space starts or stops it."
+    tabindex="0"
     on.pointerdown={press(event)}
     on.pointermove={follow(event)}
     on.pointerup={lift(event)}
-    on.pointercancel={if @pointer == event.id { lose_pointer() }}
-    on.pointerleave={if @pointer is none { studio.withdraw_hand() }}
+    on.pointercancel={if @pointer == event.id { lose_hand() }}
+    on.pointerleave={if not studio.is_pressing { studio.withdraw_hand() }}
+    on.keydown={steer(event)}
+    on.blur={lose_hand()}
   >
-    <TonesCanvas class="guide" tones={studio.face}/>
+    if shows_face { <TonesCanvas class="guide" tones={studio.face}/> }
     <LineCanvas class="line" points={studio.thread.points} role="img" aria-label="Your drawing"/>
     <svg viewBox="0 0 {sheet_width} {sheet_height}" aria-hidden="true">
       if studio.tool is :pen { <PenMarks/> } else { <SlackMarks/> }

@@ -21,7 +21,7 @@ pub type Stroke {
   nib: Nib,
   // These are the places that the hand has been, and the pen has yet to reach.
   waypoints: Deque<Point>,
-  is_held: Bool = true,
+  pub readonly is_held: Bool = true,
   rng: Rng,
 }
 

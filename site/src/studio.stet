@@ -118,6 +118,12 @@ pub fn move_hand(point: Point) {
   if edit @gesture is :drawing(stroke) { stroke.lead_to(point) }
 }
 
+pub live is_pressing = match @gesture {
+  :drawing(stroke) => stroke.is_held
+  :aiming(_) => true
+  :resting | :pushing(_) => false
+}
+
 pub fn withdraw_hand() { @hand = none }
 
 // Where slack would go if the hand let go now. It's none while the hand is still near the start.
