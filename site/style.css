@@ -17,6 +17,29 @@ h1, h2, p, figure { margin: 0 }
 h1 { font-weight: 400; line-height: 1.02; letter-spacing: -0.01em }
 h1 em { color: var(--red); white-space: nowrap }
 
+.welcome, .studio {
+  box-sizing: border-box;
+  min-height: 100dvh;
+  color: var(--ink);
+  background: radial-gradient(ellipse at 45% 30%, #f3ede0, var(--plaster) 75%);
+}
+
+/* The welcome */
+
+.welcome { display: flex; gap: clamp(2rem, 5vw, 5rem); justify-content: center; align-items: center; padding: 2rem }
+.example { width: min((100dvh - 4rem) * 0.8, 46vw); aspect-ratio: 4 / 5; background: var(--paper); box-shadow: var(--lift) }
+.pitch { display: grid; gap: 1.4rem; justify-items: start; max-width: 28rem }
+.pitch h1 { font-size: clamp(2.4rem, 5.4vw, 4.4rem) }
+.lede { font: 1.35rem/1.35 var(--font-heading) }
+.pitch ol { display: grid; gap: 0.4rem; margin: 0; padding-left: 1.3rem; font-size: 1rem }
+.pitch li { margin: 0 }
+.pitch li::marker { color: var(--red) }
+.pitch button { height: 3.25rem; padding-inline: 1.5rem; font-size: 1.1rem }
+
+.receding { display: grid; grid-template-columns: 9fr 6.5fr 4.5fr 3fr; gap: 1rem; align-items: center; width: 100% }
+.receding span { background: var(--paper); box-shadow: 0 1px 3px #3a2c1444 }
+.receding img { display: block; width: 100%; filter: blur(1px) drop-shadow(0 0 0 var(--ink)) }
+
 /* The studio */
 
 .studio {
@@ -25,11 +48,7 @@ h1 em { color: var(--red); white-space: nowrap }
   grid-template: "title easel tools" auto "pictures easel tools" 1fr / 12.5rem var(--sheet-width) 17rem;
   gap: 1.25rem 2rem;
   justify-content: center;
-  box-sizing: border-box;
-  min-height: 100dvh;
   padding: 1.5rem 1rem 0;
-  color: var(--ink);
-  background: radial-gradient(ellipse at 45% 30%, #f3ede0, var(--plaster) 75%);
 }
 
 .studio > header { grid-area: title }

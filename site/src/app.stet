@@ -1,7 +1,17 @@
 import ./easel { Easel }
 import ./gallery { Gallery }
+import ./studio
 import ./visit
+import ./welcome { Welcome }
 
 view Page() {
-  if visit.verdict is some(verdict) { <Gallery verdict={verdict}/> } else { <Easel/> }
+  var has_started = studio.has_saved_work
+
+  if not @has_started {
+    <Welcome on.start={@has_started = true}/>
+  } else if visit.verdict is some(verdict) {
+    <Gallery verdict={verdict}/>
+  } else {
+    <Easel/>
+  }
 }

@@ -1,10 +1,11 @@
-import test_tabs { css, open_blank_tab, open_tab, role, wait }
-import ./page_helpers { darkness, draw, has_line_at, meters_left, point_at }
+import test_tabs { css, open_blank_tab, role, wait }
+import ./page_helpers { darkness, draw, has_line_at, meters_left, point_at, open_studio }
 
 with test_tabs
 
 test "the line appears where the hand went, and its length comes off the spool" {
-  tab = open_tab("/")
+  set_time_limit(2m)
+  tab = open_studio()
   full = meters_left(tab)
   tab.click("Bare")
   draw(tab, [(1000.0, 1000.0), (5000.0, 1000.0), (5000.0, 4000.0)])
@@ -18,7 +19,8 @@ test "the line appears where the hand went, and its length comes off the spool" 
 }
 
 test "a second press carries on from the end of the first" {
-  tab = open_tab("/")
+  set_time_limit(2m)
+  tab = open_studio()
   tab.click("Bare")
   draw(tab, [(1000.0, 1000.0), (3000.0, 1000.0)])
   expect not has_line_at(tab, 4000.0, 1000.0)
@@ -27,7 +29,8 @@ test "a second press carries on from the end of the first" {
 }
 
 test "the bare nib stops at its own line, and the others get past it" {
-  tab = open_tab("/")
+  set_time_limit(2m)
+  tab = open_studio()
   tab.click("Bare")
   draw(tab, [(200.0, 3000.0), (5800.0, 3000.0), (3000.0, 1000.0), (3000.0, 5000.0)])
   expect tab.has_text(role(:status), "Your own line is in the way.")
@@ -39,7 +42,8 @@ test "the bare nib stops at its own line, and the others get past it" {
 }
 
 test "lingering on bare background darkens it freehand, but not when guided" {
-  tab = open_tab("/")
+  set_time_limit(2m)
+  tab = open_studio()
   draw(tab, [(300.0, 300.0)], pause: 1500ms)
   expect darkness(tab, "#sitter", 300.0, 300.0) == 0
     and darkness(tab, "#from-afar", 400.0, 400.0) < 60
@@ -49,9 +53,11 @@ test "lingering on bare background darkens it freehand, but not when guided" {
 }
 
 test "a second finger is ignored, and a canceled touch ends the stroke" {
+  set_time_limit(2m)
   tab = open_blank_tab()
   tab.add_touch_screen()
   tab.visit("/")
+  tab.click("Meet your sitter")
   tab.click("Freehand")
   tab.finger_down(css("#sheet"), 100.0, 100.0)
   tab.finger_down(css("#sheet"), 400.0, 100.0, finger: 2)
@@ -67,7 +73,8 @@ test "a second finger is ignored, and a canceled touch ends the stroke" {
 }
 
 test "slack is pushed from a tangle to a plain stretch, without touching the spool" {
-  tab = open_tab("/")
+  set_time_limit(2m)
+  tab = open_studio()
   tab.click("Freehand")
   draw(tab, [(2000.0, 3000.0)], pause: 1500ms)
   draw(tab, [(5500.0, 3000.0)], pause: 0ms)
@@ -85,7 +92,8 @@ test "slack is pushed from a tangle to a plain stretch, without touching the spo
 }
 
 test "a tap winds back as much slack as the page says" {
-  tab = open_tab("/")
+  set_time_limit(2m)
+  tab = open_studio()
   tab.click("Freehand")
   draw(tab, [(2000.0, 3000.0)], pause: 1500ms)
   left = meters_left(tab)
@@ -97,14 +105,16 @@ test "a tap winds back as much slack as the page says" {
 }
 
 test "a push from bare paper says that nothing moved, and isn't a step to undo" {
-  tab = open_tab("/")
+  set_time_limit(2m)
+  tab = open_studio()
   tab.click("Push slack")
   draw(tab, [(2000.0, 3000.0), (4000.0, 3000.0)])
   expect tab.has_text(role(:status), "Nothing moved.") and tab.is_disabled("Undo")
 }
 
 test "strokes and clearing can be undone and redone, ink and all" {
-  tab = open_tab("/")
+  set_time_limit(2m)
+  tab = open_studio()
   full = meters_left(tab)
   tab.click("Bare")
   draw(tab, [(1000.0, 1000.0), (3000.0, 1000.0)])
@@ -121,7 +131,8 @@ test "strokes and clearing can be undone and redone, ink and all" {
 }
 
 test "undoing in the middle of a push puts it all back, and frees the spool" {
-  tab = open_tab("/")
+  set_time_limit(2m)
+  tab = open_studio()
   tab.click("Freehand")
   draw(tab, [(2000.0, 3000.0)], pause: 1500ms)
   left = meters_left(tab)
@@ -137,7 +148,8 @@ test "undoing in the middle of a push puts it all back, and frees the spool" {
 }
 
 test "the keyboard can draw, and the pen stops when the focus leaves the sheet" {
-  tab = open_tab("/")
+  set_time_limit(2m)
+  tab = open_studio()
   tab.click("Freehand")
   tab.focus(css("#sheet"))
   tab.press("space")
@@ -154,7 +166,8 @@ test "the keyboard can draw, and the pen stops when the focus leaves the sheet" 
 }
 
 test "Escape calls off a push that's being aimed" {
-  tab = open_tab("/")
+  set_time_limit(2m)
+  tab = open_studio()
   tab.click("Freehand")
   draw(tab, [(2000.0, 3000.0)], pause: 600ms)
   left = meters_left(tab)
@@ -168,7 +181,8 @@ test "Escape calls off a push that's being aimed" {
 }
 
 test "the face under the line can be hidden" {
-  tab = open_tab("/")
+  set_time_limit(2m)
+  tab = open_studio()
   expect darkness(tab, ".guide", 2200.0, 3000.0) == darkness(tab, "#sitter", 2200.0, 3000.0)
   tab.click("Show the face under the line")
   expect tab.count(css(".guide")) == 0

@@ -14,7 +14,11 @@ type Command = undo | redo | draw | push_slack | toggle_face | call_off
 const commands = [
   shortcuts.Command { id: Command.draw, label: "Draw", keys: "d" },
   shortcuts.Command { id: Command.push_slack, label: "Push slack", keys: "s" },
-  shortcuts.Command { id: Command.call_off, label: "Stop the pen, or call off a push", keys: "escape" },
+  shortcuts.Command {
+    id: Command.call_off,
+    label: "Stop the pen, or call off a push",
+    keys: "escape",
+  },
   shortcuts.Command { id: Command.toggle_face, label: "Show or hide the face", keys: "f" },
   shortcuts.Command { id: Command.undo, label: "Undo", keys: "mod+z" },
   shortcuts.Command { id: Command.redo, label: "Redo", keys: "mod+shift+z" },
@@ -37,7 +41,10 @@ pub view Easel() {
   var listener = shortcuts.Listener()
   var shows_help = false
 
-  <main class="studio light" on.keydown={if @listener.press(event, commands) is some(command) { run(command) }}>
+  <main
+    class="studio light"
+    on.keydown={if @listener.press(event, commands) is some(command) { run(command) }}
+  >
     <header>
       <h1>"A Face From " <em>"Far Away"</em></h1>
       <button class="link" on.click={@shows_help = true}>"How it works"</button>
@@ -51,7 +58,10 @@ pub view Easel() {
       <Spool/>
       <Tools/>
       if studio.tool is :pen { <Nibs/> } else { <SlackHint/> }
-      <label><input type="checkbox" role="switch" checked={edit @shows_face}/>"Show the face under the line"</label>
+      <label>
+        <input type="checkbox" role="switch" checked={edit @shows_face}/>
+        "Show the face under the line"
+      </label>
       <Corrections/>
       <Extras/>
       <StepBack/>
@@ -71,7 +81,10 @@ view Help(on.close) {
       <b>"The visitor only sees a blur."</b>
       " She picks the face whose lights and darks fall most like yours. The outline of the hair counts for a lot."
     </p>
-    <p><b>"Without a pointer,"</b> " tab to the sheet. The arrow keys move the pen, and Space starts or stops it."</p>
+    <p>
+      <b>"Without a pointer,"</b>
+      " tab to the sheet. The arrow keys move the pen, and Space starts or stops it."
+    </p>
     <shortcuts.Sheet commands={commands}/>
     <footer><button on.click={on.close()}>"Close"</button></footer>
   </dialog.Dialog>

@@ -1,6 +1,6 @@
-import test_tabs { BrowserTab, css, open_tab, role, wait }
+import test_tabs { BrowserTab, css, role, wait }
 import ./helpers { swept_portrait }
-import ./page_helpers { darkness, draw, meters_left, open_with }
+import ./page_helpers { darkness, draw, meters_left, open_with, open_studio }
 import ./saved { Saved }
 import ./sitting { Sitting }
 import ./svg_path
@@ -13,7 +13,8 @@ fn scribble(tab: BrowserTab) {
 }
 
 test "there's no stepping back until a meter has been drawn" {
-  tab = open_tab("/")
+  set_time_limit(2m)
+  tab = open_studio()
   tab.click("Bare")
   draw(tab, [(500.0, 500.0), (5500.0, 500.0)])
   expect tab.is_disabled("Step back")
@@ -22,7 +23,8 @@ test "there's no stepping back until a meter has been drawn" {
 }
 
 test "the visitor looks at each face, and nothing gives the sitter away until she has chosen" {
-  tab = open_tab("/")
+  set_time_limit(2m)
+  tab = open_studio()
   tab.set_frame_rate(10)
   scribble(tab)
   tab.click("Step back")
@@ -37,7 +39,8 @@ test "the visitor looks at each face, and nothing gives the sitter away until sh
 }
 
 test "the face that's marked as the sitter is the one that was on the sheet" {
-  tab = open_tab("/")
+  set_time_limit(2m)
+  tab = open_studio()
   places = [
     (3000.0, 1500.0), (1200.0, 3000.0), (1000.0, 5000.0), (3000.0, 6000.0), (4500.0, 6800.0),
   ]
@@ -60,7 +63,8 @@ test "the face that's marked as the sitter is the one that was on the sheet" {
 }
 
 test "the drawing is as it was after a visit, and the next visit starts from the beginning" {
-  tab = open_tab("/")
+  set_time_limit(2m)
+  tab = open_studio()
   scribble(tab)
   left = meters_left(tab)
   tab.click("Step back")

@@ -1,6 +1,12 @@
 import json
-import test_tabs { BrowserTab, css, open_blank_tab, wait }
+import test_tabs { BrowserTab, css, open_blank_tab, open_tab, wait }
 import ./saved { Saved }
+
+pub fn open_studio() -> BrowserTab {
+  tab = open_tab("/")
+  tab.click("Meet your sitter")
+  tab
+}
 
 pub fn open_with(drawing: Saved) -> BrowserTab {
   tab = open_blank_tab()

@@ -1,8 +1,8 @@
 import json
-import test_tabs { BrowserTab, css, open_tab, role, wait }
+import test_tabs { BrowserTab, css, role, wait }
 import ./geometry
 import ./helpers { at }
-import ./page_helpers { darkness, draw, has_line_at, meters_left, open_with }
+import ./page_helpers { darkness, draw, has_line_at, meters_left, open_with, open_studio }
 
 with test_tabs
 
@@ -16,7 +16,8 @@ fn sitter_tones(tab: BrowserTab) -> List<Int> {
 }
 
 test "a reload brings back the same sitter, line and ink" {
-  tab = open_tab("/")
+  set_time_limit(2m)
+  tab = open_studio()
   draw_a_line(tab)
   (left, tones) = (meters_left(tab), sitter_tones(tab))
   tab.reload()
@@ -26,13 +27,15 @@ test "a reload brings back the same sitter, line and ink" {
 }
 
 test "a saved line that crosses itself, or can't be read, gives a blank sheet" {
+  set_time_limit(2m)
   line = each("m0,0 4000,4000 0,-4000 -4000,4000", "nonsense")
   tab = open_with(Saved { seed: 1, company: :cousins, line })
   expect tab.is_disabled("Clear") and not has_line_at(tab, 1000.0, 1000.0)
 }
 
 test "a second tab follows the first, and can't undo over its work" {
-  tab = open_tab("/")
+  set_time_limit(2m)
+  tab = open_studio()
   draw_a_line(tab)
   tab.store(:local, "drawing", json.encode(Saved {
     seed: 1,
@@ -45,7 +48,8 @@ test "a second tab follows the first, and can't undo over its work" {
 }
 
 test "a new sitter replaces the drawing only once a lineup is chosen" {
-  tab = open_tab("/")
+  set_time_limit(2m)
+  tab = open_studio()
   draw_a_line(tab)
   tones = sitter_tones(tab)
   tab.click("New sitter")
@@ -61,6 +65,7 @@ test "a new sitter replaces the drawing only once a lineup is chosen" {
 }
 
 test "the download is the drawing, as a single path" {
+  set_time_limit(2m)
   tab = open_with(Saved { seed: 1, company: :cousins, line: "m100,200 3000,4000" })
   tab.click("Download")
   wait(1s)
@@ -71,6 +76,7 @@ test "the download is the drawing, as a single path" {
 }
 
 test "the pen stops when the spool is empty, and slack can refill it" {
+  set_time_limit(2m)
   allowance = Sitting(1, :doubles).allowance(:doubles)
 
   // This goes to and fro until less than a meter is left.

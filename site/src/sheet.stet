@@ -14,7 +14,9 @@ fn steer(event: KeyEvent) {
   middle = Point { x: sheet_width / 2, y: sheet_height / 2 }
   hand = studio.hand else (studio.thread.tip() else middle)
   if direction_of(event.key) is some(direction) {
-    studio.move_hand((Vector.of(hand) + direction * (if event.shift { 400.0 } else { 100.0 })).point())
+    studio.move_hand(
+      (Vector.of(hand) + direction * (if event.shift { 400.0 } else { 100.0 })).point()
+    )
   } else if event.key != " " {
     return
   } else if not event.repeat {
@@ -25,11 +27,11 @@ fn steer(event: KeyEvent) {
 }
 
 table direction_of(key: Str) -> Vector? {
-  "ArrowLeft" => Vector { x: -1.0 }
+  "ArrowLeft"  => Vector { x: -1.0 }
   "ArrowRight" => Vector { x: 1.0 }
-  "ArrowUp" => Vector { y: -1.0 }
-  "ArrowDown" => Vector { y: 1.0 }
-  else => none
+  "ArrowUp"    => Vector { y: -1.0 }
+  "ArrowDown"  => Vector { y: 1.0 }
+  else         => none
 }
 
 pub view Sheet(shows_face: Bool) {

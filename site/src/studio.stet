@@ -25,6 +25,7 @@ const most_seeds = 1_000_000_000
 
 var first_sitter = Saved { seed: Random.below(most_seeds), company: :neighbors }
 live saved = storage.slot("drawing", @first_sitter, on.outside_change: follow_another_tab())
+pub live has_saved_work = @saved.found is not none
 
 pub var company = @saved.value.company
 var seed = @saved.value.seed
