@@ -238,6 +238,10 @@ h1 em { color: var(--red); white-space: nowrap }
 .exits { z-index: 2; display: flex; flex-wrap: wrap; gap: 0.6rem; justify-content: center; align-self: end; padding: 1.25rem 1rem }
 .exits button { height: 2.75rem; padding-inline: 1.1rem; font-size: 1rem }
 
+.close-up { width: min((100dvh - 9rem) * 0.8 + 3rem, 96vw); max-width: none; background: var(--paper); color: var(--ink) }
+.close-up .frame { box-shadow: none }
+.close-up footer { justify-content: space-between; align-items: center; margin-top: 0.5rem; font-variant-numeric: tabular-nums }
+
 @keyframes step-back { from { scale: 2.7 } }
 @keyframes blur-away { from { filter: blur(0) } }
 @keyframes appear { from { opacity: 0 } }

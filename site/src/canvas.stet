@@ -6,7 +6,7 @@ import ./tiles { Tiles }
 import ./line
 import ./tones { Tones }
 
-pub view LineCanvas(points: [Point], ...canvas) {
+pub view LineCanvas(points: [Point], color: Str = "#17141c", ...canvas) {
   var surface: HTMLCanvasElement? = none
   var painted = Tiles.of([])
 
@@ -15,7 +15,7 @@ pub view LineCanvas(points: [Point], ...canvas) {
 
     canvas = @surface else return
     latest = Tiles.of(points)
-    if latest.changed_from(@painted) is some(area) { paint_line(canvas, points, area) }
+    if latest.changed_from(@painted) is some(area) { paint_line(canvas, points, color, area) }
     @painted = latest
   }
 
@@ -35,7 +35,7 @@ pub view TonesCanvas(tones: Tones, ...canvas) {
 }
 
 // Repaints one area. The pieces are drawn straight, just as the thread's rules see them.
-fn paint_line(canvas: HTMLCanvasElement, points: [Point], area: Area) {
+fn paint_line(canvas: HTMLCanvasElement, points: [Point], color: Str, area: Area) {
   pen = canvas.get_context("2d") else return
   scale = F64(canvas.width) / F64(sheet_width)
   pen.save()
@@ -44,7 +44,7 @@ fn paint_line(canvas: HTMLCanvasElement, points: [Point], area: Area) {
   pen.rect(area.left, area.top, area.right - area.left, area.bottom - area.top)
   pen.clip()
   pen.clear_rect(area.left, area.top, area.right - area.left, area.bottom - area.top)
-  pen.stroke_style = "#17141c"
+  pen.stroke_style = color
   stroke_pieces(pen, points, line.pieces_in(points, area.grown(tiles.ink_reach)))
   pen.restore()
 }

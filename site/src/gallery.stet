@@ -2,6 +2,7 @@
 import icons { Icon }
 import ./blur
 import ./canvas { LineCanvas, TonesCanvas }
+import ./close_up { CloseUp }
 import ./face { Face }
 import ./figure { Figure }
 import ./portrait
@@ -99,6 +100,7 @@ view Candidate(face: Face, place: Int, verdict: Verdict, is_noticed: Bool) {
 
 view Exits(is_recognized: Bool) {
   var is_asking = false
+  var is_close = false
   live suggested = if is_recognized { studio.company.harder() } else { studio.company }
 
   <div class="exits">
@@ -106,6 +108,7 @@ view Exits(is_recognized: Bool) {
       <button class.primary={not is_recognized} autofocus on.click={visit.leave()}>
         <Icon name={icons.arrow_left}/>"Keep drawing"
       </button>
+      <button on.click={@is_close = true}><Icon name={icons.zoom_in}/>"Follow the thread"</button>
       <button on.click={studio.download()}><Icon name={icons.download}/>"Download"</button>
       <button class.primary={is_recognized} on.click={@is_asking = true}>
         "Next sitter"<Icon name={icons.arrow_right}/>
@@ -116,6 +119,9 @@ view Exits(is_recognized: Bool) {
       </button>
     }
   </div>
+  if @is_close {
+    <CloseUp thread={studio.thread} on.close={@is_close = false}/>
+  }
   if @is_asking {
     <SitterDialog suggested={@suggested} on.close={@is_asking = false}/>
   }

@@ -1,5 +1,5 @@
 import test_tabs { BrowserTab, css, role, wait }
-import ./helpers { swept_portrait }
+import ./helpers { level_line, swept_portrait }
 import ./page_helpers { darkness, draw, meters_left, open_with, open_studio }
 import ./saved { Saved }
 import ./sitting { Sitting }
@@ -110,4 +110,19 @@ test "a portrait of someone else in the lineup is taken for them" {
   expect tab.has_text(role(:status), "Your sitter is number 1.")
   tab.click("Next sitter")
   expect tab.is_focused("Cousins")
+}
+
+test "the red trace runs from the start of the line to its end" {
+  set_time_limit(2m)
+  line = svg_path.of(level_line(0, 6000, 1000) + level_line(0, 6000, 2000).reversed())
+  tab = open_with(Saved { seed: 1, company: :cousins, line })
+  tab.click("Step back")
+  tab.click("Skip to her choice")
+  tab.click("Follow the thread")
+  wait(900ms)
+  expect darkness(tab, ".trace", 1000.0, 1000.0) == 255
+    and darkness(tab, ".trace", 1000.0, 2000.0) == 0
+  wait(1500ms)
+  expect darkness(tab, ".trace", 1000.0, 2000.0) == 255
+  expect tab.is_visible("1.30 m of 1.30 m, without a break")
 }
