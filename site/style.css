@@ -30,6 +30,7 @@ h1 em { color: var(--red); white-space: nowrap }
 .example { width: min((100dvh - 4rem) * 0.8, 46vw); aspect-ratio: 4 / 5; background: var(--paper); box-shadow: var(--lift) }
 .pitch { display: grid; gap: 1.4rem; justify-items: start; max-width: 28rem }
 .pitch h1 { font-size: clamp(2.4rem, 5.4vw, 4.4rem) }
+.pitch h1 em { display: block }
 .lede { font: 1.35rem/1.35 var(--font-heading) }
 .pitch ol { display: grid; gap: 0.4rem; margin: 0; padding-left: 1.3rem; font-size: 1rem }
 .pitch li { margin: 0 }
@@ -90,7 +91,7 @@ h1 em { color: var(--red); white-space: nowrap }
   color: var(--faded);
 }
 
-.pictures figcaption { padding-top: 0.45rem }
+.pictures figcaption { padding-top: 0.45rem; white-space: nowrap }
 
 .tools { grid-area: tools; display: flex; flex-direction: column; gap: 1.4rem; padding-bottom: 3.4rem }
 .choice { display: grid; gap: 0.5rem; align-content: start; min-height: 6.6rem }
@@ -100,7 +101,8 @@ h1 em { color: var(--red); white-space: nowrap }
 
 .spool p { color: var(--faded) }
 .spool strong { font: 2.1rem var(--font-heading); font-variant-numeric: lining-nums tabular-nums; color: var(--ink) }
-.spool progress { width: 100% }
+.spool progress { width: 100%; background: #3a2c1426 }
+.spool progress::-webkit-progress-bar { background: none }
 
 .tool-pair { display: grid; grid-template-columns: 1fr 1fr; gap: 0.6rem }
 .tool-pair button { flex-direction: column; gap: 0.4rem; height: auto; padding: 0.9rem 0.5rem; background: #fcf9f166; font-size: 0.95rem }
@@ -111,7 +113,7 @@ h1 em { color: var(--red); white-space: nowrap }
 .corrections button { flex: 1 }
 
 .sitters, .help { background: var(--paper); color: var(--ink) }
-.help p { margin-block: 0.8rem }
+.help p { margin-block: 0.8rem; color: inherit }
 .sitters h2, .help h2 { font-size: 1.7rem; font-weight: 400 }
 .companies { display: grid; gap: 0.5rem; margin-block: 1rem }
 .companies button { justify-content: space-between; flex-wrap: wrap; height: auto; padding: 0.8rem 1rem; font-weight: 400; white-space: normal }
@@ -230,7 +232,8 @@ h1 em { color: var(--red); white-space: nowrap }
 .visitor .seam { stroke: #a37e42; stroke-width: 2 }
 .visitor .sleeve { fill: none; stroke: #b88f4c; stroke-width: 15; stroke-linecap: round; stroke-linejoin: round }
 .visitor .skin { fill: #d9a583 }
-.visitor .locks { fill: #6b3f26 }
+.visitor .locks { fill: #d8d4cf }
+.visitor .wisps { fill: none; stroke: #9f9a96; stroke-width: 1.5; stroke-linecap: round }
 .visitor .beret, .visitor .scarf { fill: var(--red) }
 .visitor .head { transform-origin: 60px 62px; animation: ponder 1.5s ease-in-out infinite alternate }
 .decided .visitor .head { animation: none }
@@ -247,6 +250,57 @@ h1 em { color: var(--red); white-space: nowrap }
 @keyframes appear { from { opacity: 0 } }
 @keyframes wander-in { 0%, 40% { left: -25% } }
 @keyframes ponder { from { rotate: -7deg } to { rotate: 7deg } }
+
+/* Narrow screens */
+
+@media (width < 60rem) {
+  .studio {
+    grid-template: "title" "easel" "tools" "pictures" 1fr / minmax(0, 38rem);
+    gap: 0.6rem;
+    padding: 0.8rem 0.9rem 1.5rem;
+  }
+
+  .studio > header { display: flex; justify-content: space-between; align-items: baseline }
+  .studio h1 { font-size: 1.45rem }
+  .sheet { max-width: max(60dvh, 18rem); margin: auto }
+  .advice { min-height: 3.2rem; font-size: 0.95rem }
+  .tools { gap: 0.9rem; padding-bottom: 0.8rem }
+  .tool-pair { order: -1 }
+  .tool-pair button { flex-direction: row; padding: 0.55rem }
+  .spool strong { font-size: 1.4rem }
+  .hint { min-height: 0 }
+  .corrections { margin-bottom: -0.3rem }
+  .step-back { margin-top: 0.4rem }
+  .pictures { grid-template-columns: 1fr 1fr }
+  .pictures figure { max-width: none }
+  .candidate figcaption { flex-direction: column; gap: 0; align-items: center; margin-top: 0.4rem; font-size: 0.75rem }
+  .visitor { top: calc(var(--unit) * 23) }
+}
+
+@media (width < 44rem) {
+  .welcome { flex-direction: column; padding: 1.25rem }
+  .example { width: min(100%, 32dvh) }
+  .pitch { gap: 1rem }
+  .pitch h1 em { display: block }
+.lede { font-size: 1.15rem }
+
+  /* The lineup hangs in two rows under the drawing, and the visitor stays beside that. */
+  .gallery { --wall-width: min(88vw, 24rem); grid-template-rows: minmax(7.5rem, auto) auto 1fr }
+  .speech p { font-size: 0.9rem }
+  .room { transform-origin: 50% 18% }
+  .room::after { top: calc(100% + 0.5rem) }
+  .wall { grid-template-columns: repeat(3, 1fr); gap: 0.4rem 0.9rem }
+  .drawing { grid-area: 1 / 1 / auto / -1; width: 46%; margin: auto }
+  .drawing .frame { outline-width: 6px }
+  .drawing .line { filter: blur(1.2px) }
+  .drawing figcaption { margin-top: 0.7rem; padding: 0.2rem 0.4rem }
+  .candidate figcaption { flex-direction: row; gap: 0.4rem; align-items: baseline }
+  .rosette { top: -0.8rem }
+  .visitor { top: calc(var(--unit) * 21); left: 11% !important; width: calc(var(--unit) * 19); animation: none }
+  .exits { display: grid; grid-template-columns: 1fr 1fr; padding-top: 1.75rem }
+  .exits button { padding-inline: 0.5rem; font-size: 0.9rem }
+  .exits button:only-child { grid-column: 1 / -1 }
+}
 
 @media (prefers-reduced-motion: reduce) {
   .gallery *, .sheet * { animation: none !important; transition: none !important }

@@ -189,3 +189,18 @@ test "the face under the line can be hidden" {
   tab.press("f")
   expect tab.count(css(".guide")) == 1
 }
+
+test "each screen fits a phone" {
+  set_time_limit(2m)
+  tab = open_blank_tab()
+  tab.resize(360, 740)
+  tab.visit("/")
+  expect not tab.overflows_horizontally(css("html"))
+  tab.click("Meet your sitter")
+  expect not tab.overflows_horizontally(css("html"))
+    and tab.bounding_box(css("#sheet")).width > 320.0
+  draw(tab, [(500.0, 500.0), (5500.0, 500.0), (5500.0, 7000.0)])
+  tab.click("Step back")
+  tab.click("Skip to her choice")
+  expect not tab.overflows_horizontally(css("html"))
+}

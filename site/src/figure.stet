@@ -9,7 +9,8 @@ pub view Figure() {
     <path class="sleeve" d="M27 88l-12 50l34 30M93 88l12 50l-34 30"/>
     <ellipse class="skin" cx="60" cy="172" rx="11" ry="8"/>
     <g class="head">
-      <path class="locks" d="M40 30q20-16 40 0q6 18 3 32q-23 8-46 0q-3-14 3-32z"/>
+      <path class="locks" d="M41 30q19-16 38 0q4 16 10 31q-29 9-58 0q6-15 10-31z"/>
+      <path class="wisps" d="M47 39l-7 22M55 40l-3 23M64 39l3 24M72 37l7 24"/>
       <path class="beret" d="M35 31q-5-17 23-22l1-6h3v6q27 1 24 15q-22 10-51 7z"/>
     </g>
     <path class="scarf" d="M43 60q17 7 34 0l4 12l-5 3l6 42l-12 2l-5-41q-14 2-26-6z"/>
