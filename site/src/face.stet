@@ -26,6 +26,8 @@ pub type Feature =
 pub type Hair = cropped | swept | bob | long | curls | bun | receding
 pub type Whiskers = shaved | mustache | beard
 
+pub fn Hair.is_short(self) -> Bool { self is :cropped | :swept | :receding }
+
 // How a face sits for its picture. Each of these runs from -1 to 1.
 pub data Pose { turn: F64, tilt: F64, light: F64 }
 
@@ -43,11 +45,10 @@ pub fn Face.random(edit rng: Rng) -> Face {
   var amounts = List<F64>()
   for _ in Feature.all { amounts.push(any_amount(edit rng)) }
   hair = Hair.all[rng.below(Hair.all.size)]
-  may_have_whiskers = hair is :cropped | :swept | :receding
   Face {
     amounts,
     hair,
-    whiskers: if may_have_whiskers { Whiskers.all[rng.below(Whiskers.all.size)] } else { :shaved },
+    whiskers: if hair.is_short() { Whiskers.all[rng.below(Whiskers.all.size)] } else { :shaved },
     has_glasses: rng.chance(0.25),
     pose: Pose {
       turn: any_amount(edit rng),
@@ -58,12 +59,12 @@ pub fn Face.random(edit rng: Rng) -> Face {
 }
 
 // A face that's `difference` of the way from this one to a stranger's, and sits in the same pose.
-// Only a distant one may have other hair, or differ in wearing glasses.
+// Only a distant one may differ in wearing glasses or in its hairstyle, and short hair stays short.
 pub fn Face.relative(self, edit rng: Rng, difference: F64) -> Face {
   stranger = Face.random(edit rng)
   var relative = copy self
   for i, amount in stranger.amounts { relative.amounts[i] += (amount - @amounts[i]) * difference }
-  if rng.chance((difference - 0.55) * 1.7) {
+  if rng.chance((difference - 0.55) * 3.0) and stranger.hair.is_short() == @hair.is_short() {
     relative.hair = stranger.hair
     relative.whiskers = stranger.whiskers
   }

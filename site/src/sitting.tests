@@ -24,6 +24,11 @@ test "no two faces in a lineup are the same, and all are posed alike" (
   )
 }
 
+test "nobody in a lineup stands out by the length of their hair" (seed: Int, company: Company) {
+  lineup = Sitting(seed, company).lineup
+  expect lineup.all(face => face.hair.is_short() == lineup[0].hair.is_short())
+}
+
 test "closer company comes with less ink, in whole meters" {
   sitting = Sitting(3, :neighbors)
   expect sitting.allowance(:doubles) < sitting.allowance(:neighbors)
