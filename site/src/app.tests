@@ -14,8 +14,8 @@ test "the line appears where the hand went, and its length comes off the spool" 
   expect darkness(tab, "#from-afar", 3000.0, 1000.0) > 20
     and darkness(tab, "#from-afar", 3000.0, 2000.0) == 0
 
-  // The two sides come to 70 cm, and the hook at the start to about 3.
-  expect 0.71 < full - meters_left(tab) < 0.75
+  // The two sides come to 70 cm, less what the pen cuts off at the corner and the end.
+  expect 0.685 < full - meters_left(tab) < 0.715
 }
 
 test "a second press carries on from the end of the first" {
@@ -143,7 +143,7 @@ test "undoing in the middle of a push puts it all back, and frees the spool" {
   wait(1s)
   expect meters_left(tab) == left
   tab.click("Draw")
-  draw(tab, [(5000.0, 3000.0)])
+  draw(tab, [(5800.0, 3000.0)])
   expect meters_left(tab) < left - 0.25
 }
 

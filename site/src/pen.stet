@@ -7,10 +7,13 @@ import ./vector { Vector }
 // The pen draws in pieces of about this length.
 pub const stride = 40.0
 
+// A pen that stops does so this far from its line, so that the inks don't run together.
+const clearance = 28
+
 // If the way ahead is shut, the pen tries turning by each of these angles.
 const swerves = [0.0, 0.5, -0.5, 1.0, -1.0]
 
-pub type Progress = moved | arrived | blocked | dry
+pub type Progress = moved | slipped | arrived | blocked | dry
 
 // What the pen does when its own line is in the way.
 pub type Manner = slip_through | stop
@@ -23,11 +26,20 @@ pub fn step(edit thread: Thread, goal: Point, manner: Manner) -> Progress {
   for swerve in swerves {
     next = (Vector.of(tip) + way.limited_to(stride).turned(swerve)).point()
     if ink_between(tip, next) > thread.spare() { return :dry }
+    if manner is :stop and is_against_the_line(thread.points, next) { continue }
     if thread.extend(next) { return :moved }
-    if manner is :slip_through and slip_to(edit thread, next) { return :moved }
+    if manner is :slip_through and slip_to(edit thread, next) { return :slipped }
   }
 
   :blocked
+}
+
+// The last few pieces don't count, or a hairpin turn could send the pen back on the wrong side.
+fn is_against_the_line(points: [Point], next: Point) -> Bool {
+  line.pieces_in(points, Area.around(next, clearance)).any(i => {
+    i < points.size - 5
+      and squared_distance(next, nearest_on_piece(points, i, next)) < clearance * clearance
+  })
 }
 
 // Gets to a point on the far side of the line, by rejoining each piece that's in the way.

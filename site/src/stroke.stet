@@ -1,7 +1,7 @@
 // One press of the pen, from when the hand comes down until the line has caught up with it.
 import random { Rng }
 import ./curl { Aim, Brush, Radius }
-import ./geometry { Point }
+import ./geometry { Point, squared_distance }
 import ./pen { Manner, Progress }
 import ./thread { Thread }
 import ./tones { Tones }
@@ -28,8 +28,8 @@ pub type Stroke {
 pub fn Stroke.new(thread: Thread, nib: Nib, start: Point) -> Stroke {
   var stroke = Stroke { nib, waypoints: Deque<Point>(), rng: random.new(thread.ink) }
 
-  // A dot can't curl, so a new line begins with a small hook.
-  if thread.points.is_empty() {
+  // A dot can't curl, so a nib that curls begins its line with a small hook.
+  if thread.points.is_empty() and nib is not :bare {
     for i in 0..5 {
       stroke.lead_to((Vector.of(start) + Vector.at_angle(F64(i) * 0.9) * 70.0).point())
     }
@@ -51,10 +51,12 @@ pub fn Stroke.is_over(self) -> Bool { not @is_held and @waypoints.is_empty() }
 // same curling in a tick however far it runs, so the slower the hand, the darker the line.
 pub fn Stroke.tick(edit self, edit thread: Thread, face: Tones) -> Progress {
   var progress = Progress.arrived, strides = 0, rounds = 0
+  var junctions = List<Point>()
   while strides < strides_per_tick {
     goal = @waypoints.first() else break
     progress = pen.step(edit thread, goal, @nib.manner)
-    if progress is not :moved {
+    if progress is :slipped { note_junction(edit junctions, thread) }
+    if progress is :arrived | :blocked | :dry {
       _ = @waypoints.pop_front()
       continue
     }
@@ -68,7 +70,22 @@ pub fn Stroke.tick(edit self, edit thread: Thread, face: Tones) -> Progress {
   }
 
   for _ in rounds..@nib.rounds { @curl_at_tip(edit thread, face) }
+  for center in junctions { @ease_apart(edit thread, center, face) }
   progress
+}
+
+// Junctions that are close together can be eased apart as one.
+fn note_junction(edit junctions: List<Point>, thread: Thread) {
+  tip = thread.tip() else return
+  if junctions.all(other => squared_distance(other, tip) > 100 * 100) { junctions.push(tip) }
+}
+
+// Where the pen has slipped through, two corners are left almost touching, and look like a
+// crossing.
+fn Stroke.ease_apart(edit self, edit thread: Thread, center: Point, face: Tones) {
+  for _ in 0..3 {
+    curl.work(edit thread, Brush { center, radius: 160, aim: :smooth }, face, edit @rng)
+  }
 }
 
 fn Stroke.curl_at_tip(edit self, edit thread: Thread, face: Tones) {

@@ -197,7 +197,7 @@ fn report(progress: Progress) {
   match progress {
     :blocked => @notice = :blocked
     :dry => @notice = :dry
-    :moved => @notice = :quiet
+    :moved | :slipped => @notice = :quiet
     :arrived => {}
   }
 }
