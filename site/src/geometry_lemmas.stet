@@ -2,7 +2,7 @@
 part of geometry
 
 // Whether the point that's s/n of the way from a to b is also t/n of the way from c to d.
-spec fn coincide(a: Point, b: Point, c: Point, d: Point, s: Int, t: Int, n: Int) -> Bool {
+pub spec fn coincide(a: Point, b: Point, c: Point, d: Point, s: Int, t: Int, n: Int) -> Bool {
   (n - s) * a.x + s * b.x == (n - t) * c.x + t * d.x
     and (n - s) * a.y + s * b.y == (n - t) * c.y + t * d.y
 }

@@ -198,3 +198,22 @@ fn Thread.shift(edit self, index: Int, to: Point, area: Area, nearby: [Int]) {
   proof line.length_around(@points, index - 1, index + 1)
   @ink += cost
 }
+
+// The rule as someone looking at the drawing would put it. Go s/n of the way along any piece, and
+// t/n of the way along any later one, and you're in two different places, unless it's their joint.
+pub proof fn never_meets_itself(thread: Thread, i: Int, j: Int, s: Int, t: Int, n: Int) {
+  require 0 <= i < j < thread.points.size - 1
+  require n > 0 and 0 <= s <= n and 0 <= t <= n
+  require j > i + 1 or s < n
+
+  spec (a, b, c, d) =
+    (thread.points[i], thread.points[i + 1], thread.points[j], thread.points[j + 1])
+  claim not geometry.coincide(a, b, c, d, s, t, n)
+
+  prove line.are_untangled(thread.points, i, i) and line.are_untangled(thread.points, i, j)
+  if j > i + 1 {
+    geometry.apart_pieces_share_no_point(a, b, c, d, s, t, n)
+  } else {
+    geometry.joined_pieces_share_only_their_joint(a, b, d, n - s, t, n)
+  }
+}
