@@ -26,8 +26,21 @@ h1 em { color: var(--red); white-space: nowrap }
 
 /* The welcome */
 
-.welcome { display: flex; gap: clamp(2rem, 5vw, 5rem); justify-content: center; align-items: center; padding: 2rem }
-.example { width: min((100dvh - 4rem) * 0.8, 46vw); aspect-ratio: 4 / 5; background: var(--paper); box-shadow: var(--lift) }
+.welcome {
+  display: flex;
+  gap: clamp(2rem, 5vw, 5rem);
+  justify-content: center;
+  align-items: center;
+  padding: 2rem;
+}
+
+.example {
+  width: min((100dvh - 4rem) * 0.8, 46vw);
+  aspect-ratio: 4 / 5;
+  background: var(--paper);
+  box-shadow: var(--lift);
+}
+
 .pitch { display: grid; gap: 1.4rem; justify-items: start; max-width: 28rem }
 .pitch h1 { font-size: clamp(2.4rem, 5.4vw, 4.4rem) }
 .pitch h1 em { display: block }
@@ -37,7 +50,14 @@ h1 em { color: var(--red); white-space: nowrap }
 .pitch li::marker { color: var(--red) }
 .pitch button { height: 3.25rem; padding-inline: 1.5rem; font-size: 1.1rem }
 
-.receding { display: grid; grid-template-columns: 9fr 6.5fr 4.5fr 3fr; gap: 1rem; align-items: center; width: 100% }
+.receding {
+  display: grid;
+  grid-template-columns: 9fr 6.5fr 4.5fr 3fr;
+  gap: 1rem;
+  align-items: center;
+  width: 100%;
+}
+
 .receding span { background: var(--paper); box-shadow: 0 1px 3px #3a2c1444 }
 .receding img { display: block; width: 100%; filter: blur(1px) drop-shadow(0 0 0 var(--ink)) }
 
@@ -74,15 +94,35 @@ h1 em { color: var(--red); white-space: nowrap }
 .sheet .lead { stroke: var(--red); stroke-width: 20; stroke-dasharray: 1 60; stroke-linecap: round }
 .sheet .source { stroke-width: 22; stroke-dasharray: 60 45; opacity: 1 }
 .sheet .goal { fill: #c23a2c22; stroke-width: 26; opacity: 1 }
-.sheet .flow-line { stroke: var(--red); stroke-width: 60; stroke-dasharray: 0 150; stroke-linecap: round; animation: flow 0.35s linear infinite }
+
+.sheet .flow-line {
+  stroke: var(--red);
+  stroke-width: 60;
+  stroke-dasharray: 0 150;
+  stroke-linecap: round;
+  animation: flow 0.35s linear infinite;
+}
+
 @keyframes flow { to { stroke-dashoffset: -150 } }
 .sheet .tip { fill: var(--red); stroke: var(--paper); stroke-width: 20 }
 
-.advice { padding-top: 0.8rem; min-height: 2.5rem; text-align: center; font: italic 1.05rem/1.2 var(--font-heading) }
+.advice {
+  padding-top: 0.8rem;
+  min-height: 2.5rem;
+  text-align: center;
+  font: italic 1.05rem/1.2 var(--font-heading);
+}
 
 .pictures { grid-area: pictures; display: grid; gap: 1rem; align-content: start }
 .pictures figure { max-width: calc((100dvh - 15.5rem) * 0.4) }
-.pictures canvas { display: block; width: 100%; aspect-ratio: 4 / 5; background: var(--paper); box-shadow: 0 1px 3px #3a2c1444 }
+
+.pictures canvas {
+  display: block;
+  width: 100%;
+  aspect-ratio: 4 / 5;
+  background: var(--paper);
+  box-shadow: 0 1px 3px #3a2c1444;
+}
 
 .pictures figcaption, .choice h2 {
   font: 600 0.72rem var(--font-sans);
@@ -93,30 +133,72 @@ h1 em { color: var(--red); white-space: nowrap }
 
 .pictures figcaption { padding-top: 0.45rem; white-space: nowrap }
 
-.tools { grid-area: tools; display: flex; flex-direction: column; gap: 1.4rem; padding-bottom: 3.4rem }
+.tools {
+  grid-area: tools;
+  display: flex;
+  flex-direction: column;
+  gap: 1.4rem;
+  padding-bottom: 3.4rem;
+}
+
 .choice { display: grid; gap: 0.5rem; align-content: start; min-height: 6.6rem }
 .choice .segmented { display: flex; width: 100% }
 .choice .segmented button { flex: 1 1 auto }
 .hint { min-height: 2.9em; font-size: 0.875rem; line-height: 1.45; color: var(--faded) }
 
 .spool p { color: var(--faded) }
-.spool strong { font: 2.1rem var(--font-heading); font-variant-numeric: lining-nums tabular-nums; color: var(--ink) }
+
+.spool strong {
+  font: 2.1rem var(--font-heading);
+  font-variant-numeric: lining-nums tabular-nums;
+  color: var(--ink);
+}
+
 .spool progress { width: 100%; background: #3a2c1426 }
 .spool progress::-webkit-progress-bar { background: none }
 
 .tool-pair { display: grid; grid-template-columns: 1fr 1fr; gap: 0.6rem }
-.tool-pair button { flex-direction: column; gap: 0.4rem; height: auto; padding: 0.9rem 0.5rem; background: #fcf9f166; font-size: 0.95rem }
-.tool-pair svg { width: 1.6rem; height: 1.6rem }
-.tool-pair [aria-pressed="true"] { background: var(--ink); border-color: var(--ink); color: var(--paper) }
 
-.corrections { display: flex; padding-top: 0.6rem; margin-bottom: -0.8rem; border-top: 1px solid #3a2c1422 }
+.tool-pair button {
+  flex-direction: column;
+  gap: 0.4rem;
+  height: auto;
+  padding: 0.9rem 0.5rem;
+  background: #fcf9f166;
+  font-size: 0.95rem;
+}
+
+.tool-pair svg { width: 1.6rem; height: 1.6rem }
+
+.tool-pair [aria-pressed="true"] {
+  background: var(--ink);
+  border-color: var(--ink);
+  color: var(--paper);
+}
+
+.corrections {
+  display: flex;
+  padding-top: 0.6rem;
+  margin-bottom: -0.8rem;
+  border-top: 1px solid #3a2c1422;
+}
+
 .corrections button { flex: 1 }
 
 .sitters, .help { background: var(--paper); color: var(--ink) }
 .help p { margin-block: 0.8rem; color: inherit }
 .sitters h2, .help h2 { font-size: 1.7rem; font-weight: 400 }
 .companies { display: grid; gap: 0.5rem; margin-block: 1rem }
-.companies button { justify-content: space-between; flex-wrap: wrap; height: auto; padding: 0.8rem 1rem; font-weight: 400; white-space: normal }
+
+.companies button {
+  justify-content: space-between;
+  flex-wrap: wrap;
+  height: auto;
+  padding: 0.8rem 1rem;
+  font-weight: 400;
+  white-space: normal;
+}
+
 .companies b { font: 1.2rem var(--font-heading) }
 
 .step-back { display: grid; gap: 0.5rem; margin-top: auto }
@@ -126,27 +208,44 @@ h1 em { color: var(--red); white-space: nowrap }
 
 .gallery {
   --gold: #d9b56a;
-  --wall-width: min(96vw, 170dvh);
+  --wall-width: min(96vw, 160dvh);
   --unit: calc(var(--wall-width) / 100);
   display: grid;
-  grid-template: minmax(8rem, 1fr) auto minmax(calc(var(--unit) * 17), 1.4fr) / 100%;
-  min-height: 100dvh;
+  grid-template: minmax(8rem, 1fr) auto minmax(calc(var(--unit) * 17), 1.1fr) / 100%;
+  height: 100dvh;
+  min-height: 30rem;
   overflow: clip;
   color: #f3ecdc;
   background: #1d332c;
 }
 
-.speech { z-index: 2; align-self: center; padding: 1rem; text-align: center; animation: appear 0.8s 1.8s both }
+.speech {
+  z-index: 2;
+  align-self: center;
+  padding: 1rem;
+  text-align: center;
+  animation: appear 0.8s 1.8s both;
+}
+
 .decided .speech { animation: none }
 .speech h1 { font-size: clamp(1.6rem, 3.4vw, 2.8rem); font-style: italic }
 .speech p { margin-top: 0.6rem; font-size: 1.05rem; color: #d5d9c9 }
 .speech strong { color: var(--gold) }
 
-.room { position: relative; transform-origin: 50% 40%; animation: step-back 3s cubic-bezier(0.5, 0, 0.2, 1) }
+.room {
+  position: relative;
+  transform-origin: 50% 40%;
+  animation: step-back 3s cubic-bezier(0.5, 0, 0.2, 1);
+}
 
 /* These are the pool of light on the wall, and the floor. */
 .room::before, .room::after { content: ""; position: absolute; inset-inline: 0 }
-.room::before { top: -50%; bottom: -30%; background: radial-gradient(ellipse 46% 50% at 50% 50%, #55796655, transparent) }
+
+.room::before {
+  top: -50%;
+  bottom: -30%;
+  background: radial-gradient(ellipse 46% 50% at 50% 50%, #55796655, transparent);
+}
 
 .room::after {
   top: calc(100% + var(--unit) * 5);
@@ -169,7 +268,13 @@ h1 em { color: var(--red); white-space: nowrap }
   margin: auto;
 }
 
-.frame { position: relative; aspect-ratio: 4 / 5; background: var(--paper); box-shadow: 0 8px 18px #0008 }
+.frame {
+  position: relative;
+  aspect-ratio: 4 / 5;
+  background: var(--paper);
+  box-shadow: 0 8px 18px #0008;
+}
+
 .frame canvas { position: absolute; inset: 0; width: 100%; height: 100% }
 
 .drawing { grid-area: 1 / 4; padding: 0 calc(var(--unit) * 0.5) }
@@ -196,10 +301,25 @@ h1 em { color: var(--red); white-space: nowrap }
 .drawing em { font: italic 0.9rem var(--font-heading) }
 
 .candidate { position: relative; margin-top: calc(var(--unit) * 3) }
-.candidate .frame { outline: 3px solid #0f1b17; filter: brightness(0.8); transition: filter 0.4s, outline-color 0.4s, scale 0.4s }
+
+.candidate .frame {
+  outline: 3px solid #0f1b17;
+  filter: brightness(0.8);
+  transition: filter 0.4s, outline-color 0.4s, scale 0.4s;
+}
+
 .decided .candidate .frame { filter: none }
 .candidate.noticed .frame { outline: 4px solid var(--gold); filter: none; scale: 1.05 }
-.candidate figcaption { display: flex; gap: 0.5rem; justify-content: center; align-items: baseline; margin-top: 0.7rem; font-size: 0.85rem }
+
+.candidate figcaption {
+  display: flex;
+  gap: 0.5rem;
+  justify-content: center;
+  align-items: baseline;
+  margin-top: 0.7rem;
+  font-size: 0.85rem;
+}
+
 .candidate b { font: 1.2rem var(--font-heading) }
 .candidate.noticed figcaption { color: var(--gold) }
 
@@ -230,20 +350,48 @@ h1 em { color: var(--red); white-space: nowrap }
 .visitor .legs, .visitor .shoes { fill: #17141c }
 .visitor .coat { fill: #c9a05c }
 .visitor .seam { stroke: #a37e42; stroke-width: 2 }
-.visitor .sleeve { fill: none; stroke: #b88f4c; stroke-width: 15; stroke-linecap: round; stroke-linejoin: round }
+
+.visitor .sleeve {
+  fill: none;
+  stroke: #b88f4c;
+  stroke-width: 15;
+  stroke-linecap: round;
+  stroke-linejoin: round;
+}
+
 .visitor .skin { fill: #d9a583 }
 .visitor .locks { fill: #d8d4cf }
 .visitor .wisps { fill: none; stroke: #9f9a96; stroke-width: 1.5; stroke-linecap: round }
 .visitor .beret, .visitor .scarf { fill: var(--red) }
-.visitor .head { transform-origin: 60px 62px; animation: ponder 1.5s ease-in-out infinite alternate }
+
+.visitor .head {
+  transform-origin: 60px 62px;
+  animation: ponder 1.5s ease-in-out infinite alternate;
+}
+
 .decided .visitor .head { animation: none }
 
-.exits { z-index: 2; display: flex; flex-wrap: wrap; gap: 0.6rem; justify-content: center; align-self: end; padding: 1.25rem 1rem }
+.exits {
+  z-index: 2;
+  display: flex;
+  flex-wrap: wrap;
+  gap: 0.6rem;
+  justify-content: center;
+  align-self: end;
+  padding: 1.25rem 1rem;
+}
+
 .exits button { height: 2.75rem; padding-inline: 1.1rem; font-size: 1rem }
 
-.close-up { width: min((100dvh - 9rem) * 0.8 + 3rem, 96vw); max-width: none; background: var(--paper); color: var(--ink) }
-.close-up .frame { box-shadow: none }
-.close-up footer { justify-content: space-between; align-items: center; margin-top: 0.5rem; font-variant-numeric: tabular-nums }
+.close-up { width: fit-content; max-width: none; background: var(--paper); color: var(--ink) }
+.close-up .frame { width: min((100dvh - 10rem) * 0.8, 96vw - 4rem); box-shadow: none }
+
+.close-up footer {
+  justify-content: space-between;
+  align-items: center;
+  margin-top: 0.5rem;
+  font-variant-numeric: tabular-nums;
+}
 
 @keyframes step-back { from { scale: 2.7 } }
 @keyframes blur-away { from { filter: blur(0) } }
@@ -273,7 +421,15 @@ h1 em { color: var(--red); white-space: nowrap }
   .step-back { margin-top: 0.4rem }
   .pictures { grid-template-columns: 1fr 1fr }
   .pictures figure { max-width: none }
-  .candidate figcaption { flex-direction: column; gap: 0; align-items: center; margin-top: 0.4rem; font-size: 0.75rem }
+
+  .candidate figcaption {
+    flex-direction: column;
+    gap: 0;
+    align-items: center;
+    margin-top: 0.4rem;
+    font-size: 0.75rem;
+  }
+
   .visitor { top: calc(var(--unit) * 23) }
 }
 
@@ -285,7 +441,13 @@ h1 em { color: var(--red); white-space: nowrap }
 .lede { font-size: 1.15rem }
 
   /* The lineup hangs in two rows under the drawing, and the visitor stays beside that. */
-  .gallery { --wall-width: min(88vw, 24rem); grid-template-rows: minmax(7.5rem, auto) auto 1fr }
+  .gallery {
+    --wall-width: min(88vw, 24rem);
+    grid-template-rows: minmax(7.5rem, auto) auto 1fr;
+    height: auto;
+    min-height: 100dvh;
+  }
+
   .speech p { font-size: 0.9rem }
   .room { transform-origin: 50% 18% }
   .room::after { top: calc(100% + 0.5rem) }
@@ -296,7 +458,14 @@ h1 em { color: var(--red); white-space: nowrap }
   .drawing figcaption { margin-top: 0.7rem; padding: 0.2rem 0.4rem }
   .candidate figcaption { flex-direction: row; gap: 0.4rem; align-items: baseline }
   .rosette { top: -0.8rem }
-  .visitor { top: calc(var(--unit) * 21); left: 11% !important; width: calc(var(--unit) * 19); animation: none }
+
+  .visitor {
+    top: calc(var(--unit) * 21);
+    left: 11% !important;
+    width: calc(var(--unit) * 19);
+    animation: none;
+  }
+
   .exits { display: grid; grid-template-columns: 1fr 1fr; padding-top: 1.75rem }
   .exits button { padding-inline: 0.5rem; font-size: 0.9rem }
   .exits button:only-child { grid-column: 1 / -1 }

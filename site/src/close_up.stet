@@ -1,4 +1,5 @@
 // The drawing from close by, with a red trace that follows the thread from one end to the other.
+import extra/zoomable { Zoomable }
 import widgets/dialog
 import ./canvas { LineCanvas }
 import ./line
@@ -23,10 +24,12 @@ pub view CloseUp(thread: Thread, on.close) {
   }
 
   <dialog.Dialog class="close-up light" aria-label="Your drawing, up close" on.close={on.close()}>
-    <div class="frame">
-      <LineCanvas points={thread.points} role="img" aria-label="The whole line"/>
-      <LineCanvas class="trace" points={@traced} color="#d5402f"/>
-    </div>
+    <Zoomable label="Your drawing" most={3.0}>
+      <div class="frame">
+        <LineCanvas points={thread.points} role="img" aria-label="The whole line"/>
+        <LineCanvas class="trace" points={@traced} color="#d5402f"/>
+      </div>
+    </Zoomable>
     <footer>
       <p>"{meters(line.ink_along(@traced))} of {meters(thread.ink)}, without a break"</p>
       <button on.click={on.close()}>"Close"</button>
