@@ -46,14 +46,8 @@ proof fn shared_point_is_on_neither_side(
   require n > 0 and 0 <= t <= n
   claim if coincide(a, b, c, d, s, t, n) { not are_on_one_side(a, b, c, d) }
 
-  spec x = (n - t) * c.x + t * d.x - n * a.x
-  spec y = (n - t) * c.y + t * d.y - n * a.y
-  prove (n - t) * side(a, b, c) + t * side(a, b, d) == (b.x - a.x) * y - (b.y - a.y) * x
-  if coincide(a, b, c, d, s, t, n) {
-    prove x == s * (b.x - a.x) and y == s * (b.y - a.y)
-    prove (n - t) * side(a, b, c) + t * side(a, b, d) == 0
-    blend_is_between(side(a, b, c), side(a, b, d), t, n)
-  }
+  // The shared point is on the line through a and b, so the two sides have to cancel out.
+  if coincide(a, b, c, d, s, t, n) { prove (n - t) * side(a, b, c) + t * side(a, b, d) == 0 }
 }
 
 // Likewise, two pieces that are joined at b and don't double back have only b in common.

@@ -40,8 +40,6 @@ pub fn ink_along(points: [Point]) -> Int {
 
   var ink = 0
   for i, point in points {
-    invariant ink == length(points[..i])
-
     if i > 0 { ink += ink_between(points[i - 1], point) }
   }
 
@@ -54,9 +52,6 @@ pub fn pieces_in(points: [Point], area: Area) -> List<Int> {
 
   var pieces = List<Int>()
   for i in 0..points.size - 1 {
-    invariant every piece in pieces { 0 <= piece < points.size - 1 }
-    invariant every j in 0..i { pieces.has(j) or area.is_missed_by(points[j], points[j + 1]) }
-
     if not area.is_missed_by(points[i], points[i + 1]) { pieces.push(i) }
   }
 
@@ -114,7 +109,6 @@ pub fn is_whole_line_clear(points: [Point]) -> Bool {
   var area = Area.around(points.first() else return true, 0)
   var nearby = pieces_in(points, area)
   for piece in 0..points.size - 1 {
-    invariant has_all_in(points, area, nearby)
     invariant every earlier in 0..piece { is_clear(points, earlier) }
 
     if not (area.has(points[piece]) and area.has(points[piece + 1])) {

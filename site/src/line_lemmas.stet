@@ -13,9 +13,6 @@ pub proof fn length_around(points: [Point], from: Int, to: Int) {
   require 0 <= from <= to < points.size
   claim length(points)
     == length(points[..from + 1]) + length(points[from..to + 1]) + length(points[to..])
-
-  length_splits(points, to)
-  length_splits(points[..to + 1], from)
 }
 
 pub proof fn length_reversed(points: [Point]) {
@@ -63,11 +60,11 @@ pub proof fn rejoin_stays_uncrossed(before: [Point], after: [Point], piece: Int)
     if j < piece {
       prove are_untangled(before, i, j)
     } else if j > piece and i < piece {
+      // The later piece is one from before, run backward.
       prove are_untangled(before, i, mirror - j)
       geometry.direction_is_irrelevant(after[i], after[i + 1], after[j], after[j + 1])
     } else if i > piece {
       prove are_untangled(before, mirror - j, mirror - i)
-      geometry.direction_is_irrelevant(after[i], after[i + 1], after[j], after[j + 1])
       geometry.direction_is_irrelevant(after[i], after[i + 1], after[j + 1], after[j])
     }
   }

@@ -156,6 +156,7 @@ pub fn Thread.nudge(edit self, area: Area, moves: [Move]) {
   nearby = line.pieces_in(@points, area)
   var spot = area, close = copy nearby
   for move in moves {
+    // Both lists stay complete, since a point only moves if its pieces are within the spot.
     invariant line.has_all_in(@points, area, nearby) and line.has_all_in(@points, spot, close)
     invariant area.overlap(spot) == spot
 

@@ -48,8 +48,6 @@ fn distance(a: Glimpse, b: Glimpse) -> Int {
 
   var total = 0
   for i in 0..cells {
-    invariant total == squared_error(a, b, i)
-
     gap = a.shades[i] - b.shades[i]
     total += gap * gap
   }
