@@ -126,3 +126,12 @@ test "the red trace runs from the start of the line to its end" {
   expect darkness(tab, ".trace", 1000.0, 2000.0) == 255
   expect tab.is_visible("1.30 m of 1.30 m, without a break")
 }
+
+test "the frame holds the person's own line, both sharp and blurred" {
+  set_time_limit(2m)
+  tab = open_with(Saved { seed: 1, company: :cousins, line: "m0,200 6000,0 0,100 -6000,0" })
+  tab.set_reduced_motion(true)
+  tab.click("Step back")
+  expect darkness(tab, ".haze", 500.0, 250.0) > 50 and darkness(tab, ".haze", 2200.0, 3300.0) == 0
+  expect page_helpers.has_line_at(tab, 500.0, 200.0)
+}

@@ -1,7 +1,7 @@
 import json
 import test_tabs { BrowserTab, css, role, wait }
 import ./geometry
-import ./helpers { at }
+import ./helpers { at, ink_near }
 import ./page_helpers { darkness, draw, has_line_at, meters_left, open_with, open_studio }
 
 with test_tabs
@@ -97,4 +97,33 @@ test "the pen stops when the spool is empty, and slack can refill it" {
   draw(tab, [(3000.0, 6500.0)])
   wait(2s)
   expect meters_left(tab) > 0.1
+}
+
+test "what was undone stays undone after a reload" {
+  set_time_limit(2m)
+  tab = open_studio()
+  draw_a_line(tab)
+  tab.click("Undo")
+  tab.reload()
+  expect tab.is_disabled("Clear") and not has_line_at(tab, 3000.0, 1000.0)
+}
+
+fn saved_ink_near(tab: BrowserTab, center: geometry.Point) -> Int {
+  saved = json.decode<Saved>(tab.stored(:local, "drawing") else "")
+  ink_near(svg_path.read(saved.line) else [], center, 800)
+}
+
+test "as much slack arrives in the saved line as the page says was pushed" {
+  set_time_limit(2m)
+  tab = open_studio()
+  tab.click("Freehand")
+  draw(tab, [(2000.0, 3000.0)], pause: 1500ms)
+  draw(tab, [(5800.0, 3000.0)], pause: 0ms)
+  before = saved_ink_near(tab, at(4000, 3000))
+  tab.click("Push slack")
+  draw(tab, [(2000.0, 3000.0), (4000.0, 3000.0)])
+  wait(2s)
+  centimeters = (saved_ink_near(tab, at(4000, 3000)) - before) / 100
+  expect centimeters > 20
+    and tab.texts(role(:status)) == ["You pushed {centimeters} cm of slack across."]
 }
