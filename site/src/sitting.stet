@@ -52,6 +52,15 @@ pub fn Sitting.verdict_on(self, points: [Point]) -> Verdict {
     visitor.unlikeness(points, @lineup[result.choice]) <= visitor.unlikeness(points, face)
   }
 
+  // A tie goes to the first.
+  claim every place in 0..result.choice {
+    visitor.unlikeness(points, @lineup[result.choice]) < visitor.unlikeness(points, @lineup[place])
+  }
+
+  // Each face's likeness is worked out from its own distance.
+  claim result.distances.size == lineup_size
+  claim every place, face in @lineup { result.distances[place] == visitor.unlikeness(points, face) }
+
   visitor.choose(visitor.glimpse_of_line(points), @lineup.map(visitor.glimpse_of_face))
 }
 

@@ -1,4 +1,4 @@
-import ./helpers { swept_portrait }
+import ./helpers { level_line, swept_portrait }
 
 test "the visitor picks out whichever face was drawn, and not the one that was meant" {
   set_time_limit(120s)
@@ -6,6 +6,15 @@ test "the visitor picks out whichever face was drawn, and not the one that was m
   drawn = each(Int(sitting.sitter), (sitting.sitter + 1) % lineup_size)
   thread = swept_portrait(portrait.paint(sitting.lineup[drawn], 120), sitting.allowance(:cousins))
   expect sitting.verdict_on(thread.points).choice == drawn
+}
+
+test "a tie goes to the first, even if the sitter is the other" {
+  sitting = Sitting(11, :neighbors)
+  line = level_line(500, 5500, 2000)
+  best = sitting.verdict_on(line).choice
+  (twin, other) = (sitting.lineup[best], sitting.lineup[(best + 1) % lineup_size])
+  with_twins = Sitting { lineup: [other, other, twin, other, twin, twin], sitter: each(2, 4, 5) }
+  expect with_twins.verdict_on(line).choice == 2
 }
 
 test "the sitter stands in each place about equally often" {
