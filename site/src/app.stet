@@ -9,8 +9,8 @@ view Page() {
 
   if not @has_started {
     <Welcome on.start={@has_started = true}/>
-  } else if visit.verdict is some(verdict) {
-    <Gallery verdict={verdict}/>
+  } else if visit.exhibit is some(exhibit) {
+    <Gallery exhibit={exhibit}/>
   } else {
     <Easel/>
   }

@@ -3,32 +3,32 @@ import icons { Icon }
 import ./blur
 import ./canvas { LineCanvas, TonesCanvas }
 import ./close_up { CloseUp }
-import ./face { Face }
+import ./exhibit { Exhibit }
 import ./figure { Figure }
 import ./portrait
 import ./sitter_dialog { SitterDialog }
 import ./studio
+import ./thread { Thread }
 import ./visit
-import ./visitor { Verdict }
 import ./wording { meters }
 
 // How far along the wall each face hangs, as a percentage. style.css has the same layout.
 const hooks = [6.5, 19.0, 31.5, 68.5, 81.0, 93.5]
 
-pub view Gallery(verdict: Verdict) {
+pub view Gallery(exhibit: Exhibit) {
   live attention = match visit.moment {
     :stepping_back => none
     :looking_at(place) => some(place)
-    :decided => some(verdict.choice)
+    :decided => some(exhibit.verdict.choice)
   }
 
   <main class="gallery dark" class.decided={visit.moment is :decided}>
-    <div class="speech" role="status"><Speech verdict={verdict}/></div>
+    <div class="speech" role="status"><Speech exhibit={exhibit}/></div>
     <div class="room">
       <div class="wall">
-        <Drawing/>
-        for place, face in studio.sitting.lineup key place {
-          <Candidate face={face} place={place} verdict={verdict} is_noticed={@attention == place}/>
+        <Drawing thread={exhibit.thread}/>
+        for place in 0..exhibit.sitting.lineup.size {
+          <Candidate exhibit={exhibit} place={place} is_noticed={@attention == place}/>
         }
         <div
           class="visitor"
@@ -38,13 +38,11 @@ pub view Gallery(verdict: Verdict) {
         </div>
       </div>
     </div>
-    <Exits is_recognized={verdict.choice == studio.sitting.sitter}/>
+    <Exits exhibit={exhibit}/>
   </main>
 }
 
-view Speech(verdict: Verdict) {
-  live sitter = studio.sitting.sitter
-
+view Speech(exhibit: Exhibit) {
   match visit.moment {
     :stepping_back => <h1>"You step back, and a visitor wanders in."</h1>
     :looking_at(_) => {
@@ -52,35 +50,36 @@ view Speech(verdict: Verdict) {
       <p>"Nobody has told her who sat for it."</p>
     }
     :decided => {
-      <h1>"“It’s number {verdict.choice + 1}.”"</h1>
-      if verdict.choice == @sitter {
+      <h1>"“It’s number {exhibit.verdict.choice + 1}.”"</h1>
+      if exhibit.is_recognized() {
         <p><strong>"She’s right."</strong> " Your sitter was recognized from a single line."</p>
       } else {
         <p>
           <strong>"Not quite."</strong>
-          " Your sitter is number {@sitter + 1}. See how the two differ, and work on that."
+          " Your sitter is number {exhibit.sitting.sitter + 1}. See how the two differ, and work on that."
         </p>
       }
     }
   }
 }
 
-view Drawing() {
-  live from_afar = blur.of_line(studio.thread.points)
+view Drawing(thread: Thread) {
+  live from_afar = blur.of_line(thread.points)
 
   <figure class="drawing">
     <div class="frame">
-      <LineCanvas class="line" points={studio.thread.points} role="img" aria-label="Your drawing"/>
+      <LineCanvas class="line" points={thread.points} role="img" aria-label="Your drawing"/>
       <TonesCanvas class="haze" tones={@from_afar}/>
     </div>
     <figcaption>
-      <em>"Portrait of a Stranger"</em><span>"One line, {meters(studio.thread.ink)}"</span>
+      <em>"Portrait of a Stranger"</em><span>"One line, {meters(thread.ink)}"</span>
     </figcaption>
   </figure>
 }
 
-view Candidate(face: Face, place: Int, verdict: Verdict, is_noticed: Bool) {
-  live picture = portrait.paint(face, 160)
+view Candidate(exhibit: Exhibit, place: Int, is_noticed: Bool) {
+  live face = exhibit.sitting.lineup[place]
+  live picture = portrait.paint(@face, 160)
 
   <figure class="candidate" class.noticed={is_noticed}>
     <div class="frame">
@@ -89,28 +88,29 @@ view Candidate(face: Face, place: Int, verdict: Verdict, is_noticed: Bool) {
     <figcaption>
       <b>"{place + 1}"</b>
       if visit.moment is :decided {
-        <span class="likeness">"{verdict.likeness(place).to_fixed(1)}% alike"</span>
+        <span class="likeness">"{exhibit.verdict.likeness(place).to_fixed(1)}% alike"</span>
       }
     </figcaption>
-    if visit.moment is :decided and place == studio.sitting.sitter {
+    if visit.moment is :decided and place == exhibit.sitting.sitter {
       <span class="rosette">"Your sitter"</span>
     }
   </figure>
 }
 
-view Exits(is_recognized: Bool) {
+view Exits(exhibit: Exhibit) {
   var is_asking = false
   var is_close = false
-  live suggested = if is_recognized { studio.company.harder() } else { studio.company }
+  live is_recognized = exhibit.is_recognized()
+  live suggested = if @is_recognized { studio.company.harder() } else { studio.company }
 
   <div class="exits">
     if visit.moment is :decided {
-      <button class.primary={not is_recognized} autofocus on.click={visit.leave()}>
+      <button class.primary={not @is_recognized} autofocus on.click={visit.leave()}>
         <Icon name={icons.arrow_left}/>"Keep drawing"
       </button>
       <button on.click={@is_close = true}><Icon name={icons.zoom_in}/>"Follow the thread"</button>
       <button on.click={studio.download()}><Icon name={icons.download}/>"Download"</button>
-      <button class.primary={is_recognized} on.click={@is_asking = true}>
+      <button class.primary={@is_recognized} on.click={@is_asking = true}>
         "Next sitter"<Icon name={icons.arrow_right}/>
       </button>
     } else {
@@ -120,7 +120,7 @@ view Exits(is_recognized: Bool) {
     }
   </div>
   if @is_close {
-    <CloseUp thread={studio.thread} on.close={@is_close = false}/>
+    <CloseUp thread={exhibit.thread} on.close={@is_close = false}/>
   }
   if @is_asking {
     <SitterDialog suggested={@suggested} on.close={@is_asking = false}/>

@@ -1,6 +1,7 @@
+import json
 import test_tabs { BrowserTab, css, role, wait }
 import ./helpers { level_line, swept_portrait }
-import ./page_helpers { darkness, draw, meters_left, open_with, open_studio }
+import ./page_helpers { darkness, draw, meters_left, open_with, open_studio, saved_line }
 import ./saved { Saved }
 import ./sitting { Sitting }
 import ./svg_path
@@ -110,6 +111,58 @@ test "a portrait of someone else in the lineup is taken for them" {
   expect tab.has_text(role(:status), "Your sitter is number 1.")
   tab.click("Next sitter")
   expect tab.is_focused("Cousins")
+}
+
+// An outline of the hair, which fits most doubles about equally well.
+const arch =
+  "m1000,5000 0,-3500 2000,-800 2000,800 0,3500 -200,0 0,-3300 -1800,-700 -1800,700 0,3300"
+
+test "the closest of calls goes to the closest face, whether or not that's the sitter" {
+  set_time_limit(2m)
+
+  // The sitter loses to an earlier face, loses to a later one, and wins.
+  (seed, sitter, chosen) = each((345, 6, 5), (268, 4, 6), (79, 2, 2))
+  verdict = Sitting(seed, :doubles).verdict_on(svg_path.read(arch) else [])
+  likenesses = [0, 1, 2, 3, 4, 5].map(i => verdict.likeness(i))
+  (runner_up, best) = (likenesses.sorted()[4], likenesses.sorted()[5])
+  expect best - runner_up < 0.05 and likenesses[chosen - 1] == best
+  expect likenesses[sitter - 1] >= runner_up
+
+  tab = open_with(Saved { seed, company: :doubles, line: arch })
+  tab.click("Step back")
+  tab.click("Skip to her choice")
+  expect tab.texts(css(".speech h1")) == ["“It’s number {chosen}.”"]
+  expect tab.texts(css(".speech strong"))
+    == [if chosen == sitter { "She’s right." } else { "Not quite." }]
+  expect tab.texts(css(".noticed b")) == ["{chosen}"]
+  expect tab.texts(css(".candidate:has(.rosette) b")) == ["{sitter}"]
+  expect tab.texts(css(".likeness")) == likenesses.map(it => "{it.to_fixed(1)}% alike")
+}
+
+test "a second visit judges the drawing as it is now" {
+  set_time_limit(2m)
+  tab = open_with(Saved { seed: 345, company: :doubles, line: arch })
+  tab.click("Step back")
+  tab.click("Skip to her choice")
+  first = tab.texts(css(".likeness"))
+  tab.click("Keep drawing")
+  tab.click("Bare")
+  draw(tab, [(3000.0, 6800.0), (5000.0, 6800.0)])
+  tab.click("Step back")
+  tab.click("Skip to her choice")
+  verdict = Sitting(345, :doubles).verdict_on(saved_line(tab))
+  expect tab.texts(css(".likeness")) != first
+  expect tab.texts(css(".likeness"))
+    == [0, 1, 2, 3, 4, 5].map(i => "{verdict.likeness(i).to_fixed(1)}% alike")
+}
+
+test "the visit ends if another tab changes the drawing" {
+  set_time_limit(2m)
+  tab = open_with(Saved { seed: 345, company: :doubles, line: arch })
+  tab.click("Step back")
+  expect tab.is_visible("Skip to her choice")
+  tab.store(:local, "drawing", json.encode(Saved { seed: 79, company: :doubles, line: arch }))
+  expect tab.is_visible("Step back") and not tab.is_visible("Skip to her choice")
 }
 
 test "the red trace runs from the start of the line to its end" {

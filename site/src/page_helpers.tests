@@ -1,6 +1,8 @@
 import json
 import test_tabs { BrowserTab, css, open_blank_tab, open_tab, wait }
+import ./geometry { Point }
 import ./saved { Saved }
+import ./svg_path
 
 pub fn open_studio() -> BrowserTab {
   tab = open_tab("/")
@@ -13,6 +15,11 @@ pub fn open_with(drawing: Saved) -> BrowserTab {
   tab.store(:local, "drawing", json.encode(drawing))
   tab.visit("/")
   tab
+}
+
+pub fn saved_line(tab: BrowserTab) -> List<Point> {
+  saved = json.decode<Saved>(tab.stored(:local, "drawing") else "")
+  svg_path.read(saved.line) else panic("the saved line can't be read")
 }
 
 // Places here are in the sheet's own units, whatever its size on the screen.

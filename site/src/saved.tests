@@ -2,7 +2,9 @@ import json
 import test_tabs { BrowserTab, css, role, wait }
 import ./geometry
 import ./helpers { at, ink_near }
-import ./page_helpers { darkness, draw, has_line_at, meters_left, open_with, open_studio }
+import ./page_helpers {
+  darkness, draw, has_line_at, meters_left, open_with, open_studio, saved_line,
+}
 
 with test_tabs
 
@@ -108,22 +110,17 @@ test "what was undone stays undone after a reload" {
   expect tab.is_disabled("Clear") and not has_line_at(tab, 3000.0, 1000.0)
 }
 
-fn saved_ink_near(tab: BrowserTab, center: geometry.Point) -> Int {
-  saved = json.decode<Saved>(tab.stored(:local, "drawing") else "")
-  ink_near(svg_path.read(saved.line) else [], center, 800)
-}
-
 test "as much slack arrives in the saved line as the page says was pushed" {
   set_time_limit(2m)
   tab = open_studio()
   tab.click("Freehand")
   draw(tab, [(2000.0, 3000.0)], pause: 1500ms)
   draw(tab, [(5800.0, 3000.0)], pause: 0ms)
-  before = saved_ink_near(tab, at(4000, 3000))
+  before = ink_near(saved_line(tab), at(4000, 3000), 800)
   tab.click("Push slack")
   draw(tab, [(2000.0, 3000.0), (4000.0, 3000.0)])
   wait(2s)
-  centimeters = (saved_ink_near(tab, at(4000, 3000)) - before) / 100
+  centimeters = (ink_near(saved_line(tab), at(4000, 3000), 800) - before) / 100
   expect centimeters > 20
     and tab.texts(role(:status)) == ["You pushed {centimeters} cm of slack across."]
 }

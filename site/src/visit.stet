@@ -1,13 +1,18 @@
 // The state of a visit to the gallery. The verdict is reached at once, and then acted out.
+import ./exhibit { Exhibit }
 import ./sitting { lineup_size, units_per_meter }
 import ./studio
-import ./visitor { Verdict }
 
 pub type Moment = stepping_back | looking_at(place: Int) | decided
 
 // This is none while the person is in the studio.
-pub var verdict: Verdict? = none
+pub var exhibit: Exhibit? = none
 pub var moment = Moment.stepping_back
+
+// What hangs in the gallery is the studio's own drawing and lineup.
+tested claim if @exhibit is some(exhibit) {
+  exhibit.thread == studio.thread and exhibit.sitting == studio.sitting
+}
 
 // With less than this, there's nothing for a visitor to go on.
 pub const least_ink = units_per_meter
@@ -17,16 +22,16 @@ pub fn begin() {
   studio.finish_gesture()
   studio.withdraw_hand()
   if not @can_begin { return }
-  @verdict = studio.sitting.verdict_on(studio.thread.points)
+  @exhibit = Exhibit(studio.sitting, studio.thread)
   @moment = :stepping_back
 }
 
 pub fn skip_to_the_verdict() { @moment = :decided }
 
-pub fn leave() { @verdict = none }
+pub fn leave() { @exhibit = none }
 
 task act_out {
-  run while @verdict is not none and @moment is not :decided
+  run while @exhibit is not none and @moment is not :decided
 
   await sleep(3200ms)
   for place in 0..lineup_size {

@@ -55,7 +55,8 @@ fn distance(a: Glimpse, b: Glimpse) -> Int {
   total
 }
 
-pub data Verdict { choice: Int, distances: List<Int> }
+// Only this file can make or change one.
+pub type Verdict { pub readonly choice: Int, pub readonly distances: List<Int> }
 
 // Chooses the face that's closest to the drawing, or the first of them if there's a tie.
 pub fn choose(drawing: Glimpse, lineup: [Glimpse]) -> Verdict {
