@@ -1,7 +1,16 @@
 import ./geometry { Area, Point, X, Y, ink_between }
 import ./stroke { Stroke }
+import ./svg_path
 import ./thread { Allowance, Thread }
 import ./tones { Tones }
+
+pub const example: Str = embed "../public/example.svg"
+
+// The finished portrait on the first screen, which is about 28 meters long.
+pub fn example_line() -> List<Point> {
+  path = (example.cut_text(` d="`).1 else "").cut('"').0
+  svg_path.read(path) else panic("the example can't be read")
+}
 
 pub fn at(x: X, y: Y) -> Point { Point { x, y } }
 

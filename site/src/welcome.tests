@@ -1,14 +1,11 @@
 import test_tabs { open_tab }
+import ./helpers { example, example_line }
 import ./page_helpers { draw }
 import ./svg_path
 import ./thread { Thread }
 
-const example: Str = embed "../public/example.svg"
-
 test "the example is one uncrossed line, as the page says" {
-  path = (example.cut_text(` d="`).1 else "").cut('"').0
-  thread =
-    Thread.of(svg_path.read(path) else [], 1_000_000) else panic("the example crosses itself")
+  thread = Thread.of(example_line(), 1_000_000) else panic("the example crosses itself")
   expect thread.ink > 100_000 and svg_path.picture(thread.points) == example
 }
 
