@@ -28,7 +28,8 @@ pub fn Tiles.of(points: [Point]) -> Tiles {
   Tiles { sums }
 }
 
-fn scrambled(point: Point) -> Int { (point.x * 7919 + point.y * 104_729) % 65_521 + 1 }
+// No two points within three tiles of each other get the same number.
+fn scrambled(point: Point) -> Int { (point.x * 7919 + point.y * 104_729) % 2_097_143 + 1 }
 
 pub fn Tiles.changed_from(self, earlier: Tiles) -> Area? {
   var changed: Area? = none
