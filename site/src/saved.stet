@@ -1,4 +1,5 @@
-// What's kept in the browser between visits. The faces and the allowance follow from the seed.
+// What's kept in the browser between visits. The faces and the allowance follow from the seed, so
+// changing how they're made would harm saved drawings. old_drawings.tests fails if that happens.
 import json { Json }
 import ./sitting { Company, Sitting }
 import ./svg_path
