@@ -1,8 +1,14 @@
 import ./easel { Easel }
 import ./gallery { Gallery }
+import ./saved { Saved }
 import ./studio
+import ./thread { Thread }
 import ./visit
 import ./welcome { Welcome }
+
+// No edit changes a thread's allowance, and these stop any code from making one with more ink.
+claim never uses Thread.new except [Saved.thread]
+claim never uses Thread.of except [Saved.thread]
 
 view Page() {
   var has_started = studio.has_saved_work

@@ -1,6 +1,7 @@
 // What's kept in the browser between visits. The faces and the allowance follow from the seed, so
 // changing how they're made would harm saved drawings. old_drawings.tests fails if that happens.
 import json { Json }
+import ./line { is_uncrossed, length }
 import ./sitting { Company, Sitting }
 import ./svg_path
 import ./thread { Thread }
@@ -10,6 +11,11 @@ Saved is Json
 
 // A line that can't be read, or that breaks the rules, gives a blank sheet.
 pub fn Saved.thread(self) -> Thread {
+  claim result.allowance == Sitting(@seed, @company).allowance(@company)
+  spec read = svg_path.read(@line) else []
+  claim result.points
+    == if is_uncrossed(read) and length(read) <= result.allowance { read } else { [] }
+
   allowance = Sitting(@seed, @company).allowance(@company)
   Thread.of(svg_path.read(@line) else [], allowance) else Thread(allowance)
 }

@@ -38,6 +38,15 @@ pub var nib = Nib.guided
 pub var gesture = Gesture.resting
 pub var notice = Notice.quiet
 
+// Undo, a new sitter and another tab all replace the thread, and it has to be this sitter's.
+live allowance = @sitting.allowance(@company)
+tested claim @thread.allowance == @allowance and @thread.limit == @allowance
+
+// Nothing else adds to the line while slack is being pushed.
+tested claim if @gesture is :pushing(_) and @before_gesture is some(before) {
+  @thread.ink <= before.ink
+}
+
 // Where the pointer is, while it's over the sheet.
 pub var hand: Point? = none
 
@@ -71,7 +80,7 @@ pub fn go_forward() {
 
 pub fn clear_sheet() {
   finish_gesture()
-  @history.change(edit @thread, it => it = Thread(it.allowance))
+  @history.change(edit @thread, it => it.clear())
   save()
 }
 

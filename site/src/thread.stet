@@ -16,8 +16,16 @@ pub type Thread {
   claim is_uncrossed(@points)
   claim @ink == length(@points)
   claim @ink <= @limit <= @allowance
+  claim every method { @allowance == old @allowance }
 
 pub fn Thread.new(allowance: Allowance) -> Thread { Thread { allowance, limit: allowance } }
+
+// Winds the whole line back on the spool.
+pub fn Thread.clear(edit self) {
+  claim @points.is_empty() and @limit == @allowance
+
+  self = Thread { allowance: @allowance, limit: @allowance }
+}
 
 // Takes a whole line from outside, such as a saved one.
 pub fn Thread.of(points: [Point], allowance: Allowance) -> Thread? {
@@ -55,7 +63,7 @@ pub fn Thread.extend(edit self, point: Point) -> ignorable Bool {
   spec longer = old @points + [point]
   claim result == (is_uncrossed(longer) and length(longer) <= @limit)
   claim @points == if result { longer } else { old @points }
-  claim @limit == old @limit and @allowance == old @allowance
+  claim @limit == old @limit
 
   cost = if @points.last() is some(tip) { ink_between(tip, point) } else { 0 }
   if cost > @limit - @ink { return false }
@@ -74,7 +82,7 @@ pub fn Thread.split(edit self, piece: Int, point: Point) -> ignorable Bool {
   require 0 <= piece < @points.size - 1
   spec before = old @points
   claim @points == if result { before[..piece + 1] + [point] + before[piece + 1..] } else { before }
-  claim @limit == old @limit and @allowance == old @allowance
+  claim @limit == old @limit
 
   (a, b) = (@points[piece], @points[piece + 1])
   cost = ink_between(a, point) + ink_between(point, b) - ink_between(a, b)
@@ -97,7 +105,7 @@ pub fn Thread.skip(edit self, index: Int) -> ignorable Bool {
   require 0 < index < @points.size - 1
   spec before = old @points
   claim @points == if result { before[..index] + before[index + 1..] } else { before }
-  claim @limit == old @limit and @allowance == old @allowance
+  claim @limit == old @limit
 
   (a, corner, b) = (@points[index - 1], @points[index], @points[index + 1])
   cost = ink_between(a, b) - ink_between(a, corner) - ink_between(corner, b)
@@ -122,7 +130,7 @@ pub fn Thread.rejoin(edit self, piece: Int) -> ignorable Bool {
   spec before = old @points
   claim @points
     == if result { before[..piece + 1] + before[piece + 1..].reversed() } else { before }
-  claim @limit == old @limit and @allowance == old @allowance
+  claim @limit == old @limit
 
   (a, b, tip) = (@points[piece], @points[piece + 1], @points[@points.size - 1])
   cost = ink_between(a, tip) - ink_between(a, b)
@@ -150,7 +158,7 @@ pub fn Thread.nudge(edit self, area: Area, moves: [Move]) {
     @points[i] == before[i] or (area.has(before[i]) and area.has(@points[i]))
   }
 
-  claim @limit == old @limit and @allowance == old @allowance
+  claim @limit == old @limit
 
   // Moves tend to come in runs along the thread, so a run shares one short list of pieces to test.
   nearby = line.pieces_in(@points, area)
@@ -181,7 +189,7 @@ fn Thread.shift(edit self, index: Int, to: Point, area: Area, nearby: [Int]) {
   claim @points.size == before.size
   claim every i in 0..before.size { i == index or @points[i] == before[i] }
   claim @points == before or (area.has(before[index]) and area.has(@points[index]))
-  claim @limit == old @limit and @allowance == old @allowance
+  claim @limit == old @limit
 
   (a, from, b) = (@points[index - 1], @points[index], @points[index + 1])
   if not (area.has(a) and area.has(from) and area.has(to) and area.has(b)) { return }

@@ -70,3 +70,10 @@ test "a nudge makes the moves that it can, and leaves out the rest" {
   ])
   expect thread.points == [at(10, 10), at(20, 20), at(30, 5), at(40, 30), at(0, 30)]
 }
+
+test "clearing gives back all of the ink, even from a locked spool" {
+  var thread = through(dip(), allowance: 500)
+  thread.lock_spool(thread.ink)
+  thread.clear()
+  expect thread == Thread(500)
+}
