@@ -87,8 +87,9 @@ pub fn squared_distance(a: Point, b: Point) -> Int {
 // A straight piece costs its length, rounded up.
 pub fn ink_between(a: Point, b: Point) -> Int {
   claim 0 <= result <= sheet_width + sheet_height
-  claim result * result >= squared_distance(a, b)
-  claim result == 0 or (result - 1) * (result - 1) < squared_distance(a, b)
+  spec by_pythagoras = (b.x - a.x) * (b.x - a.x) + (b.y - a.y) * (b.y - a.y)
+  claim result * result >= by_pythagoras
+  claim result == 0 or (result - 1) * (result - 1) < by_pythagoras
 
   squared = squared_distance(a, b)
   root = squared.isqrt()

@@ -45,6 +45,27 @@ pub proof fn split_stays_uncrossed(before: [Point], after: [Point], piece: Int) 
   }
 }
 
+// The same goes for a cut corner.
+pub proof fn skip_stays_uncrossed(before: [Point], after: [Point], piece: Int) {
+  require 0 <= piece < after.size - 1 and after.size == before.size - 1
+  require every i in 0..=piece { after[i] == before[i] }
+  require every i in piece + 1..after.size { after[i] == before[i + 1] }
+  require is_uncrossed(before) and is_clear(after, piece)
+  claim is_uncrossed(after)
+
+  prove every j in 0..after.size - 1 {
+    every i in 0..=j { are_untangled(after, i, j) }
+  } by {
+    if j < piece {
+      prove are_untangled(before, i, j)
+    } else if j > piece and i < piece {
+      prove are_untangled(before, i, j + 1)
+    } else if i > piece {
+      prove are_untangled(before, i + 1, j + 1)
+    }
+  }
+}
+
 // After a rejoin, any two pieces but the new one were there before, though perhaps reversed.
 pub proof fn rejoin_stays_uncrossed(before: [Point], after: [Point], piece: Int) {
   require 0 <= piece < before.size - 2 and after.size == before.size

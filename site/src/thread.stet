@@ -81,11 +81,15 @@ pub fn Thread.extend(edit self, point: Point) -> ignorable Bool {
 pub fn Thread.split(edit self, piece: Int, point: Point) -> ignorable Bool {
   require 0 <= piece < @points.size - 1
   spec before = old @points
-  claim @points == if result { before[..piece + 1] + [point] + before[piece + 1..] } else { before }
+  spec bent = before[..piece + 1] + [point] + before[piece + 1..]
+  claim result == (is_uncrossed(bent) and length(bent) <= @limit)
+  claim @points == if result { bent } else { before }
   claim @limit == old @limit
 
   (a, b) = (@points[piece], @points[piece + 1])
   cost = ink_between(a, point) + ink_between(point, b) - ink_between(a, b)
+  proof line.length_around(before, piece, piece + 1)
+  proof line.length_around(bent, piece, piece + 2)
   if cost > @limit - @ink { return false }
   @points.insert(piece + 1, point)
   if not (line.is_piece_clear(@points, piece) and line.is_piece_clear(@points, piece + 1)) {
@@ -94,8 +98,6 @@ pub fn Thread.split(edit self, piece: Int, point: Point) -> ignorable Bool {
   }
 
   proof line.split_stays_uncrossed(before, @points, piece)
-  proof line.length_around(before, piece, piece + 1)
-  proof line.length_around(@points, piece, piece + 2)
   @ink += cost
   true
 }
@@ -104,11 +106,15 @@ pub fn Thread.split(edit self, piece: Int, point: Point) -> ignorable Bool {
 pub fn Thread.skip(edit self, index: Int) -> ignorable Bool {
   require 0 < index < @points.size - 1
   spec before = old @points
-  claim @points == if result { before[..index] + before[index + 1..] } else { before }
+  spec cut = before[..index] + before[index + 1..]
+  claim result == (is_uncrossed(cut) and length(cut) <= @limit)
+  claim @points == if result { cut } else { before }
   claim @limit == old @limit
 
   (a, corner, b) = (@points[index - 1], @points[index], @points[index + 1])
   cost = ink_between(a, b) - ink_between(a, corner) - ink_between(corner, b)
+  proof line.length_around(before, index - 1, index + 1)
+  proof line.length_around(cut, index - 1, index)
   if cost > @limit - @ink { return false }
   _ = @points.remove(index)
   if not line.is_piece_clear(@points, index - 1) {
@@ -116,8 +122,7 @@ pub fn Thread.skip(edit self, index: Int) -> ignorable Bool {
     return false
   }
 
-  proof line.length_around(before, index - 1, index + 1)
-  proof line.length_around(@points, index - 1, index)
+  proof line.skip_stays_uncrossed(before, @points, index - 1)
   @ink += cost
   true
 }
@@ -128,20 +133,21 @@ pub fn Thread.skip(edit self, index: Int) -> ignorable Bool {
 pub fn Thread.rejoin(edit self, piece: Int) -> ignorable Bool {
   require 0 <= piece < @points.size - 2
   spec before = old @points
-  claim @points
-    == if result { before[..piece + 1] + before[piece + 1..].reversed() } else { before }
+  spec traded = before[..piece + 1] + before[piece + 1..].reversed()
+  claim result == (is_uncrossed(traded) and length(traded) <= @limit)
+  claim @points == if result { traded } else { before }
   claim @limit == old @limit
 
   (a, b, tip) = (@points[piece], @points[piece + 1], @points[@points.size - 1])
   cost = ink_between(a, tip) - ink_between(a, b)
+  proof line.length_around(before, piece, piece + 1)
+  proof line.length_around(traded, piece, piece + 1)
+  proof line.length_reversed(before[piece + 1..])
   if cost > @limit - @ink { return false }
   rejoined = @points[..piece + 1] + @points[piece + 1..].reversed()
   if not line.is_piece_clear(rejoined, piece) { return false }
 
   proof line.rejoin_stays_uncrossed(before, rejoined, piece)
-  proof line.length_around(before, piece, piece + 1)
-  proof line.length_around(rejoined, piece, piece + 1)
-  proof line.length_reversed(before[piece + 1..])
   @points = rejoined
   @ink += cost
   true
