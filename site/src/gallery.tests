@@ -1,6 +1,6 @@
 import json
 import test_tabs { BrowserTab, css, role, wait }
-import ./helpers { level_line, swept_portrait }
+import ./helpers { at, level_line, swept_portrait }
 import ./page_helpers { darkness, draw, meters_left, open_with, open_studio, saved_line }
 import ./saved { Saved }
 import ./sitting { Sitting }
@@ -61,6 +61,24 @@ test "the face that's marked as the sitter is the one that was on the sheet" {
 
   closest = differences.find(differences.min() else 0) else panic("the lineup is empty")
   expect tab.texts(css(".candidate:has(.rosette) b")) == ["{closest + 1}"]
+}
+
+test "each face on the wall is the one that the visitor judges in that place" {
+  set_time_limit(2m)
+  tab = open_with(Saved { seed: 11, company: :neighbors, line: arch })
+  tab.set_reduced_motion(true)
+  tab.click("Step back")
+  places = [at(3020, 1520), at(1220, 3020), at(2220, 3580), at(3020, 5120), at(4520, 6820)]
+  pictures = Sitting(11, :neighbors).lineup.map(face => {
+    tones = portrait.paint(face, 160)
+    places.map(place => (tones.at(place) * 255.0).to_int_clamped(0, 255))
+  })
+
+  expect Set.of(pictures).size == 6
+  for i, picture in pictures {
+    canvas = "[aria-label='Face {i + 1}']"
+    expect places.map(place => darkness(tab, canvas, F64(place.x), F64(place.y))) == picture
+  }
 }
 
 test "the drawing is as it was after a visit, and the next visit starts from the beginning" {

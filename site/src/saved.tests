@@ -1,9 +1,9 @@
 import json
-import test_tabs { BrowserTab, css, role, wait }
+import test_tabs { BrowserTab, css, open_tab, role, wait }
 import ./geometry
 import ./helpers { at, ink_near }
 import ./page_helpers {
-  darkness, draw, has_line_at, meters_left, open_with, open_studio, saved_line,
+  darkness, draw, has_line_at, meters_left, open_with, open_studio, point_at, saved_line,
 }
 
 with test_tabs
@@ -47,6 +47,53 @@ test "a second tab follows the first, and can't undo over its work" {
 
   expect has_line_at(tab, 3000.0, 3000.0) and not has_line_at(tab, 3000.0, 1000.0)
   expect tab.is_disabled("Undo") and tab.has_text(css(".step-back"), "six doubles")
+}
+
+test "another tab's drawing ends a stroke or a push, and gets nothing from it" {
+  set_time_limit(2m)
+  tab = open_studio()
+  tab.click("Freehand")
+  draw(tab, [(2000.0, 3000.0)], pause: 1s)
+  is_pushing = each(false, true)
+  if is_pushing { tab.click("Push slack") }
+  left = meters_left(tab)
+  point_at(tab, 2000.0, 3000.0)
+  tab.pointer_down()
+  if is_pushing { tab.pointer_up() }
+  wait(150ms)
+  expect meters_left(tab) != left
+
+  theirs = json.encode(Saved { seed: 1, company: :doubles, line: "m0,3000 2000,10 4000,-10" })
+  tab.store(:local, "drawing", theirs)
+  left_to_them = meters_left(tab)
+  point_at(tab, 2000.0, 5000.0)
+  wait(300ms)
+  if not is_pushing { tab.pointer_up() }
+  wait(2s)
+  expect tab.stored(:local, "drawing") == theirs
+  expect meters_left(tab) == left_to_them and tab.is_disabled("Undo")
+
+  // The pen then carries on from the end of their line.
+  tab.click("Bare")
+  draw(tab, [(5900.0, 5000.0)])
+  expect saved_line(tab)[..3] == [at(0, 3000), at(2000, 3010), at(6000, 3000)]
+  expect saved_line(tab).size > 3
+}
+
+test "two tabs take turns at one line" {
+  set_time_limit(2m)
+  first = open_studio()
+  draw_a_line(first)
+  second = open_tab("/")
+  second.click("Bare")
+  draw(second, [(5000.0, 4000.0)])
+  draw(first, [(1000.0, 4000.0)])
+  for tab in [first, second] {
+    expect has_line_at(tab, 3000.0, 1000.0) and has_line_at(tab, 5000.0, 3000.0)
+    expect has_line_at(tab, 3000.0, 4000.0)
+  }
+
+  expect meters_left(first) == meters_left(second) and sitter_tones(first) == sitter_tones(second)
 }
 
 test "a new sitter replaces the drawing only once a lineup is chosen" {

@@ -1,3 +1,4 @@
+import ./face { Feature }
 import ./helpers { level_line, swept_portrait }
 
 test "the visitor picks out whichever face was drawn, and not the one that was meant" {
@@ -20,6 +21,25 @@ test "a tie goes to the first, even if the sitter is the other" {
 test "the sitter stands in each place about equally often" {
   var counts = [0; lineup_size]
   for seed in 0..600 { counts[Sitting(seed, :cousins).sitter] += 1 }
+  expect counts.all(count => 70 <= count <= 130)
+}
+
+fn oddness(face: Face, lineup: [Face]) -> F64 {
+  lineup.sum(other => {
+    Feature.all.sum(it => (face.measure(it, 0.0, 1.0) - other.measure(it, 0.0, 1.0)).abs())
+  })
+}
+
+// If the others were made from the sitter, a shapeless drawing would tend to be taken for them.
+test "the sitter is as often the oddest in the lineup as the most typical, or anything between" {
+  company = each(Company.all)
+  var counts = [0; lineup_size]
+  for seed in 0..600 {
+    sitting = Sitting(seed, company)
+    own = oddness(sitting.face(), sitting.lineup)
+    counts[sitting.lineup.count(face => oddness(face, sitting.lineup) < own)] += 1
+  }
+
   expect counts.all(count => 70 <= count <= 130)
 }
 
