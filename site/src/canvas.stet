@@ -1,4 +1,5 @@
-// Canvases that show a line, or a picture in grays. Each is repainted when what it shows changes.
+// Canvases that show a line, or a picture in grays. Each is repainted when what it shows changes,
+// and when the browser gives it back blank, as it does after losing the GPU.
 import browser
 import ./geometry { Area, Point, sheet_width }
 import ./strands { thread_width }
@@ -19,7 +20,15 @@ pub view LineCanvas(points: [Point], color: Str = "#17141c", ...canvas) {
     @painted = latest
   }
 
-  <canvas width="1440" height="1800" on.mount={@surface = element} ...></canvas>
+  fn adopt(canvas: HTMLCanvasElement) {
+    @surface = canvas
+    canvas.on_contextrestored(_ => {
+      @painted = Tiles.of([])
+      repaint.restart()
+    })
+  }
+
+  <canvas width="1440" height="1800" on.mount={adopt(element)} ...></canvas>
 }
 
 pub view TonesCanvas(tones: Tones, ...canvas) {
@@ -31,7 +40,12 @@ pub view TonesCanvas(tones: Tones, ...canvas) {
     if @surface is some(canvas) { paint_tones(canvas, tones) }
   }
 
-  <canvas on.mount={@surface = element} ...></canvas>
+  fn adopt(canvas: HTMLCanvasElement) {
+    @surface = canvas
+    canvas.on_contextrestored(_ => repaint.restart())
+  }
+
+  <canvas on.mount={adopt(element)} ...></canvas>
 }
 
 // Repaints one area. The pieces are drawn straight, just as the thread's rules see them.
