@@ -1,10 +1,13 @@
 import json
 import test_tabs { BrowserTab, css, open_tab, role, wait }
+import ./blur
 import ./geometry
 import ./helpers { at, ink_near }
+import ./line { ink_along }
 import ./page_helpers {
   darkness, draw, has_line_at, meters_left, open_with, open_studio, point_at, saved_line,
 }
+import ./wording { meters }
 
 with test_tabs
 
@@ -170,4 +173,42 @@ test "as much slack arrives in the saved line as the page says was pushed" {
   centimeters = (ink_near(saved_line(tab), at(4000, 3000), 800) - before) / 100
   expect centimeters > 20
     and tab.texts(role(:status)) == ["You pushed {centimeters} cm of slack across."]
+}
+
+// Returns the saved line, once the spool and the picture from afar have been seen to agree with it.
+fn line_on_show(tab: BrowserTab) -> List<geometry.Point> {
+  wait(300ms)
+  points = saved_line(tab)
+  allowance = Sitting(1, :cousins).allowance(:cousins)
+  expect tab.texts(css("#ink-left")) == [meters(allowance - ink_along(points))]
+  from_afar = blur.of_line(points)
+  for x in 1535..4500 by 150 {
+    expect darkness(tab, "#from-afar", F64(x), 3035.0)
+      == (from_afar.at(at(geometry.X(x), 3035)) * 255.0).to_int_clamped(0, 255)
+  }
+
+  points
+}
+
+test "each step is saved, and the spool and the picture from afar keep up with it" {
+  set_time_limit(2m)
+  tab = open_with(Saved { seed: 1, company: :cousins, line: "m0,3000 40,0" })
+  tab.click("Freehand")
+  draw(tab, [(2000.0, 3000.0)], pause: 1s)
+  draw(tab, [(5500.0, 3000.0)], pause: 0ms)
+  drawn = line_on_show(tab)
+  tab.click("Push slack")
+  draw(tab, [(2000.0, 3000.0), (4000.0, 3000.0)])
+  wait(2s)
+  pushed = line_on_show(tab)
+  expect pushed != drawn
+
+  tab.click("Undo")
+  expect line_on_show(tab) == drawn
+  tab.click("Redo")
+  expect line_on_show(tab) == pushed
+  tab.click("Clear")
+  expect line_on_show(tab).is_empty()
+  tab.click("Undo")
+  expect line_on_show(tab) == pushed
 }
