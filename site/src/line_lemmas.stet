@@ -59,6 +59,7 @@ pub proof fn skip_stays_uncrossed(before: [Point], after: [Point], piece: Int) {
     if j < piece {
       prove are_untangled(before, i, j)
     } else if j > piece and i < piece {
+      // Past the cut, each piece was one further along.
       prove are_untangled(before, i, j + 1)
     } else if i > piece {
       prove are_untangled(before, i + 1, j + 1)
@@ -83,9 +84,13 @@ pub proof fn rejoin_stays_uncrossed(before: [Point], after: [Point], piece: Int)
     } else if j > piece and i < piece {
       // The later piece is one from before, run backward.
       prove are_untangled(before, i, mirror - j)
+
+      // Which way it runs makes no difference.
       geometry.direction_is_irrelevant(after[i], after[i + 1], after[j], after[j + 1])
     } else if i > piece {
       prove are_untangled(before, mirror - j, mirror - i)
+
+      // Nor does it matter that both run backward.
       geometry.direction_is_irrelevant(after[i], after[i + 1], after[j + 1], after[j])
     }
   }
