@@ -2,9 +2,9 @@
 
 Scribble one line that never crosses itself, until it blurs into a portrait from across the room.
 
-    stet run --watch    # serves the page at http://127.0.0.1:8080
-    stet test           # runs the tests, which need Chromium
-    stet prove          # proves the claims
+    stet run --watch       # serves the page at http://127.0.0.1:8080
+    stet test --scripts    # runs the tests, which need Chromium and Python
+    stet prove             # proves the claims
 
 It's written in Stet, whose pages are experimental. It has only been tried in Chromium.
 
@@ -27,45 +27,67 @@ after each gesture, and every tab shows the same one. A new sitter replaces it.
 
 ## The rules that it keeps
 
-These are proved:
+### Proved
 
 - **The drawing is one unbroken line that never crosses, touches or retraces itself.** It's a list
   of points, each joined to the next, so it can't have a gap. Every edit is checked in exact
   arithmetic, and one that would tangle the line is refused. A saved drawing is checked in the same
-  way. What's proved is that those checks miss nothing. (thread.stet, line.stet)
+  way. What's proved is that those checks miss nothing. Drawing on, bending a piece, cutting a
+  corner and trading ends are refused only if they'd break a rule. (thread.stet, line.stet)
 - **It stays within its whole-number allowance of ink.** Each straight piece costs its length,
   rounded up to a tenth of a millimeter on a sheet of 60 by 75 cm, and the ink that's counted as
-  used is exactly the sum of those. (thread.stet)
+  used is exactly the sum of those. No edit changes the allowance, which is only set when a drawing
+  is begun or opened, from its seed and its level of likeness. (thread.stet, saved.stet, app.stet)
 - **No moment of a push leaves the line longer than it was at the start,** so pushing slack takes
   nothing from the spool. (slack.stet)
 - **The visitor chooses the face that's closest to the blurred drawing.** Closest means the least
   sum of squared differences, once each picture has been blurred and brought to the same brightness
-  and contrast. A tie goes to the first. The blurring and that evening out are only tested.
-  (visitor.stet)
+  and contrast. A tie goes to the first. (sitting.stet, visitor.stet)
 - **She's never told who sat.** With the same drawing and lineup, her verdict is the same whoever
-  the sitter is. (sitting.stet)
+  the sitter is. The gallery is given the drawing, the lineup and the verdict as one value, and no
+  code on the page can put another verdict in it. (sitting.stet, exhibit.stet)
 
-These are only tested:
+The proofs are about calls that return, so they don't rule out a panic. Those about the verdict and
+a saved drawing's allowance assume that the painting and blurring return.
+
+### Where the proofs stop
+
+All of this is only tested.
+
+| The proof doesn't say | What tests it |
+|-|-|
+| That pictures really are blurred and evened out | A plain visitor, who shares none of that code, has to get exactly the same distances. (plain_visitor.tests) |
+| That the gallery shows the verdict and the faces that it was given | Page tests, including calls that the sitter wins or loses by under 0.05 of a point. (gallery.tests) |
+| That the gallery is given the studio's own drawing and lineup, that the studio's thread has this sitter's allowance, or that nothing else draws during a push | Each is checked after every event of every page test, but not in a release. (visit.stet, studio.stet) |
+| That the lineup doesn't give the sitter away | The sitter is in each place, and is the most or least typical, about equally often. (sitting.tests) |
+| That the sheet shows the line, with no gap or stale strand | After curling, pushing and undoing, it's compared with the saved line, and pixel for pixel with that line painted afresh. (canvas.tests, tiles.tests, test/whole_sheet.py) |
+| That a drawing opens as it was saved, with the same sitter and allowance | Lines read back as written, and the lineups, pictures and allowances of a spread of seeds are on record. (svg_path.tests, saved.tests, old_drawings.tests) |
+| That paper shows between strands | It does between nearly all. The proof is about the middle of the line, and the ink is 2.4 mm wide, so two strands can still look as if they touch. (stroke.tests) |
+
+The parts of the sheet to repaint are found by checksums, so a change could be missed by chance.
+A saved drawing keeps only a seed for its faces and allowance, so don't change what a seed gives:
+old_drawings.tests says what to do instead. A saved line that breaks a rule opens as a blank sheet.
+
+These are only tested too:
 
 - The pen gets where it's led, the line curls to the right darkness, and slack really moves.
-- Paper shows between nearly all strands. The proof is about the middle of the line, and the ink is
-  2.4 mm wide, so two strands can still look as if they touch.
-- The sitter is drawn by lot once the lineup has been made, and a careful portrait is recognized.
-- The page shows the true line, ink and verdict. Undo, saving, downloading, touch and the keyboard
-  work, and an interrupted gesture does no harm.
+- A careful portrait is recognized.
+- The page shows the true ink. Undo, saving, downloading, touch and the keyboard work, and an
+  interrupted gesture does no harm, even if it's another tab that interrupts it.
+- The pictures come back if the browser wipes them, as it does when it loses the GPU.
 
 ## The code
 
-It's all in site/src.
+It's all in site/src, but for one test in test/.
 
 | Part | Files |
 |-|-|
 | The line and its rules | geometry, line, thread, and their lemmas |
 | What proposes edits to it | stroke, pen, curl, strands, slack |
 | Faces | face, portrait, features, hair, shading, tones |
-| The verdict | sitting, visitor, blur |
+| The verdict | exhibit, sitting, visitor, blur |
 | The page's state | studio, visit, saved, svg_path |
-| Its views | app, welcome, easel, sheet, toolbox, gallery, figure, close_up, sitter_dialog, canvas |
+| Its views | app, welcome, easel, sheet, toolbox, gallery, figure, close_up, sitter_dialog, canvas, tiles |
 
 It uses Stet's look, icons, dialogs, shortcuts, undo and zoomable. It leaves out toasts and
 tooltips, because a notice under the sheet never covers the drawing, and every button has its words
