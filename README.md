@@ -60,7 +60,7 @@ All of this is only tested.
 | That the gallery shows the verdict and the faces that it was given | Page tests, including calls that the sitter wins or loses by under 0.05 of a point. (gallery.tests) |
 | That the gallery is given the studio's own drawing and lineup, that the studio's thread has this sitter's allowance, or that nothing else draws during a push | Each is checked after every event of every page test, but not in a release. (visit.stet, studio.stet) |
 | That the lineup doesn't give the sitter away | The sitter is in each place, and is the most or least typical, about equally often. (sitting.tests) |
-| That the sheet shows the line, with no gap or stale strand | After curling, pushing and undoing, it's compared with the saved line, and pixel for pixel with that line painted afresh. (canvas.tests, tiles.tests, test/whole_sheet.py) |
+| That the sheet shows the line, with no gap or stale strand | After curling, pushing and undoing, it's compared with the saved line, and pixel for pixel with that line painted afresh, allowing for the browser's smoothing. (canvas.tests, tiles.tests, test/whole_sheet.py) |
 | That a drawing opens as it was saved, with the same sitter and allowance | Lines read back as written, and the lineups, pictures and allowances of a spread of seeds are on record. (svg_path.tests, saved.tests, old_drawings.tests) |
 | That paper shows between strands | It does between nearly all. The proof is about the middle of the line, and the ink is 2.4 mm wide, so two strands can still look as if they touch. (stroke.tests) |
 

@@ -3,8 +3,10 @@
 
 A page test reads one pixel at a time, and can't wipe a canvas, so this drives Chromium itself.
 """
+import collections
 import functools
 import http.server
+import itertools
 import json
 import os
 import pathlib
@@ -15,11 +17,29 @@ import subprocess
 import sys
 import tempfile
 import threading
-import time
 import zlib
 
 SITE = pathlib.Path(os.environ["SITE"])
 WIDTH, HEIGHT = 1440, 1800
+
+# These two are in the sheet's own units.
+PIXEL = 6000 / WIDTH
+HALF_THREAD = 12
+
+# Frames only pass when the test says so, which gives the same drawing on any machine.
+FRAMES = """{
+    const waiting = new Map()
+    let count = 0, now = 0
+    window.requestAnimationFrame = callback => (waiting.set(++count, callback), count)
+    window.cancelAnimationFrame = id => waiting.delete(id)
+    window.pass_frames = async frames => {
+        for (let i = 0; i < frames; i++) {
+            now += 16
+            for (const [id, callback] of [...waiting]) if (waiting.delete(id)) callback(now)
+            await new Promise(resolve => setTimeout(resolve))
+        }
+    }
+}"""
 
 
 class Quiet(http.server.SimpleHTTPRequestHandler):
@@ -35,6 +55,8 @@ class Tab:
         target = self.call("Target.createTarget", url="about:blank")
         self.session = self.call("Target.attachToTarget", flatten=True, **target)
         self.call("Emulation.setFocusEmulationEnabled", enabled=True)
+        self.call("Page.enable")
+        self.call("Page.addScriptToEvaluateOnNewDocument", source=FRAMES)
 
     def call(self, method, **params):
         self.count += 1
@@ -56,11 +78,11 @@ class Tab:
         return reply["result"].get("value")
 
     def wait_frames(self, count):
-        self.run(f"(async () => {{ for (let i = 0; i < {count}; i++) await new Promise(requestAnimationFrame) }})()")
+        self.run(f"window.pass_frames?.({count})")
 
     def wait_until(self, condition):
         while not self.run(f"Boolean({condition})"):
-            time.sleep(0.05)
+            self.wait_frames(1)
         self.wait_frames(2)
 
     def visit(self, address):
@@ -94,19 +116,39 @@ class Tab:
         }})()""")))
 
 
-def expect_same_line(shown, afresh):
-    """The browser smooths the ink's edge a little differently where a path is clipped. So a pixel
-    there may be off by less than half, while solid ink and bare paper have to match exactly."""
+def squares_along(a, b):
+    return range(int(min(a, b) - 20) // 100, int(max(a, b) + 20) // 100 + 1)
+
+
+def pieces_by_square(path):
+    """The pieces of a saved line, under each square of 100 units that their ink may reach."""
+    steps = [complex(*map(int, step.split(","))) for step in path[1:].split()]
+    squares = collections.defaultdict(list)
+    for a, b in itertools.pairwise(itertools.accumulate(steps)):
+        for square in itertools.product(squares_along(a.real, b.real), squares_along(a.imag, b.imag)):
+            squares[square].append((a, b))
+    return squares
+
+
+def distance(place, a, b):
+    along = min(max(((place - a) / (b - a)).real, 0), 1)
+    return abs(place - a - along * (b - a))
+
+
+def expect_same_line(shown, afresh, path):
+    """The browser's smoothing depends on the rest of the path. It may pale a pixel a little, or fill
+    one that the ink's edge only grazes. So where the two differ, the line itself says who's right."""
     assert len(shown) == len(afresh) == WIDTH * HEIGHT
+    squares = pieces_by_square(path)
     for i in [i for i in range(len(shown)) if shown[i] != afresh[i]]:
         row, column = divmod(i, WIDTH)
-        around = {
-            afresh[y * WIDTH + x]
-            for y in range(max(row - 1, 0), min(row + 2, HEIGHT))
-            for x in range(max(column - 1, 0), min(column + 2, WIDTH))
-        }
-        is_smoothing = len(around) > 1 and abs(shown[i] - afresh[i]) < 128
-        assert is_smoothing, f"pixel {column}, {row} is {shown[i]}, but {afresh[i]} when painted afresh"
+        middle = complex(column + 0.5, row + 0.5) * PIXEL
+        pieces = squares[middle.real // 100, middle.imag // 100]
+        from_edge = min((distance(middle, *piece) for piece in pieces), default=20) - HALF_THREAD
+        covered = 255 * min(max(0.5 - from_edge / PIXEL, 0), 1)
+        where = f"pixel {column}, {row} is {shown[i]}, but {afresh[i]} when painted afresh"
+        assert from_edge < PIXEL, f"a stale strand: {where}"
+        assert shown[i] > covered - 128, f"a gap: {where}"
 
 
 def check(tab, address):
@@ -127,7 +169,7 @@ def check(tab, address):
     shown = tab.ink(".line")
     assert shown != at_first
     tab.visit(address)
-    expect_same_line(shown, tab.ink(".line"))
+    expect_same_line(shown, tab.ink(".line"), tab.run("JSON.parse(localStorage.drawing).line"))
 
     # A browser wipes its canvases when it loses the GPU, and then sends each of them this event.
     for canvas in [".line", ".guide", "#sitter", "#from-afar"]:
