@@ -1,7 +1,7 @@
 // The sheet is repainted a part at a time. These tests look for a gap or a stale strand.
 import test_tabs { BrowserTab, css, wait }
 import ./geometry { Area, Point }
-import ./helpers { example_line }
+import ./helpers { at, example_line }
 import ./line
 import ./page_helpers { draw, open_with, saved_line }
 import ./saved { Saved }
@@ -105,4 +105,19 @@ test "the sheet shows just the saved line, as it does when that's painted afresh
     // The browser smooths the ink's edge a little differently where a path is clipped.
     expect (shown[i] - afresh[i]).abs() < if 9.0 <= distance <= 15.0 { 128 } else { 1 }
   }
+}
+
+// This runs as near to each side of one tile as it can without counting in the next.
+test "clearing leaves no ink along any side of the part that's repainted" {
+  set_time_limit(2m)
+  tab = open_with(Saved {
+    seed: 1,
+    company: :cousins,
+    line: "m1020,1020 209,0 0,209 -209,0 0,-150",
+  })
+
+  outermost = [at(1125, 1012), at(1237, 1125), at(1125, 1237), at(1012, 1125)].map(Pixel.under)
+  expect ink_in(tab, outermost).all(ink => ink > 128)
+  tab.click("Clear")
+  expect ink_in(tab, outermost) == [0, 0, 0, 0]
 }
