@@ -157,6 +157,15 @@ test "the closest of calls goes to the closest face, whether or not that's the s
   expect tab.texts(css(".likeness")) == likenesses.map(it => "{it.to_fixed(1)}% alike")
 }
 
+test "a sitter who is closest by a fortieth of a point is recognized" {
+  set_time_limit(2m)
+  tab = open_with(Saved { seed: 18, company: :doubles, line: arch })
+  tab.click("Step back")
+  tab.click("Skip to her choice")
+  expect tab.texts(css(".speech h1")) == ["“It’s number 4.”"]
+  expect tab.texts(css(".speech strong")) == ["She’s right."]
+}
+
 test "a second visit judges the drawing as it is now" {
   set_time_limit(2m)
   tab = open_with(Saved { seed: 345, company: :doubles, line: arch })
