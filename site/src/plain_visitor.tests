@@ -2,7 +2,7 @@
 // trust, so this shares none of that code, and none of its constants.
 import ./face { Face }
 import ./geometry { Point }
-import ./helpers { example_line }
+import ./helpers { at, example_line }
 import ./portrait
 import ./sitting { Company, Sitting }
 import ./svg_path
@@ -43,19 +43,21 @@ fn blurred(picture: [F64]) -> List<F64> {
   })
 }
 
-// Brings a picture's average to 0 and its standard deviation to 100, in whole numbers.
-fn evened(picture: [F64]) -> List<Int> {
+// Brings a picture's average to 0 and its standard deviation to 1.
+fn evened(picture: [F64]) -> List<F64> {
   mean = picture.sum() / 8000.0
   deviation = (picture.sum(tone => tone * tone) / 8000.0 - mean * mean).sqrt()
-  picture.map(tone => (100.0 * (tone - mean) / deviation).round().to_int() else panic("it's blank"))
+  picture.map(tone => (tone - mean) / deviation)
 }
+
+fn rounded(shade: F64) -> Int { (100.0 * shade).round().to_int() else panic("it's blank") }
 
 fn plain_distances(points: [Point], lineup: [Face]) -> List<Int> {
   drawing = evened(blurred(ink_in_squares(points)))
   lineup.map(face => {
     picture = evened(blurred(portrait.paint(face, 80).values))
     var total = 0
-    for i in 0..8000 { total += (drawing[i] - picture[i]).pow(2) }
+    for i in 0..8000 { total += (rounded(drawing[i]) - rounded(picture[i])).pow(2) }
     total
   })
 }
@@ -74,4 +76,33 @@ test "a finished portrait gets just the verdict that the plain visitor gives" {
 test "so does a line along the edges of the sheet, or a single short stroke" {
   path = each("m0,0 6000,0 0,7500 -6000,0 0,-7499", "m3000,3000 1,0", "m0,7500 6000,-7500")
   expect_the_plain_verdict(svg_path.read(path) else [], Sitting(2, :neighbors))
+}
+
+// How well a line goes with each face, as a percentage. Nothing here is rounded.
+fn correlations(points: [Point], lineup: [Face]) -> List<F64> {
+  drawing = evened(blurred(ink_in_squares(points)))
+  lineup.map(face => {
+    picture = evened(blurred(portrait.paint(face, 80).values))
+    var total = 0.0
+    for i in 0..8000 { total += drawing[i] * picture[i] }
+    100.0 * total / 8000.0
+  })
+}
+
+test "rounding moves no likeness, and so no verdict, by more than 0.002 of a point" (
+  corners: (Point, Point, Point),
+  seed: Int,
+  company: Company,
+) {
+  set_time_limit(2m)
+
+  // Going through the hair gives most lines some likeness.
+  points = [at(1500, 2000), at(4500, 1500), corners.0, corners.1, corners.2]
+  sitting = Sitting(seed, company)
+  verdict = sitting.verdict_on(points)
+  exact = correlations(points, sitting.lineup)
+  for place, correlation in exact {
+    expect verdict.likeness(place).is_near(max(correlation, 0.0), 0.002)
+    expect exact[verdict.choice] >= correlation - 0.002
+  }
 }
