@@ -50,7 +50,9 @@ fn evened(picture: [F64]) -> List<F64> {
   picture.map(tone => (tone - mean) / deviation)
 }
 
-fn rounded(shade: F64) -> Int { (100.0 * shade).round().to_int() else panic("it's blank") }
+fn rounded(shade: F64) -> Int {
+  (100_000.0 * shade).round().to_int() else panic("it's blank")
+}
 
 fn plain_distances(points: [Point], lineup: [Face]) -> List<Int> {
   drawing = evened(blurred(ink_in_squares(points)))

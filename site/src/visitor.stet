@@ -7,10 +7,14 @@ import ./tones { Tones }
 
 const cells = blur.columns * blur.rows
 
-// A picture's shades are measured from its own average, in hundredths of its own contrast. So a
-// faint drawing is judged by where it's darker, and not by how much ink it has.
-const contrast = 100
-pub type Shade = Int where -10_000 <= it <= 10_000
+// A picture's shades are measured from its own average, in small parts of its own contrast. So a
+// faint drawing is judged by where it's darker, and not by how much ink it has. The parts have to
+// be this small because all of the bare paper rounds the same way, and those errors add up.
+const contrast = 100_000
+
+// A picture with all of its ink in one cell has the darkest shade, at under 90 times its contrast.
+const darkest = 100 * contrast
+pub type Shade = Int where -darkest <= it <= darkest
 pub type Glimpse { shades: List<Shade> } where shades.size == cells
 
 fn Glimpse.of(tones: Tones) -> Glimpse {
@@ -19,7 +23,7 @@ fn Glimpse.of(tones: Tones) -> Glimpse {
   scale = if spread > 0.0 { F64(contrast) / spread } else { 0.0 }
   Glimpse {
     shades: tones.values.map(
-      tone => Shade(((tone - mean) * scale).round().to_int_clamped(-10_000, 10_000))
+      tone => Shade(((tone - mean) * scale).round().to_int_clamped(-darkest, darkest))
     ),
   }
 }
