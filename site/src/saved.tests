@@ -2,7 +2,7 @@ import json
 import test_tabs { BrowserTab, css, open_tab, role, wait }
 import ./blur
 import ./geometry
-import ./helpers { at, ink_near }
+import ./helpers { at, example_line, ink_near }
 import ./line { ink_along }
 import ./page_helpers {
   darkness, draw, has_line_at, meters_left, open_with, open_studio, point_at, saved_line,
@@ -173,6 +173,22 @@ test "as much slack arrives in the saved line as the page says was pushed" {
   centimeters = (ink_near(saved_line(tab), at(4000, 3000), 800) - before) / 100
   expect centimeters > 20
     and tab.texts(role(:status)) == ["You pushed {centimeters} cm of slack across."]
+}
+
+test "a short push counts only the slack that got across" {
+  set_time_limit(2m)
+  tab = open_with(Saved { seed: 11, company: :neighbors, line: svg_path.of(example_line()) })
+  before = ink_near(saved_line(tab), at(4000, 1500), 1000)
+  tab.click("Push slack")
+  draw(tab, [(2850.0, 1500.0), (3150.0, 1500.0)])
+  wait(2s)
+  arrived = ink_near(saved_line(tab), at(4000, 1500), 1000) - before
+  expect arrived > 500 and (said_to_be_pushed(tab) - arrived).abs() < 200
+}
+
+fn said_to_be_pushed(tab: BrowserTab) -> Int {
+  said = tab.texts(role(:status))[0].strip_prefix("You pushed ") else return 0
+  (said.cut(' ').0.to_int() else panic("no length was given")) * 100
 }
 
 // Returns the saved line, once the spool and the picture from afar have been seen to agree with it.
