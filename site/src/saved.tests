@@ -7,6 +7,7 @@ import ./line { ink_along }
 import ./page_helpers {
   darkness, draw, has_line_at, meters_left, open_with, open_studio, point_at, saved_line,
 }
+import ./vector { Vector }
 import ./wording { meters }
 
 with test_tabs
@@ -184,6 +185,35 @@ test "a short push counts only the slack that got across" {
   wait(2s)
   arrived = ink_near(saved_line(tab), at(4000, 1500), 1000) - before
   expect arrived > 500 and (said_to_be_pushed(tab) - arrived).abs() < 200
+}
+
+test "all that the start of a push gives up is said to be pushed, or is back on the spool" {
+  set_time_limit(4m)
+  tab = open_with(Saved { seed: 11, company: :neighbors, line: svg_path.of(example_line()) })
+  middle = Vector { x: 3000.0, y: 2000.0 }
+  way = each(Vector { x: -1.0 }, Vector { x: 0.6, y: 0.8 })
+  half = each(140.0, 250.0, 400.0, 1500.0)
+  (from, to) = (middle - way * half, middle + way * half)
+  (before, left) = (ink_behind(saved_line(tab), middle, way), meters_left(tab))
+  tab.click("Push slack")
+  draw(tab, [(from.x, from.y), (to.x, to.y)])
+  wait(2s)
+  given_up = F64(before - ink_behind(saved_line(tab), middle, way))
+  wound_back = (meters_left(tab) - left) * 10_000.0
+
+  // The page shows each of its two figures in whole centimeters.
+  expect given_up > 500.0 and given_up.is_near(F64(said_to_be_pushed(tab)) + wound_back, 200.0)
+}
+
+// The ink that's behind someone who stands at a place and faces one way.
+fn ink_behind(points: [geometry.Point], place: Vector, way: Vector) -> Int {
+  var ink = 0
+  for i in 1..points.size {
+    (a, b) = (Vector.of(points[i - 1]), Vector.of(points[i]))
+    if ((a + b) / 2.0 - place).dot(way) < 0.0 { ink += ink_along(points[i - 1..i + 1]) }
+  }
+
+  ink
 }
 
 fn said_to_be_pushed(tab: BrowserTab) -> Int {
