@@ -2,7 +2,7 @@
 // and the thread that they give up buckles into curls in the second.
 import random { Rng }
 import ./curl { Brush, Radius }
-import ./geometry { Point, squared_distance }
+import ./geometry { Point, ink_between, squared_distance }
 import ./thread { Thread }
 import ./tones { Tones }
 
@@ -22,7 +22,9 @@ pub type Push {
   // If this is none, the slack is wound back on the spool.
   pub readonly to: Point?,
   pub readonly ink_at_start: Int,
-  pub readonly drawn_off: Int = 0,
+  across_at_start: Int,
+  // Where the two brushes overlap, this counts the same thread again and again.
+  drawn_off: Int = 0,
   ticks: Int = 0,
   idle_ticks: Int = 0,
   rng: Rng,
@@ -31,7 +33,25 @@ pub type Push {
 pub fn Push.new(thread: Thread, from: Point, to: Point?) -> Push {
   claim result.ink_at_start == thread.ink
 
-  Push { from, to, ink_at_start: thread.ink, rng: random.new(thread.ink) }
+  across_at_start = ink_across(thread, from, to)
+  Push { from, to, ink_at_start: thread.ink, across_at_start, rng: random.new(thread.ink) }
+}
+
+// How much slack has got to where it was sent.
+pub fn Push.delivered(self, thread: Thread) -> Int {
+  ink_across(thread, @from, @to) - @across_at_start
+}
+
+// The ink that's nearer to the end of a push than to its start, or else that's on the spool.
+fn ink_across(thread: Thread, from: Point, to: Point?) -> Int {
+  goal = to else return thread.allowance - thread.ink
+  var ink = 0
+  for i in 1..thread.points.size {
+    (a, b) = (thread.points[i - 1], thread.points[i])
+    if squared_distance(a, goal) < squared_distance(a, from) { ink += ink_between(a, b) }
+  }
+
+  ink
 }
 
 pub fn Push.is_over(self) -> Bool {

@@ -196,8 +196,7 @@ fn tick() {
 }
 
 fn outcome_of(push: Push) -> Notice {
-  wound_back = push.ink_at_start - @thread.ink
-  ink = if push.to is none { wound_back } else { push.drawn_off - wound_back }
+  ink = push.delivered(@thread)
   if ink < 100 { return :stuck }
   if push.to is none { :wound_back(ink) } else { :pushed(ink) }
 }
