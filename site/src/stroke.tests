@@ -44,6 +44,19 @@ test "a press that doesn't move still starts a tangle" {
   expect thread.ink > 5000 and not stroke.is_over()
 }
 
+fn linger(edit thread: Thread, nib: Nib, place: Point, tone: F64) {
+  var stroke = Stroke(thread, nib, place)
+  for _ in 0..90 { _ = stroke.tick(edit thread, flat_gray(tone)) }
+}
+
+test "the freehand nib curls where the guided one has left only a stub" {
+  var thread = Thread(100_000)
+  linger(edit thread, :guided, at(3000, 3000), 0.0)
+  expect thread.ink < 150
+  linger(edit thread, :freehand, at(3000, 3000), 0.0)
+  expect thread.ink > 1000
+}
+
 test "once the hand lets go, it leads the pen no further" {
   var thread = Thread(100_000)
   var stroke = Stroke(thread, :bare, at(100, 100))
