@@ -57,6 +57,26 @@ test "the freehand nib curls where the guided one has left only a stub" {
   expect thread.ink > 1000
 }
 
+type Step = Int where -100 <= it <= 100
+type Steps = List<(Step, Step)> where it.size <= 4
+
+test "lingering curls the line anywhere on the sheet, however little there is of it" (
+  start: Point,
+  steps: Steps,
+  is_guided: Bool,
+) {
+  set_time_limit(2m)
+  var thread = Thread(100_000), place = start
+  for (right, down) in steps {
+    thread.extend(place)
+    place = (Vector.of(place) + Vector { x: F64(right), y: F64(down) }).point()
+  }
+
+  before = thread.ink
+  linger(edit thread, if is_guided { :guided } else { :freehand }, place, 1.0)
+  expect thread.ink > before + 500
+}
+
 test "once the hand lets go, it leads the pen no further" {
   var thread = Thread(100_000)
   var stroke = Stroke(thread, :bare, at(100, 100))
