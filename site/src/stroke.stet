@@ -1,7 +1,7 @@
 // One press of the pen, from when the hand comes down until the line has caught up with it.
 import random { Rng }
 import ./curl { Aim, Brush, Radius }
-import ./geometry { Point, squared_distance }
+import ./geometry { Point, sheet_height, sheet_width, squared_distance }
 import ./pen { Manner, Progress }
 import ./thread { Thread }
 import ./tones { Tones }
@@ -17,6 +17,9 @@ pub table Nib | manner: Manner | aim: Aim     | radius: Radius | rounds: Int {
 const strides_per_tick = 24
 const strides_per_round = 4
 
+const least_to_curl = 600
+const hook_margin = 200
+
 pub type Stroke {
   nib: Nib,
   // These are the places that the hand has been, and the pen has yet to reach.
@@ -28,10 +31,15 @@ pub type Stroke {
 pub fn Stroke.new(thread: Thread, nib: Nib, start: Point) -> Stroke {
   var stroke = Stroke { nib, waypoints: Deque<Point>(), rng: random.new(thread.ink) }
 
-  // A dot can't curl, so a nib that curls begins its line with a small hook.
-  if thread.points.is_empty() and nib is not :bare {
+  // A dot or a stub can't curl, so a nib that curls adds a small hook, clear of the sheet's edges.
+  if thread.ink < least_to_curl and nib is not :bare {
+    center = Vector {
+      x: F64(start.x.clamp(hook_margin, sheet_width - hook_margin)),
+      y: F64(start.y.clamp(hook_margin, sheet_height - hook_margin)),
+    }
+
     for i in 0..5 {
-      stroke.lead_to((Vector.of(start) + Vector.at_angle(F64(i) * 0.9) * 70.0).point())
+      stroke.lead_to((center + Vector.at_angle(F64(i) * 0.9) * 120.0).point())
     }
   }
 
