@@ -32,6 +32,18 @@ test "a reload brings back the same sitter, line and ink" {
     and has_line_at(tab, 3000.0, 1000.0)
 }
 
+test "a first stroke is kept if the page is reloaded before the pen is lifted" {
+  set_time_limit(2m)
+  tab = open_studio()
+  tab.click("Bare")
+  point_at(tab, 1000.0, 1000.0)
+  tab.pointer_down()
+  point_at(tab, 5000.0, 1000.0)
+  wait(300ms)
+  tab.reload()
+  expect tab.count(css("#sheet")) == 1 and has_line_at(tab, 3000.0, 1000.0)
+}
+
 test "a saved line that crosses itself, or can't be read, gives a blank sheet" {
   set_time_limit(2m)
   line = each("m0,0 4000,4000 0,-4000 -4000,4000", "nonsense")
