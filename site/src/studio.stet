@@ -172,8 +172,7 @@ fn begin(take gesture: Gesture) {
 fn end_gesture() {
   @gesture = :resting
   before = @before_gesture.take() else return
-  if before == @thread { return }
-  @history.record(before)
+  if before != @thread { @history.record(before) }
   save()
 }
 
@@ -210,9 +209,29 @@ fn report(progress: Progress) {
   }
 }
 
+live is_changing = @gesture is :drawing(_) | :pushing(_)
+
+// One stroke can be the whole portrait.
+task save_as_it_goes {
+  run while @is_changing
+
+  loop {
+    await sleep(2s)
+    save()
+  }
+}
+
+// A hidden page gets no frames to finish a gesture in, and may never be shown again.
+task finish_on_leaving {
+  run while @is_changing
+
+  await Window.wait_for(["visibilitychange", "pagehide"])
+  finish_gesture()
+}
+
 // The line grows at the same pace on any screen, unless the device can't keep up.
 task keep_time {
-  run while @gesture is :drawing(_) | :pushing(_)
+  run while @is_changing
 
   var last_frame = await Window.next_frame(), owed = 0.0
   loop {
