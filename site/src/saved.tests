@@ -51,6 +51,18 @@ test "a saved line that crosses itself, or can't be read, gives a blank sheet" {
   expect tab.is_disabled("Clear") and not has_line_at(tab, 1000.0, 1000.0)
 }
 
+fn is_kept(tab: BrowserTab, text: Str) -> Bool {
+  tab.stored_keys(:local).any(key => tab.stored(:local, key) == text)
+}
+
+test "a drawing that can't be opened isn't overwritten by the next stroke" {
+  set_time_limit(2m)
+  crossed = Saved { seed: 1, company: :cousins, line: "m0,0 4000,4000 0,-4000 -4000,4000" }
+  tab = open_with(crossed)
+  draw_a_line(tab)
+  expect is_kept(tab, json.encode(crossed))
+}
+
 test "a second tab follows the first, and can't undo over its work" {
   set_time_limit(2m)
   tab = open_studio()
