@@ -12,6 +12,9 @@ Saved is Json
 // A line that can't be read, or that breaks the rules, gives a blank sheet.
 pub fn Saved.thread(self) -> Thread {
   claim result.allowance == Sitting(@seed, @company).allowance(@company)
+
+  // No part of a saved line is ever dropped.
+  claim svg_path.read(@line) == result.points
   spec read = svg_path.read(@line) else []
   claim result.points
     == if is_uncrossed(read) and length(read) <= result.allowance { read } else { [] }

@@ -63,6 +63,25 @@ test "a drawing that can't be opened isn't overwritten by the next stroke" {
   expect is_kept(tab, json.encode(crossed))
 }
 
+test "whatever can't be opened is kept, and the page says so" {
+  set_time_limit(3m)
+  too_long = "m0,0" + " 6000,0 0,50 -6000,0 0,50".repeat(70)
+  text = each(
+    `{"seed":1,"company":"cousins","line":"m0,0 9000,0"}`,
+    `{"seed":1,"company":"cousins","line":"` + too_long + `"}`,
+    `{"seed":1,"company":"triplets","line":"m0,0 100,0"}`,
+  )
+
+  tab = open_with(Saved { seed: 2, company: :doubles })
+  tab.store(:local, "drawing", text)
+  if each(false, true) { tab.reload() }
+  expect tab.has_text(role(:status), "Your saved drawing couldn’t be opened.")
+  draw_a_line(tab)
+  expect is_kept(tab, text) and not tab.has_text(role(:status), "couldn’t be opened")
+  tab.reload()
+  expect has_line_at(tab, 3000.0, 1000.0)
+}
+
 test "a second tab follows the first, and can't undo over its work" {
   set_time_limit(2m)
   tab = open_studio()
