@@ -97,6 +97,8 @@ fn advice() -> Text {
     :pushed(ink) => "You pushed {ink / 100} cm of slack across."
     :wound_back(ink) => "You wound {ink / 100} cm back on the spool."
     :stuck => "Nothing moved. Take slack from curls, and push it where there’s room."
+    :quiet if studio.is_unreadable =>
+      "Your saved drawing couldn’t be opened. A copy stays in this browser."
     :quiet if studio.tool is :slack => "Drag from where it’s too dark to where it’s too light."
     :quiet if studio.thread.points.is_empty() =>
       "Press on the face and wander. Go slowly where it’s dark."

@@ -1,7 +1,7 @@
 // A saved drawing keeps only a seed, and its faces and allowance are made again from that. These
 // tests record what the first version of the page made of each seed.
 //
-// If one fails, people's drawings would open over another sitter, or as a blank sheet. So don't
+// If one fails, people's drawings would open over another sitter, or not at all. So don't
 // update the record. Give Saved a field that says which version drew it, and keep the old way for
 // the old drawings.
 import codec
@@ -51,7 +51,11 @@ test "each sitter is still painted the same" {
 
 test "each drawing still opens with the same allowance" {
   set_time_limit(2m)
-  allowances = fingerprint(100, (seed, company) => "{Saved { seed, company }.thread().allowance}")
+  allowances = fingerprint(100, (seed, company) => {
+    thread = Saved { seed, company }.thread() else panic("a blank drawing didn't open")
+    "{thread.allowance}"
+  })
+
   expect allowances == "467f2fa0896911cf"
 }
 
@@ -79,5 +83,5 @@ test "an old drawing that used all of its ink opens whole, over the same sitter"
 test "one that's a single unit over its allowance isn't let in" with test_tabs {
   set_time_limit(2m)
   tab = open_full_drawing(" 0,1")
-  expect tab.texts(css(".spool p")) == ["28.00 m of 28 m left"] and tab.is_disabled("Clear")
+  expect tab.has_text(css(".advice"), "couldn’t be opened") and tab.is_disabled("Clear")
 }

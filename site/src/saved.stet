@@ -9,16 +9,24 @@ import ./thread { Thread }
 pub data Saved { seed: Int, company: Company, line: Text = "" }
 Saved is Json
 
-// A line that can't be read, or that breaks the rules, gives a blank sheet.
-pub fn Saved.thread(self) -> Thread {
-  claim result.allowance == Sitting(@seed, @company).allowance(@company)
+// Gives none if the line can't be read, or breaks a rule.
+pub fn Saved.thread(self) -> Thread? {
+  spec allowed = Sitting(@seed, @company).allowance(@company)
+  spec read = svg_path.read(@line)
+  claim (result is not none)
+    == (read is some(points) and is_uncrossed(points) and length(points) <= allowed)
 
   // No part of a saved line is ever dropped.
-  claim svg_path.read(@line) == result.points
-  spec read = svg_path.read(@line) else []
-  claim result.points
-    == if is_uncrossed(read) and length(read) <= result.allowance { read } else { [] }
+  claim if result is some(thread) { read == thread.points and thread.allowance == allowed }
 
-  allowance = Sitting(@seed, @company).allowance(@company)
-  Thread.of(svg_path.read(@line) else [], allowance) else Thread(allowance)
+  Thread.of(try svg_path.read(@line), Sitting(@seed, @company).allowance(@company))
+}
+
+// A drawing that won't open counts as unreadable, so that its slot keeps a copy of the text.
+pub fn Saved.from_text(text: Str) -> Saved? {
+  claim if result is some(drawing) { drawing.thread() is not none }
+
+  drawing = try json.try_decode<Saved>(text)
+  if drawing.thread() is none { return none }
+  drawing
 }

@@ -24,15 +24,22 @@ pub type Notice = quiet | blocked | dry | pushed(ink: Int) | wound_back(ink: Int
 const most_seeds = 1_000_000_000
 
 var first_sitter = Saved { seed: Random.below(most_seeds), company: :neighbors }
-live saved = storage.slot("drawing", @first_sitter, on.outside_change: follow_another_tab())
-pub live has_saved_work = @saved.found is not none
+live saved = storage.slot(
+  "drawing",
+  @first_sitter,
+  from_text: Saved.from_text,
+  on.outside_change: follow_another_tab(),
+)
+
+pub live is_unreadable = @saved.is_unreadable
+pub live has_saved_work = @saved.found is not none or @is_unreadable
 
 pub var company = @saved.value.company
 var seed = @saved.value.seed
 pub live sitting = Sitting(@seed, @company)
 pub live face = portrait.paint(@sitting.face(), 240)
 
-pub var thread = @saved.value.thread()
+pub var thread = thread_of(@saved.value)
 pub var tool = Tool.pen
 pub var nib = Nib.guided
 pub var gesture = Gesture.resting
@@ -106,12 +113,16 @@ fn follow_another_tab() {
 fn open(drawing: Saved) {
   @seed = drawing.seed
   @company = drawing.company
-  @thread = drawing.thread()
+  @thread = thread_of(drawing)
   @gesture = :resting
   @before_gesture = none
   @history.clear()
   @tool = :pen
   @notice = :quiet
+}
+
+fn thread_of(drawing: Saved) -> Thread {
+  drawing.thread() else panic("a drawing is either blank or has come through Saved.from_text")
 }
 
 pub fn press(point: Point) {
