@@ -83,15 +83,18 @@ class Tab:
         self.run(f"[...document.querySelectorAll('button')].find(it => it.innerText.trim() == '{label}').click()")
 
     def drag(self, *places):
-        """Drags through places on the sheet, in its own units, and waits for that to be saved."""
-        self.run("window.saved_before = localStorage.drawing")
+        """Drags through places on the sheet, in its own units, and waits as long as a push can take."""
         box = self.run("document.querySelector('#sheet').getBoundingClientRect().toJSON()")
         events = [("Pressed", places[0]), *[("Moved", it) for it in places[1:]], ("Released", places[-1])]
         for kind, (x, y) in events:
             at = {"x": box["x"] + x / 6000 * box["width"], "y": box["y"] + y / 7500 * box["height"]}
             self.call("Input.dispatchMouseEvent", type="mouse" + kind, button="left", clickCount=1, **at)
             self.wait_frames(15)
-        self.wait_until("localStorage.drawing != saved_before")
+        self.wait_frames(120)
+
+    def saved_line(self):
+        key = next(it for it in self.run("Object.keys(localStorage)") if it.endswith(":unsent/drawing"))
+        return json.loads(self.run(f"localStorage['{key}']"))["line"]
 
     def ink(self, canvas):
         """How much of each of a canvas's pixels is covered, from 0 to 255."""

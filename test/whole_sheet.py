@@ -70,7 +70,7 @@ def check(tab, address):
     shown = tab.ink(".line")
     assert shown != at_first
     tab.visit(address)
-    expect_same_line(shown, tab.ink(".line"), tab.run("JSON.parse(localStorage.drawing).line"))
+    expect_same_line(shown, tab.ink(".line"), tab.saved_line())
 
     # A browser wipes its canvases when it loses the GPU, and then sends each of them this event.
     for canvas in [".line", ".guide", "#sitter", "#from-afar"]:

@@ -188,7 +188,7 @@ test "the visit ends if another tab changes the drawing" {
   tab = open_with(Saved { seed: 345, company: :doubles, line: arch })
   tab.click("Step back")
   expect tab.is_visible("Skip to her choice")
-  tab.store(:local, "drawing", json.encode(Saved { seed: 79, company: :doubles, line: arch }))
+  tab.store(:unsent, "drawing", json.encode(Saved { seed: 79, company: :doubles, line: arch }))
   expect tab.is_visible("Step back") and not tab.is_visible("Skip to her choice")
 }
 

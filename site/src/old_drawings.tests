@@ -80,6 +80,18 @@ test "an old drawing that used all of its ink opens whole, over the same sitter"
   expect tab.texts(css(".candidate:has(.rosette) b")) == ["2"]
 }
 
+test "once an old drawing is changed, it's the new one that opens" with test_tabs {
+  set_time_limit(2m)
+  tab = open_full_drawing("")
+  old_text = tab.stored(:local, "drawing")
+  tab.click("Clear")
+  tab.reload()
+  expect tab.texts(css(".spool p")) == ["28.00 m of 28 m left"]
+
+  // An earlier version of the page still finds what it saved.
+  expect tab.stored(:local, "drawing") == old_text
+}
+
 test "one that's a single unit over its allowance isn't let in" with test_tabs {
   set_time_limit(2m)
   tab = open_full_drawing(" 0,1")

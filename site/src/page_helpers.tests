@@ -1,5 +1,5 @@
 import json
-import test_tabs { BrowserTab, css, open_blank_tab, open_tab, wait }
+import test_tabs { BrowserTab, css, open_tab, wait }
 import ./geometry { Point }
 import ./saved { Saved }
 import ./svg_path
@@ -11,14 +11,14 @@ pub fn open_studio() -> BrowserTab {
 }
 
 pub fn open_with(drawing: Saved) -> BrowserTab {
-  tab = open_blank_tab()
-  tab.store(:local, "drawing", json.encode(drawing))
-  tab.visit("/")
+  tab = open_tab("/")
+  tab.store(:unsent, "drawing", json.encode(drawing))
+  tab.reload()
   tab
 }
 
 pub fn saved_line(tab: BrowserTab) -> List<Point> {
-  saved = json.decode<Saved>(tab.stored(:local, "drawing") else "")
+  saved = json.decode<Saved>(tab.stored(:unsent, "drawing") else "")
   svg_path.read(saved.line) else panic("the saved line can't be read")
 }
 

@@ -52,7 +52,7 @@ test "a saved line that crosses itself, or can't be read, gives a blank sheet" {
 }
 
 fn is_kept(tab: BrowserTab, text: Str) -> Bool {
-  tab.stored_keys(:local).any(key => tab.stored(:local, key) == text)
+  tab.stored_keys(:unsent).any(key => tab.stored(:unsent, key) == text)
 }
 
 test "a drawing that can't be opened isn't overwritten by the next stroke" {
@@ -73,7 +73,7 @@ test "whatever can't be opened is kept, and the page says so" {
   )
 
   tab = open_with(Saved { seed: 2, company: :doubles })
-  tab.store(:local, "drawing", text)
+  tab.store(:unsent, "drawing", text)
   if each(false, true) { tab.reload() }
   expect tab.has_text(role(:status), "Your saved drawing couldn’t be opened.")
   draw_a_line(tab)
@@ -86,7 +86,7 @@ test "a second tab follows the first, and can't undo over its work" {
   set_time_limit(2m)
   tab = open_studio()
   draw_a_line(tab)
-  tab.store(:local, "drawing", json.encode(Saved {
+  tab.store(:unsent, "drawing", json.encode(Saved {
     seed: 1,
     company: :doubles,
     line: "m0,3000 6000,0",
@@ -111,13 +111,13 @@ test "another tab's drawing ends a stroke or a push, and gets nothing from it" {
   expect meters_left(tab) != left
 
   theirs = json.encode(Saved { seed: 1, company: :doubles, line: "m0,3000 2000,10 4000,-10" })
-  tab.store(:local, "drawing", theirs)
+  tab.store(:unsent, "drawing", theirs)
   left_to_them = meters_left(tab)
   point_at(tab, 2000.0, 5000.0)
   wait(300ms)
   if not is_pushing { tab.pointer_up() }
   wait(2s)
-  expect tab.stored(:local, "drawing") == theirs
+  expect tab.stored(:unsent, "drawing") == theirs
   expect meters_left(tab) == left_to_them and tab.is_disabled("Undo")
 
   // The pen then carries on from the end of their line.

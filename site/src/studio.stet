@@ -24,15 +24,21 @@ pub type Notice = quiet | blocked | dry | pushed(ink: Int) | wound_back(ink: Int
 const most_seeds = 1_000_000_000
 
 var first_sitter = Saved { seed: Random.below(most_seeds), company: :neighbors }
+
+// Earlier versions of the page saved here. This stands in until there's a newer drawing.
+live older = storage.slot("drawing", @first_sitter, from_text: Saved.from_text)
+
+// This is the one area that outlasts a crash of the browser.
 live saved = storage.slot(
   "drawing",
-  @first_sitter,
+  @older.value,
   from_text: Saved.from_text,
+  area: :unsent,
   on.outside_change: follow_another_tab(),
 )
 
-pub live is_unreadable = @saved.is_unreadable
-pub live has_saved_work = @saved.found is not none or @is_unreadable
+pub live is_unreadable = @saved.is_unreadable or (@saved.found is none and @older.is_unreadable)
+pub live has_saved_work = @saved.found is not none or @older.found is not none or @is_unreadable
 
 pub var company = @saved.value.company
 var seed = @saved.value.seed
