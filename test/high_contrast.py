@@ -14,14 +14,22 @@ GROUND = """picture => {
 }"""
 
 
-def expect_paper_behind(tab, pictures):
-    grounds = tab.run(f"[...document.querySelectorAll('{pictures}')].map({GROUND})")
-    assert grounds and min(grounds) > 200, f"the lightness behind each of '{pictures}' is {grounds}"
+def expect_paper_behind_pictures(tab, screen):
+    tab.wait_until(f"document.querySelector('{screen}')")
+    grounds = tab.run(f"[...document.querySelectorAll('canvas, img')].map({GROUND})")
+    assert grounds and min(grounds) > 200, f"the lightness behind the pictures in {screen} is {grounds}"
 
 
 with site_and_profile() as (address, profile), browser(profile) as tab:
     tab.call("Emulation.setEmulatedMedia", features=DARK_THEME)
     tab.visit(address)
+    expect_paper_behind_pictures(tab, ".welcome")
     tab.click("Meet your sitter")
-    tab.wait_until("document.querySelector('#sheet')")
-    expect_paper_behind(tab, ".line")
+    expect_paper_behind_pictures(tab, ".studio")
+    tab.drag((500, 500), (5500, 500), (5500, 7000))
+    tab.click("Step back")
+    expect_paper_behind_pictures(tab, ".gallery")
+    tab.click("Skip to her choice")
+    tab.wait_until("document.querySelector('.decided')")
+    tab.click("Follow the thread")
+    expect_paper_behind_pictures(tab, ".close-up")
