@@ -24,6 +24,9 @@ h1 em { color: var(--red); white-space: nowrap }
   background: radial-gradient(ellipse at 45% 30%, #f3ede0, var(--plaster) 75%);
 }
 
+/* The ink is always dark, so a high-contrast theme has to leave the paper as it is. */
+.example, .receding span, .sheet, .pictures canvas, .frame { forced-color-adjust: none }
+
 /* The welcome */
 
 .welcome {
