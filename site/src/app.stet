@@ -7,7 +7,7 @@ import ./visit
 import ./welcome { Welcome }
 
 // No edit changes a thread's allowance, and these stop any code from making one with more ink.
-claim never uses Thread.new except [Saved.thread]
+claim never uses Thread.new
 claim never uses Thread.of except [Saved.thread]
 
 view Page() {
