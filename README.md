@@ -8,6 +8,21 @@ Scribble one line that never crosses itself, until it blurs into a portrait from
 
 It's written in Stet, whose pages are experimental. It has only been tried in Chromium.
 
+## Open questions
+
+The spec doesn't settle these.
+
+- **Should Clear be harder to make final?** It doesn't ask, and Undo is forgotten on a reload or
+  when another tab saves. It could ask first, or the cleared line could be saved too.
+- **Does "never crosses" mean that the inks never touch?** Here it's about the middle of the line.
+  If the hand keeps running off the sheet, strands pile up along the edge: in fast scribbles, up to
+  9% of the line looked as if it touched another part, all within 1.5 cm of the edge. The pen could
+  wait while the hand is off the sheet.
+- **Should a drawing be saved with its faces and allowance?** It keeps only their seed, so how
+  they're made can't change without a new version of the format.
+- **Should the line curl as fast on a slow screen?** At 30 frames a second it takes twice as long.
+  Catching up would make a slow device's frames slower still.
+
 ## How to use it
 
 1. **Draw.** Press on the gray face and wander. The slower you go, the more the line curls up. The
@@ -22,8 +37,13 @@ long as you linger. With either, you can wander anywhere: where the pen would cr
 two strands trade ends and bounce apart, which leaves one uncrossed line. The bare nib has no such
 help, and stops at its own line.
 
-The keyboard works too, and "How it works" lists the keys. The drawing is saved in the browser
-after each gesture, and every tab shows the same one. A new sitter replaces it.
+The keyboard works too, and "How it works" lists the keys.
+
+The drawing is saved in the browser after each gesture, every two seconds during one, and when the
+page is hidden or left, which ends the gesture. Every tab shows the same drawing, and a new sitter
+replaces it. If a saved drawing can't be opened, the page says so and starts afresh, and the next
+save leaves a copy under the key "drawing.unread". One from an earlier version of the page stays
+under its own key.
 
 ## The rules that it keeps
 
@@ -32,8 +52,9 @@ after each gesture, and every tab shows the same one. A new sitter replaces it.
 - **The drawing is one unbroken line that never crosses, touches or retraces itself.** It's a list
   of points, each joined to the next, so it can't have a gap. Every edit is checked in exact
   arithmetic, and one that would tangle the line is refused. A saved drawing is checked in the same
-  way. What's proved is that those checks miss nothing. Drawing on, bending a piece, cutting a
-  corner and trading ends are refused only if they'd break a rule. (thread.stet, line.stet)
+  way, and opens whole or not at all. What's proved is that those checks miss nothing. Drawing on,
+  bending a piece, cutting a corner and trading ends are refused only if they'd break a rule.
+  (thread.stet, line.stet, saved.stet)
 - **It stays within its whole-number allowance of ink.** Each straight piece costs its length,
   rounded up to a tenth of a millimeter on a sheet of 60 by 75 cm, and the ink that's counted as
   used is exactly the sum of those. No edit changes the allowance, which is only set when a drawing
@@ -41,14 +62,14 @@ after each gesture, and every tab shows the same one. A new sitter replaces it.
 - **No moment of a push leaves the line longer than it was at the start,** so pushing slack takes
   nothing from the spool. (slack.stet)
 - **The visitor chooses the face that's closest to the blurred drawing.** Closest means the least
-  sum of squared differences, once each picture has been blurred and brought to the same brightness
-  and contrast. A tie goes to the first. (sitting.stet, visitor.stet)
+  sum of squared differences, once each picture has been blurred, brought to the same brightness
+  and contrast, and rounded. A tie goes to the first. (sitting.stet, visitor.stet)
 - **She's never told who sat.** With the same drawing and lineup, her verdict is the same whoever
   the sitter is. The gallery is given the drawing, the lineup and the verdict as one value, and no
   code on the page can put another verdict in it. (sitting.stet, exhibit.stet)
 
 The proofs are about calls that return, so they don't rule out a panic. Those about the verdict and
-a saved drawing's allowance assume that the painting and blurring return.
+a saved drawing assume that the painting, blurring and opening return.
 
 ### Where the proofs stop
 
@@ -57,28 +78,33 @@ All of this is only tested.
 | The proof doesn't say | What tests it |
 |-|-|
 | That pictures really are blurred and evened out | A plain visitor, who shares none of that code, has to get exactly the same distances. (plain_visitor.tests) |
+| That the rounding doesn't pick the face | Each likeness is within 0.002 of a point of what it is with no rounding, so only a closer call than that could go the other way. (plain_visitor.tests) |
 | That the gallery shows the verdict and the faces that it was given | Page tests, including calls that the sitter wins or loses by under 0.05 of a point. (gallery.tests) |
 | That the gallery is given the studio's own drawing and lineup, that the studio's thread has this sitter's allowance, or that nothing else draws during a push | Each is checked after every event of every page test, but not in a release. (visit.stet, studio.stet) |
 | That the lineup doesn't give the sitter away | The sitter is in each place, and is the most or least typical, about equally often. (sitting.tests) |
 | That the sheet shows the line, with no gap or stale strand | After curling, pushing and undoing, it's compared with the saved line, and pixel for pixel with that line painted afresh, allowing for the browser's smoothing. (canvas.tests, tiles.tests, test/whole_sheet.py) |
 | That a drawing opens as it was saved, with the same sitter and allowance | Lines read back as written, and the lineups, pictures and allowances of a spread of seeds are on record. (svg_path.tests, saved.tests, old_drawings.tests) |
-| That paper shows between strands | It does between nearly all. The proof is about the middle of the line, and the ink is 2.4 mm wide, so two strands can still look as if they touch. (stroke.tests) |
+| That paper shows between strands | Away from the sheet's edges, it does between nearly all. The proof is about the middle of the line, and the ink is 2.4 mm wide, so two strands can still look as if they touch. (stroke.tests) |
 
 The parts of the sheet to repaint are found by checksums, so a change could be missed by chance.
 A saved drawing keeps only a seed for its faces and allowance, so don't change what a seed gives:
-old_drawings.tests says what to do instead. A saved line that breaks a rule opens as a blank sheet.
+old_drawings.tests says what to do instead.
 
 These are only tested too:
 
-- The pen gets where it's led, the line curls to the right darkness, and slack really moves.
-- A careful portrait is recognized.
+- The pen gets where it's led, the line curls to the right darkness, and as much slack moves as
+  the page says.
+- A careful portrait is recognized among cousins. Closer lineups are meant to be harder.
 - The page shows the true ink. Undo, saving, downloading, touch and the keyboard work, and an
   interrupted gesture does no harm, even if it's another tab that interrupts it.
-- The pictures come back if the browser wipes them, as it does when it loses the GPU.
+- A gesture that's under way outlasts a reload, a close or a switch of tabs, and what's been saved
+  outlasts a crash of the browser. (leaving.tests, test/killed_browser.py)
+- The pictures come back if the browser wipes them, as it does when it loses the GPU, and they can be
+  seen in a high-contrast theme.
 
 ## The code
 
-It's all in site/src, but for one test in test/.
+It's all in site/src, but for the scripts in test/, which drive the built page in Chromium.
 
 | Part | Files |
 |-|-|

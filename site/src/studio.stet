@@ -246,7 +246,8 @@ task finish_on_leaving {
   finish_gesture()
 }
 
-// The line grows at the same pace on any screen, unless the device can't keep up.
+// A frame has at most one tick, so the line grows at the same pace on any screen that draws 60
+// frames a second or more, and more slowly on any other.
 task keep_time {
   run while @is_changing
 
