@@ -24,7 +24,8 @@ pub fn Saved.thread(self) -> Thread? {
 
 // A drawing that won't open counts as unreadable, so that its slot keeps a copy of the text.
 pub fn Saved.from_text(text: Str) -> Saved? {
-  claim if result is some(drawing) { drawing.thread() is not none }
+  spec decoded = json.try_decode<Saved>(text)
+  claim result == if decoded is some(it) and it.thread() is not none { decoded } else { none }
 
   drawing = try json.try_decode<Saved>(text)
   if drawing.thread() is none { return none }
