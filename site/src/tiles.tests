@@ -25,6 +25,13 @@ test "an end that jumps within a tile is noticed" {
     == Area { left: 0, top: 0, right: 250, bottom: 250 }
 }
 
+test "a bend whose two arms move in opposite ways is noticed" {
+  before = [at(100, 100), at(125, 150), at(150, 100)]
+  after = [at(89, 100), at(125, 150), at(161, 100)]
+  expect Tiles.of(after).changed_from(Tiles.of(before))
+    == Area { left: 0, top: 0, right: 250, bottom: 250 }
+}
+
 // A point that moves further than this takes its pieces into other tiles.
 test "no two points that are within three tiles of each other count the same" {
   middle = at(3000, 3000)
