@@ -71,6 +71,15 @@ test "whatever two lines differ in is repainted" (before: List<Point>, after: Li
   expect_changes_to_be_repainted(before + after, before)
 }
 
+test "so is whatever any two bends in one small square differ in" {
+  set_time_limit(2m)
+  corners = [at(100, 100), at(140, 100), at(100, 140), at(140, 140)]
+  bends = List.filled_by(64, i => [corners[i / 16], corners[i / 4 % 4], corners[i % 4]])
+  for before in bends {
+    for after in bends { expect_changes_to_be_repainted(before, after) }
+  }
+}
+
 test "so is all that changes in each frame of a scribble and a push, and when they're undone" {
   set_time_limit(2m)
   face = flat_gray(0.8)
