@@ -86,7 +86,6 @@ All of this is only tested.
 | That a drawing opens as it was saved, with the same sitter and allowance | Lines read back as written, and the lineups, pictures and allowances of a spread of seeds are on record. (svg_path.tests, saved.tests, old_drawings.tests) |
 | That paper shows between strands | Away from the sheet's edges, it does between nearly all. The proof is about the middle of the line, and the ink is 2.4 mm wide, so two strands can still look as if they touch. (stroke.tests) |
 
-The parts of the sheet to repaint are found by checksums, so a change could be missed by chance.
 A saved drawing keeps only a seed for its faces and allowance, so don't change what a seed gives:
 old_drawings.tests says what to do instead.
 

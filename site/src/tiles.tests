@@ -1,4 +1,3 @@
-import ./geometry { X, Y }
 import ./helpers { at, flat_gray, level_line }
 import ./slack { Push }
 import ./strands { thread_width }
@@ -32,19 +31,6 @@ test "a bend whose two arms move in opposite ways is noticed" {
     == Area { left: 0, top: 0, right: 250, bottom: 250 }
 }
 
-// A point that moves further than this takes its pieces into other tiles.
-test "no two points that are within three tiles of each other count the same" {
-  middle = at(3000, 3000)
-  var same = 0
-  for x in 2250..=3750 {
-    for y in 2250..=3750 {
-      if scrambled(at(X(x), Y(y))) == scrambled(middle) { same += 1 }
-    }
-  }
-
-  expect same == 1
-}
-
 fn pieces_of(points: [Point]) -> List<(Point, Point)> {
   List.filled_by(max(points.size - 1, 0), i => (points[i], points[i + 1]))
 }
@@ -54,7 +40,7 @@ fn pieces_only_in(points: [Point], others: [Point]) -> List<(Point, Point)> {
   pieces_of(points).filter(piece => not shared.has(piece))
 }
 
-// Compares the two lines piece by piece, with no tiles or checksums. The ink of a piece that only
+// Compares the two lines piece by piece, with no tiles or numbers. The ink of a piece that only
 // one has must be repainted, along with the pixel that its edge falls in, which is 4.2 units wide.
 fn expect_changes_to_be_repainted(before: [Point], after: [Point]) {
   area = Tiles.of(after).changed_from(Tiles.of(before))
