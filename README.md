@@ -8,21 +8,6 @@ Scribble one line that never crosses itself, until it blurs into a portrait from
 
 It's written in Stet, whose pages are experimental. It has only been tried in Chromium.
 
-## Open questions
-
-The spec doesn't settle these.
-
-- **Should Clear be harder to make final?** It doesn't ask, and Undo is forgotten on a reload or
-  when another tab saves. It could ask first, or the cleared line could be saved too.
-- **Does "never crosses" mean that the inks never touch?** Here it's about the middle of the line.
-  If the hand keeps running off the sheet, strands pile up along the edge: in fast scribbles, up to
-  9% of the line looked as if it touched another part, all within 1.5 cm of the edge. The pen could
-  wait while the hand is off the sheet.
-- **Should a drawing be saved with its faces and allowance?** It keeps only their seed, so how
-  they're made can't change without a new version of the format.
-- **Should the line curl as fast on a slow screen?** At 30 frames a second it takes twice as long.
-  Catching up would make a slow device's frames slower still.
-
 ## How to use it
 
 1. **Draw.** Press on the gray face and wander. The slower you go, the more the line curls up. The
@@ -39,11 +24,29 @@ help, and stops at its own line.
 
 The keyboard works too, and "How it works" lists the keys.
 
+Clear doesn't ask. While the sheet stays blank after it, Undo brings the line back exactly, even
+after a reload and in any tab, and the note under the sheet says so. Redoing a Clear counts as a
+Clear. The rest of Undo is forgotten on a reload, or when another tab saves.
+
+On a phone that's held sideways, the sheet, its note, the ink that's left, Draw, Push slack, Undo and
+Step back are all in view together, and so is the whole gallery once she has chosen. On an upright
+one, "Your line, from afar" is in view under the sheet.
+
 The drawing is saved in the browser after each gesture, every two seconds during one, and when the
 page is hidden or left, which ends the gesture. Every tab shows the same drawing, and a new sitter
 replaces it. If a saved drawing can't be opened, the page says so and starts afresh, and the next
 save leaves a copy under the key "drawing.unread". One from an earlier version of the page stays
-under its own key.
+under its own key. A cleared line is checked like any saved one, and if it's damaged, the sheet opens
+blank with the same sitter and nothing to undo.
+
+## Limits
+
+- **"Never crosses" is about the middle of the line.** The pen follows the edge while the hand is
+  off the sheet, since one that waited would cut across the face when the hand came back elsewhere.
+  So strands can pile up there: in fast scribbles, up to 9% of the line looked as if it touched
+  another part, all within 1.5 cm of the edge.
+- **A saved drawing keeps only a seed for its faces and allowance,** so don't change what a seed
+  gives: old_drawings.tests says what to do instead.
 
 ## The rules that it keeps
 
@@ -85,9 +88,6 @@ All of this is only tested.
 | That the sheet shows the line, with no gap or stale strand | After curling, pushing and undoing, it's compared with the saved line, and pixel for pixel with that line painted afresh, allowing for the browser's smoothing. (canvas.tests, tiles.tests, test/whole_sheet.py) |
 | That a drawing opens as it was saved, with the same sitter and allowance | Lines read back as written, and the lineups, pictures and allowances of a spread of seeds are on record. (svg_path.tests, saved.tests, old_drawings.tests) |
 | That paper shows between strands | Away from the sheet's edges, it does between nearly all. The proof is about the middle of the line, and the ink is 2.4 mm wide, so two strands can still look as if they touch. (stroke.tests) |
-
-A saved drawing keeps only a seed for its faces and allowance, so don't change what a seed gives:
-old_drawings.tests says what to do instead.
 
 These are only tested too:
 
