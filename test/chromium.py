@@ -15,18 +15,22 @@ import zlib
 
 SITE = pathlib.Path(os.environ["SITE"])
 
-# Frames only pass when the test says so, which gives the same drawing on any machine.
+# Time only passes when the test says so, which gives the same drawing on any machine.
 FRAMES = """{
     const waiting = new Map()
-    let count = 0, now = 0
+    let count = 0, now = 0, last_frame = 0
+    window.frame_ms = 16
     window.requestAnimationFrame = callback => (waiting.set(++count, callback), count)
     window.cancelAnimationFrame = id => waiting.delete(id)
-    window.pass_frames = async frames => {
-        for (let i = 0; i < frames; i++) {
-            now += 16
+    Object.defineProperty(Event.prototype, 'timeStamp', { get: () => now })
+    window.pass_time = async ms => {
+        const end = now + ms
+        while (last_frame + frame_ms <= end) {
+            now = last_frame += frame_ms
             for (const [id, callback] of [...waiting]) if (waiting.delete(id)) callback(now)
             await new Promise(resolve => setTimeout(resolve))
         }
+        now = end
     }
 }"""
 
@@ -67,7 +71,7 @@ class Tab:
         return reply["result"].get("value")
 
     def wait_frames(self, count):
-        self.run(f"window.pass_frames?.({count})")
+        self.run(f"window.pass_time?.({count} * frame_ms)")
 
     def wait_until(self, condition):
         while not self.run(f"Boolean({condition})"):
@@ -82,15 +86,15 @@ class Tab:
     def click(self, label):
         self.run(f"[...document.querySelectorAll('button')].find(it => it.innerText.trim() == '{label}').click()")
 
-    def drag(self, *places):
-        """Drags through places on the sheet, in its own units, and waits as long as a push can take."""
+    def drag(self, *places, pause_ms=240, rest_ms=1920):
+        """Drags through places on the sheet, in its own units, and rests for as long as a push can take."""
         box = self.run("document.querySelector('#sheet').getBoundingClientRect().toJSON()")
         events = [("Pressed", places[0]), *[("Moved", it) for it in places[1:]], ("Released", places[-1])]
         for kind, (x, y) in events:
             at = {"x": box["x"] + x / 6000 * box["width"], "y": box["y"] + y / 7500 * box["height"]}
             self.call("Input.dispatchMouseEvent", type="mouse" + kind, button="left", clickCount=1, **at)
-            self.wait_frames(15)
-        self.wait_frames(120)
+            self.run(f"pass_time({pause_ms})")
+        self.run(f"pass_time({rest_ms})")
 
     def saved_line(self):
         key = next(it for it in self.run("Object.keys(localStorage)") if it.endswith(":unsent/drawing"))

@@ -1,0 +1,49 @@
+#!/usr/bin/env python3
+"""Leads the same hand over the sheet on screens of different speeds, and compares the ink it uses.
+
+A page test adds frames of its own around every step, which a slow screen wouldn't have.
+"""
+import json
+from concurrent.futures import ProcessPoolExecutor
+
+from chromium import browser, site_and_profile
+
+# This moves a centimeter at a time: 40 to the right, 10 down and 40 back.
+WAY = [(x, 2000) for x in range(1000, 5000, 100)] + [(5000, y) for y in range(2000, 3000, 100)]
+WAY += [(x, 3000) for x in range(5000, 999, -100)]
+
+
+def meters_left(tab):
+    return float(tab.run("document.querySelector('#ink-left').innerText").removesuffix(" m"))
+
+
+def meters_used(tab, address, nib, rate):
+    drawing = json.dumps({"seed": 100, "company": "neighbors"})
+    tab.visit(address)
+    tab.call("Storage.clearDataForOrigin", origin=address, storageTypes="all")
+    tab.run(f"localStorage.drawing = {json.dumps(drawing)}")
+    tab.visit(address)
+    tab.click(nib)
+    tab.run(f"frame_ms = 1000 / {rate}")
+    full = meters_left(tab)
+    tab.drag(*WAY, pause_ms=100, rest_ms=200)
+
+    # The line has been saved, and it ends where the hand let go.
+    end = sum(complex(*map(int, step.split(","))) for step in tab.saved_line()[1:].split())
+    assert abs(end - complex(*WAY[-1])) < 40, f"{nib} ends at {end}, at {rate} frames a second"
+    return round(full - meters_left(tab), 2)
+
+
+def check(nib, expected):
+    with site_and_profile() as (address, profile), browser(profile) as tab:
+        used = {rate: meters_used(tab, address, nib, rate) for rate in [60, 30, 45, 120, 15]}
+    report = f"by frames a second, the meters that {nib} used were {used}"
+    print(report)
+    assert abs(used[60] / expected - 1) < 0.05, report
+    assert all(abs(used[rate] / used[60] - 1) <= 0.15 for rate in [30, 45, 120]), report
+    assert 0.9 <= used[15] <= used[60] * 1.15, report
+
+
+if __name__ == "__main__":
+    with ProcessPoolExecutor(2) as pool:
+        list(pool.map(check, ["Freehand", "Guided"], [8.67, 7.21]))
