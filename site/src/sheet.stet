@@ -15,12 +15,17 @@ fn steer(event: KeyEvent) {
   hand = studio.hand else (studio.thread.tip() else middle)
   if direction_of(event.key) is some(direction) {
     studio.move_hand(
-      (Vector.of(hand) + direction * (if event.shift { 400.0 } else { 100.0 })).point()
+      (Vector.of(hand) + direction * (if event.shift { 400.0 } else { 100.0 })).point(),
+      event.time_stamp,
     )
   } else if event.key != " " {
     return
   } else if not event.repeat {
-    if studio.is_pressing { studio.release() } else { studio.press(hand) }
+    if studio.is_pressing {
+      studio.release(event.time_stamp)
+    } else {
+      studio.press(hand, event.time_stamp)
+    }
   }
 
   event.prevent_default()
@@ -41,17 +46,19 @@ pub view Sheet(shows_face: Bool) {
   fn press(event: PointerEvent) {
     if event.button != 0 or @pointer is not none { return }
     @pointer = event.id
-    studio.press(point_of(event))
+    studio.press(point_of(event), event.time_stamp)
   }
 
   fn follow(event: PointerEvent) {
-    if @pointer is none or @pointer == event.id { studio.move_hand(point_of(event)) }
+    if @pointer is none or @pointer == event.id {
+      studio.move_hand(point_of(event), event.time_stamp)
+    }
   }
 
   fn lift(event: PointerEvent) {
     if @pointer != event.id { return }
     @pointer = none
-    studio.release()
+    studio.release(event.time_stamp)
     if event.touch { studio.withdraw_hand() }
   }
 

@@ -3,6 +3,7 @@ import browser
 import storage
 import extra/undo
 import ./geometry { Point, squared_distance }
+import ./pace { Deed, Pace }
 import ./pen { Progress }
 import ./portrait
 import ./saved { Saved }
@@ -12,8 +13,6 @@ import ./stroke { Nib, Stroke }
 import ./svg_path
 import ./thread { Thread }
 import ./visit
-
-const tick_ms = 16.0
 
 pub type Tool = pen | slack
 pub type Gesture = resting | drawing(Stroke) | aiming(from: Point) | pushing(Push)
@@ -49,6 +48,7 @@ pub var thread = thread_of(@saved.value)
 pub var tool = Tool.pen
 pub var nib = Nib.guided
 pub var gesture = Gesture.resting
+var pace = Pace(0)
 pub var notice = Notice.quiet
 
 // Undo, a new sitter and another tab all replace the thread, and it has to be this sitter's.
@@ -131,22 +131,23 @@ fn thread_of(drawing: Saved) -> Thread {
   drawing.thread() else panic("a drawing is either blank or has come through Saved.from_text")
 }
 
-pub fn press(point: Point) {
+// Each `time` is the stamp on the event.
+pub fn press(point: Point, time: F64) {
   finish_gesture()
   @hand = point
   match @tool {
-    :pen => begin(:drawing(Stroke(@thread, @nib, point)))
+    :pen => begin(:drawing(Stroke(@thread, @nib, point)), time)
     :slack => @gesture = :aiming(point)
   }
 }
 
-pub fn move_hand(point: Point) {
+pub fn move_hand(point: Point, time: F64) {
   @hand = point
-  if edit @gesture is :drawing(stroke) { stroke.lead_to(point) }
+  if @gesture is :drawing(_) { @pace.move(point, whole_ms(time)) }
 }
 
 pub live is_pressing = match @gesture {
-  :drawing(stroke) => stroke.is_held
+  :drawing(stroke) => stroke.is_held and not @pace.is_lifting()
   :aiming(_) => true
   :resting | :pushing(_) => false
 }
@@ -162,14 +163,15 @@ pub live destination = if @gesture is :aiming(from)
   none
 }
 
-pub fn release() {
-  if @gesture is :aiming(from) { begin(:pushing(Push(@thread, from, @destination))) }
-  interrupt()
+pub fn release(time: F64) {
+  if @gesture is :drawing(_) { @pace.lift(whole_ms(time)) }
+  if @gesture is :aiming(from) { begin(:pushing(Push(@thread, from, @destination)), time) }
 }
 
 // What has been drawn stays, but a push that's only being aimed is called off.
 pub fn interrupt() {
-  if edit @gesture is :drawing(stroke) { stroke.release() }
+  for motion in @pace.take_motions() { play(motion.deed) }
+  play(:lift)
   if @gesture is :aiming(_) { @gesture = :resting }
 }
 
@@ -181,9 +183,14 @@ pub fn finish_gesture() {
   @notice = :quiet
 }
 
-fn begin(take gesture: Gesture) {
+fn begin(take gesture: Gesture, time: F64) {
   @before_gesture = @thread
   @gesture = gesture
+  @pace = Pace(whole_ms(time))
+}
+
+fn whole_ms(time: F64) -> Int {
+  time.round().to_int() else panic("the browser's times are finite")
 }
 
 fn end_gesture() {
@@ -191,6 +198,14 @@ fn end_gesture() {
   before = @before_gesture.take() else return
   if before != @thread { @history.record(before) }
   save()
+}
+
+fn play(deed: Deed) {
+  match deed {
+    :tick => tick()
+    :move(point) => if edit @gesture is :drawing(stroke) { stroke.lead_to(point) }
+    :lift => if edit @gesture is :drawing(stroke) { stroke.release() }
+  }
 }
 
 fn tick() {
@@ -246,19 +261,11 @@ task finish_on_leaving {
   finish_gesture()
 }
 
-// A frame has at most one tick, so the line grows at the same pace on any screen that draws 60
-// frames a second or more, and more slowly on any other.
 task keep_time {
   run while @is_changing
 
-  var last_frame = await Window.next_frame(), owed = 0.0
   loop {
     now = await Window.next_frame()
-    owed = min(owed + now - last_frame, 2.0 * tick_ms)
-    last_frame = now
-    if owed >= tick_ms {
-      tick()
-      owed -= tick_ms
-    }
+    for beat in @pace.frame(whole_ms(now)) { play(beat.deed) }
   }
 }
