@@ -22,6 +22,9 @@ long as you linger. With either, you can wander anywhere: where the pen would cr
 two strands trade ends and bounce apart, which leaves one uncrossed line. The bare nib has no such
 help, and stops at its own line.
 
+From 30 frames a second up, how dark the line gets depends on the hand and not on the screen, and a
+push takes about as long on any.
+
 The keyboard works too, and "How it works" lists the keys.
 
 Clear doesn't ask. While the sheet stays blank after it, Undo brings the line back exactly, even
@@ -45,6 +48,10 @@ blank with the same sitter and nothing to undo.
   off the sheet, since one that waited would cut across the face when the hand came back elsewhere.
   So strands can pile up there: in fast scribbles, up to 9% of the line looked as if it touched
   another part, all within 1.5 cm of the edge.
+- **Below 30 frames a second, or on a device that can't keep up, the line may curl more slowly,**
+  and a push may take longer. The page gives up the lost time, and never freezes to make it up.
+- **At 10 to 12 cm a second, the freehand nib's curls may or may not catch,** on any screen, so two
+  strokes that differ by a hair can come out dark and thin. A slower hand always curls.
 - **A saved drawing keeps only a seed for its faces and allowance,** so don't change what a seed
   gives: old_drawings.tests says what to do instead.
 
@@ -64,6 +71,9 @@ blank with the same sitter and nothing to undo.
   is begun or opened, from its seed and its level of likeness. (thread.stet, saved.stet, app.stet)
 - **No moment of a push leaves the line longer than it was at the start,** so pushing slack takes
   nothing from the spool. (slack.stet)
+- **A slow screen costs the pen no time, and a stalled one doesn't freeze the page.** A gesture goes
+  forward in ticks of 16 ms. While frames come at 30 a second or more, none is lost, and no frame is
+  given more than three. Each of the hand's motions is passed on by the next frame, in order. (pace.stet)
 - **The visitor chooses the face that's closest to the blurred drawing.** Closest means the least
   sum of squared differences, once each picture has been blurred, brought to the same brightness
   and contrast, and rounded. A tie goes to the first. (sitting.stet, visitor.stet)
@@ -86,6 +96,7 @@ All of this is only tested.
 | That the gallery is given the studio's own drawing and lineup, that the studio's thread has this sitter's allowance, or that nothing else draws during a push | Each is checked after every event of every page test, but not in a release. (visit.stet, studio.stet) |
 | That the lineup doesn't give the sitter away | The sitter is in each place, and is the most or least typical, about equally often. (sitting.tests) |
 | That the sheet shows the line, with no gap or stale strand | After curling, pushing and undoing, it's compared with the saved line, and pixel for pixel with that line painted afresh, allowing for the browser's smoothing. (canvas.tests, tiles.tests, test/whole_sheet.py) |
+| That the same hand leaves as dark a line on any screen | For any hand and frames, motions fall between the same ticks as with no screen. In the built page, one hand's ink and a push's time are compared at 30, 45, 60 and 120 frames a second. (pace.tests, test/frame_rates.py) |
 | That a drawing opens as it was saved, with the same sitter and allowance | Lines read back as written, and the lineups, pictures and allowances of a spread of seeds are on record. (svg_path.tests, saved.tests, old_drawings.tests) |
 | That paper shows between strands | Away from the sheet's edges, it does between nearly all. The proof is about the middle of the line, and the ink is 2.4 mm wide, so two strands can still look as if they touch. (stroke.tests) |
 
@@ -108,7 +119,7 @@ It's all in site/src, but for the scripts in test/, which drive the built page i
 | Part | Files |
 |-|-|
 | The line and its rules | geometry, line, thread, and their lemmas |
-| What proposes edits to it | stroke, pen, curl, strands, slack |
+| What proposes edits to it | stroke, pen, curl, strands, slack, and pace, which times them |
 | Faces | face, portrait, features, hair, shading, tones |
 | The verdict | exhibit, sitting, visitor, blur |
 | The page's state | studio, visit, saved, svg_path |

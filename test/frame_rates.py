@@ -1,5 +1,6 @@
 #!/usr/bin/env python3
-"""Leads the same hand over the sheet on screens of different speeds, and compares the ink it uses.
+"""Leads the same hand over the sheet on screens of different speeds, and compares the ink it uses
+and how long a push takes.
 
 A page test adds frames of its own around every step, which a slow screen wouldn't have.
 """
@@ -34,13 +35,26 @@ def meters_used(tab, address, nib, rate):
     return round(full - meters_left(tab), 2)
 
 
+def ms_to_push(tab):
+    tab.click("Push slack")
+    tab.drag((3000, 3000), (3000, 4000), pause_ms=0, rest_ms=0)
+    ms = 0
+    while not tab.run("/You pushed|Nothing moved/.test(document.querySelector('.advice').innerText)"):
+        tab.run("pass_time(20)")
+        ms += 20
+    return ms
+
+
 def check(nib, expected):
+    used, waited = {}, {}
     with site_and_profile() as (address, profile), browser(profile) as tab:
-        used = {rate: meters_used(tab, address, nib, rate) for rate in [60, 30, 45, 120, 15]}
-    report = f"by frames a second, the meters that {nib} used were {used}"
-    print(report)
+        for rate in [60, 30, 45, 120, 15]:
+            used[rate] = meters_used(tab, address, nib, rate)
+            waited[rate] = ms_to_push(tab)
+    report = f"by frames a second, {nib} used {used} meters, and a push took {waited} ms"
     assert abs(used[60] / expected - 1) < 0.05, report
-    assert all(abs(used[rate] / used[60] - 1) <= 0.15 for rate in [30, 45, 120]), report
+    for rate in [30, 45, 120]:
+        assert abs(used[rate] / used[60] - 1) <= 0.15 and abs(waited[rate] / waited[60] - 1) <= 0.15, report
     assert 0.9 <= used[15] <= used[60] * 1.15, report
 
 

@@ -165,6 +165,19 @@ test "the keyboard can draw, and the pen stops when the focus leaves the sheet" 
   expect tab.is_disabled("Clear")
 }
 
+test "Space starts the pen again, even if no frame has come since it stopped it" {
+  set_time_limit(2m)
+  tab = open_studio()
+  tab.click("Bare")
+  tab.focus(css("#sheet"))
+  for key in ["space", "shift+right", "space", "space", "shift+down", "shift+down"] {
+    tab.press(key)
+  }
+
+  wait(300ms)
+  expect has_line_at(tab, 3200.0, 3750.0) and has_line_at(tab, 3400.0, 4400.0)
+}
+
 test "Escape calls off a push that's being aimed" {
   set_time_limit(2m)
   tab = open_studio()

@@ -12,19 +12,19 @@ type Moves = List<(Pause, Point)> where it.size <= 8
 const press_time = 1000
 
 // A hand that pauses before each of its moves, and lifts a tenth of a second after the last.
-fn hand_of(moves: [(Pause, Point)]) -> List<Beat> {
-  var hand = List<Beat>(), time = press_time
+fn hand_of(moves: [(Pause, Point)]) -> List<Motion> {
+  var hand = List<Motion>(), time = press_time
   for (pause, place) in moves {
     time += pause
-    hand.push(Beat { time, deed: :move(place) })
+    hand.push(Motion { time, deed: :move(place) })
   }
 
-  hand.push(Beat { time: time + 100, deed: :lift })
+  hand.push(Motion { time: time + 100, deed: :lift })
   hand
 }
 
 // What the pen is told until the hand lifts, on a screen whose frames are these gaps apart.
-fn on_screen(hand: [Beat], gaps: [Int]) -> List<Deed> {
+fn on_screen(hand: [Motion], gaps: [Int]) -> List<Deed> {
   var pace = Pace(press_time), deeds = List<Deed>(), now = press_time
   loop {
     for gap in gaps {
@@ -33,16 +33,16 @@ fn on_screen(hand: [Beat], gaps: [Int]) -> List<Deed> {
       }
 
       now += gap
-      for beat in pace.frame(now) {
-        deeds.push(beat.deed)
-        if beat.deed is :lift { return deeds }
+      for deed in pace.frame(now) {
+        deeds.push(deed)
+        if deed is :lift { return deeds }
       }
     }
   }
 }
 
 // The same with no screen at all, a millisecond at a time.
-fn with_no_screen(hand: [Beat]) -> List<Deed> {
+fn with_no_screen(hand: [Motion]) -> List<Deed> {
   var deeds = List<Deed>()
   for time in press_time..=hand[hand.size - 1].time {
     if time > press_time and (time - press_time) % 16 == 0 { deeds.push(:tick) }

@@ -266,6 +266,6 @@ task keep_time {
 
   loop {
     now = await Window.next_frame()
-    for beat in @pace.frame(whole_ms(now)) { play(beat.deed) }
+    for deed in @pace.frame(whole_ms(now)) { play(deed) }
   }
 }
