@@ -62,7 +62,7 @@ blank with the same sitter and nothing to undo.
 - **The drawing is one unbroken line that never crosses, touches or retraces itself.** It's a list
   of points, each joined to the next, so it can't have a gap. Every edit is checked in exact
   arithmetic, and one that would tangle the line is refused. A saved drawing is checked in the same
-  way, and opens whole or not at all. What's proved is that those checks miss nothing. Drawing on,
+  way, and opens whole or not at all, and so is a cleared line. What's proved is that those checks miss nothing. Drawing on,
   bending a piece, cutting a corner and trading ends are refused only if they'd break a rule.
   (thread.stet, line.stet, saved.stet)
 - **It stays within its whole-number allowance of ink.** Each straight piece costs its length,
@@ -107,6 +107,8 @@ These are only tested too:
 - A careful portrait is recognized among cousins. Closer lineups are meant to be harder.
 - The page shows the true ink. Undo, saving, downloading, touch and the keyboard work, and an
   interrupted gesture does no harm, even if it's another tab that interrupts it.
+- It's the cleared line that's saved and that Undo brings back, after a reload and in another tab,
+  and damage to it harms nothing else. (clearing.tests)
 - A gesture that's under way outlasts a reload, a close or a switch of tabs, and what's been saved
   outlasts a crash of the browser. (leaving.tests, test/killed_browser.py)
 - The pictures come back if the browser wipes them, as it does when it loses the GPU, and they can be

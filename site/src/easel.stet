@@ -91,6 +91,8 @@ view Help(on.close) {
 }
 
 fn advice() -> Text {
+  if studio.cleared is not none { return "The sheet is clear. Undo brings your line back." }
+
   match studio.notice {
     :blocked => "Your own line is in the way. Go around it, or undo."
     :dry => "The spool is empty. Push slack to where it’s needed."

@@ -6,7 +6,15 @@ import ./sitting { Company, Sitting }
 import ./svg_path
 import ./thread { Thread }
 
-pub data Saved { seed: Int, company: Company, line: Text = "" }
+pub data Saved {
+  seed: Int,
+  company: Company,
+  line: Text = "",
+  // The line that Clear took, while the sheet stays blank. It's read apart from the rest, so that
+  // no damage to it can stop the drawing from opening.
+  cleared: json.RawJson? = none,
+}
+
 Saved is Json
 
 // Gives none if the line can't be read, or breaks a rule.
@@ -21,6 +29,25 @@ pub fn Saved.thread(self) -> Thread? {
 
   Thread.of(try svg_path.read(@line), Sitting(@seed, @company).allowance(@company))
 }
+
+// What Undo brings back to a blank sheet. It's none if nothing was cleared, or the line is damaged.
+pub fn Saved.cleared_thread(self) -> Thread? {
+  spec allowed = Sitting(@seed, @company).allowance(@company)
+  spec read = if @cleared_line() is some(line) { svg_path.read(line) } else { none }
+  claim (result is not none)
+    == (@line.is_empty()
+      and read is some(points)
+      and not points.is_empty()
+      and is_uncrossed(points)
+      and length(points) <= allowed)
+  claim if result is some(thread) { read == thread.points and thread.allowance == allowed }
+
+  if not @line.is_empty() { return none }
+  thread = try Saved { ..self, line: try @cleared_line() }.thread()
+  if thread.points.is_empty() { none } else { thread }
+}
+
+fn Saved.cleared_line(self) -> Text? { json.try_decode<Text>((try @cleared).text()) }
 
 // A drawing that won't open counts as unreadable, so that its slot keeps a copy of the text.
 pub fn Saved.from_text(text: Str) -> Saved? {

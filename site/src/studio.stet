@@ -1,5 +1,6 @@
 // The state of the studio: who's sitting, the drawing so far, and what the hand is doing to it.
 import browser
+import json
 import storage
 import extra/undo
 import ./geometry { Point, squared_distance }
@@ -64,10 +65,14 @@ tested claim if @gesture is :pushing(_) and @before_gesture is some(before) {
 pub var hand: Point? = none
 
 // Each gesture that changes the line is one step to undo.
-var history = undo.History<Thread>.new(max_steps: 40)
+var history = history_of(@saved.value)
 var before_gesture: Thread? = none
 pub live can_undo = @history.can_undo() or @before_gesture is not none
 pub live can_redo = @history.can_redo()
+
+// Only Clear leads from a line to a blank sheet, so the step before a blank sheet is what it took.
+live is_blank = @thread.points.is_empty()
+pub live cleared = if @is_blank { after_undo(copy @history, copy @thread) } else { none }
 
 pub fn choose_tool(choice: Tool) {
   finish_gesture()
@@ -107,7 +112,12 @@ pub fn download() {
 }
 
 fn save() {
-  @saved.set(Saved { seed: @seed, company: @company, line: svg_path.of(@thread.points) })
+  @saved.set(Saved {
+    seed: @seed,
+    company: @company,
+    line: svg_path.of(@thread.points),
+    cleared: @cleared.map(it => json.encode_raw(svg_path.of(it.points))),
+  })
 }
 
 // Every tab shows the same drawing, so that one that was left open can't overwrite newer work.
@@ -122,13 +132,25 @@ fn open(drawing: Saved) {
   @thread = thread_of(drawing)
   @gesture = :resting
   @before_gesture = none
-  @history.clear()
+  @history = history_of(drawing)
   @tool = :pen
   @notice = :quiet
 }
 
 fn thread_of(drawing: Saved) -> Thread {
   drawing.thread() else panic("a drawing is either blank or has come through Saved.from_text")
+}
+
+// Of all the steps to undo, only a Clear is saved.
+fn history_of(drawing: Saved) -> undo.History<Thread> {
+  var steps = undo.History<Thread>.new(max_steps: 40)
+  if drawing.cleared_thread() is some(line) { steps.record(line) }
+  steps
+}
+
+// What Undo would leave on the sheet, if there's a step to undo.
+fn after_undo(take history: undo.History<Thread>, take thread: Thread) -> Thread? {
+  if history.undo(edit thread) { thread } else { none }
 }
 
 // Each `time` is the stamp on the event.

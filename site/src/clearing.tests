@@ -1,0 +1,142 @@
+// A Clear can be undone for as long as the sheet stays blank.
+import json
+import test_tabs { BrowserTab, css, open_tab, role }
+import ./geometry { Point }
+import ./helpers { at }
+import ./page_helpers { draw, has_line_at, open_with, saved_line }
+import ./saved { Saved }
+
+with test_tabs
+
+const zigzag = "m1000,2000 4000,0 0,1000 -4000,0 0,1000 4000,0"
+
+const corners: List<Point> = [
+  at(1000, 2000), at(5000, 2000), at(5000, 3000), at(1000, 3000), at(1000, 4000), at(5000, 4000),
+]
+
+const clear_note = "The sheet is clear. Undo brings your line back."
+
+fn open_and_clear() -> BrowserTab {
+  tab = open_with(Saved { seed: 1, company: :cousins, line: zigzag })
+  tab.click("Clear")
+  tab
+}
+
+fn expect_cleared(tab: BrowserTab) {
+  expect tab.texts(css(".spool p")) == ["49.00 m of 49 m left"]
+  expect not has_line_at(tab, 3000.0, 3000.0) and tab.texts(role(:status)) == [clear_note]
+}
+
+fn expect_zigzag(tab: BrowserTab) {
+  expect tab.texts(css(".spool p")) == ["47.60 m of 49 m left"] and saved_line(tab) == corners
+  expect has_line_at(tab, 3000.0, 3000.0) and not tab.is_visible(clear_note)
+}
+
+fn expect_nothing_to_undo(tab: BrowserTab) {
+  expect tab.is_disabled("Undo") and tab.is_disabled("Clear")
+  expect tab.texts(role(:status)) == ["Press on the face and wander. Go slowly where it’s dark."]
+}
+
+test "Undo brings a cleared line back after a reload, and so it does after a Redo" {
+  set_time_limit(2m)
+  tab = open_and_clear()
+  expect_cleared(tab)
+  for _ in 0..2 {
+    tab.reload()
+    expect_cleared(tab)
+    tab.click("Undo")
+    expect_zigzag(tab)
+    tab.click("Redo")
+    expect_cleared(tab)
+  }
+}
+
+test "a line that's cleared in one tab can be brought back in another" {
+  set_time_limit(2m)
+  first = open_with(Saved { seed: 1, company: :cousins, line: zigzag })
+  second = open_tab("/")
+  first.click("Clear")
+  expect_cleared(second)
+  second.click("Undo")
+  for tab in [first, second] { expect_zigzag(tab) }
+  expect first.is_disabled("Undo")
+}
+
+test "a new sitter leaves nothing to undo" {
+  set_time_limit(2m)
+  tab = open_and_clear()
+  tab.click("New sitter")
+  tab.click("Cousins")
+  tab.reload()
+  expect_nothing_to_undo(tab)
+}
+
+test "a stroke after a Clear is all that a reload brings back" {
+  set_time_limit(2m)
+  tab = open_and_clear()
+  tab.click("Bare")
+  draw(tab, [(1000.0, 6000.0), (3000.0, 6000.0)])
+  expect not tab.is_visible(clear_note)
+  tab.reload()
+  expect has_line_at(tab, 2000.0, 6000.0) and saved_line(tab).all(it => it.y > 5900)
+  expect tab.is_disabled("Undo")
+}
+
+type Meanwhile = reload | push | redo_nothing | undo_a_stroke
+
+test "the cleared line outlasts whatever leaves the sheet blank" {
+  set_time_limit(3m)
+  tab = open_and_clear()
+  match each(Meanwhile.all) {
+    :reload => tab.reload()
+    :push => {
+      tab.click("Push slack")
+      draw(tab, [(2000.0, 3000.0), (4000.0, 3000.0)])
+    }
+    :redo_nothing => tab.press_in(css("#sheet"), "ctrl+shift+z")
+    :undo_a_stroke => {
+      draw(tab, [(3000.0, 6000.0)])
+      tab.click("Undo")
+    }
+  }
+
+  expect_cleared(tab)
+  tab.reload()
+  tab.click("Undo")
+  expect_zigzag(tab)
+}
+
+test "a reload keeps the last Clear, and forgets the rest of Undo" {
+  set_time_limit(2m)
+  tab = open_and_clear()
+  draw(tab, [(3000.0, 6000.0)])
+  drawn = saved_line(tab)
+  tab.click("Clear")
+  tab.reload()
+  tab.click("Undo")
+  expect saved_line(tab) == drawn and tab.is_disabled("Undo")
+}
+
+test "a damaged cleared line gives a blank sheet, the same sitter and nothing to undo" {
+  set_time_limit(3m)
+  too_long = "m0,0" + " 6000,0 0,50 -6000,0 0,50".repeat(41)
+  damaged = each(json.quote("m0,0 4000,4000 0,-4000 -4000,4000"), json.quote(too_long), "[7]")
+  tab = open_and_clear()
+  text = tab.stored(:unsent, "drawing") else ""
+  tab.store(:unsent, "drawing", text.replace(json.quote(zigzag), damaged))
+  expect_nothing_to_undo(tab)
+  tab.reload()
+  expect_nothing_to_undo(tab)
+  expect tab.texts(css(".spool p")) == ["49.00 m of 49 m left"]
+  draw(tab, [(3000.0, 6000.0)])
+  expect json.decode<Saved>(tab.stored(:unsent, "drawing") else "").seed == 1
+}
+
+test "nothing that's in the cleared line's place can change how a drawing opens" {
+  cleared = each(`"nonsense"`, `"m0,0 9000,0"`, `""`, `"\ud800"`, "7", "null", `{"line":"m0,0"}`)
+  line = each("", zigzag)
+  text = `{"seed":1,"company":"cousins","line":"` + line + `","cleared":` + cleared + "}"
+  drawing = Saved.from_text(text) else panic("the drawing didn't open")
+  expect (drawing.seed, drawing.company, drawing.line) == (1, :cousins, line)
+  expect drawing.cleared_thread() is none
+}
