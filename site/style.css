@@ -474,6 +474,54 @@ h1 em { color: var(--red); white-space: nowrap }
   .exits button:only-child { grid-column: 1 / -1 }
 }
 
+/* On an upright phone, the pictures come right under the sheet, beside the tools that are used most. */
+
+@media (width < 44rem) and (orientation: portrait) {
+  .studio { grid-template: none / repeat(2, minmax(0, 19rem)); align-content: start; gap: 0.6rem 0.8rem }
+  .tools { display: contents }
+  .studio > header, .easel, .tools > * { grid-area: auto / 1 / auto / -1 }
+  .pictures { grid-area: 3 / 1 / span 2; gap: 0.5rem }
+  .pictures figcaption { letter-spacing: 0; white-space: normal }
+  .tools > .tool-pair { grid-area: 3 / 2; grid-template-columns: 1fr; gap: 0.4rem }
+  .tools > .spool { grid-area: 4 / 2 }
+}
+
+/* On a phone that's held sideways, a drag on the sheet can't scroll, so the page fits the window.
+   Only the tools scroll, and those that are needed most come first. */
+
+@media (34rem <= width < 60rem) and (height < 30rem) {
+  .studio {
+    --sheet-width: min((100dvh - 1rem) * 0.8, 100vw - 21.5rem);
+    --picture-width: min((100dvh - 9rem) * 0.4, 100vw - var(--sheet-width) - 19rem);
+    grid-template:
+      "title sheet advice" minmax(3.6rem, auto)
+      "pictures sheet tools" minmax(0, 1fr)
+      / max(5rem, var(--picture-width)) var(--sheet-width) minmax(0, 22rem);
+    gap: 0 0.6rem;
+    height: 100dvh;
+    padding: 0.5rem 0.5rem 0;
+  }
+
+  .studio > header { display: block }
+  .studio h1 { margin: 0; font-size: 0.9rem }
+  .studio h1 em { display: block }
+  .studio > header button { font-size: 0.8rem }
+  .easel { display: contents }
+  .sheet { grid-area: sheet; align-self: start; max-width: none; margin: 0 }
+  .advice { grid-area: advice; align-self: center; min-height: 0; padding: 0; font-size: 0.9rem }
+  .pictures { grid-template-columns: 1fr; gap: 0.4rem; overflow-y: auto }
+  .pictures figcaption { padding-top: 0.2rem; font-size: 0.65rem; letter-spacing: 0; white-space: normal }
+  .tools { gap: 0.5rem; padding: 0.25rem 0.25rem 0.5rem; overflow-y: auto }
+  .tools > * { flex: none }
+  .tools > :is(.choice, label, .extras) { order: 1 }
+  .tool-pair button { padding: 0.5rem 0.3rem; font-size: 0.875rem }
+  .tool-pair svg { width: 1.25rem; height: 1.25rem }
+  .corrections { margin: 0; padding: 0; border: none }
+  .corrections button { padding-inline: 0.3rem }
+  .step-back { gap: 0.3rem; margin: 0 }
+  .step-back button { order: -1; height: 2.5rem; font-size: 1rem }
+}
+
 @media (prefers-reduced-motion: reduce) {
   .gallery *, .sheet * { animation: none !important; transition: none !important }
 }

@@ -73,7 +73,7 @@ pub view Corrections() {
 pub view Extras() {
   var is_asking = false
 
-  <div class="corrections">
+  <div class="corrections extras">
     <button class="ghost" on.click={@is_asking = true}>
       <Icon name={icons.user_round_plus}/>"New sitter"
     </button>

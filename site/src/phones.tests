@@ -1,0 +1,112 @@
+// What the person needs is in view on a phone, with no scrolling.
+import json
+import test_tabs { BoundingBox, BrowserTab, css, open_blank_tab, role }
+import ./page_helpers { draw, has_line_at }
+import ./saved { Saved }
+
+with test_tabs
+
+const zigzag = "m1000,2000 4000,0 0,1000 -4000,0 0,1000 4000,0"
+
+data Phone { width: Int, height: Int }
+
+// The last two are what's left of the first two under a browser's bars.
+const sideways = [
+  Phone { width: 844, height: 390 },
+  Phone { width: 667, height: 375 },
+  Phone { width: 750, height: 340 },
+  Phone { width: 667, height: 320 },
+]
+
+const upright = Phone { width: 390, height: 844 }
+
+fn Phone.open(self, drawing: Saved?) -> BrowserTab {
+  tab = open_blank_tab()
+  tab.resize(@width, @height)
+  tab.add_touch_screen()
+  tab.visit("/")
+  if drawing is some(it) {
+    tab.store(:unsent, "drawing", json.encode(it))
+    tab.reload()
+  }
+
+  tab
+}
+
+// Everything that matches these is wholly in the window, and none covers another.
+fn Phone.expect_in_view(self, tab: BrowserTab, targets: [Text]) {
+  var seen = List<(Text, BoundingBox)>()
+  for target in targets {
+    for box in tab.bounding_boxes(target) {
+      is_inside = 0.0 <= box.x < box.x + box.width <= F64(@width)
+        and 0.0 <= box.y < box.y + box.height <= F64(@height)
+      expect (target, box, is_inside) is (_, _, true)
+      expect seen.filter(((_, other)) => box.overlaps(other)) == []
+      seen.push((target, box))
+    }
+  }
+}
+
+fn Phone.expect_studio_in_view(self, tab: BrowserTab) {
+  @expect_in_view(tab, [
+    css("#sheet"), role(:status), css(".spool"), "Draw", "Push slack", "Undo", "Step back",
+    css("#from-afar"), "How it works",
+  ])
+  expect tab.bounding_box(css("#sheet")).height > F64(@height) * 0.9
+}
+
+test "sideways, the sheet and the main tools are in view together" {
+  set_time_limit(3m)
+  phone = each(sideways)
+  tab = phone.open(Saved { seed: 1, company: :cousins, line: zigzag })
+  phone.expect_studio_in_view(tab)
+
+  // This gives the longest note and the longest hint.
+  tab.click("Clear")
+  phone.expect_studio_in_view(tab)
+  tab.click("Undo")
+  tab.click("Push slack")
+  draw(tab, [(500.0, 6500.0), (5000.0, 6500.0)])
+  expect tab.has_text(role(:status), "Nothing moved.")
+  phone.expect_studio_in_view(tab)
+}
+
+test "sideways, the studio is in view after scrolling the welcome, and the other tools work" {
+  set_time_limit(2m)
+  phone = each(sideways[0], sideways[1])
+  tab = phone.open(none)
+  tab.click("Meet your sitter")
+  phone.expect_studio_in_view(tab)
+  tab.click("Bare")
+  draw(tab, [(1000.0, 7300.0), (5000.0, 7300.0)])
+  expect has_line_at(tab, 3000.0, 7300.0)
+  tab.click("New sitter")
+  tab.click("Doubles")
+  expect tab.has_text(css(".step-back"), "six doubles")
+  phone.expect_in_view(tab, [css("#sheet"), role(:status)])
+}
+
+fn expect_pictures_in_view(tab: BrowserTab) {
+  upright.expect_in_view(tab, [
+    css("#sheet"), role(:status), css(".pictures figure"), css(".spool"), "Draw", "Push slack",
+  ])
+  expect tab.bounding_box(css("#sheet")).width >= 361.0
+  expect tab.bounding_box(css("#from-afar")).width > 80.0
+}
+
+test "upright, the line from afar is in view with the whole sheet" {
+  set_time_limit(2m)
+  tab = upright.open(Saved { seed: 1, company: :cousins, line: zigzag })
+  expect_pictures_in_view(tab)
+  tab.click("Step back")
+  tab.click("Skip to her choice")
+  tab.click("Keep drawing")
+  expect_pictures_in_view(tab)
+}
+
+test "upright, the line from afar is in view on a first visit" {
+  set_time_limit(2m)
+  tab = upright.open(none)
+  tab.click("Meet your sitter")
+  expect_pictures_in_view(tab)
+}
