@@ -441,9 +441,13 @@ h1 em { color: var(--red); white-space: nowrap }
   .example { width: min(100%, 32dvh) }
   .pitch { gap: 1rem }
   .pitch h1 em { display: block }
-.lede { font-size: 1.15rem }
+  .lede { font-size: 1.15rem }
+}
 
-  /* The lineup hangs in two rows under the drawing, and the visitor stays beside that. */
+/* Unless the phone is held sideways, the lineup hangs in two rows under the drawing, and the visitor
+   stays beside that. */
+
+@media (width < 34rem), (width < 44rem) and (height >= 30rem) {
   .gallery {
     --wall-width: min(88vw, 24rem);
     grid-template-rows: minmax(7.5rem, auto) auto 1fr;
@@ -520,6 +524,28 @@ h1 em { color: var(--red); white-space: nowrap }
   .corrections button { padding-inline: 0.3rem }
   .step-back { gap: 0.3rem; margin: 0 }
   .step-back button { order: -1; height: 2.5rem; font-size: 1rem }
+
+  .gallery {
+    --wall-width: min(96vw, (100dvh - 10rem) * 3.2);
+    grid-template-rows: minmax(4rem, 1fr) auto 1fr;
+    min-height: 18rem;
+  }
+
+  .speech { padding: 0.25rem 0.5rem }
+  .speech h1 { font-size: 1.5rem }
+  .speech p { margin-top: 0.2rem; font-size: 0.875rem }
+  .decided .room { animation: none }
+  .room::after { top: calc(100% + 0.2rem) }
+  .drawing { margin-top: var(--unit) }
+  .drawing figcaption { padding: 0.1rem 0.3rem; font-size: 0.7rem; white-space: nowrap }
+  .drawing em { font-size: 0.75rem }
+  .candidate { margin-top: 1.7rem }
+  .candidate b { font-size: 1rem }
+  .likeness { font-size: 0.7rem; white-space: nowrap }
+  .rosette { top: -1.7rem; padding: 0 0.5rem; font-size: 0.75rem }
+  .visitor { top: calc(var(--unit) * 13.75 + 4.6rem); width: calc(var(--unit) * 5) }
+  .exits { gap: 0.4rem; padding: 0.4rem 0.5rem }
+  .exits button { height: 2.5rem; padding-inline: 0.6rem; font-size: 0.875rem }
 }
 
 @media (prefers-reduced-motion: reduce) {

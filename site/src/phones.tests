@@ -86,6 +86,26 @@ test "sideways, the studio is in view after scrolling the welcome, and the other
   phone.expect_in_view(tab, [css("#sheet"), role(:status)])
 }
 
+test "sideways, the whole gallery is in view as soon as she has chosen" {
+  set_time_limit(3m)
+  phone = each(sideways)
+
+  // She's wrong about the first of these, which takes the most words, and right about the second.
+  (seed, words) = each((1, "Not quite."), (20, "She’s right."))
+  tab = phone.open(Saved { seed, company: :cousins, line: zigzag })
+  tab.click("Step back")
+  tab.click("Skip to her choice")
+  expect tab.texts(css(".speech strong")) == [words]
+  expect tab.count(css(".likeness")) == 6 and tab.count(css(".exits button")) == 4
+  phone.expect_in_view(tab, [
+    css(".speech > *"), css(".wall .frame"), css(".wall figcaption"), css(".rosette"),
+    css(".exits button"),
+  ])
+  phone.expect_in_view(tab, [css(".likeness")])
+  tab.click("Keep drawing")
+  phone.expect_studio_in_view(tab)
+}
+
 fn expect_pictures_in_view(tab: BrowserTab) {
   upright.expect_in_view(tab, [
     css("#sheet"), role(:status), css(".pictures figure"), css(".spool"), "Draw", "Push slack",
