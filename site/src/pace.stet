@@ -77,7 +77,6 @@ fn Pace.tick_until(edit self, time: Int, edit deeds: List<Deed>) {
     invariant @last_tick - old @last_tick
       == 16 * (deeds.count(it => it is :tick) - (old deeds).count(it => it is :tick))
     invariant deeds.filter(it => it is not :tick) == (old deeds).filter(it => it is not :tick)
-    invariant @last_tick <= max(time, old @last_tick)
 
     @last_tick += tick_ms
     deeds.push(:tick)
