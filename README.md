@@ -32,8 +32,9 @@ after a reload and in any tab, and the note under the sheet says so. Redoing a C
 Clear. The rest of Undo is forgotten on a reload, or when another tab saves.
 
 On a phone that's held sideways, the sheet, its note, the ink that's left, Draw, Push slack, Undo and
-Step back are all in view together, and so is the whole gallery once she has chosen. On an upright
-one, "Your line, from afar" is in view under the sheet.
+Step back are all in view together, and so is the whole gallery once she has chosen. The other
+tools scroll beside the sheet. On an upright phone, "Your line, from afar" is in view under the
+sheet.
 
 The drawing is saved in the browser after each gesture, every two seconds during one, and when the
 page is hidden or left, which ends the gesture. Every tab shows the same drawing, and a new sitter
@@ -51,7 +52,7 @@ blank with the same sitter and nothing to undo.
 - **Below 30 frames a second, or on a device that can't keep up, the line may curl more slowly,**
   and a push may take longer. The page gives up the lost time, and never freezes to make it up.
 - **At 10 to 12 cm a second, the freehand nib's curls may or may not catch,** on any screen, so two
-  strokes that differ by a hair can come out dark and thin. A slower hand always curls.
+  strokes that differ by a hair can come out dark and thin.
 - **A saved drawing keeps only a seed for its faces and allowance,** so don't change what a seed
   gives: old_drawings.tests says what to do instead.
 
@@ -71,9 +72,10 @@ blank with the same sitter and nothing to undo.
   is begun or opened, from its seed and its level of likeness. (thread.stet, saved.stet, app.stet)
 - **No moment of a push leaves the line longer than it was at the start,** so pushing slack takes
   nothing from the spool. (slack.stet)
-- **A slow screen costs the pen no time, and a stalled one doesn't freeze the page.** A gesture goes
-  forward in ticks of 16 ms. While frames come at 30 a second or more, none is lost, and no frame is
-  given more than three. Each of the hand's motions is passed on by the next frame, in order. (pace.stet)
+- **From 30 frames a second up, a gesture loses no time, and no frame has to make up much.** A
+  gesture goes forward in ticks of 16 ms. A frame is given every tick that's due, but never more than
+  three, and all of the hand's motions that have been noted, in order. Noting them, and carrying out
+  what a frame is given, are only tested. (pace.stet)
 - **The visitor chooses the face that's closest to the blurred drawing.** Closest means the least
   sum of squared differences, once each picture has been blurred, brought to the same brightness
   and contrast, and rounded. A tie goes to the first. (sitting.stet, visitor.stet)
@@ -111,6 +113,8 @@ These are only tested too:
   and damage to it harms nothing else. (clearing.tests)
 - A gesture that's under way outlasts a reload, a close or a switch of tabs, and what's been saved
   outlasts a crash of the browser. (leaving.tests, test/killed_browser.py)
+- What's needed is in view on a phone, at four sizes sideways and one upright, and none of it covers
+  the rest. (phones.tests)
 - The pictures come back if the browser wipes them, as it does when it loses the GPU, and they can be
   seen in a high-contrast theme.
 
