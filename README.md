@@ -62,10 +62,10 @@ blank with the same sitter and nothing to undo.
 
 - **The drawing is one unbroken line that never crosses, touches or retraces itself.** It's a list
   of points, each joined to the next, so it can't have a gap. Every edit is checked in exact
-  arithmetic, and one that would tangle the line is refused. A saved drawing is checked in the same
-  way, and opens whole or not at all, and so is a cleared line. What's proved is that those checks miss nothing. Drawing on,
-  bending a piece, cutting a corner and trading ends are refused only if they'd break a rule.
-  (thread.stet, line.stet, saved.stet)
+  arithmetic, and one that would tangle the line is refused. A saved drawing or a cleared line is
+  checked in the same way, and opens whole or not at all. What's proved is that those checks miss
+  nothing. Drawing on, bending a piece, cutting a corner and trading ends are refused only if they'd
+  break a rule. (thread.stet, line.stet, saved.stet)
 - **It stays within its whole-number allowance of ink.** Each straight piece costs its length,
   rounded up to a tenth of a millimeter on a sheet of 60 by 75 cm, and the ink that's counted as
   used is exactly the sum of those. No edit changes the allowance, which is only set when a drawing
@@ -98,7 +98,7 @@ All of this is only tested.
 | That the gallery is given the studio's own drawing and lineup, that the studio's thread has this sitter's allowance, or that nothing else draws during a push | Each is checked after every event of every page test, but not in a release. (visit.stet, studio.stet) |
 | That the lineup doesn't give the sitter away | The sitter is in each place, and is the most or least typical, about equally often. (sitting.tests) |
 | That the sheet shows the line, with no gap or stale strand | After curling, pushing and undoing, it's compared with the saved line, and pixel for pixel with that line painted afresh, allowing for the browser's smoothing. (canvas.tests, tiles.tests, test/whole_sheet.py) |
-| That the same hand leaves as dark a line on any screen | For any hand and frames, motions fall between the same ticks as with no screen. In the built page, one hand's ink and a push's time are compared at 30, 45, 60 and 120 frames a second. (pace.tests, test/frame_rates.py) |
+| That the same hand leaves as dark a line on any screen | For generated hands and frames, motions fall between the same ticks as with no screen. In the built page, one hand's ink and a push's time are compared at 30, 45, 60 and 120 frames a second. (pace.tests, test/frame_rates.py) |
 | That a drawing opens as it was saved, with the same sitter and allowance | Lines read back as written, and the lineups, pictures and allowances of a spread of seeds are on record. (svg_path.tests, saved.tests, old_drawings.tests) |
 | That paper shows between strands | Away from the sheet's edges, it does between nearly all. The proof is about the middle of the line, and the ink is 2.4 mm wide, so two strands can still look as if they touch. (stroke.tests) |
 
