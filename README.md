@@ -33,15 +33,43 @@ Clear. The rest of Undo is forgotten on a reload, or when another tab saves.
 
 On a phone that's held sideways, the sheet, its note, the ink that's left, Draw, Push slack, Undo and
 Step back are all in view together, and so is the whole gallery once she has chosen. The other
-tools scroll beside the sheet. On an upright phone, "Your line, from afar" is in view under the
-sheet.
+tools scroll beside the sheet. On an upright phone, "Your line, from afar", Undo and Step back are in
+view under the sheet. At every size, Tab reaches the tools in the order that they're shown.
 
 The drawing is saved in the browser after each gesture, every two seconds during one, and when the
-page is hidden or left, which ends the gesture. Every tab shows the same drawing, and a new sitter
-replaces it. If a saved drawing can't be opened, the page says so and starts afresh, and the next
+page is hidden or left, which ends the gesture. Every tab shows the same drawing.
+If a saved drawing can't be opened, the page says so and starts afresh, and the next
 save leaves a copy under the key "drawing.unread". One from an earlier version of the page stays
 under its own key. A cleared line is checked like any saved one, and if it's damaged, the sheet opens
 blank with the same sitter and nothing to undo.
+
+## Your wall
+
+**Hanging.** Calling a new sitter hangs the drawing on your wall if it uses at least a meter of ink,
+whether or not you've stepped back. A shorter or cleared line is dropped, and the dialog says which
+it will be. If the browser won't store the portrait, it stays on the easel with its sitter, and the
+page says so and offers the download. The wall has no limit of its own.
+
+**Looking.** "Your wall" opens it from the studio, and from the gallery once she has chosen. The last
+portrait hung comes first. Each has its line, sitter, company, ink and likeness, and her verdict on
+the line as it hangs. Above them is a record for each company, which waits until she has seen them
+all. Looking changes nothing in the studio.
+
+**Choosing a portrait** shows it in the gallery with its own lineup, where you can follow its thread
+or download it.
+
+- "Work on it again" moves it to the easel, with its own sitter and allowance and nothing to undo.
+  The drawing that was there is hung or dropped, as for a new sitter, and a note says which. If
+  either can't be stored, nothing moves.
+- "Take it down" asks first, and is final.
+
+**Keeping.** A drawing of a meter or more is in exactly one place, the easel or the wall, until you
+clear it or take it down. No reload, crash or second tab loses or doubles it. Every tab shows the
+same wall, and one that's showing a portrait goes back to the wall if that portrait leaves it.
+
+A hung portrait is checked like any saved drawing. One that's damaged is an empty frame, which isn't
+in the record, and stays until it's taken down. Less than a meter counts as damage, since no such
+line is ever hung, and the visitor doesn't judge one.
 
 ## Limits
 
