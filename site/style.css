@@ -488,10 +488,13 @@ h1 em { color: var(--red); white-space: nowrap }
   .pictures figcaption { letter-spacing: 0; white-space: normal }
   .tools > .tool-pair { grid-area: 3 / 2; grid-template-columns: 1fr; gap: 0.4rem }
   .tools > .spool { grid-area: 4 / 2 }
+  .corrections { padding-top: 0.3rem }
+  .step-back { margin-top: 0 }
+  .step-back button { order: -1; height: 2.75rem }
 }
 
 /* On a phone that's held sideways, a drag on the sheet can't scroll, so the page fits the window.
-   Only the tools scroll, and those that are needed most come first. */
+   Only the tools scroll. */
 
 @media (34rem <= width < 60rem) and (height < 30rem) {
   .studio {
@@ -517,7 +520,6 @@ h1 em { color: var(--red); white-space: nowrap }
   .pictures figcaption { padding-top: 0.2rem; font-size: 0.65rem; letter-spacing: 0; white-space: normal }
   .tools { gap: 0.5rem; padding: 0.25rem 0.25rem 0.5rem; overflow-y: auto }
   .tools > * { flex: none }
-  .tools > :is(.choice, label, .extras) { order: 1 }
   .tool-pair button { padding: 0.5rem 0.3rem; font-size: 0.875rem }
   .tool-pair svg { width: 1.25rem; height: 1.25rem }
   .corrections { margin: 0; padding: 0; border: none }

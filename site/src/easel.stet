@@ -54,20 +54,42 @@ pub view Easel() {
       <Sheet shows_face={@shows_face}/>
       <p class="advice" role="status">{advice()}</p>
     </div>
-    <div class="tools">
-      <Spool/>
-      <Tools/>
-      if studio.tool is :pen { <Nibs/> } else { <SlackHint/> }
-      <label>
-        <input type="checkbox" role="switch" checked={edit @shows_face}/>
-        "Show the face under the line"
-      </label>
-      <Corrections/>
-      <Extras/>
-      <StepBack/>
-    </div>
+    <Toolbox/>
     if @shows_help { <Help on.close={@shows_help = false}/> }
   </main>
+}
+
+// These are the two layouts for phones in style.css.
+const phones =
+  "(width < 44rem) and (orientation: portrait), (34rem <= width < 60rem) and (height < 30rem)"
+
+// On a phone, what's needed most comes first. A style could move it there, but Tab wouldn't follow.
+view Toolbox() {
+  var is_phone = Window.matches_media(phones)
+
+  task follow_the_window {
+    loop {
+      await Window.wait_for(["resize"])
+      @is_phone = Window.matches_media(phones)
+    }
+  }
+
+  <div class="tools">
+    <Spool/>
+    <Tools/>
+    if @is_phone {
+      <Corrections/>
+      <StepBack/>
+    }
+    if studio.tool is :pen { <Nibs/> } else { <SlackHint/> }
+    <label>
+      <input type="checkbox" role="switch" checked={edit @shows_face}/>
+      "Show the face under the line"
+    </label>
+    if not @is_phone { <Corrections/> }
+    <Extras/>
+    if not @is_phone { <StepBack/> }
+  </div>
 }
 
 view Help(on.close) {

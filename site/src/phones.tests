@@ -109,12 +109,13 @@ test "sideways, the whole gallery is in view as soon as she has chosen" {
 fn expect_pictures_in_view(tab: BrowserTab) {
   upright.expect_in_view(tab, [
     css("#sheet"), role(:status), css(".pictures figure"), css(".spool"), "Draw", "Push slack",
+    "Undo", "Step back",
   ])
   expect tab.bounding_box(css("#sheet")).width >= 361.0
   expect tab.bounding_box(css("#from-afar")).width > 80.0
 }
 
-test "upright, the line from afar is in view with the whole sheet" {
+test "upright, the line from afar, Undo and Step back are in view with the whole sheet" {
   set_time_limit(2m)
   tab = upright.open(Saved { seed: 1, company: :cousins, line: zigzag })
   expect_pictures_in_view(tab)
@@ -124,9 +125,42 @@ test "upright, the line from afar is in view with the whole sheet" {
   expect_pictures_in_view(tab)
 }
 
-test "upright, the line from afar is in view on a first visit" {
+test "upright, they're in view on a first visit" {
   set_time_limit(2m)
   tab = upright.open(none)
   tab.click("Meet your sitter")
   expect_pictures_in_view(tab)
+}
+
+// Where each of the tools is, in the order that Tab reaches them. None of them may be disabled.
+fn tab_through_tools(tab: BrowserTab) -> List<BoundingBox> {
+  var boxes = List<BoundingBox>()
+  tab.focus(css("#sheet"))
+  for _ in 0..tab.count(css(".tools :is(button, input)")) {
+    tab.press("tab")
+    box = tab.bounding_box(css(".tools :focus"))
+
+    // Tab scrolls, so each is measured from the spool.
+    boxes.push(BoundingBox { ..box, y: box.y - tab.bounding_box(css(".spool")).y })
+  }
+
+  boxes
+}
+
+test "Tab reaches the tools in the order that they're shown, as the window changes size" {
+  set_time_limit(3m)
+  tab = upright.open(Saved { seed: 1, company: :cousins, line: zigzag })
+  tab.click("Bare")
+  for y in [5000.0, 6000.0] { draw(tab, [(5000.0, y)]) }
+  tab.click("Undo")
+  for (width, height) in [(390, 844), (1366, 800), (667, 375), (820, 1180), (520, 320)] {
+    tab.resize(width, height)
+    boxes = tab_through_tools(tab)
+    expect boxes.size == 12
+    for i in 1..boxes.size {
+      (last, next) = (boxes[i - 1], boxes[i])
+      is_next = next.y >= last.y + last.height or (next.y == last.y and next.x > last.x)
+      expect (width, i, is_next) is (_, _, true)
+    }
+  }
 }
