@@ -1,5 +1,7 @@
 import ./easel { Easel }
 import ./gallery { Gallery }
+import ./moving
+import ./refusal { RefusalDialog }
 import ./saved { Saved }
 import ./studio
 import ./thread { Thread }
@@ -20,4 +22,5 @@ view Page() {
   } else {
     <Easel/>
   }
+  if moving.was_refused { <RefusalDialog/> }
 }

@@ -13,6 +13,8 @@ pub data Saved {
   // The line that Clear took, while the sheet stays blank. It's read apart from the rest, so that
   // no damage to it can stop the drawing from opening.
   cleared: json.RawJson? = none,
+  // This tells the drawing from every other, on the easel or the wall. Earlier versions saved none.
+  id: Text? = none,
 }
 
 Saved is Json

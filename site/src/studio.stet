@@ -1,6 +1,7 @@
 // The state of the studio: who's sitting, the drawing so far, and what the hand is doing to it.
 import browser
 import json
+import page
 import storage
 import extra/undo
 import ./geometry { Point, squared_distance }
@@ -40,6 +41,12 @@ live saved = storage.slot(
 pub live is_unreadable = @saved.is_unreadable or (@saved.found is none and @older.is_unreadable)
 pub live has_saved_work = @saved.found is not none or @older.found is not none or @is_unreadable
 
+pub live has_failed_to_save = @saved.has_failed
+
+// The easel's id is kept here too, for a drawing that's put there without one.
+const id_key = "drawing.id"
+
+pub var id = id_of(@saved.value)
 pub var company = @saved.value.company
 var seed = @saved.value.seed
 pub live sitting = Sitting(@seed, @company)
@@ -102,22 +109,64 @@ pub fn clear_sheet() {
   save()
 }
 
-pub fn call_new_sitter(company: Company) {
-  open(Saved { seed: Random.below(most_seeds), company })
+pub fn new_sitter(company: Company) -> Saved {
+  Saved { seed: Random.below(most_seeds), company, id: page.uuid() }
+}
+
+// This works even if nothing can be saved, so it's only for a drawing that's to be dropped.
+pub fn start_afresh(company: Company) {
+  open(new_sitter(company))
   save()
+}
+
+// Puts another drawing on the easel, but only if that can be saved.
+pub fn swap_for(next: Saved) -> Bool {
+  if store(next) {
+    open(next)
+    return true
+  }
+
+  // A slot holds on to what it failed to save.
+  if @saved.has_failed { save() }
+  false
 }
 
 pub fn download() {
   Files.download(File([svg_path.picture(@thread.points)], "a-face-from-far-away.svg"))
 }
 
-fn save() {
-  @saved.set(Saved {
+pub fn on_easel() -> Saved {
+  Saved {
     seed: @seed,
     company: @company,
     line: svg_path.of(@thread.points),
     cleared: @cleared.map(it => json.encode_raw(svg_path.of(it.points))),
+    id: @id,
+  }
+}
+
+pub fn save() -> ignorable Bool { store(on_easel()) }
+
+// If another tab has saved and this one hadn't heard, it follows that tab, and saves nothing.
+fn store(next: Saved) -> Bool {
+  known = copy @saved.value
+  was_known = @saved.change(it => {
+    if it != known { return false }
+    it = copy next
+    true
   })
+
+  if not was_known or @saved.has_failed { return false }
+  if Storage.get(:unsent, id_key) != next.id { _ = Storage.set(:unsent, id_key, next.id) }
+  true
+}
+
+// Every tab gives a drawing the same id, and so does a page that's opened after a crash. One that
+// stands in for an unreadable drawing gets its own, so that any copy of that shows on the wall.
+fn id_of(drawing: Saved) -> Text {
+  if drawing.id is some(own) { return own }
+  if @saved.is_unreadable { return page.uuid() }
+  Storage.get(:unsent, id_key) else "{drawing.company.name}-{drawing.seed}"
 }
 
 // Every tab shows the same drawing, so that one that was left open can't overwrite newer work.
@@ -127,6 +176,7 @@ fn follow_another_tab() {
 }
 
 fn open(drawing: Saved) {
+  @id = id_of(drawing)
   @seed = drawing.seed
   @company = drawing.company
   @thread = thread_of(drawing)

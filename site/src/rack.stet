@@ -1,0 +1,26 @@
+// The portraits that are stored in the browser. Each is a file, since 60 can be too much for a
+// slot, and so that damage to one can't harm another.
+import browser
+import json
+import ./hooks { Hook }
+import ./saved { Saved }
+
+// Gives none if the browser won't say.
+pub fn list() -> List<Hook>? {
+  files = try await Storage.files(hooks.prefix)
+  files.filter_map(((name, _)) => Hook.from_key(name))
+}
+
+// Gives true once the portrait is on disk.
+pub fn put(hook: Hook, portrait: Saved) -> Bool {
+  await Storage.set_file(hook.storage_key(), File([json.encode(portrait)], "portrait.json"))
+}
+
+// The oldest copy goes first, so that a crash halfway can't put it back on the wall.
+pub fn remove(copies: [Hook]) -> Bool {
+  for hook in copies.sorted_by(it => it.number) {
+    if not await Storage.set_file(hook.storage_key(), none) { return false }
+  }
+
+  true
+}

@@ -1,0 +1,34 @@
+import json
+import test_tabs { BrowserTab, becomes_true, css, role }
+import ./saved { Saved }
+
+// The three drawings of the ticket's cases.
+pub const a =
+  Saved { seed: 1, company: :cousins, line: "m1000,2000 4000,0 0,1000 -4000,0 0,1000 4000,0" }
+pub const b = Saved { seed: 2, company: :cousins, line: "m1500,5000 0,-3500 3000,0 0,3500" }
+pub const c = Saved { ..b, company: :doubles }
+
+// Makes a drawing the saved one, and leaves the wall as it is.
+pub fn open(tab: BrowserTab, drawing: Saved) {
+  tab.store(:unsent, "drawing", json.encode(drawing))
+  tab.reload()
+}
+
+pub fn on_easel(tab: BrowserTab) -> Saved {
+  json.decode<Saved>(tab.stored(:unsent, "drawing") else "")
+}
+
+pub fn call_sitter(tab: BrowserTab) {
+  tab.click("New sitter")
+  tab.click("Siblings")
+  expect becomes_true(5s, () => tab.count(role(:dialog, "A new sitter")) == 0)
+}
+
+pub fn hang(tab: BrowserTab, drawings: [Saved]) {
+  for drawing in drawings {
+    open(tab, drawing)
+    call_sitter(tab)
+  }
+}
+
+pub fn spool(tab: BrowserTab) -> Text { tab.texts(css(".spool p"))[0] }
