@@ -25,7 +25,7 @@ h1 em { color: var(--red); white-space: nowrap }
 }
 
 /* The ink is always dark, so a high-contrast theme has to leave the paper as it is. */
-.example, .receding span, .sheet, .pictures canvas, .frame { forced-color-adjust: none }
+.example, .receding span, .sheet, .pictures canvas, .frame, .plaque canvas { forced-color-adjust: none }
 
 /* The welcome */
 
@@ -77,6 +77,7 @@ h1 em { color: var(--red); white-space: nowrap }
 
 .studio > header { grid-area: title }
 .studio h1 { margin-bottom: 0.3rem; font-size: 2.1rem }
+.studio nav { display: inline-flex; flex-wrap: wrap; gap: 0 1rem }
 
 .easel { grid-area: easel }
 
@@ -209,8 +210,14 @@ h1 em { color: var(--red); white-space: nowrap }
 
 /* The gallery. The wall is measured in hundredths of its own width. */
 
-.gallery {
+.gallery, .wall-room {
   --gold: #d9b56a;
+  --boards: repeating-linear-gradient(#5a3d29 0 1.3rem, #412b1c 1.3rem 1.38rem, #543825 1.38rem 3rem, #412b1c 3rem 3.08rem);
+  color: #f3ecdc;
+  background: #1d332c;
+}
+
+.gallery {
   --wall-width: min(96vw, 160dvh);
   --unit: calc(var(--wall-width) / 100);
   display: grid;
@@ -218,8 +225,6 @@ h1 em { color: var(--red); white-space: nowrap }
   height: 100dvh;
   min-height: 30rem;
   overflow: clip;
-  color: #f3ecdc;
-  background: #1d332c;
 }
 
 .speech {
@@ -254,9 +259,7 @@ h1 em { color: var(--red); white-space: nowrap }
   top: calc(100% + var(--unit) * 5);
   height: 100dvh;
   border-top: calc(var(--unit) * 1.1) solid #142520;
-  background:
-    linear-gradient(#0007, #0000 6rem),
-    repeating-linear-gradient(#5a3d29 0 1.3rem, #412b1c 1.3rem 1.38rem, #543825 1.38rem 3rem, #412b1c 3rem 3.08rem);
+  background: linear-gradient(#0007, #0000 6rem), var(--boards);
 }
 
 .wall {
@@ -402,6 +405,102 @@ h1 em { color: var(--red); white-space: nowrap }
 @keyframes wander-in { 0%, 40% { left: -25% } }
 @keyframes ponder { from { rotate: -7deg } to { rotate: 7deg } }
 
+/* Your wall */
+
+:root:has(.wall-room) { scroll-padding-top: 4.5rem; background: #1d332c }
+
+.wall-room {
+  --margin: max(1rem, 50vw - 38rem);
+  display: flex;
+  flex-direction: column;
+  min-height: 100dvh;
+}
+
+.wall-room::after {
+  content: "";
+  height: min(7rem, 16dvh);
+  margin-top: auto;
+  border-top: 0.8rem solid #142520;
+  background: linear-gradient(#0007, #0000 6rem), var(--boards);
+}
+
+.wall-room > header {
+  position: sticky;
+  top: 0;
+  z-index: 1;
+  display: flex;
+  flex-wrap: wrap;
+  gap: 0.5rem;
+  justify-content: space-between;
+  align-items: center;
+  padding: 0.5rem var(--margin);
+  border-bottom: 2px solid #b8924a;
+  background: #142520;
+}
+
+.wall-room h1 { font-size: clamp(1.6rem, 3vw, 2.2rem); font-style: italic }
+.wall-room ul { margin: 0; padding: 0; list-style: none }
+.wall-room li { margin: 0 }
+
+.record {
+  padding: min(1.5rem, 3dvh) var(--margin) 0;
+  text-align: center;
+  font: 1.15rem/1.5 var(--font-heading);
+}
+
+.record p { max-width: 30rem; margin: auto }
+.record ul { display: flex; flex-wrap: wrap; gap: 0 2.5rem; justify-content: center; color: var(--gold) }
+
+.wall-room .portraits {
+  --place-width: clamp(9.5rem, 47vmin, 14rem);
+  display: grid;
+  grid-template-columns: repeat(auto-fit, var(--place-width));
+  justify-content: center;
+  padding: 0.5rem max(0rem, var(--margin) - 2rem) 2rem;
+}
+
+/* Each place has its size from the start, so that nothing moves as the wall fills in. */
+
+.portraits > li {
+  box-sizing: border-box;
+  min-height: calc((var(--place-width) - 1.5rem) * 1.25 + 7.5rem);
+  padding: 1rem 0.75rem 0;
+  text-align: center;
+  background: radial-gradient(closest-side, #55796666, transparent);
+}
+
+.portrait { display: block; width: 100% }
+
+.portraits .frame {
+  display: block;
+  box-sizing: border-box;
+  border: 6px ridge #b8924a;
+  content-visibility: auto;
+}
+
+.portraits .frame svg { position: absolute; inset: 0; width: 100%; height: 100%; pointer-events: none }
+.portraits path { fill: none; stroke: #17141c; stroke-linejoin: bevel }
+.portraits .bare { display: grid; place-items: center; padding: 0.5rem; color: #f3ecdc; background: #142520 }
+.bare p { font: italic 1.05rem/1.3 var(--font-heading) }
+
+.plaque {
+  display: flex;
+  gap: 0.4rem;
+  align-items: center;
+  margin-top: 0.7rem;
+  padding: 0.3rem;
+  font-size: clamp(0.72rem, 3.1vmin, 0.8rem);
+  line-height: 1.3;
+  text-align: left;
+  color: var(--ink);
+  background: #efe7d3;
+}
+
+.plaque canvas { flex: none; width: 30%; aspect-ratio: 4 / 5; background: var(--paper) }
+.plaque > span { display: grid }
+.plaque b { font: italic 1.1em var(--font-heading) }
+.plaque.recognized { background: #ecd49a }
+
 /* Narrow screens */
 
 @media (width < 60rem) {
@@ -475,13 +574,15 @@ h1 em { color: var(--red); white-space: nowrap }
 
   .exits { display: grid; grid-template-columns: 1fr 1fr; padding-top: 1.75rem }
   .exits button { padding-inline: 0.5rem; font-size: 0.9rem }
-  .exits button:only-child { grid-column: 1 / -1 }
+  .exits button:last-child { grid-column: 1 / -1 }
 }
 
 /* On an upright phone, the pictures come right under the sheet, beside the tools that are used most. */
 
 @media (width < 44rem) and (orientation: portrait) {
   .studio { grid-template: none / repeat(2, minmax(0, 19rem)); align-content: start; gap: 0.6rem 0.8rem }
+  .studio h1 { font-size: 1.2rem }
+  .studio nav { justify-content: end; column-gap: 0.7rem }
   .tools { display: contents }
   .studio > header, .easel, .tools > * { grid-area: auto / 1 / auto / -1 }
   .pictures { grid-area: 3 / 1 / span 2; gap: 0.5rem }
@@ -499,7 +600,7 @@ h1 em { color: var(--red); white-space: nowrap }
 @media (34rem <= width < 60rem) and (height < 30rem) {
   .studio {
     --sheet-width: min((100dvh - 1rem) * 0.8, 100vw - 21.5rem);
-    --picture-width: min((100dvh - 9rem) * 0.4, 100vw - var(--sheet-width) - 19rem);
+    --picture-width: min((100dvh - 10.5rem) * 0.4, 100vw - var(--sheet-width) - 19rem);
     grid-template:
       "title sheet advice" minmax(3.6rem, auto)
       "pictures sheet tools" minmax(0, 1fr)
@@ -512,7 +613,9 @@ h1 em { color: var(--red); white-space: nowrap }
   .studio > header { display: block }
   .studio h1 { margin: 0; font-size: 0.9rem }
   .studio h1 em { display: block }
+  .studio nav { display: grid; justify-items: start }
   .studio > header button { font-size: 0.8rem }
+  .pictures canvas { width: var(--picture-width); min-width: 3.5rem }
   .easel { display: contents }
   .sheet { grid-area: sheet; align-self: start; max-width: none; margin: 0 }
   .advice { grid-area: advice; align-self: center; min-height: 0; padding: 0; font-size: 0.9rem }
@@ -548,6 +651,7 @@ h1 em { color: var(--red); white-space: nowrap }
   .visitor { top: calc(var(--unit) * 13.75 + 4.6rem); width: calc(var(--unit) * 5) }
   .exits { gap: 0.4rem; padding: 0.4rem 0.5rem }
   .exits button { height: 2.5rem; padding-inline: 0.6rem; font-size: 0.875rem }
+  .exits svg { display: none }
 }
 
 @media (prefers-reduced-motion: reduce) {

@@ -43,13 +43,14 @@ class Quiet(http.server.SimpleHTTPRequestHandler):
 class Tab:
     """One tab, reached by the DevTools protocol over Chromium's descriptors 3 and 4."""
 
-    def __init__(self, chromium):
+    def __init__(self, chromium, in_real_time=False):
         self.chromium, self.count, self.session = chromium, 0, {}
         target = self.call("Target.createTarget", url="about:blank")
         self.session = self.call("Target.attachToTarget", flatten=True, **target)
         self.call("Emulation.setFocusEmulationEnabled", enabled=True)
         self.call("Page.enable")
-        self.call("Page.addScriptToEvaluateOnNewDocument", source=FRAMES)
+        if not in_real_time:
+            self.call("Page.addScriptToEvaluateOnNewDocument", source=FRAMES)
 
     def call(self, method, **params):
         self.count += 1
@@ -100,6 +101,26 @@ class Tab:
         key = next(it for it in self.run("Object.keys(localStorage)") if it.endswith(":unsent/drawing"))
         return json.loads(self.run(f"localStorage['{key}']"))["line"]
 
+    def open_drawing(self, address, drawing):
+        """Makes a drawing the saved one, as an earlier version of the page did, and opens it."""
+        self.visit(address)
+        if self.run("Boolean(document.querySelector('.welcome'))"):
+            self.click("Meet your sitter")
+            self.wait_until("document.querySelector('#sheet')")
+            self.call_sitter()
+        key = next(it for it in self.run("Object.keys(localStorage)") if it.endswith(":unsent/drawing"))
+        self.run(f"localStorage['{key}'] = {json.dumps(json.dumps(drawing))}")
+        self.visit(address)
+
+    def call_sitter(self):
+        self.click("New sitter")
+        self.wait_until("document.querySelector('.companies')")
+        self.run("document.querySelector('.companies button').click()")
+        self.wait_until("!document.querySelector('.companies')")
+
+    def texts(self, selector):
+        return self.run(f"[...document.querySelectorAll('{selector}')].map(it => it.textContent)")
+
     def ink(self, canvas):
         """How much of each of a canvas's pixels is covered, from 0 to 255."""
         return zlib.decompress(bytes(self.run(f"""(async () => {{
@@ -124,7 +145,7 @@ def site_and_profile():
 
 
 @contextlib.contextmanager
-def browser(profile):
+def browser(profile, in_real_time=False):
     """Gives a tab in a new browser, which is then killed with no warning."""
     names = [os.environ.get("CHROME_PATH", ""), "chromium", "chromium-browser", "google-chrome"]
     program = next(filter(None, map(shutil.which, names)), None) or sys.exit("this needs Chromium")
@@ -135,6 +156,6 @@ def browser(profile):
     command = ["sh", "-c", 'exec "$@" 3<&0 4>&1 >/dev/null 2>&1', "sh", program, *flags]
     with subprocess.Popen(command, stdin=subprocess.PIPE, stdout=subprocess.PIPE, start_new_session=True) as chromium:
         try:
-            yield Tab(chromium)
+            yield Tab(chromium, in_real_time)
         finally:
             os.killpg(chromium.pid, signal.SIGKILL)

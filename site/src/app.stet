@@ -6,6 +6,8 @@ import ./saved { Saved }
 import ./studio
 import ./thread { Thread }
 import ./visit
+import ./wall
+import ./wall_room { WallRoom }
 import ./welcome { Welcome }
 
 // No edit changes a thread's allowance, and these stop any code from making one with more ink.
@@ -17,6 +19,8 @@ view Page() {
 
   if not @has_started {
     <Welcome on.start={@has_started = true}/>
+  } else if wall.is_open {
+    <WallRoom/>
   } else if visit.exhibit is some(exhibit) {
     <Gallery exhibit={exhibit}/>
   } else {

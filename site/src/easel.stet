@@ -8,6 +8,7 @@ import ./geometry { Point }
 import ./sheet { Sheet }
 import ./studio
 import ./toolbox { Corrections, Extras, Nibs, SlackHint, Spool, StepBack, Tools }
+import ./wall
 
 type Command = undo | redo | draw | push_slack | toggle_face | call_off
 
@@ -47,7 +48,10 @@ pub view Easel() {
   >
     <header>
       <h1>"A Face From " <em>"Far Away"</em></h1>
-      <button class="link" on.click={@shows_help = true}>"How it works"</button>
+      <nav>
+        <button class="link" on.click={@shows_help = true}>"How it works"</button>
+        <button id="your-wall" class="link" on.click={wall.open()}>"Your wall"</button>
+      </nav>
     </header>
     <Pictures/>
     <div class="easel">

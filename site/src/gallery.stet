@@ -10,6 +10,7 @@ import ./sitter_dialog { SitterDialog }
 import ./studio
 import ./thread { Thread }
 import ./visit
+import ./wall
 import ./wording { meters }
 
 // How far along the wall each face hangs, as a percentage. style.css has the same layout.
@@ -110,6 +111,7 @@ view Exits(exhibit: Exhibit) {
       </button>
       <button on.click={@is_close = true}><Icon name={icons.zoom_in}/>"Follow the thread"</button>
       <button on.click={studio.download()}><Icon name={icons.download}/>"Download"</button>
+      <button on.click={wall.open()}><Icon name={icons.images}/>"Your wall"</button>
       <button class.primary={@is_recognized} on.click={@is_asking = true}>
         "Next sitter"<Icon name={icons.arrow_right}/>
       </button>

@@ -3,14 +3,14 @@
 // A crash or another tab can cut in at any step, and each drawing is still in one place.
 import ./hooks
 import ./rack
-import ./sitting { Company }
+import ./sitting { Company, least_ink }
 import ./studio
 import ./visit
 
 // What becomes of the drawing on the easel when another takes its place.
 pub type Fate = hung | dropped | blank
 
-pub live fate: Fate = if studio.thread.ink >= visit.least_ink {
+pub live fate: Fate = if studio.thread.ink >= least_ink {
   :hung
 } else if studio.thread.points.is_empty() and studio.cleared is none {
   :blank

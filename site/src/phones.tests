@@ -50,7 +50,7 @@ fn Phone.expect_in_view(self, tab: BrowserTab, targets: [Text]) {
 fn Phone.expect_studio_in_view(self, tab: BrowserTab) {
   @expect_in_view(tab, [
     css("#sheet"), role(:status), css(".spool"), "Draw", "Push slack", "Undo", "Step back",
-    css("#from-afar"), "How it works",
+    css("#from-afar"), "How it works", "Your wall",
   ])
   expect tab.bounding_box(css("#sheet")).height > F64(@height) * 0.9
 }
@@ -96,7 +96,7 @@ test "sideways, the whole gallery is in view as soon as she has chosen" {
   tab.click("Step back")
   tab.click("Skip to her choice")
   expect tab.texts(css(".speech strong")) == [words]
-  expect tab.count(css(".likeness")) == 6 and tab.count(css(".exits button")) == 4
+  expect tab.count(css(".likeness")) == 6 and tab.count(css(".exits button")) == 5
   phone.expect_in_view(tab, [
     css(".speech > *"), css(".wall .frame"), css(".wall figcaption"), css(".rosette"),
     css(".exits button"),

@@ -24,3 +24,8 @@ pub fn remove(copies: [Hook]) -> Bool {
 
   true
 }
+
+pub fn text_on(hook: Hook) -> Text? {
+  :found(file) = await Storage.get_file(hook.storage_key()) else return none
+  await Files.read_text(file)
+}

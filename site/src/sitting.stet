@@ -11,6 +11,9 @@ import ./visitor { Verdict }
 pub const lineup_size = 6
 pub const units_per_meter = 10_000
 
+// With less than this, there's nothing for a visitor to go on.
+pub const least_ink = units_per_meter
+
 // `ink` is a share of what it would take to match every gray in the face.
 pub table Company | difference: F64 | ink: F64 {
   neighbors       | 0.9             | 1.25

@@ -1,6 +1,6 @@
 // The state of a visit to the gallery. The verdict is reached at once, and then acted out.
 import ./exhibit { Exhibit }
-import ./sitting { lineup_size, units_per_meter }
+import ./sitting { least_ink, lineup_size }
 import ./studio
 
 pub type Moment = stepping_back | looking_at(place: Int) | decided
@@ -14,8 +14,6 @@ tested claim if @exhibit is some(exhibit) {
   exhibit.thread == studio.thread and exhibit.sitting == studio.sitting
 }
 
-// With less than this, there's nothing for a visitor to go on.
-pub const least_ink = units_per_meter
 pub live can_begin = studio.thread.ink >= least_ink
 
 pub fn begin() {

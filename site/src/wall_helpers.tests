@@ -1,10 +1,14 @@
 import json
-import test_tabs { BrowserTab, becomes_true, css, role }
+import test_tabs { BrowserTab, becomes_true, css, role, wait }
 import ./saved { Saved }
 
 // The three drawings of the ticket's cases.
-pub const a =
-  Saved { seed: 1, company: :cousins, line: "m1000,2000 4000,0 0,1000 -4000,0 0,1000 4000,0" }
+pub const a = Saved {
+  seed: 1,
+  company: :cousins,
+  line: "m1000,2000 4000,0 0,1000 -4000,0 0,1000 4000,0",
+}
+
 pub const b = Saved { seed: 2, company: :cousins, line: "m1500,5000 0,-3500 3000,0 0,3500" }
 pub const c = Saved { ..b, company: :doubles }
 
@@ -30,5 +34,18 @@ pub fn hang(tab: BrowserTab, drawings: [Saved]) {
     call_sitter(tab)
   }
 }
+
+pub const card_a = "Not recognized 9.7% alike Cousins 1.40 m of ink"
+pub const card_b = "Recognized 30.9% alike Cousins 1.00 m of ink"
+pub const card_c = "Not recognized 31.2% alike Doubles 1.00 m of ink"
+
+// Each portrait's words, once the wall has filled in.
+pub fn cards(tab: BrowserTab) -> List<Text> {
+  wait(100ms)
+  expect becomes_true(10s, () => tab.count(css(".record[aria-busy=false]")) == 1)
+  tab.texts(css(".portraits > li"))
+}
+
+pub fn record(tab: BrowserTab) -> List<Text> { tab.texts(css(".record li")) }
 
 pub fn spool(tab: BrowserTab) -> Text { tab.texts(css(".spool p"))[0] }

@@ -1,0 +1,65 @@
+// The state of the wall. Nothing is read until it's opened, so its size never slows the studio.
+import storage
+import worker
+import ./card { Card }
+import ./hooks { Hook }
+import ./rack
+import ./studio
+import ./visit
+
+// On most devices, this leaves a core for scrolling.
+const checks_at_once = 3
+
+pub var is_open = false
+
+pub type Listing = loading | refused | listed(List<Hook>)
+pub var listing = Listing.loading
+pub live hanging: List<Hook> = if @listing is :listed(shown) { shown } else { [] }
+
+// A card is used again only while the stored text is the same. A damaged portrait has none.
+pub data Frame { text: Text?, card: Card? }
+pub var frames = Map<Hook, Frame>()
+
+pub live checked_count = @hanging.count(hook => @frames.has(hook))
+pub live is_filling_in = @listing is :loading or @checked_count < @hanging.size
+pub live record = card.record_of(@hanging.filter_map(hook => @frames.get(hook)?.card))
+
+pub fn open() {
+  studio.finish_gesture()
+  studio.withdraw_hand()
+  visit.leave()
+  @listing = :loading
+  @is_open = true
+}
+
+pub fn leave() { @is_open = false }
+
+live other_tabs = storage.watch(hooks.prefix, on.outside_change: fill_in.restart())
+
+task fill_in {
+  run while @is_open
+  restart on studio.id
+
+  stored = await rack.list() else {
+    @listing = :refused
+    return
+  }
+
+  shown = hooks.on_the_wall(stored, studio.id)
+  @listing = :listed(shown)
+  @frames.retain((hook, _) => shown.has(hook))
+  for batch in shown.chunks(checks_at_once) { _ = await all_of(batch, hook => await check(hook)) }
+}
+
+fn check(hook: Hook) {
+  text = await rack.text_on(hook)
+  if @frames.get(hook) is some(frame) and frame.text == text { return }
+  _ = @frames.swap_remove(hook)
+  found = if text is some(it) { await card_of(it) } else { none }
+  @frames[hook] = Frame { text, card: found }
+}
+
+// A long line takes many frames to check and judge, so a worker does it if there is one.
+fn card_of(text: Text) -> Card? {
+  await worker.run(() => Card.from_text(text)) else Card.from_text(text)
+}
