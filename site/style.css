@@ -235,7 +235,7 @@ h1 em { color: var(--red); white-space: nowrap }
   animation: appear 0.8s 1.8s both;
 }
 
-.decided .speech { animation: none }
+.decided .speech, .gallery.hung * { animation: none }
 .speech h1 { font-size: clamp(1.6rem, 3.4vw, 2.8rem); font-style: italic }
 .speech p { margin-top: 0.6rem; font-size: 1.05rem; color: #d5d9c9 }
 .speech strong { color: var(--gold) }
@@ -469,7 +469,9 @@ h1 em { color: var(--red); white-space: nowrap }
   background: radial-gradient(closest-side, #55796666, transparent);
 }
 
-.portrait { display: block; width: 100% }
+.portrait { display: block; width: 100%; outline-offset: 4px }
+.portrait:hover .frame { border-color: var(--gold) }
+.portraits:focus { outline: none }
 
 .portraits .frame {
   display: block;
@@ -481,6 +483,7 @@ h1 em { color: var(--red); white-space: nowrap }
 .portraits .frame svg { position: absolute; inset: 0; width: 100%; height: 100%; pointer-events: none }
 .portraits path { fill: none; stroke: #17141c; stroke-linejoin: bevel }
 .portraits .bare { display: grid; place-items: center; padding: 0.5rem; color: #f3ecdc; background: #142520 }
+.bare + button { margin-top: 0.7rem }
 .bare p { font: italic 1.05rem/1.3 var(--font-heading) }
 
 .plaque {
@@ -572,9 +575,9 @@ h1 em { color: var(--red); white-space: nowrap }
     animation: none;
   }
 
-  .exits { display: grid; grid-template-columns: 1fr 1fr; padding-top: 1.75rem }
-  .exits button { padding-inline: 0.5rem; font-size: 0.9rem }
-  .exits button:last-child { grid-column: 1 / -1 }
+  .exits { padding-top: 1.75rem }
+  .exits button { flex: auto; padding-inline: 0.5rem; font-size: 0.9rem }
+  .exits svg { display: none }
 }
 
 /* On an upright phone, the pictures come right under the sheet, beside the tools that are used most. */

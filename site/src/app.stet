@@ -1,6 +1,8 @@
+import widgets/dialog
 import ./easel { Easel }
-import ./gallery { Gallery }
-import ./moving
+import ./gallery { VisitGallery }
+import ./hung_gallery { HungGallery }
+import ./rack
 import ./refusal { RefusalDialog }
 import ./saved { Saved }
 import ./studio
@@ -14,17 +16,23 @@ import ./welcome { Welcome }
 claim never uses Thread.new
 claim never uses Thread.of except [Saved.thread]
 
+// No portrait is taken down without a yes.
+claim before rack.take_down(_) { dialog.confirm returned true }
+
 view Page() {
   var has_started = studio.has_saved_work
 
   if not @has_started {
     <Welcome on.start={@has_started = true}/>
+  } else if wall.chosen is some(choice) {
+    <HungGallery choice={choice}/>
   } else if wall.is_open {
     <WallRoom/>
   } else if visit.exhibit is some(exhibit) {
-    <Gallery exhibit={exhibit}/>
+    <VisitGallery exhibit={exhibit}/>
   } else {
     <Easel/>
   }
-  if moving.was_refused { <RefusalDialog/> }
+  if refusal.refused is not none { <RefusalDialog/> }
+  <dialog.ConfirmDialog/>
 }

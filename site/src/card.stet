@@ -1,5 +1,6 @@
 // What the wall says of a portrait. Nothing of this is stored, so it can't be out of date.
 import json
+import ./exhibit { Exhibit }
 import ./portrait
 import ./saved { Saved }
 import ./sitting { Company, Place, Sitting, least_ink }
@@ -42,6 +43,16 @@ pub fn Card.from_text(text: Str) -> Card? {
 pub fn Card.is_recognized(self) -> Bool { @verdict.choice == @sitter }
 
 pub fn Card.likeness(self) -> F64 { @verdict.likeness(@sitter) }
+
+// The gallery shows the line that was stored, with its own allowance, and says what the wall says.
+pub fn Card.exhibit(self) -> Exhibit {
+  claim @drawing.thread() == result.thread and result.thread.ink == @ink
+  claim result.is_recognized() == @is_recognized()
+  claim result.verdict == @verdict and result.sitting.sitter == @sitter
+
+  thread = @drawing.thread() else panic("only a drawing that opens has a card")
+  Exhibit(Sitting(@drawing.seed, @drawing.company), thread)
+}
 
 pub data Score { key company: Company, recognized: Int, hanging: Int }
 

@@ -9,27 +9,32 @@ import ./portrait
 import ./sitter_dialog { SitterDialog }
 import ./studio
 import ./thread { Thread }
-import ./visit
+import ./visit { Moment }
 import ./wall
 import ./wording { meters }
 
 // How far along the wall each face hangs, as a percentage. style.css has the same layout.
 const hooks = [6.5, 19.0, 31.5, 68.5, 81.0, 93.5]
 
-pub view Gallery(exhibit: Exhibit) {
-  live attention = match visit.moment {
+pub view Gallery(exhibit: Exhibit, moment: Moment, children: view(), ...main) {
+  live attention = match moment {
     :stepping_back => none
     :looking_at(place) => some(place)
     :decided => some(exhibit.verdict.choice)
   }
 
-  <main class="gallery dark" class.decided={visit.moment is :decided}>
-    <div class="speech" role="status"><Speech exhibit={exhibit}/></div>
+  <main class="gallery dark" class.decided={moment is :decided} ...>
+    <div class="speech" role="status"><Speech exhibit={exhibit} moment={moment}/></div>
     <div class="room">
       <div class="wall">
         <Drawing thread={exhibit.thread}/>
         for place in 0..exhibit.sitting.lineup.size {
-          <Candidate exhibit={exhibit} place={place} is_noticed={@attention == place}/>
+          <Candidate
+            exhibit={exhibit}
+            moment={moment}
+            place={place}
+            is_noticed={@attention == place}
+          />
         }
         <div
           class="visitor"
@@ -39,12 +44,12 @@ pub view Gallery(exhibit: Exhibit) {
         </div>
       </div>
     </div>
-    <Exits exhibit={exhibit}/>
+    children()
   </main>
 }
 
-view Speech(exhibit: Exhibit) {
-  match visit.moment {
+view Speech(exhibit: Exhibit, moment: Moment) {
+  match moment {
     :stepping_back => <h1>"You step back, and a visitor wanders in."</h1>
     :looking_at(_) => {
       <h1>"“Now, which of you is it?”"</h1>
@@ -78,7 +83,7 @@ view Drawing(thread: Thread) {
   </figure>
 }
 
-view Candidate(exhibit: Exhibit, place: Int, is_noticed: Bool) {
+view Candidate(exhibit: Exhibit, moment: Moment, place: Int, is_noticed: Bool) {
   live face = exhibit.sitting.lineup[place]
   live picture = portrait.paint(@face, 160)
 
@@ -88,43 +93,59 @@ view Candidate(exhibit: Exhibit, place: Int, is_noticed: Bool) {
     </div>
     <figcaption>
       <b>"{place + 1}"</b>
-      if visit.moment is :decided {
+      if moment is :decided {
         <span class="likeness">"{exhibit.verdict.likeness(place).to_fixed(1)}% alike"</span>
       }
     </figcaption>
-    if visit.moment is :decided and place == exhibit.sitting.sitter {
+    if moment is :decided and place == exhibit.sitting.sitter {
       <span class="rosette">"Your sitter"</span>
     }
   </figure>
 }
 
-view Exits(exhibit: Exhibit) {
-  var is_asking = false
+// The ways on, once she has chosen.
+pub view Exits(thread: Thread, way_back: view(), children: view()) {
   var is_close = false
+
+  <div class="exits">
+    way_back()
+    <button on.click={@is_close = true}><Icon name={icons.zoom_in}/>"Follow the thread"</button>
+    <button on.click={studio.download(thread)}><Icon name={icons.download}/>"Download"</button>
+    children()
+  </div>
+  if @is_close {
+    <CloseUp thread={thread} on.close={@is_close = false}/>
+  }
+}
+
+// The gallery that the person steps back into from the studio.
+pub view VisitGallery(exhibit: Exhibit) {
+  var is_asking = false
   live is_recognized = exhibit.is_recognized()
   live suggested = if @is_recognized { studio.company.harder() } else { studio.company }
 
-  <div class="exits">
+  <Gallery exhibit={exhibit} moment={visit.moment}>
     if visit.moment is :decided {
-      <button class.primary={not @is_recognized} autofocus on.click={visit.leave()}>
-        <Icon name={icons.arrow_left}/>"Keep drawing"
-      </button>
-      <button on.click={@is_close = true}><Icon name={icons.zoom_in}/>"Follow the thread"</button>
-      <button on.click={studio.download()}><Icon name={icons.download}/>"Download"</button>
-      <button on.click={wall.open()}><Icon name={icons.images}/>"Your wall"</button>
-      <button class.primary={@is_recognized} on.click={@is_asking = true}>
-        "Next sitter"<Icon name={icons.arrow_right}/>
-      </button>
+      <Exits thread={exhibit.thread}>
+        view way_back() {
+          <button class.primary={not @is_recognized} autofocus on.click={visit.leave()}>
+            <Icon name={icons.arrow_left}/>"Keep drawing"
+          </button>
+        }
+        <button on.click={wall.open()}><Icon name={icons.images}/>"Your wall"</button>
+        <button class.primary={@is_recognized} on.click={@is_asking = true}>
+          "Next sitter"<Icon name={icons.arrow_right}/>
+        </button>
+      </Exits>
     } else {
-      <button class="ghost" autofocus on.click={visit.skip_to_the_verdict()}>
-        "Skip to her choice"
-      </button>
+      <div class="exits">
+        <button class="ghost" autofocus on.click={visit.skip_to_the_verdict()}>
+          "Skip to her choice"
+        </button>
+      </div>
     }
-  </div>
-  if @is_close {
-    <CloseUp thread={exhibit.thread} on.close={@is_close = false}/>
-  }
-  if @is_asking {
-    <SitterDialog suggested={@suggested} on.close={@is_asking = false}/>
-  }
+    if @is_asking {
+      <SitterDialog suggested={@suggested} on.close={@is_asking = false}/>
+    }
+  </Gallery>
 }

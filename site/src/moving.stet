@@ -3,6 +3,7 @@
 // A crash or another tab can cut in at any step, and each drawing is still in one place.
 import ./hooks
 import ./rack
+import ./refusal
 import ./sitting { Company, least_ink }
 import ./studio
 import ./visit
@@ -17,10 +18,6 @@ pub live fate: Fate = if studio.thread.ink >= least_ink {
 } else {
   :dropped
 }
-
-pub var was_refused = false
-
-pub fn dismiss_refusal() { @was_refused = false }
 
 pub fn call_new_sitter(company: Company) {
   if not await put_away() { return }
@@ -56,11 +53,13 @@ fn put_away() -> Bool {
   }
 
   if not (is_stored and await rack.remove(copies)) {
-    @was_refused = true
+    refusal.tell(:storing)
     return false
   }
 
   studio.on_easel() == drawing
 }
 
-fn refuse_unless_overtaken() { @was_refused = studio.has_failed_to_save }
+fn refuse_unless_overtaken() {
+  if studio.has_failed_to_save { refusal.tell(:storing) }
+}

@@ -3,6 +3,7 @@ import json
 import test_tabs { BoundingBox, BrowserTab, css, open_blank_tab, role }
 import ./page_helpers { draw, has_line_at }
 import ./saved { Saved }
+import ./wall_helpers { call_sitter, choose }
 
 with test_tabs
 
@@ -96,14 +97,31 @@ test "sideways, the whole gallery is in view as soon as she has chosen" {
   tab.click("Step back")
   tab.click("Skip to her choice")
   expect tab.texts(css(".speech strong")) == [words]
-  expect tab.count(css(".likeness")) == 6 and tab.count(css(".exits button")) == 5
-  phone.expect_in_view(tab, [
+  phone.expect_gallery_in_view(tab, 5)
+  tab.click("Keep drawing")
+  phone.expect_studio_in_view(tab)
+}
+
+test "sideways, so is a hung portrait's, however far the wall was scrolled" {
+  set_time_limit(3m)
+  phone = each(sideways)
+  tab = phone.open(Saved { seed: 1, company: :cousins, line: zigzag })
+  call_sitter(tab)
+  tab.click("Your wall")
+  tab.scroll_by(css(".record"), 0.0, 200.0)
+  expect not tab.overflows_horizontally(css("html"))
+  phone.expect_in_view(tab, ["Back to the studio"])
+  choose(tab, 1)
+  phone.expect_gallery_in_view(tab, 4)
+}
+
+fn Phone.expect_gallery_in_view(self, tab: BrowserTab, button_count: Int) {
+  expect tab.count(css(".likeness")) == 6 and tab.count(css(".exits button")) == button_count
+  @expect_in_view(tab, [
     css(".speech > *"), css(".wall .frame"), css(".wall figcaption"), css(".rosette"),
     css(".exits button"),
   ])
-  phone.expect_in_view(tab, [css(".likeness")])
-  tab.click("Keep drawing")
-  phone.expect_studio_in_view(tab)
+  @expect_in_view(tab, [css(".likeness")])
 }
 
 fn expect_pictures_in_view(tab: BrowserTab) {
@@ -122,6 +140,26 @@ test "upright, the line from afar, Undo and Step back are in view with the whole
   tab.click("Step back")
   tab.click("Skip to her choice")
   tab.click("Keep drawing")
+  expect_pictures_in_view(tab)
+}
+
+test "upright, they're in view after scrolling down the wall" {
+  set_time_limit(2m)
+  tab = upright.open(none)
+  tab.store(:unsent, "drawing", json.encode(Saved { seed: 1, company: :cousins }))
+  for number in 1..=8 {
+    tab.store_file("wall/{number}/{number}", json.encode(wall_helpers.a).bytes)
+  }
+
+  tab.reload()
+  tab.click("Your wall")
+  choose(tab, 8)
+  expect not tab.overflows_horizontally(css("html"))
+  upright.expect_in_view(tab, [css(".speech > *"), css(".wall .frame"), css(".exits button")])
+  tab.click("Back to the wall")
+  upright.expect_in_view(tab, ["Back to the studio", css("li:nth-child(8) > .portrait")])
+  expect not tab.overflows_horizontally(css("html"))
+  tab.click("Back to the studio")
   expect_pictures_in_view(tab)
 }
 

@@ -16,6 +16,12 @@ pub fn put(hook: Hook, portrait: Saved) -> Bool {
   await Storage.set_file(hook.storage_key(), File([json.encode(portrait)], "portrait.json"))
 }
 
+// A copy that another tab has hung since then isn't the one that was asked about, so it stays.
+pub fn take_down(hook: Hook) -> Bool {
+  stored = await list() else return false
+  await remove(stored.filter(it => it.id == hook.id and it.number <= hook.number))
+}
+
 // The oldest copy goes first, so that a crash halfway can't put it back on the wall.
 pub fn remove(copies: [Hook]) -> Bool {
   for hook in copies.sorted_by(it => it.number) {

@@ -131,8 +131,8 @@ pub fn swap_for(next: Saved) -> Bool {
   false
 }
 
-pub fn download() {
-  Files.download(File([svg_path.picture(@thread.points)], "a-face-from-far-away.svg"))
+pub fn download(line: Thread) {
+  Files.download(File([svg_path.picture(line.points)], "a-face-from-far-away.svg"))
 }
 
 pub fn on_easel() -> Saved {

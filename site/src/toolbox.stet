@@ -77,7 +77,11 @@ pub view Extras() {
     <button class="ghost" on.click={@is_asking = true}>
       <Icon name={icons.user_round_plus}/>"New sitter"
     </button>
-    <button class="ghost" disabled={studio.thread.ink == 0} on.click={studio.download()}>
+    <button
+      class="ghost"
+      disabled={studio.thread.ink == 0}
+      on.click={studio.download(studio.thread)}
+    >
       <Icon name={icons.download}/>"Download"
     </button>
   </div>

@@ -48,4 +48,10 @@ pub fn cards(tab: BrowserTab) -> List<Text> {
 
 pub fn record(tab: BrowserTab) -> List<Text> { tab.texts(css(".record li")) }
 
+// Chooses a portrait on the wall, by its place there.
+pub fn choose(tab: BrowserTab, place: Int) {
+  _ = cards(tab)
+  tab.click(css(".portraits > li:nth-child({place}) button"))
+}
+
 pub fn spool(tab: BrowserTab) -> Text { tab.texts(css(".spool p"))[0] }

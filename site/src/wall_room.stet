@@ -12,12 +12,12 @@ pub view WallRoom() {
   <main class="wall-room dark">
     <header>
       <h1>"Your wall"</h1>
-      <button autofocus on.click={wall.leave()}>
+      <button autofocus={wall.left_off_at is none} on.click={wall.leave()}>
         <Icon name={icons.arrow_left}/>"Back to the studio"
       </button>
     </header>
     <div class="record" aria-busy={wall.is_filling_in}><Record/></div>
-    <ul class="portraits" aria-label="Your portraits">
+    <ul class="portraits" aria-label="Your portraits" tabindex="-1">
       for hook in wall.hanging key hook.storage_key() {
         <li><Place hook={hook}/></li>
       }
@@ -46,17 +46,22 @@ view Record() {
 view Place(hook: Hook) {
   if wall.frames.get(hook) is some(frame) {
     if frame.card is some(found) {
-      <Portrait card={found}/>
+      <Portrait hook={hook} card={found}/>
     } else {
       <div class="frame bare"><p>"This portrait can’t be opened"</p></div>
+      <button on.click={wall.take_down(hook)}><Icon name={icons.trash_2}/>"Take it down"</button>
     }
   } else {
     <div class="frame bare" role="img" aria-label="A portrait that’s still to come"></div>
   }
 }
 
-view Portrait(card: Card) {
-  <div class="portrait">
+view Portrait(hook: Hook, card: Card) {
+  <button
+    class="plain portrait"
+    autofocus={wall.left_off_at == hook}
+    on.click={wall.choose(hook, card)}
+  >
     <span class="frame">
       <svg viewBox="0 0 {sheet_width} {sheet_height}" aria-hidden="true">
         <path d={card.drawing.line} stroke-width={thread_width}/>
@@ -73,5 +78,5 @@ view Portrait(card: Card) {
         <span>"{meters(card.ink)} of ink"</span>
       </span>
     </span>
-  </div>
+  </button>
 }
