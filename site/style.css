@@ -388,6 +388,7 @@ h1 em { color: var(--red); white-space: nowrap }
 }
 
 .exits button { height: 2.75rem; padding-inline: 1.1rem; font-size: 1rem }
+.exits p { order: -1; width: 100%; text-align: center; font-size: 0.875rem; line-height: 1 }
 
 .close-up { width: fit-content; max-width: none; background: var(--paper); color: var(--ink) }
 .close-up .frame { width: min((100dvh - 10rem) * 0.8, 96vw - 4rem); box-shadow: none }
@@ -414,6 +415,7 @@ h1 em { color: var(--red); white-space: nowrap }
   display: flex;
   flex-direction: column;
   min-height: 100dvh;
+  background: radial-gradient(ellipse 50% 50% at 50% 50%, #55796655, transparent) 0 0 / 100% 50rem, #1d332c;
 }
 
 .wall-room::after {
@@ -459,14 +461,13 @@ h1 em { color: var(--red); white-space: nowrap }
   padding: 0.5rem max(0rem, var(--margin) - 2rem) 2rem;
 }
 
-/* Each place has its size from the start, so that nothing moves as the wall fills in. */
+/* Each place has its size from the start, so that the rows stay put as the wall fills in. */
 
 .portraits > li {
   box-sizing: border-box;
   min-height: calc((var(--place-width) - 1.5rem) * 1.25 + 7.5rem);
   padding: 1rem 0.75rem 0;
   text-align: center;
-  background: radial-gradient(closest-side, #55796666, transparent);
 }
 
 .portrait { display: block; width: 100%; outline-offset: 4px }
@@ -481,7 +482,7 @@ h1 em { color: var(--red); white-space: nowrap }
 }
 
 .portraits .frame svg { position: absolute; inset: 0; width: 100%; height: 100%; pointer-events: none }
-.portraits path { fill: none; stroke: #17141c; stroke-linejoin: bevel }
+.portraits .frame path { fill: none; stroke: #17141c; stroke-linejoin: bevel }
 .portraits .bare { display: grid; place-items: center; padding: 0.5rem; color: #f3ecdc; background: #142520 }
 .bare + button { margin-top: 0.7rem }
 .bare p { font: italic 1.05rem/1.3 var(--font-heading) }
@@ -576,6 +577,8 @@ h1 em { color: var(--red); white-space: nowrap }
   }
 
   .exits { padding-top: 1.75rem }
+  .exits p { min-height: 1em; margin-bottom: -0.3rem; font-size: 0.72rem }
+  .hung .exits { padding-top: 0.4rem }
   .exits button { flex: auto; padding-inline: 0.5rem; font-size: 0.9rem }
   .exits svg { display: none }
 }
@@ -603,7 +606,7 @@ h1 em { color: var(--red); white-space: nowrap }
 @media (34rem <= width < 60rem) and (height < 30rem) {
   .studio {
     --sheet-width: min((100dvh - 1rem) * 0.8, 100vw - 21.5rem);
-    --picture-width: min((100dvh - 10.5rem) * 0.4, 100vw - var(--sheet-width) - 19rem);
+    --picture-width: min((100dvh - 9rem) * 0.4, 100vw - var(--sheet-width) - 19rem);
     grid-template:
       "title sheet advice" minmax(3.6rem, auto)
       "pictures sheet tools" minmax(0, 1fr)
@@ -618,7 +621,7 @@ h1 em { color: var(--red); white-space: nowrap }
   .studio h1 em { display: block }
   .studio nav { display: grid; justify-items: start }
   .studio > header button { font-size: 0.8rem }
-  .pictures canvas { width: var(--picture-width); min-width: 3.5rem }
+  .pictures canvas { max-width: calc((100dvh - 9rem) * 0.4) }
   .easel { display: contents }
   .sheet { grid-area: sheet; align-self: start; max-width: none; margin: 0 }
   .advice { grid-area: advice; align-self: center; min-height: 0; padding: 0; font-size: 0.9rem }
@@ -652,7 +655,9 @@ h1 em { color: var(--red); white-space: nowrap }
   .likeness { font-size: 0.7rem; white-space: nowrap }
   .rosette { top: -1.7rem; padding: 0 0.5rem; font-size: 0.75rem }
   .visitor { top: calc(var(--unit) * 13.75 + 4.6rem); width: calc(var(--unit) * 5) }
-  .exits { gap: 0.4rem; padding: 0.4rem 0.5rem }
+  .exits { gap: 0.25rem 0.4rem; padding: 0.4rem 0.5rem }
+  .exits p { font-size: 0.75rem }
+  .hung .exits { padding-block: 0 0.25rem }
   .exits button { height: 2.5rem; padding-inline: 0.6rem; font-size: 0.875rem }
   .exits svg { display: none }
 }

@@ -1,9 +1,10 @@
 // Moves drawings between the easel and the wall. The wall leaves out whatever is on the easel, so
 // nothing that's done to a drawing's stored copies shows until the one save that replaces it there.
 // A crash or another tab can cut in at any step, and each drawing is still in one place.
-import ./hooks
+import ./hooks { Hook }
 import ./rack
 import ./refusal
+import ./saved { Saved }
 import ./sitting { Company, least_ink }
 import ./studio
 import ./visit
@@ -20,46 +21,45 @@ pub live fate: Fate = if studio.thread.ink >= least_ink {
 }
 
 pub fn call_new_sitter(company: Company) {
-  if not await put_away() { return }
-  if @fate is :hung {
-    if not studio.swap_for(studio.new_sitter(company)) { return refuse_unless_overtaken() }
-  } else {
+  if not await make_way_for(none) { return }
+  if @fate is not :hung {
     studio.start_afresh(company)
+  } else if not went_through(studio.swap_for(studio.new_sitter(company))) {
+    return
   }
 
   visit.leave()
 }
 
-// Stores the easel's drawing if it's to be hung, and removes its older copies. Gives true if the
-// same drawing is still on the easel, and can now be replaced.
-fn put_away() -> Bool {
+// Its stored copy stays behind, out of sight, until it's hung again or dropped.
+pub fn work_on_again(hook: Hook, portrait: Saved) -> Bool {
+  if not await make_way_for(hook) { return false }
+  went_through(studio.swap_for(Saved { ..portrait, cleared: none, id: hook.id }))
+}
+
+// Gives true if the easel's drawing can now be replaced, by a new sitter or by the portrait that's
+// wanted from the wall. It can't if either has been changed or moved in the meantime.
+fn make_way_for(wanted: Hook?) -> Bool {
   studio.finish_gesture()
-  (drawing, id) = (studio.on_easel(), copy studio.id)
+  (drawing, id, is_hung) = (studio.on_easel(), copy studio.id, @fate is :hung)
   listed = await rack.list()
   if studio.on_easel() != drawing { return false }
-  copies = (listed else []).filter(it => it.id == id)
-  if @fate is not :hung and copies.is_empty() { return true }
+  if listed is none and (is_hung or wanted is not none) { return refuse() }
+  stored = listed else []
+  if wanted is some(hook) and not hooks.on_the_wall(stored, id).has(hook) { return false }
+  if not is_hung and not stored.any(it => it.id == id) { return true }
 
-  // This finds out if another tab has changed the easel, or has hung a later line.
-  if not studio.save() {
-    refuse_unless_overtaken()
-    return false
-  }
-
-  is_stored = if @fate is :hung {
-    listed is some(stored) and await rack.put(hooks.next_hook(stored, id), drawing)
-  } else {
-    true
-  }
-
-  if not (is_stored and await rack.remove(copies)) {
-    refusal.tell(:storing)
-    return false
-  }
-
+  // This finds out if another tab has changed the easel without being heard.
+  if not went_through(studio.save()) { return false }
+  if not await rack.put_away(stored, id, if is_hung { drawing } else { none }) { return refuse() }
   studio.on_easel() == drawing
 }
 
-fn refuse_unless_overtaken() {
-  if studio.has_failed_to_save { refusal.tell(:storing) }
+fn went_through(saving: studio.Saving) -> Bool {
+  if saving is :refused { refuse() } else { saving is :done }
+}
+
+fn refuse() -> Bool {
+  refusal.tell(:storing)
+  false
 }

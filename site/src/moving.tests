@@ -1,8 +1,13 @@
 import json
-import test_tabs { BrowserTab, open_tab, role, wait }
-import ./page_helpers { draw, open_with }
+import test_tabs { BrowserTab, becomes_true, css, open_tab, role, wait }
+import ./page_helpers { draw, open_with, saved_line }
 import ./saved { Saved }
-import ./wall_helpers { a, b, call_sitter, on_easel, open, spool }
+import ./line { ink_along }
+import ./sitting { Sitting }
+import ./wording { meters }
+import ./wall_helpers {
+  a, b, c, call_sitter, card_a, card_b, card_c, cards, choose, hang, on_easel, open, record, spool,
+}
 
 with test_tabs
 
@@ -80,4 +85,115 @@ test "a tab that has missed another's new sitter can't draw over it or hang over
   if each(false, true) { call_sitter(tab) } else { draw(tab, [(5000.0, 5000.0)]) }
   expect on_easel(tab) == theirs and spool(tab) == "25.00 m of 26 m left"
   expect tab.stored_file("wall/1/a") is none and not tab.is_visible("Nothing has moved")
+}
+
+fn work_on(tab: BrowserTab, place: Int) {
+  tab.click("Your wall")
+  choose(tab, place)
+  tab.click("Work on it again")
+  expect becomes_true(5s, () => tab.count(css("#sheet, dialog")) == 1)
+}
+
+fn wall_of(tab: BrowserTab) -> List<Text> {
+  tab.click("Your wall")
+  shown = cards(tab)
+  tab.click("Back to the studio")
+  shown
+}
+
+test "a portrait that's worked on again changes places with the easel's, and is judged afresh" {
+  set_time_limit(3m)
+  tab = open_tab("/")
+  hang(tab, [a, b])
+  open(tab, c)
+  work_on(tab, 2)
+  expect on_easel(tab).line == a.line and spool(tab) == "47.60 m of 49 m left"
+  expect tab.is_disabled("Undo") and tab.is_disabled("Redo")
+  tab.click("Your wall")
+  expect cards(tab) == [card_c, card_b]
+  expect record(tab) == ["Cousins: 1 of 1 recognized", "Doubles: 0 of 1 recognized"]
+  tab.click("Back to the studio")
+
+  for words in ["Step back", "Skip to her choice", "Keep drawing", "Freehand"] { tab.click(words) }
+  draw(tab, [(5000.0, 5000.0), (5000.0, 6500.0), (1000.0, 6500.0)], pause: 600ms)
+  longer = saved_line(tab)
+  call_sitter(tab)
+  verdict = Sitting(1, :cousins).verdict_on(longer)
+  said = if verdict.choice == 1 { "Recognized" } else { "Not recognized" }
+  likeness = verdict.likeness(1).to_fixed(1)
+  expect likeness != "9.7" and ink_along(longer) > 20_000
+  expect wall_of(tab)
+    == ["{said} {likeness}% alike Cousins {meters(ink_along(longer))} of ink", card_c, card_b]
+  expect tab.stored_file("wall/1/cousins-1") is none
+}
+
+test "a portrait that's brought back and cleared is gone once it's replaced" {
+  set_time_limit(3m)
+  tab = open_tab("/")
+  hang(tab, [a, b])
+  work_on(tab, 2)
+  tab.click("Clear")
+  is_for_a_sitter = each(false, true)
+  if is_for_a_sitter { call_sitter(tab) } else { work_on(tab, 1) }
+  expect tab.is_disabled("Undo") and wall_of(tab).size == if is_for_a_sitter { 1 } else { 0 }
+  expect tab.stored_file("wall/1/cousins-1") is none
+}
+
+test "nothing moves if either drawing can't be stored" {
+  set_time_limit(3m)
+  tab = open_tab("/")
+  hang(tab, [a])
+
+  // With a blank sheet, it's only the easel's save that's refused.
+  if each(false, true) { open(tab, Saved { ..b, id: "b" }) }
+  before = (spool(tab), on_easel(tab))
+  tab.set_storage_full(true)
+  work_on(tab, 1)
+  expect tab.is_visible("Nothing has moved")
+  for words in ["Close", "Back to the wall", "Back to the studio"] { tab.click(words) }
+  expect (spool(tab), on_easel(tab)) == before and wall_of(tab) == [card_a]
+  tab.set_storage_full(false)
+  tab.reload()
+  expect (spool(tab), on_easel(tab)) == before and wall_of(tab) == [card_a]
+}
+
+test "a tab that shows a portrait goes back to the wall when another works on it" {
+  set_time_limit(2m)
+  first = open_tab("/")
+  hang(first, [a])
+  open(first, b)
+  second = open_tab("/")
+  second.click("Your wall")
+  choose(second, 1)
+  expect second.is_visible("Working on it again hangs the drawing that’s on your easel.")
+  work_on(first, 1)
+  expect cards(second) == [card_b]
+  second.click("Back to the studio")
+  expect spool(second) == "47.60 m of 49 m left"
+}
+
+// A crash can leave the files as they are after a move, and the easel as it was before.
+test "each drawing is in one place if the easel's last save is lost" {
+  set_time_limit(2m)
+  tab = open_tab("/")
+  hang(tab, [a])
+  open(tab, b)
+  before = ["drawing", "drawing.id"].map(name => (name, tab.stored(:unsent, name)))
+  work_on(tab, 1)
+  for (name, text) in before { tab.store(:unsent, name, text) }
+  tab.reload()
+  expect spool(tab) == "25.00 m of 26 m left" and wall_of(tab) == [card_a]
+  call_sitter(tab)
+  expect wall_of(tab) == [card_b, card_a]
+}
+
+test "a portrait that's damaged on the easel is back on the wall as it last hung" {
+  set_time_limit(2m)
+  tab = open_with(a)
+  call_sitter(tab)
+  work_on(tab, 1)
+  tab.store(:unsent, "drawing", "nonsense")
+  tab.reload()
+  call_sitter(tab)
+  expect wall_of(tab) == [card_a]
 }

@@ -1,6 +1,6 @@
 // What the person needs is in view on a phone, with no scrolling.
 import json
-import test_tabs { BoundingBox, BrowserTab, css, open_blank_tab, role }
+import test_tabs { BoundingBox, BrowserTab, becomes_true, css, open_blank_tab, role }
 import ./page_helpers { draw, has_line_at }
 import ./saved { Saved }
 import ./wall_helpers { call_sitter, choose }
@@ -97,7 +97,7 @@ test "sideways, the whole gallery is in view as soon as she has chosen" {
   tab.click("Step back")
   tab.click("Skip to her choice")
   expect tab.texts(css(".speech strong")) == [words]
-  phone.expect_gallery_in_view(tab, 5)
+  phone.expect_gallery_in_view(tab)
   tab.click("Keep drawing")
   phone.expect_studio_in_view(tab)
 }
@@ -107,16 +107,21 @@ test "sideways, so is a hung portrait's, however far the wall was scrolled" {
   phone = each(sideways)
   tab = phone.open(Saved { seed: 1, company: :cousins, line: zigzag })
   call_sitter(tab)
+  draw(tab, [(3000.0, 3000.0)])
   tab.click("Your wall")
   tab.scroll_by(css(".record"), 0.0, 200.0)
   expect not tab.overflows_horizontally(css("html"))
   phone.expect_in_view(tab, ["Back to the studio"])
   choose(tab, 1)
-  phone.expect_gallery_in_view(tab, 4)
+  phone.expect_gallery_in_view(tab)
+  phone.expect_in_view(tab, [css(".wall figcaption"), css("#fate"), css(".exits button")])
+  tab.click("Work on it again")
+  expect becomes_true(5s, () => tab.is_visible("Step back"))
+  phone.expect_studio_in_view(tab)
 }
 
-fn Phone.expect_gallery_in_view(self, tab: BrowserTab, button_count: Int) {
-  expect tab.count(css(".likeness")) == 6 and tab.count(css(".exits button")) == button_count
+fn Phone.expect_gallery_in_view(self, tab: BrowserTab) {
+  expect tab.count(css(".likeness")) == 6 and tab.count(css(".exits button")) == 5
   @expect_in_view(tab, [
     css(".speech > *"), css(".wall .frame"), css(".wall figcaption"), css(".rosette"),
     css(".exits button"),

@@ -11,8 +11,14 @@ pub fn list() -> List<Hook>? {
   files.filter_map(((name, _)) => Hook.from_key(name))
 }
 
+// Replaces a drawing's stored copies with this one, or with none if it's being dropped.
+pub fn put_away(stored: [Hook], id: Str, portrait: Saved?) -> Bool {
+  if portrait is some(it) and not await put(hooks.next_hook(stored, id), it) { return false }
+  await remove(stored.filter(it => it.id == id))
+}
+
 // Gives true once the portrait is on disk.
-pub fn put(hook: Hook, portrait: Saved) -> Bool {
+fn put(hook: Hook, portrait: Saved) -> Bool {
   await Storage.set_file(hook.storage_key(), File([json.encode(portrait)], "portrait.json"))
 }
 
@@ -23,7 +29,7 @@ pub fn take_down(hook: Hook) -> Bool {
 }
 
 // The oldest copy goes first, so that a crash halfway can't put it back on the wall.
-pub fn remove(copies: [Hook]) -> Bool {
+fn remove(copies: [Hook]) -> Bool {
   for hook in copies.sorted_by(it => it.number) {
     if not await Storage.set_file(hook.storage_key(), none) { return false }
   }

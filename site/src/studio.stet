@@ -22,6 +22,10 @@ pub type Gesture = resting | drawing(Stroke) | aiming(from: Point) | pushing(Pus
 // What the page last had to tell the person about their drawing.
 pub type Notice = quiet | blocked | dry | pushed(ink: Int) | wound_back(ink: Int) | stuck
 
+// A save is overtaken if another tab has saved, and this one hadn't heard. It then follows that
+// tab.
+pub type Saving = done | overtaken | refused
+
 const most_seeds = 1_000_000_000
 
 var first_sitter = Saved { seed: Random.below(most_seeds), company: :neighbors }
@@ -40,8 +44,6 @@ live saved = storage.slot(
 
 pub live is_unreadable = @saved.is_unreadable or (@saved.found is none and @older.is_unreadable)
 pub live has_saved_work = @saved.found is not none or @older.found is not none or @is_unreadable
-
-pub live has_failed_to_save = @saved.has_failed
 
 // The easel's id is kept here too, for a drawing that's put there without one.
 const id_key = "drawing.id"
@@ -120,15 +122,13 @@ pub fn start_afresh(company: Company) {
 }
 
 // Puts another drawing on the easel, but only if that can be saved.
-pub fn swap_for(next: Saved) -> Bool {
-  if store(next) {
-    open(next)
-    return true
-  }
+pub fn swap_for(next: Saved) -> Saving {
+  saving = store(next)
+  if saving is :done { open(next) }
 
-  // A slot holds on to what it failed to save.
-  if @saved.has_failed { save() }
-  false
+  // A slot holds on to what it failed to save, so it's given back what's still on the easel.
+  if saving is :refused { save() }
+  saving
 }
 
 pub fn download(line: Thread) {
@@ -145,10 +145,9 @@ pub fn on_easel() -> Saved {
   }
 }
 
-pub fn save() -> ignorable Bool { store(on_easel()) }
+pub fn save() -> ignorable Saving { store(on_easel()) }
 
-// If another tab has saved and this one hadn't heard, it follows that tab, and saves nothing.
-fn store(next: Saved) -> Bool {
+fn store(next: Saved) -> Saving {
   known = copy @saved.value
   was_known = @saved.change(it => {
     if it != known { return false }
@@ -156,9 +155,10 @@ fn store(next: Saved) -> Bool {
     true
   })
 
-  if not was_known or @saved.has_failed { return false }
+  if not was_known { return :overtaken }
+  if @saved.has_failed { return :refused }
   if Storage.get(:unsent, id_key) != next.id { _ = Storage.set(:unsent, id_key, next.id) }
-  true
+  :done
 }
 
 // Every tab gives a drawing the same id, and so does a page that's opened after a crash. One that

@@ -7,6 +7,7 @@ import ./exhibit { Exhibit }
 import ./hooks { Hook }
 import ./rack
 import ./refusal
+import ./saved { Saved }
 import ./studio
 import ./visit
 
@@ -28,7 +29,7 @@ pub live is_filling_in = @listing is :loading or @checked_count < @hanging.size
 pub live record = card.record_of(@hanging.filter_map(hook => @frames.get(hook)?.card))
 
 // The portrait that's being shown in the gallery.
-pub data Choice { hook: Hook, exhibit: Exhibit }
+pub data Choice { hook: Hook, drawing: Saved, exhibit: Exhibit }
 pub var chosen: Choice? = none
 
 // Back on the wall, this one has the focus.
@@ -51,7 +52,7 @@ pub fn leave() {
 }
 
 pub fn choose(hook: Hook, found: Card) {
-  @chosen = Choice { hook, exhibit: found.exhibit() }
+  @chosen = Choice { hook, drawing: found.drawing, exhibit: found.exhibit() }
   @last_chosen = hook
 }
 
