@@ -118,6 +118,11 @@ class Tab:
         self.run("document.querySelector('.companies button').click()")
         self.wait_until("!document.querySelector('.companies')")
 
+    def quit(self):
+        """Closes the browser properly, which writes all that it holds to disk."""
+        self.call("Browser.close")
+        self.chromium.wait()
+
     def texts(self, selector):
         return self.run(f"[...document.querySelectorAll('{selector}')].map(it => it.textContent)")
 
@@ -158,4 +163,5 @@ def browser(profile, in_real_time=False):
         try:
             yield Tab(chromium, in_real_time)
         finally:
-            os.killpg(chromium.pid, signal.SIGKILL)
+            with contextlib.suppress(ProcessLookupError):
+                os.killpg(chromium.pid, signal.SIGKILL)

@@ -16,7 +16,7 @@ GROUND = """picture => {
 
 def expect_paper_behind_pictures(tab, screen):
     tab.wait_until(f"document.querySelector('{screen}')")
-    grounds = tab.run(f"[...document.querySelectorAll('canvas, img')].map({GROUND})")
+    grounds = tab.run(f"[...document.querySelectorAll('canvas, img, .frame svg')].map({GROUND})")
     assert grounds and min(grounds) > 200, f"the lightness behind the pictures in {screen} is {grounds}"
 
 
@@ -33,3 +33,8 @@ with site_and_profile() as (address, profile), browser(profile) as tab:
     tab.wait_until("document.querySelector('.decided')")
     tab.click("Follow the thread")
     expect_paper_behind_pictures(tab, ".close-up")
+    tab.click("Close")
+    tab.click("Keep drawing")
+    tab.call_sitter()
+    tab.click("Your wall")
+    expect_paper_behind_pictures(tab, ".portrait")
