@@ -2,6 +2,7 @@ import widgets/dialog
 import ./easel { Easel }
 import ./gallery { VisitGallery }
 import ./hung_gallery { HungGallery }
+import ./moving
 import ./rack
 import ./refusal { RefusalDialog }
 import ./saved { Saved }
@@ -16,8 +17,13 @@ import ./welcome { Welcome }
 claim never uses Thread.new
 claim never uses Thread.of except [Saved.thread]
 
-// No portrait is taken down without a yes.
+// The easel's drawing isn't replaced until it's been put away, and no portrait is taken down
+// without a yes. Nothing else touches the wall.
+claim before studio.swap_for(_) { moving.put_away returned true }
+claim before studio.start_afresh(_) { moving.put_away returned true }
 claim before rack.take_down(_) { dialog.confirm returned true }
+claim never uses rack.replace_copies except [moving.put_away]
+claim never uses Storage.set_file except [rack.replace_copies, rack.take_down]
 
 view Page() {
   var has_started = studio.has_saved_work

@@ -12,7 +12,8 @@ import ./wall
 
 type Command = undo | redo | draw | push_slack | toggle_face | call_off
 
-const commands = [
+// As a constant, this would stop the claims in app.stet from being proved.
+live commands = [
   shortcuts.Command { id: Command.draw, label: "Draw", keys: "d" },
   shortcuts.Command { id: Command.push_slack, label: "Push slack", keys: "s" },
   shortcuts.Command {
@@ -44,7 +45,7 @@ pub view Easel() {
 
   <main
     class="studio light"
-    on.keydown={if @listener.press(event, commands) is some(command) { run(command) }}
+    on.keydown={if @listener.press(event, @commands) is some(command) { run(command) }}
   >
     <header>
       <h1>"A Face From " <em>"Far Away"</em></h1>
@@ -111,7 +112,7 @@ view Help(on.close) {
       <b>"Without a pointer,"</b>
       " tab to the sheet. The arrow keys move the pen, and Space starts or stops it."
     </p>
-    <shortcuts.Sheet commands={commands}/>
+    <shortcuts.Sheet commands={@commands}/>
     <footer><button on.click={on.close()}>"Close"</button></footer>
   </dialog.Dialog>
 }

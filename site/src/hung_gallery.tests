@@ -1,5 +1,5 @@
 import json
-import test_tabs { BrowserTab, css, open_tab, role, wait }
+import test_tabs { BrowserTab, css, open_tab, wait }
 import ./page_helpers { has_line_at, open_with }
 import ./saved { Saved }
 import ./wall_helpers {
@@ -54,11 +54,12 @@ test "taking a portrait down asks first, and then every tab goes back to the wal
 
   // The second tab's question goes with its portrait.
   second.click("Take it down")
+  expect second.count(css("dialog")) == 1
   first.click("Take it down")
   answer(first, "Take it down")
   for tab in [first, second] {
     expect cards(tab) == [card_b] and record(tab) == ["Cousins: 1 of 1 recognized"]
-    expect tab.count(role(:dialog)) + tab.count(css("dialog")) == 0
+    expect tab.count(css("dialog")) == 0
   }
 
   first.reload()

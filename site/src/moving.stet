@@ -41,7 +41,16 @@ pub fn work_on_again(hook: Hook, portrait: Saved) -> Bool {
 // wanted from the wall. It can't if either has been changed or moved in the meantime.
 fn make_way_for(wanted: Hook?) -> Bool {
   studio.finish_gesture()
-  (drawing, id, is_hung) = (studio.on_easel(), copy studio.id, @fate is :hung)
+  await put_away(studio.on_easel(), copy studio.id, @fate is :hung, wanted)
+}
+
+fn put_away(drawing: Saved, id: Text, is_hung: Bool, wanted: Hook?) -> Bool {
+  claim if result and is_hung {
+    any rack.replace_copies(_, stored_as, portrait) returned true {
+      stored_as == id and portrait == drawing
+    }
+  }
+
   listed = await rack.list()
   if studio.on_easel() != drawing { return false }
   if listed is none and (is_hung or wanted is not none) { return refuse() }
@@ -51,7 +60,10 @@ fn make_way_for(wanted: Hook?) -> Bool {
 
   // This finds out if another tab has changed the easel without being heard.
   if not went_through(studio.save()) { return false }
-  if not await rack.put_away(stored, id, if is_hung { drawing } else { none }) { return refuse() }
+  if not await rack.replace_copies(stored, id, if is_hung { drawing } else { none }) {
+    return refuse()
+  }
+
   studio.on_easel() == drawing
 }
 

@@ -22,8 +22,7 @@ pub type Gesture = resting | drawing(Stroke) | aiming(from: Point) | pushing(Pus
 // What the page last had to tell the person about their drawing.
 pub type Notice = quiet | blocked | dry | pushed(ink: Int) | wound_back(ink: Int) | stuck
 
-// A save is overtaken if another tab has saved, and this one hadn't heard. It then follows that
-// tab.
+// A tab that hadn't heard of another's save is overtaken. It saves nothing, and follows that tab.
 pub type Saving = done | overtaken | refused
 
 const most_seeds = 1_000_000_000

@@ -82,8 +82,7 @@ pub action take_down(hook: Hook) {
     is_destructive: true,
   )
 
-  if not is_sure { return }
-  if not await rack.take_down(hook) { refusal.tell(:taking_down) }
+  if is_sure and not await rack.take_down(hook) { refusal.tell(:taking_down) }
   fill_in.restart()
 }
 
