@@ -5,6 +5,7 @@ Scribble one line that never crosses itself, until it blurs into a portrait from
     stet run --watch       # serves the page at http://127.0.0.1:8080
     stet test --scripts    # runs the tests, which need Chromium and Python
     stet prove             # proves the claims
+    stet build && SITE=site/tmp/site slow/full_wall.py    # times a wall of 60, in three minutes
 
 It's written in Stet, whose pages are experimental. It has only been tried in Chromium.
 
@@ -37,11 +38,11 @@ tools scroll beside the sheet. On an upright phone, "Your line, from afar", Undo
 view under the sheet. At every size, Tab reaches the tools in the order that they're shown.
 
 The drawing is saved in the browser after each gesture, every two seconds during one, and when the
-page is hidden or left, which ends the gesture. Every tab shows the same drawing.
-If a saved drawing can't be opened, the page says so and starts afresh, and the next
-save leaves a copy under the key "drawing.unread". One from an earlier version of the page stays
-under its own key. A cleared line is checked like any saved one, and if it's damaged, the sheet opens
-blank with the same sitter and nothing to undo.
+page is hidden or left, which ends the gesture. Every tab shows the same drawing. If a saved drawing
+can't be opened, the page says so and starts afresh, and the next save leaves a copy under the key
+"drawing.unread". If it had come from the wall, it's back there as it last hung. One from an earlier
+version of the page stays under its own key. A cleared line is checked like any saved one, and if
+it's damaged, the sheet opens blank with the same sitter and nothing to undo.
 
 ## Your wall
 
@@ -81,6 +82,10 @@ line is ever hung, and the visitor doesn't judge one.
   and a push may take longer. The page gives up the lost time, and never freezes to make it up.
 - **At 10 to 12 cm a second, the freehand nib's curls may or may not catch,** on any screen, so two
   strokes that differ by a hair can come out dark and thin.
+- **The wall is judged afresh after each reload.** It appears at once, but 60 full portraits took 11
+  seconds to fill in on four cores, and a portrait can't be chosen until its turn has come.
+- **If the browser refuses a tab's save, and another tab then saves,** the first can't save again
+  until it's reloaded, and says so. That keeps it from overwriting the other's drawing.
 - **A saved drawing keeps only a seed for its faces and allowance,** so don't change what a seed
   gives: old_drawings.tests says what to do instead.
 
@@ -110,9 +115,18 @@ line is ever hung, and the visitor doesn't judge one.
 - **She's never told who sat.** With the same drawing and lineup, her verdict is the same whoever
   the sitter is. The gallery is given the drawing, the lineup and the verdict as one value, and no
   code on the page can put another verdict in it. (sitting.stet, exhibit.stet)
+- **The wall says of each portrait just what the visitor would.** A stored portrait gets a card if,
+  and only if, it passes a saved drawing's checks and has a meter of ink. The card's ink and verdict
+  are those of that line, the gallery is given the same, and the record counts the cards exactly.
+  (card.stet)
+- **Of the portraits that are stored, each is on the wall once, unless it's on the easel.** The wall
+  has the copy that was hung last, and the newest come first. (hooks.stet)
+- **A drawing that's to be hung isn't replaced until the browser has said that it's stored,** and
+  its older copies stay until then. Hanging or dropping one removes no other's copy, and nothing is
+  taken down without a yes. (moving.stet, rack.stet, app.stet)
 
-The proofs are about calls that return, so they don't rule out a panic. Those about the verdict and
-a saved drawing assume that the painting, blurring and opening return.
+The proofs are about calls that return, so they don't rule out a panic. Those about the verdict, a
+saved drawing and a card assume that the painting, blurring and opening return.
 
 ### Where the proofs stop
 
@@ -128,6 +142,8 @@ All of this is only tested.
 | That the sheet shows the line, with no gap or stale strand | After curling, pushing and undoing, it's compared with the saved line, and pixel for pixel with that line painted afresh, allowing for the browser's smoothing. (canvas.tests, tiles.tests, test/whole_sheet.py) |
 | That the same hand leaves as dark a line on any screen | For generated hands and frames, motions fall between the same ticks as with no screen. In the built page, one hand's ink and a push's time are compared at 30, 45, 60 and 120 frames a second. (pace.tests, test/frame_rates.py) |
 | That a drawing opens as it was saved, with the same sitter and allowance | Lines read back as written, and the lineups, pictures and allowances of a spread of seeds are on record. (svg_path.tests, saved.tests, old_drawings.tests) |
+| That a meter is what gets hung, that the line that comes back is the one that went up, and that a move leaves each drawing in one place, through a crash or a race between tabs | Lines are compared before and after. The browser is killed at six moments of a move, and refuses the easel's save or the wall's. Two tabs make moves within 0 to 10 ms of each other. A browser has no lock on the easel, so if two tabs save within a few milliseconds, the later one's drawing is left there. (moving.tests, test/killed_move.py, test/racing_tabs.py) |
+| That the wall shows the cards and the record that it was given, for the text that's stored now, and that its buttons act on that portrait | Page tests read back each figure, line and sitter, in one tab and in two, and with damaged portraits. (wall.tests, hung_gallery.tests, moving.tests) |
 | That paper shows between strands | Away from the sheet's edges, it does between nearly all. The proof is about the middle of the line, and the ink is 2.4 mm wide, so two strands can still look as if they touch. (stroke.tests) |
 
 These are only tested too:
@@ -142,13 +158,15 @@ These are only tested too:
 - A gesture that's under way outlasts a reload, a close or a switch of tabs, and what's been saved
   outlasts a crash of the browser. (leaving.tests, test/killed_browser.py)
 - What's needed is in view on a phone, at four sizes sideways and one upright, and none of it covers
-  the rest. (phones.tests)
+  the rest. Tab follows the tools at five sizes. (phones.tests)
+- With 60 full portraits, the studio is about as fast, and the wall appears within a second and can
+  be scrolled and left while it fills in. (slow/full_wall.py, which `stet test` doesn't run)
 - The pictures come back if the browser wipes them, as it does when it loses the GPU, and they can be
   seen in a high-contrast theme.
 
 ## The code
 
-It's all in site/src, but for the scripts in test/, which drive the built page in Chromium.
+It's all in site/src, but for the scripts in test/ and slow/, which drive the built page in Chromium.
 
 | Part | Files |
 |-|-|
@@ -156,11 +174,18 @@ It's all in site/src, but for the scripts in test/, which drive the built page i
 | What proposes edits to it | stroke, pen, curl, strands, slack, and pace, which times them |
 | Faces | face, portrait, features, hair, shading, tones |
 | The verdict | exhibit, sitting, visitor, blur |
-| The page's state | studio, visit, saved, svg_path |
-| Its views | app, welcome, easel, sheet, toolbox, gallery, figure, close_up, sitter_dialog, canvas, tiles |
+| The wall's rules and storage | hooks, card, rack, moving |
+| The page's state | studio, visit, wall, saved, svg_path |
+| Its views | app, welcome, easel, sheet, toolbox, gallery, figure, close_up, sitter_dialog, wall_room, hung_gallery, refusal, canvas, tiles |
+
+The easel is one saved text, and each hung portrait is a file in the browser, under "wall/NUMBER/ID".
+Nothing can write both at once. So the wall leaves out the file whose id is on the easel, and a move
+stores the file first and saves the easel last, which is the one moment at which anything moves.
 
 It uses Stet's look, icons, dialogs, shortcuts, undo and zoomable. It leaves out toasts and
 tooltips, because a notice under the sheet never covers the drawing, and every button has its words
-on it. The sheet isn't zoomable while you draw, since a drag there has to lead the pen.
+on it. The sheet isn't zoomable while you draw, since a drag there has to lead the pen. The wall isn't a
+data table, since it's a room of pictures in one fixed order. It doesn't use `storage.records`, which
+reads every record as the page opens, and shows a change before it's known to be stored.
 
 site/public/example.svg, on the first screen, was drawn by a scripted hand with the guided nib.
