@@ -4,7 +4,7 @@ import shutil
 import time
 
 from chromium import browser, site_and_profile
-from portraits import A, B, choose, hang, whereabouts
+from portraits import A, B, choose, hang, open_wall, whereabouts
 
 with site_and_profile() as (address, folder):
     with browser(f"{folder}/start", in_real_time=True) as tab:
@@ -18,10 +18,15 @@ with site_and_profile() as (address, folder):
             tab.visit(address)
             choose(tab, 0)
             tab.click("Work on it again")
+            if ms == 2000:
+                tab.wait_until("document.querySelector('#sheet')")
             time.sleep(ms / 1000)
 
         with browser(profile, in_real_time=True) as tab:
             tab.visit(address)
-            time.sleep(1)  # What a crash took comes back a moment after the page opens.
+
+            # What a crash took comes back from IndexedDB a moment after the page opens.
+            open_wall(tab)
+            time.sleep(1)
             found = whereabouts(tab)
             assert found == ("A", "B") or (found == ("B", "A") and ms < 2000), f"killed after {ms} ms: {found}"

@@ -43,10 +43,11 @@ with site_and_profile() as (address, profile), browser(profile, in_real_time=Tru
             buttons = [get_ready(tab, wanted) for tab, wanted in zip(tabs, wishes)]
             moment = time.time() * 1000 + 100
             for tab, button, at in zip(tabs, buttons, [moment, moment + lag]):
-                tab.run(f"void setTimeout(() => {button}?.click(), {at} - Date.now())")
-            time.sleep(0.6)
+                tab.run(f"is_due = true; setTimeout(() => ({button}?.click(), is_due = false), {at} - Date.now())")
             for tab in tabs:
-                tab.wait_until("!document.querySelector('button[aria-busy=true]')")
+                tab.wait_until("!is_due && !document.querySelector('button[aria-busy=true]')")
+            time.sleep(0.5)
+            for tab in tabs:
                 if "Cancel" in tab.texts("button"):
                     tab.click("Cancel")
             found = [whereabouts(tab) for tab in tabs]
