@@ -34,8 +34,9 @@ Clear. The rest of Undo is forgotten on a reload, or when another tab saves.
 
 On a phone that's held sideways, the sheet, its note, the ink that's left, Draw, Push slack, Undo and
 Step back are all in view together, and so is the whole gallery once she has chosen. The other
-tools scroll beside the sheet. On an upright phone, "Your line, from afar", Undo and Step back are in
-view under the sheet. At every size, Tab reaches the tools in the order that they're shown.
+tools scroll beside the sheet. On an upright phone, "Your line, from afar" is in view under the
+sheet, and at 390 by 844 so are Undo and Step back. At every size, Tab reaches the tools in the
+order that they're shown.
 
 The drawing is saved in the browser after each gesture, every two seconds during one, and when the
 page is hidden or left, which ends the gesture. Every tab shows the same drawing. If a saved drawing

@@ -192,6 +192,7 @@ h1 em { color: var(--red); white-space: nowrap }
 .sitters, .help, .refusal { background: var(--paper); color: var(--ink) }
 .help p, .refusal p { margin-block: 0.8rem; color: inherit }
 .sitters h2, .help h2, .refusal h2 { font-size: 1.7rem; font-weight: 400 }
+.sitters p + p { margin-top: 0.5rem }
 .companies { display: grid; gap: 0.5rem; margin-block: 1rem }
 
 .companies button {

@@ -106,6 +106,9 @@ test "sideways, so is a hung portrait's, however far the wall was scrolled" {
   set_time_limit(3m)
   phone = each(sideways)
   tab = phone.open(Saved { seed: 1, company: :cousins, line: zigzag })
+  tab.click("New sitter")
+  phone.expect_in_view(tab, [css(".sitters p", showing: "will hang on your wall")])
+  tab.click("Cancel")
   call_sitter(tab)
   draw(tab, [(3000.0, 3000.0)])
   tab.click("Your wall")

@@ -13,20 +13,6 @@ pub view SitterDialog(suggested: Company, on.close) {
 
   <dialog.Dialog class="sitters light" aria-label="A new sitter" on.close={on.close()}>
     <h2>"A new sitter"</h2>
-    <p>"Who should stand with them in the lineup?"</p>
-    <div class="companies">
-      for company in Company.all {
-        <button
-          class.primary={company == suggested}
-          autofocus={company == suggested}
-          aria-label={wording.company_name(company)}
-          on.click={await begin(company)}
-        >
-          <b>{wording.company_name(company)}</b>
-          <span>{wording.company_hint(company)}</span>
-        </button>
-      }
-    </div>
     match moving.fate {
       :hung => <p>
         "Your drawing will hang on your wall. "
@@ -41,6 +27,20 @@ pub view SitterDialog(suggested: Company, on.close) {
       </p>
       :blank => {}
     }
+    <p>"Who should stand with them in the lineup?"</p>
+    <div class="companies">
+      for company in Company.all {
+        <button
+          class.primary={company == suggested}
+          autofocus={company == suggested}
+          aria-label={wording.company_name(company)}
+          on.click={await begin(company)}
+        >
+          <b>{wording.company_name(company)}</b>
+          <span>{wording.company_hint(company)}</span>
+        </button>
+      }
+    </div>
     <footer><button on.click={on.close()}>"Cancel"</button></footer>
   </dialog.Dialog>
 }
