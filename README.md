@@ -15,7 +15,8 @@ It's written in Stet, whose pages are experimental. It has only been tried in Ch
    pen never lifts, so each press carries on from the red dot.
 2. **Push slack.** Drag from a place that's too dark to one that's too light, or tap to wind slack
    back on the spool.
-3. **Step back.** A visitor tries to pick your sitter from six similar faces. You can then keep
+3. **Pull.** Take hold of a stray strand, and drag it aside.
+4. **Step back.** A visitor tries to pick your sitter from six similar faces. You can then keep
    drawing, follow the thread from end to end, download it as an SVG, or try a closer lineup.
 
 The guided nib curls until the line matches the gray beneath it, and the freehand nib curls for as
@@ -32,11 +33,11 @@ Clear doesn't ask. While the sheet stays blank after it, Undo brings the line ba
 after a reload and in any tab, and the note under the sheet says so. Redoing a Clear counts as a
 Clear. The rest of Undo is forgotten on a reload, or when another tab saves.
 
-On a phone that's held sideways, the sheet, its note, the ink that's left, Draw, Push slack, Undo and
-Step back are all in view together, and so is the whole gallery once she has chosen. The other
-tools scroll beside the sheet. On an upright phone, "Your line, from afar" is in view under the
-sheet, and at 390 by 844 so are Undo and Step back. At every size, Tab reaches the tools in the
-order that they're shown.
+On a phone that's held sideways, the sheet, its note, the ink that's left, Draw, Push slack, Pull,
+Undo and Step back are all in view together, and so is the whole gallery once she has chosen, with
+its words clear of her. The other tools scroll beside the sheet. On an upright phone, "Your line,
+from afar" is in view under the sheet, and at 390 by 844 so are Pull, Undo and Step back. At every
+size, Tab reaches the tools in the order that they're shown.
 
 The drawing is saved in the browser after each gesture, every two seconds during one, and when the
 page is hidden or left, which ends the gesture. Every tab shows the same drawing. If a saved drawing
@@ -44,6 +45,23 @@ can't be opened, the page says so and starts afresh, and the next save leaves a 
 "drawing.unread". If it had come from the wall, it's back there as it last hung. One from an earlier
 version of the page stays under its own key. A cleared line is checked like any saved one, and if
 it's damaged, the sheet opens blank with the same sitter and nothing to undo.
+
+## Pulling
+
+**Taking hold.** A press within 3 cm of the line takes hold of the nearest place on it, and a tie
+goes to the earlier. That can be either end. A press that's farther away does nothing, and the note
+says why. The stretch for 10 cm each way, along the line as it was then, is marked while it's held.
+
+**Dragging.** The place moves as the hand does, and stays on the sheet. The stretch bends with it,
+less the farther it is from that place, and the rest of the line stays exactly where it was.
+
+**As far as it can.** The place goes straight from where it was toward where the hand would put it,
+so only where the hand is now counts, and not how it got there. It stops when the spool is empty, or
+about 3 mm short of another strand, as the bare nib does, and the note says which. If another part
+of the stretch meets a strand or the sheet's edge, that part stops, and the place goes on.
+
+**Letting go** is one step to undo, unless nothing has moved. Escape before then puts back exactly
+the line that was there. Anything else that cuts a pull short counts as letting go.
 
 ## Your wall
 
