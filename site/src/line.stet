@@ -102,14 +102,21 @@ pub fn is_piece_clear(points: [Point], piece: Int) -> Bool {
   is_clear_within(points, piece, span, pieces_in(points, span))
 }
 
-// Pieces in a row lie near each other, so many of them can share one list of pieces to test.
 pub fn is_whole_line_clear(points: [Point]) -> Bool {
   claim result == is_uncrossed(points)
 
-  var area = Area.around(points.first() else return true, 0)
+  are_pieces_clear(points, 0, points.size - 1)
+}
+
+// Pieces in a row lie near each other, so many of them can share one list of pieces to test.
+pub fn are_pieces_clear(points: [Point], from: Int, to: Int) -> Bool {
+  proved require 0 <= from and to < points.size
+  claim result == every piece in from..to { is_clear(points, piece) }
+
+  var area = Area.around(points.get(from) else return true, 0)
   var nearby = pieces_in(points, area)
-  for piece in 0..points.size - 1 {
-    invariant every earlier in 0..piece { is_clear(points, earlier) }
+  for piece in from..to {
+    invariant every earlier in from..piece { is_clear(points, earlier) }
 
     if not (area.has(points[piece]) and area.has(points[piece + 1])) {
       area = Area.spanning(points[piece], points[piece + 1]).grown(300)

@@ -153,6 +153,27 @@ pub fn Thread.rejoin(edit self, piece: Int) -> ignorable Bool {
   true
 }
 
+// Puts a run of points in place of those from `from` up to `to`, all at once.
+pub fn Thread.splice(edit self, from: Int, to: Int, run: [Point]) -> ignorable Bool {
+  require 0 <= from <= to <= @points.size
+  spec before = old @points
+  spec wanted = before[..from] + run + before[to..]
+  claim result == (is_uncrossed(wanted) and length(wanted) <= @limit)
+  claim @points == if result { wanted } else { before }
+  claim @limit == old @limit
+
+  spliced = @points[..from] + run + @points[to..]
+  ink = ink_along(spliced)
+  if ink > @limit { return false }
+  if not line.are_pieces_clear(spliced, max(from - 1, 0), min(from + run.size, spliced.size - 1)) {
+    return false
+  }
+
+  @points = spliced
+  @ink = ink
+  true
+}
+
 pub data Move { index: Int, to: Point }
 
 // Moves points about inside an area, one after another. A move that would break a rule is left out,

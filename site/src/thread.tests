@@ -60,6 +60,21 @@ test "a rejoin leaves the tip on the far side of what blocked it" {
   expect thread.extend(at(50, 60))
 }
 
+test "a splice changes a whole run, or else nothing" {
+  var thread = through(dip(), allowance: 100)
+  expect not thread.splice(1, 2, [at(15, 20), at(20, 30)])
+  expect not thread.splice(1, 2, [at(10, 25), at(25, 25)])
+  expect thread == through(dip(), allowance: 100)
+  expect thread.splice(1, 2, [at(15, 10), at(25, 10)])
+  expect thread.points == [at(10, 10), at(15, 10), at(25, 10)] + dip()[2..] and thread.ink == 83
+}
+
+test "a splice can move either end, but not so that its first or last piece crosses the line" {
+  var thread = through(dip())
+  expect not thread.splice(0, 1, [at(20, 40)]) and not thread.splice(4, 5, [at(10, 0)])
+  expect thread.splice(0, 1, [at(0, 20)]) and thread.splice(4, 5, [at(40, 40)])
+}
+
 test "a nudge makes the moves that it can, and leaves out the rest" {
   var thread = through(dip())
   thread.nudge(Area.around(at(20, 20), 50), [
