@@ -59,7 +59,7 @@ pub fn Area.is_missed_by(self, a: Point, b: Point) -> Bool {
 
 // This is positive if c is on one side of the line through a and b, negative if it's on the other,
 // and zero if it's on the line.
-fn side(a: Point, b: Point, c: Point) -> Int {
+pub fn side(a: Point, b: Point, c: Point) -> Int {
   (b.x - a.x) * (c.y - a.y) - (b.y - a.y) * (c.x - a.x)
 }
 

@@ -50,3 +50,8 @@ pub fn swept_portrait(face: Tones, allowance: Allowance) -> Thread {
 
   thread
 }
+
+// The line of the tickets' drawing A.
+pub const zigzag: List<Point> = [
+  at(1000, 2000), at(5000, 2000), at(5000, 3000), at(1000, 3000), at(1000, 4000), at(5000, 4000),
+]
