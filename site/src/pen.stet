@@ -8,7 +8,7 @@ import ./vector { Vector }
 pub const stride = 40.0
 
 // A pen that stops does so this far from its line, so that the inks don't run together.
-const clearance = 28
+pub const clearance = 28
 
 // If the way ahead is shut, the pen tries turning by each of these angles.
 const swerves = [0.0, 0.5, -0.5, 1.0, -1.0]

@@ -1,0 +1,150 @@
+// How far each knot of a stretch can go when it's pulled. They all go the same way, like cars in
+// lanes, so the one rule is that nothing may catch up with what's ahead of it. This only proposes.
+import ./geometry { Area, Point, sheet_height, sheet_width }
+import ./line
+import ./pen { clearance }
+import ./stretch { Stretch }
+import ./vector { Vector }
+
+// Parts that are close along the line can't help being close on the sheet. They keep this much
+// apart for each piece between them, up to the clearance.
+const room_per_piece = 5
+
+// If the limits haven't settled by now, the thread's own check still has the last word.
+const most_rounds = 100
+
+// One place on the line can go only `slack` farther than another. A place is a knot's number, and
+// may be between two. One that's outside the stretch has a number outside it too.
+data Limit { behind: F64, ahead: F64, slack: F64 }
+
+// Gives each knot's travel, when the held one is led by `offset`.
+pub fn travels(points: [Point], stretch: Stretch, offset: Vector) -> List<F64> {
+  shares = stretch.knots.map(it => it.share)
+  limits = limits_on(points, stretch, offset)
+
+  // A knot travels by its share of its drive. That's the whole offset, unless it's held back.
+  var drives = stretch.knots.map(it => drive_on_sheet(it.home, it.share, offset))
+  for limit in limits {
+    gain = value_at(shares, limit.behind) - value_at(shares, limit.ahead)
+    if gain > 0.0 { hold_back(edit drives, limit.behind, limit.slack / gain) }
+  }
+
+  // What has been held back may now be in the way of more.
+  own_limits = limits.filter(it => value_at(shares, it.ahead) > 0.0)
+  var gone = List<F64>()
+  for _ in 0..most_rounds {
+    trail_off(edit drives, stretch.held)
+    latest = List.filled_by(shares.size, i => shares[i] * drives[i])
+    if latest == gone { break }
+    gone = latest
+    for limit in own_limits {
+      (share, most) = (value_at(shares, limit.behind), limit.slack + value_at(gone, limit.ahead))
+      if value_at(gone, limit.behind) > most + 0.5 {
+        hold_back(edit drives, limit.behind, most / share)
+      }
+    }
+  }
+
+  gone
+}
+
+fn drive_on_sheet(home: Point, share: F64, offset: Vector) -> F64 {
+  part = min(
+    part_within(F64(home.x), share * offset.x, F64(sheet_width)),
+    part_within(F64(home.y), share * offset.y, F64(sheet_height)),
+  )
+
+  part * offset.length()
+}
+
+// How much of a step stays between 0 and `size`.
+fn part_within(start: F64, step: F64, size: F64) -> F64 {
+  if start + step < 0.0 { return start / -step }
+  if start + step > size { (size - start) / step } else { 1.0 }
+}
+
+fn value_at(values: [F64], place: F64) -> F64 {
+  if not (0.0 <= place <= F64(values.size - 1)) { return 0.0 }
+  (before, after) = knots_around(place, values.size)
+  values[before] + (values[after] - values[before]) * (place - F64(before))
+}
+
+fn knots_around(place: F64, count: Int) -> (Int, Int) {
+  (place.floor().to_int_clamped(0, count - 1), place.ceil().to_int_clamped(0, count - 1))
+}
+
+fn hold_back(edit drives: List<F64>, place: F64, most: F64) {
+  (before, after) = knots_around(place, drives.size)
+  for knot in [before, after] { drives[knot] = min(drives[knot], most) }
+}
+
+// Beyond a knot that's held back, the line is held back too, so it always bends less farther out.
+fn trail_off(edit drives: List<F64>, held: Int) {
+  for i in held + 1..drives.size { drives[i] = min(drives[i], drives[i - 1]) }
+  for i in reverse 0..held { drives[i] = min(drives[i], drives[i + 1]) }
+}
+
+// Two pieces can only come to meet by the end of one reaching the other, so each limit is between a
+// point and a piece, at least one of which moves.
+fn limits_on(points: [Point], stretch: Stretch, offset: Vector) -> List<Limit> {
+  whole = points[..stretch.from] + stretch.knots.map(it => it.home) + points[stretch.to..]
+  way = offset / offset.length()
+  spots = List.filled_by(stretch.knots.size, i => Spot.of(stretch.knots[i].home, i, way))
+  var limits = List<Limit>()
+  for piece in line.pieces_in(whole, area_swept(stretch, offset)) {
+    a = Spot.of(whole[piece], piece - stretch.from, way)
+    b = Spot.of(whole[piece + 1], a.number + 1, way)
+    for spot in spots { keep_apart(spot, a, b, edit limits) }
+    for end in [a, b] {
+      if 0 <= end.number < spots.size { continue }
+      for i in 1..spots.size { keep_apart(end, spots[i - 1], spots[i], edit limits) }
+    }
+  }
+
+  limits
+}
+
+fn area_swept(stretch: Stretch, offset: Vector) -> Area {
+  var area = Area.around(stretch.knots[stretch.held].home, 0)
+  for knot in stretch.knots {
+    area = area.including(knot.home).including((Vector.of(knot.home) + offset * knot.share).point())
+  }
+
+  area.grown(2 * clearance)
+}
+
+// A point of the line, turned so that x is its lane, and the pull is toward greater y.
+data Spot { at: Vector, number: Int }
+
+fn Spot.of(point: Point, number: Int, way: Vector) -> Spot {
+  here = Vector.of(point)
+  Spot { at: Vector { x: here.x * way.y - here.y * way.x, y: here.dot(way) }, number }
+}
+
+// Adds the limits between a point and the part of a piece that's in its lane.
+fn keep_apart(spot: Spot, a: Spot, b: Spot, edit limits: List<Limit>) {
+  if not is_in_lane(spot, a, b, F64(clearance)) or a.number <= spot.number <= b.number { return }
+  pieces_between = max(a.number - spot.number, spot.number - b.number)
+  room = F64(min(pieces_between * room_per_piece, clearance))
+
+  // The lane is narrower beside a piece that's already close, so that they can part or slide by.
+  half_width = min(room, (spot.at - spot.at.nearest_on(a.at, b.at)).length() * 0.7)
+  if not is_in_lane(spot, a, b, half_width) { return }
+  along = b.at - a.at
+  for edge in [-half_width, half_width] {
+    part = if along.x == 0.0 {
+      if edge < 0.0 { 0.0 } else { 1.0 }
+    } else {
+      ((spot.at.x + edge - a.at.x) / along.x).clamp(0.0, 1.0)
+    }
+
+    gap = a.at.y + along.y * part - spot.at.y
+    (point, piece, slack) = (F64(spot.number), F64(a.number) + part, max(gap.abs() - room, 0.0))
+    (behind, ahead) = if gap > 0.0 { (point, piece) } else { (piece, point) }
+    limits.push(Limit { behind, ahead, slack })
+  }
+}
+
+fn is_in_lane(spot: Spot, a: Spot, b: Spot, half_width: F64) -> Bool {
+  min(a.at.x, b.at.x) - half_width <= spot.at.x <= max(a.at.x, b.at.x) + half_width
+}
