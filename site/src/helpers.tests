@@ -3,6 +3,7 @@ import ./stroke { Stroke }
 import ./svg_path
 import ./thread { Allowance, Thread }
 import ./tones { Tones }
+import ./vector { Vector }
 
 pub const example: Str = embed "../public/example.svg"
 
@@ -55,3 +56,15 @@ pub fn swept_portrait(face: Tones, allowance: Allowance) -> Thread {
 pub const zigzag: List<Point> = [
   at(1000, 2000), at(5000, 2000), at(5000, 3000), at(1000, 3000), at(1000, 4000), at(5000, 4000),
 ]
+
+// How far a place is from the nearest part of a line.
+pub fn distance_from(points: [Point], place: Point) -> F64 {
+  here = Vector.of(place)
+  var least = (here - Vector.of(points[0])).length()
+  for i in 1..points.size {
+    nearest = here.nearest_on(Vector.of(points[i - 1]), Vector.of(points[i]))
+    least = min(least, (here - nearest).length())
+  }
+
+  least
+}
