@@ -107,6 +107,9 @@ h1 em { color: var(--red); white-space: nowrap }
   animation: flow 0.35s linear infinite;
 }
 
+.sheet .stretch { fill: none; stroke: var(--red); stroke-width: 110; stroke-linejoin: round; opacity: 0.4 }
+.sheet .grip { fill: none; stroke: var(--red); stroke-width: 26 }
+
 @keyframes flow { to { stroke-dashoffset: -150 } }
 .sheet .tip { fill: var(--red); stroke: var(--paper); stroke-width: 20 }
 
@@ -161,9 +164,9 @@ h1 em { color: var(--red); white-space: nowrap }
 .spool progress { width: 100%; background: #3a2c1426 }
 .spool progress::-webkit-progress-bar { background: none }
 
-.tool-pair { display: grid; grid-template-columns: 1fr 1fr; gap: 0.6rem }
+.tool-row { display: grid; grid-template-columns: 1fr auto 1fr; gap: 0.5rem }
 
-.tool-pair button {
+.tool-row button {
   flex-direction: column;
   gap: 0.4rem;
   height: auto;
@@ -172,9 +175,9 @@ h1 em { color: var(--red); white-space: nowrap }
   font-size: 0.95rem;
 }
 
-.tool-pair svg { width: 1.6rem; height: 1.6rem }
+.tool-row svg { width: 1.6rem; height: 1.6rem }
 
-.tool-pair [aria-pressed="true"] {
+.tool-row [aria-pressed="true"] {
   background: var(--ink);
   border-color: var(--ink);
   color: var(--paper);
@@ -520,8 +523,8 @@ h1 em { color: var(--red); white-space: nowrap }
   .sheet { max-width: max(60dvh, 18rem); margin: auto }
   .advice { min-height: 3.2rem; font-size: 0.95rem }
   .tools { gap: 0.9rem; padding-bottom: 0.8rem }
-  .tool-pair { order: -1 }
-  .tool-pair button { flex-direction: row; padding: 0.55rem }
+  .tool-row { order: -1 }
+  .tool-row button { flex-direction: row; padding: 0.55rem }
   .spool strong { font-size: 1.4rem }
   .hint { min-height: 0 }
   .corrections { margin-bottom: -0.3rem }
@@ -594,7 +597,8 @@ h1 em { color: var(--red); white-space: nowrap }
   .studio > header, .easel, .tools > * { grid-area: auto / 1 / auto / -1 }
   .pictures { grid-area: 3 / 1 / span 2; gap: 0.5rem }
   .pictures figcaption { letter-spacing: 0; white-space: normal }
-  .tools > .tool-pair { grid-area: 3 / 2; grid-template-columns: 1fr; gap: 0.4rem }
+  .tools > .tool-row { grid-area: 3 / 2; grid-template-columns: repeat(3, 1fr); gap: 0.25rem }
+  .tool-row button { flex-direction: column; justify-content: start; gap: 0.2rem; padding-inline: 0; font-size: 0.875rem; white-space: normal }
   .tools > .spool { grid-area: 4 / 2 }
   .corrections { padding-top: 0.3rem }
   .step-back { margin-top: 0 }
@@ -630,8 +634,8 @@ h1 em { color: var(--red); white-space: nowrap }
   .pictures figcaption { padding-top: 0.2rem; font-size: 0.65rem; letter-spacing: 0; white-space: normal }
   .tools { gap: 0.5rem; padding: 0.25rem 0.25rem 0.5rem; overflow-y: auto }
   .tools > * { flex: none }
-  .tool-pair button { padding: 0.5rem 0.3rem; font-size: 0.875rem }
-  .tool-pair svg { width: 1.25rem; height: 1.25rem }
+  .tool-row button { padding: 0.5rem 0.3rem; font-size: 0.875rem }
+  .tool-row svg { width: 1.25rem; height: 1.25rem }
   .corrections { margin: 0; padding: 0; border: none }
   .corrections button { padding-inline: 0.3rem }
   .step-back { gap: 0.3rem; margin: 0 }

@@ -7,18 +7,19 @@ import ./canvas { TonesCanvas }
 import ./geometry { Point }
 import ./sheet { Sheet }
 import ./studio
-import ./toolbox { Corrections, Extras, Nibs, SlackHint, Spool, StepBack, Tools }
+import ./toolbox { Corrections, Extras, Nibs, PullHint, SlackHint, Spool, StepBack, Tools }
 import ./wall
 
-type Command = undo | redo | draw | push_slack | toggle_face | call_off
+type Command = undo | redo | draw | push_slack | pull | toggle_face | call_off
 
 // As a constant, this would stop the claims in app.stet from being proved.
 live commands = [
   shortcuts.Command { id: Command.draw, label: "Draw", keys: "d" },
   shortcuts.Command { id: Command.push_slack, label: "Push slack", keys: "s" },
+  shortcuts.Command { id: Command.pull, label: "Pull", keys: "p" },
   shortcuts.Command {
     id: Command.call_off,
-    label: "Stop the pen, or call off a push",
+    label: "Stop the pen, or call off a push or a pull",
     keys: "escape",
   },
   shortcuts.Command { id: Command.toggle_face, label: "Show or hide the face", keys: "f" },
@@ -34,8 +35,9 @@ fn run(command: Command) {
     :redo => studio.go_forward()
     :draw => studio.choose_tool(:pen)
     :push_slack => studio.choose_tool(:slack)
+    :pull => studio.choose_tool(:pull)
     :toggle_face => @shows_face = not @shows_face
-    :call_off => studio.finish_gesture()
+    :call_off => studio.call_off()
   }
 }
 
@@ -86,7 +88,11 @@ view Toolbox() {
       <Corrections/>
       <StepBack/>
     }
-    if studio.tool is :pen { <Nibs/> } else { <SlackHint/> }
+    match studio.tool {
+      :pen => <Nibs/>
+      :slack => <SlackHint/>
+      :pull => <PullHint/>
+    }
     <label>
       <input type="checkbox" role="switch" checked={edit @shows_face}/>
       "Show the face under the line"
@@ -110,7 +116,7 @@ view Help(on.close) {
     </p>
     <p>
       <b>"Without a pointer,"</b>
-      " tab to the sheet. The arrow keys move the pen, and Space starts or stops it."
+      " tab to the sheet. The arrow keys move your hand, and Space presses or lets go."
     </p>
     <shortcuts.Sheet commands={@commands}/>
     <footer><button on.click={on.close()}>"Close"</button></footer>
@@ -118,17 +124,23 @@ view Help(on.close) {
 }
 
 fn advice() -> Text {
-  if studio.cleared is not none { return "The sheet is clear. Undo brings your line back." }
+  if studio.cleared is not none {
+    why = if studio.notice is :missed { "Nothing was near enough. " } else { "" }
+    return "{why}The sheet is clear. Undo brings your line back."
+  }
 
   match studio.notice {
+    :blocked if studio.tool is :pull => "Your own line is in the way, so it goes no farther."
     :blocked => "Your own line is in the way. Go around it, or undo."
     :dry => "The spool is empty. Push slack to where it’s needed."
     :pushed(ink) => "You pushed {ink / 100} cm of slack across."
     :wound_back(ink) => "You wound {ink / 100} cm back on the spool."
     :stuck => "Nothing moved. Take slack from curls, and push it where there’s room."
+    :missed => "Nothing was near enough. Press within 3 cm of the line."
     :quiet if studio.is_unreadable =>
       "Your saved drawing couldn’t be opened. A copy stays in this browser."
     :quiet if studio.tool is :slack => "Drag from where it’s too dark to where it’s too light."
+    :quiet if studio.tool is :pull => "Take hold of a strand, and drag it aside."
     :quiet if studio.thread.points.is_empty() =>
       "Press on the face and wander. Go slowly where it’s dark."
     :quiet => "The pen never lifts: it carries on from the red dot."

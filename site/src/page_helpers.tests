@@ -1,6 +1,7 @@
 import json
 import test_tabs { BrowserTab, css, open_tab, wait }
 import ./geometry { Point }
+import ./helpers { at, distance_from, zigzag }
 import ./saved { Saved }
 import ./svg_path
 
@@ -53,4 +54,13 @@ pub fn meters_left(tab: BrowserTab) -> F64 {
 // The pen comes to rest within 30 units of the hand, so this looks that far along a diagonal.
 pub fn has_line_at(tab: BrowserTab, x: F64, y: F64) -> Bool {
   [0.0, -15.0, 15.0, -30.0, 30.0].any(off => darkness(tab, ".line", x + off, y + off) == 255)
+}
+
+// Drawing A's top strand has been pulled up by 5 cm in the middle, and nothing else has moved.
+pub fn expect_pulled_up(tab: BrowserTab) {
+  line = saved_line(tab)
+  expect distance_from(line, at(3000, 1500)) < 2.0 and has_line_at(tab, 3000.0, 1500.0)
+  expect line.starts_with([at(1000, 2000), at(2000, 2000)])
+  expect line.ends_with([at(4000, 2000)] + zigzag[1..])
+  expect 47.5 <= meters_left(tab) <= 47.57
 }

@@ -202,7 +202,7 @@ test "Tab reaches the tools in the order that they're shown, as the window chang
   for (width, height) in [(390, 844), (1366, 800), (667, 375), (820, 1180), (520, 320)] {
     tab.resize(width, height)
     boxes = tab_through_tools(tab)
-    expect boxes.size == 12
+    expect boxes.size == 13
     for i in 1..boxes.size {
       (last, next) = (boxes[i - 1], boxes[i])
       is_next = next.y >= last.y + last.height or (next.y == last.y and next.x > last.x)

@@ -36,7 +36,7 @@ pub fn Pull.lead_to(edit self, hand: Vector, edit thread: Thread) -> Progress {
   @knots = @stretch.knots.map(it => it.home)
   home = Vector.of(@held())
   goal = (home + hand - Vector.of(@pressed)).point()
-  if goal == @held() or @only_slides(goal) { return :arrived }
+  if goal == @held() or @only_slides(goal) { return :moved }
 
   offset = Vector.of(goal) - home
   moves = leeway.travels(thread.points, @stretch, offset).map(it => offset * (it / offset.length()))

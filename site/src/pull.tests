@@ -46,7 +46,7 @@ test "a hand that comes back to where it pressed leaves exactly the line that it
 test "so does one that slides a straight stretch along itself, or can't move it at all" {
   hairpin: List<Point> = [at(1000, 0), at(5000, 0), at(5000, 20), at(1000, 20)]
   var thread = through(hairpin)
-  expect drag(edit thread, at(3000, 0), at(3400, 0)) is :arrived and thread.points == hairpin
+  expect drag(edit thread, at(3000, 0), at(3400, 0)) is :moved and thread.points == hairpin
   expect drag(edit thread, at(3000, 0), at(3000, 400)) is :blocked and thread.points == hairpin
 }
 

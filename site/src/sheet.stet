@@ -2,11 +2,13 @@
 import ./canvas { LineCanvas, TonesCanvas }
 import ./geometry { Point, sheet_height, sheet_width }
 import ./slack
+import ./stretch
 import ./studio
+import ./svg_path
 import ./vector { Vector }
 
-fn point_of(event: PointerEvent) -> Point {
-  (Vector { x: event.x, y: event.y } * (F64(sheet_width) / event.width)).point()
+fn place_of(event: PointerEvent) -> Vector {
+  Vector { x: event.x, y: event.y } * (F64(sheet_width) / event.width)
 }
 
 // The arrow keys stand in for the pointer, and Space puts it down or picks it up.
@@ -14,10 +16,8 @@ fn steer(event: KeyEvent) {
   middle = Point { x: sheet_width / 2, y: sheet_height / 2 }
   hand = studio.hand else (studio.thread.tip() else middle)
   if direction_of(event.key) is some(direction) {
-    studio.move_hand(
-      (Vector.of(hand) + direction * (if event.shift { 400.0 } else { 100.0 })).point(),
-      event.time_stamp,
-    )
+    next = (Vector.of(hand) + direction * (if event.shift { 400.0 } else { 100.0 })).point()
+    studio.move_hand(Vector.of(next), event.time_stamp)
   } else if event.key != " " {
     return
   } else if not event.repeat {
@@ -46,12 +46,12 @@ pub view Sheet(shows_face: Bool) {
   fn press(event: PointerEvent) {
     if event.button != 0 or @pointer is not none { return }
     @pointer = event.id
-    studio.press(point_of(event), event.time_stamp)
+    studio.press(place_of(event).point(), event.time_stamp)
   }
 
   fn follow(event: PointerEvent) {
     if @pointer is none or @pointer == event.id {
-      studio.move_hand(point_of(event), event.time_stamp)
+      studio.move_hand(place_of(event), event.time_stamp)
     }
   }
 
@@ -80,7 +80,7 @@ pub view Sheet(shows_face: Bool) {
     id="sheet"
     class="sheet"
     role="application"
-    aria-label="The sheet. The arrow keys move the pen, and Space starts or stops it."
+    aria-label="The sheet. The arrow keys move your hand, and Space presses or lets go."
     tabindex="0"
     on.pointerdown={press(event)}
     on.pointermove={follow(event)}
@@ -93,7 +93,11 @@ pub view Sheet(shows_face: Bool) {
     if shows_face { <TonesCanvas class="guide" tones={studio.face}/> }
     <LineCanvas class="line" points={studio.thread.points} role="img" aria-label="Your drawing"/>
     <svg viewBox="0 0 {sheet_width} {sheet_height}" aria-hidden="true">
-      if studio.tool is :pen { <PenMarks/> } else { <SlackMarks/> }
+      match studio.tool {
+        :pen => <PenMarks/>
+        :slack => <SlackMarks/>
+        :pull => <PullMarks/>
+      }
     </svg>
   </div>
 }
@@ -108,7 +112,22 @@ view PenMarks() {
       <line class="lead" x1={tip.x} y1={tip.y} x2={hand.x} y2={hand.y}/>
     }
   }
-  if @tip is some(tip) { <circle class="tip" cx={tip.x} cy={tip.y} r="55"/> }
+  <RedDot/>
+}
+
+view RedDot() {
+  if studio.thread.tip() is some(tip) { <circle class="tip" cx={tip.x} cy={tip.y} r="55"/> }
+}
+
+view PullMarks() {
+  if studio.gesture is :pulling(pull) {
+    <path class="stretch" d={svg_path.of(pull.knots)}/>
+    <circle class="grip" cx={pull.held().x} cy={pull.held().y} r="110"/>
+  }
+  if studio.hand is some(hand) {
+    <circle class="ring" cx={hand.x} cy={hand.y} r={stretch.grasp}/>
+  }
+  <RedDot/>
 }
 
 view SlackMarks() {

@@ -8,19 +8,21 @@ import ./geometry { Point, squared_distance }
 import ./pace { Deed, Pace }
 import ./pen { Progress }
 import ./portrait
+import ./pull { Pull }
 import ./saved { Saved }
 import ./sitting { Company, Sitting }
 import ./slack { Push }
 import ./stroke { Nib, Stroke }
 import ./svg_path
 import ./thread { Thread }
+import ./vector { Vector }
 import ./visit
 
-pub type Tool = pen | slack
-pub type Gesture = resting | drawing(Stroke) | aiming(from: Point) | pushing(Push)
+pub type Tool = pen | slack | pull
+pub type Gesture = resting | drawing(Stroke) | aiming(from: Point) | pushing(Push) | pulling(Pull)
 
 // What the page last had to tell the person about their drawing.
-pub type Notice = quiet | blocked | dry | pushed(ink: Int) | wound_back(ink: Int) | stuck
+pub type Notice = quiet | blocked | dry | pushed(ink: Int) | wound_back(ink: Int) | stuck | missed
 
 // A tab that hadn't heard of another's save is overtaken. It saves nothing, and follows that tab.
 pub type Saving = done | overtaken | refused
@@ -68,6 +70,9 @@ tested claim @thread.allowance == @allowance and @thread.limit == @allowance
 tested claim if @gesture is :pushing(_) and @before_gesture is some(before) {
   @thread.ink <= before.ink
 }
+
+// Undo and Escape both go back to the line that a pull is bent from.
+tested claim if @gesture is :pulling(pull) { @before_gesture == pull.original }
 
 // Where the pointer is, while it's over the sheet.
 pub var hand: Point? = none
@@ -209,17 +214,24 @@ pub fn press(point: Point, time: F64) {
   match @tool {
     :pen => begin(:drawing(Stroke(@thread, @nib, point)), time)
     :slack => @gesture = :aiming(point)
+    :pull => if Pull.of(@thread, point) is some(pull) {
+      begin(:pulling(pull), time)
+    } else {
+      @notice = :missed
+    }
   }
 }
 
-pub fn move_hand(point: Point, time: F64) {
-  @hand = point
-  if @gesture is :drawing(_) { @pace.move(point, whole_ms(time)) }
+// The hand may be off the sheet. Only a pull follows it there, since what it holds may lag behind.
+pub fn move_hand(place: Vector, time: F64) {
+  @hand = place.point()
+  if @gesture is :drawing(_) { @pace.move(place.point(), whole_ms(time)) }
+  if edit @gesture is :pulling(pull) { report(pull.lead_to(place, edit @thread)) }
 }
 
 pub live is_pressing = match @gesture {
   :drawing(stroke) => stroke.is_held and not @pace.is_lifting()
-  :aiming(_) => true
+  :aiming(_) | :pulling(_) => true
   :resting | :pushing(_) => false
 }
 
@@ -237,13 +249,21 @@ pub live destination = if @gesture is :aiming(from)
 pub fn release(time: F64) {
   if @gesture is :drawing(_) { @pace.lift(whole_ms(time)) }
   if @gesture is :aiming(from) { begin(:pushing(Push(@thread, from, @destination)), time) }
+  if @gesture is :pulling(_) { end_gesture() }
 }
 
-// What has been drawn stays, but a push that's only being aimed is called off.
+// What has been drawn or pulled stays, but a push that's only being aimed is called off.
 pub fn interrupt() {
   for motion in @pace.take_motions() { play(motion.deed) }
   play(:lift)
   if @gesture is :aiming(_) { @gesture = :resting }
+  if @gesture is :pulling(_) { end_gesture() }
+}
+
+// This puts back a line that's being pulled. Any other gesture just stops.
+pub fn call_off() {
+  if @gesture is :pulling(pull) { @thread = pull.original }
+  finish_gesture()
 }
 
 // Lets the pen catch up at once, or cuts a push short, so that something else can be done.
@@ -291,7 +311,7 @@ fn tick() {
       is_over = push.is_over()
       if is_over { @notice = outcome_of(push) }
     }
-    :resting | :aiming(_) => {}
+    :resting | :aiming(_) | :pulling(_) => {}
   }
 
   if is_over { end_gesture() }
@@ -312,7 +332,8 @@ fn report(progress: Progress) {
   }
 }
 
-live is_changing = @gesture is :drawing(_) | :pushing(_)
+live is_ticking = @gesture is :drawing(_) | :pushing(_)
+live is_changing = @is_ticking or @gesture is :pulling(_)
 
 // One stroke can be the whole portrait.
 task save_as_it_goes {
@@ -333,7 +354,7 @@ task finish_on_leaving {
 }
 
 task keep_time {
-  run while @is_changing
+  run while @is_ticking
 
   loop {
     now = await Window.next_frame()

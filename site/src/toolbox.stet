@@ -31,7 +31,7 @@ pub view Nibs() {
 }
 
 pub view Tools() {
-  <div class="tool-pair" role="group" aria-label="Tool">
+  <div class="tool-row" role="group" aria-label="Tool">
     <button aria-pressed={studio.tool is :pen} on.click={studio.choose_tool(:pen)}>
       <Icon name={icons.pencil}/>
       "Draw"
@@ -39,6 +39,10 @@ pub view Tools() {
     <button aria-pressed={studio.tool is :slack} on.click={studio.choose_tool(:slack)}>
       <Icon name={icons.hand_grab}/>
       "Push slack"
+    </button>
+    <button aria-pressed={studio.tool is :pull} on.click={studio.choose_tool(:pull)}>
+      <Icon name={icons.spline}/>
+      "Pull"
     </button>
   </div>
 }
@@ -48,6 +52,15 @@ pub view SlackHint() {
     <h2>"Slack"</h2>
     <p class="hint">
       "Drag to straighten the curls where you start, and pile that thread up where you let go. It costs no ink. Tap to wind slack back on the spool."
+    </p>
+  </div>
+}
+
+pub view PullHint() {
+  <div class="choice">
+    <h2>"Pulling"</h2>
+    <p class="hint">
+      "The line bends for 10 cm each way, and stops at other strands. To put it back, press Escape before you let go."
     </p>
   </div>
 }
