@@ -634,7 +634,8 @@ h1 em { color: var(--red); white-space: nowrap }
   .pictures figcaption { padding-top: 0.2rem; font-size: 0.65rem; letter-spacing: 0; white-space: normal }
   .tools { gap: 0.5rem; padding: 0.25rem 0.25rem 0.5rem; overflow-y: auto }
   .tools > * { flex: none }
-  .tool-row button { padding: 0.5rem 0.3rem; font-size: 0.875rem }
+  .tool-row { gap: 0.25rem }
+  .tool-row button { gap: 0.25rem; padding: 0.5rem 0.3rem; font-size: 0.875rem }
   .tool-row svg { width: 1.25rem; height: 1.25rem }
   .corrections { margin: 0; padding: 0; border: none }
   .corrections button { padding-inline: 0.3rem }
@@ -665,6 +666,10 @@ h1 em { color: var(--red); white-space: nowrap }
   .hung .exits { padding-block: 0 0.25rem }
   .exits button { height: 2.5rem; padding-inline: 0.6rem; font-size: 0.875rem }
   .exits svg { display: none }
+}
+
+@media (34rem <= width < 40rem) and (height < 30rem) {
+  .tool-row svg { display: none }
 }
 
 @media (prefers-reduced-motion: reduce) {

@@ -1,7 +1,7 @@
 // What the person needs is in view on a phone, with no scrolling.
 import json
-import test_tabs { BoundingBox, BrowserTab, becomes_true, css, open_blank_tab, role }
-import ./page_helpers { draw, has_line_at }
+import test_tabs { BoundingBox, BrowserTab, becomes_true, css, open_blank_tab, role, wait }
+import ./page_helpers { draw, expect_pulled_up, has_line_at }
 import ./saved { Saved }
 import ./wall_helpers { call_sitter, choose }
 
@@ -50,7 +50,7 @@ fn Phone.expect_in_view(self, tab: BrowserTab, targets: [Text]) {
 
 fn Phone.expect_studio_in_view(self, tab: BrowserTab) {
   @expect_in_view(tab, [
-    css("#sheet"), role(:status), css(".spool"), "Draw", "Push slack", "Undo", "Step back",
+    css("#sheet"), role(:status), css(".spool"), "Draw", "Push slack", "Pull", "Undo", "Step back",
     css("#from-afar"), "How it works", "Your wall",
   ])
   expect tab.bounding_box(css("#sheet")).height > F64(@height) * 0.9
@@ -135,7 +135,7 @@ fn Phone.expect_gallery_in_view(self, tab: BrowserTab) {
 fn expect_pictures_in_view(tab: BrowserTab) {
   upright.expect_in_view(tab, [
     css("#sheet"), role(:status), css(".pictures figure"), css(".spool"), "Draw", "Push slack",
-    "Undo", "Step back",
+    "Pull", "Undo", "Step back",
   ])
   expect tab.bounding_box(css("#sheet")).width >= 361.0
   expect tab.bounding_box(css("#from-afar")).width > 80.0
@@ -176,6 +176,38 @@ test "upright, they're in view on a first visit" {
   tab = upright.open(none)
   tab.click("Meet your sitter")
   expect_pictures_in_view(tab)
+}
+
+fn Phone.expect_pull_in_view(self, tab: BrowserTab) {
+  if self == upright { expect_pictures_in_view(tab) } else { @expect_studio_in_view(tab) }
+  expect not tab.overflows_horizontally(css(".tool-row"))
+}
+
+test "Pull is in view with all the rest, and works by touch" {
+  set_time_limit(3m)
+  phone = each(sideways.list() + [upright])
+  tab = phone.open(Saved { seed: 1, company: :cousins, line: zigzag })
+  tab.tap("Pull")
+  cm = tab.bounding_box(css("#sheet")).width / 60.0
+  tab.finger_down(css("#sheet"), 30.0 * cm, 21.0 * cm)
+  for y in [19.0, 16.0] { tab.finger_move(css("#sheet"), 30.0 * cm, y * cm) }
+  tab.finger_up()
+  wait(300ms)
+  expect_pulled_up(tab)
+  phone.expect_pull_in_view(tab)
+
+  // This gives the longest note.
+  tab.tap("Clear")
+  tab.tap(css("#sheet"))
+  expect tab.has_text(role(:status), "Nothing was near enough. The sheet is clear.")
+  phone.expect_pull_in_view(tab)
+}
+
+test "the three tools fit the narrowest phones" {
+  set_time_limit(2m)
+  (width, height) = each((320, 568), (544, 320), (640, 360))
+  tab = Phone { width, height }.open(Saved { seed: 1, company: :cousins, line: zigzag })
+  expect not tab.overflows_horizontally(css(".tool-row"))
 }
 
 // Where each of the tools is, in the order that Tab reaches them. None of them may be disabled.
