@@ -392,7 +392,10 @@ h1 em { color: var(--red); white-space: nowrap }
 }
 
 .exits button { height: 2.75rem; padding-inline: 1.1rem; font-size: 1rem }
-.exits p { order: -1; width: 100%; text-align: center; font-size: 0.875rem; line-height: 1 }
+
+/* The visitor stands just above the buttons, so the note goes under them. */
+.exits p { width: 100%; text-align: center; font-size: 0.875rem; line-height: 1 }
+.hung .exits { padding-bottom: 0.5rem }
 
 .close-up { width: fit-content; max-width: none; background: var(--paper); color: var(--ink) }
 .close-up .frame { width: min((100dvh - 10rem) * 0.8, 96vw - 4rem); box-shadow: none }
@@ -581,8 +584,8 @@ h1 em { color: var(--red); white-space: nowrap }
   }
 
   .exits { padding-top: 1.75rem }
-  .exits p { min-height: 1em; margin-bottom: -0.3rem; font-size: 0.72rem }
-  .hung .exits { padding-top: 0.4rem }
+  .exits p { order: -1; min-height: 1em; margin-bottom: -0.3rem; font-size: 0.72rem }
+  .hung .exits { padding-block: 0.4rem 1.25rem }
   .exits button { flex: auto; padding-inline: 0.5rem; font-size: 0.9rem }
   .exits svg { display: none }
 }
@@ -661,6 +664,8 @@ h1 em { color: var(--red); white-space: nowrap }
   .likeness { font-size: 0.7rem; white-space: nowrap }
   .rosette { top: -1.7rem; padding: 0 0.5rem; font-size: 0.75rem }
   .visitor { top: calc(var(--unit) * 13.75 + 4.6rem); width: calc(var(--unit) * 5) }
+  .hung .visitor { bottom: -0.8rem }
+  .hung .visitor svg { height: 100% }
   .exits { gap: 0.25rem 0.4rem; padding: 0.4rem 0.5rem }
   .exits p { font-size: 0.75rem }
   .hung .exits { padding-block: 0 0.25rem }

@@ -123,6 +123,21 @@ test "sideways, so is a hung portrait's, however far the wall was scrolled" {
   phone.expect_studio_in_view(tab)
 }
 
+// The note is as wide as the gallery, so this holds whichever face she stands at.
+test "the note about working on a portrait again is in view, and clear of the visitor" {
+  set_time_limit(2m)
+  tab = sideways[1].open(wall_helpers.a)
+  call_sitter(tab)
+  wall_helpers.open(tab, wall_helpers.b)
+  tab.click("Your wall")
+  choose(tab, 1)
+  expect tab.has_text(css("#fate"), "Working on it again hangs the drawing")
+  for window in sideways.list() + [upright, Phone { width: 1366, height: 650 }] {
+    tab.resize(window.width, window.height)
+    window.expect_in_view(tab, [css(".visitor"), css("#fate")])
+  }
+}
+
 fn Phone.expect_gallery_in_view(self, tab: BrowserTab) {
   expect tab.count(css(".likeness")) == 6 and tab.count(css(".exits button")) == 5
   @expect_in_view(tab, [
