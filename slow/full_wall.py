@@ -10,7 +10,7 @@ import time
 
 sys.path.insert(0, str(pathlib.Path(__file__).parent.parent / "test"))
 from chromium import browser, site_and_profile
-from portraits import A, hang
+from portraits import A, full_portrait, hang
 
 # Opens the wall, and scrolls down it in every frame until it has filled in.
 WATCH = """(async () => {
@@ -35,14 +35,6 @@ REACHED = """[...document.querySelectorAll('.portrait')].filter(it => {
     return scrollX == 0 && box.left >= 0 && box.right <= innerWidth
         && it.contains(document.elementFromPoint(box.x + box.width / 2, box.y + box.height / 2))
 }).length"""
-
-
-def full_portrait(number):
-    """This takes 62 of its 63 meters."""
-    steps = [f"m{60 + number},200"]
-    for row in range(70):
-        steps += [f"{-20 if row % 2 else 20},{-22 if i % 2 else 22}" for i in range(292)] + ["0,100"]
-    return {"seed": 95, "company": "neighbors", "line": " ".join(steps)}
 
 
 def seconds(step):

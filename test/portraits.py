@@ -1,4 +1,4 @@
-"""Three drawings, and the steps that move them, for the scripts that use the wall."""
+"""Some drawings for the scripts, and the steps that move them to and from the wall."""
 import re
 
 A = {"seed": 1, "company": "cousins", "line": "m1000,2000 4000,0 0,1000 -4000,0 0,1000 4000,0"}
@@ -7,6 +7,14 @@ C = {**B, "company": "doubles"}
 
 BY_SPOOL = {"47.60 m of 49 m left": "A", "25.00 m of 26 m left": "B", "20.00 m of 21 m left": "C"}
 BY_LIKENESS = {"9.7": "A", "30.9": "B", "31.2": "C"}
+
+
+def full_portrait(number):
+    """This takes 62 of its 63 meters."""
+    steps = [f"m{60 + number},200"]
+    for row in range(70):
+        steps += [f"{-20 if row % 2 else 20},{-22 if i % 2 else 22}" for i in range(292)] + ["0,100"]
+    return {"seed": 95, "company": "neighbors", "line": " ".join(steps)}
 
 
 def hang(tab, address, drawing):

@@ -19,6 +19,16 @@ data Limit { behind: F64, ahead: F64, slack: F64 }
 
 // Gives each knot's travel, when the held one is led by `offset`.
 pub fn travels(points: [Point], stretch: Stretch, offset: Vector) -> List<F64> {
+  // Among curls it's soon stopped, and looking at all that's between it and the hand would be slow.
+  var look_ahead = 300.0
+  loop {
+    gone = travels_to(points, stretch, offset.limited_to(look_ahead))
+    if look_ahead >= offset.length() or gone[stretch.held] < look_ahead - 1.0 { return gone }
+    look_ahead *= 3.0
+  }
+}
+
+fn travels_to(points: [Point], stretch: Stretch, offset: Vector) -> List<F64> {
   shares = stretch.knots.map(it => it.share)
   limits = limits_on(points, stretch, offset)
 
