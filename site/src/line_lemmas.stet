@@ -24,6 +24,17 @@ pub proof fn length_reversed(points: [Point]) {
   }
 }
 
+// Walking back from a place to an earlier point is as far as walking on from that point.
+pub proof fn length_walked_back(points: [Point], place: Point, count: Int) {
+  require 0 <= count <= points.size
+  claim length([place] + points.reversed()[..count])
+    == length(points[points.size - count..] + [place])
+
+  spec forward = points[points.size - count..] + [place]
+  prove forward.reversed() == [place] + points.reversed()[..count]
+  length_reversed(forward)
+}
+
 // After a split, any two pieces but the new ones were there before, in the same order.
 pub proof fn split_stays_uncrossed(before: [Point], after: [Point], piece: Int) {
   require 0 <= piece < before.size - 1 and after.size == before.size + 1

@@ -21,9 +21,16 @@ pub type Pull {
   // This is where each of the stretch's knots is now.
   pub readonly knots: List<Point>,
 }
+  claim 0 <= @stretch.from <= @stretch.to <= @original.points.size
 
 // Gives none if the line is out of grasp.
 pub fn Pull.of(thread: Thread, hand: Point) -> Pull? {
+  spec nearest = stretch.nearest_place(thread.points, hand)
+  claim (result is none) == (nearest is none)
+  claim if result is some(pull) and nearest is some(place) {
+    pull.original == thread and pull.stretch.is_around(thread.points, place)
+  }
+
   taken = Stretch.around(thread.points, try stretch.nearest_place(thread.points, hand))
   Pull { original: thread, stretch: taken, pressed: hand, knots: taken.knots.map(it => it.home) }
 }
@@ -32,6 +39,22 @@ pub fn Pull.held(self) -> Point { @knots[@stretch.held] }
 
 // Makes `thread` the original line, bent as far as it will go. The hand may be off the sheet.
 pub fn Pull.lead_to(edit self, hand: Vector, edit thread: Thread) -> Progress {
+  claim identical(self, Pull { ..old self, knots: @knots })
+  claim thread.allowance == @original.allowance
+
+  // Only the stretch moves. The rest of the line has the same points, in the same order.
+  spec before = old @original.points[..@stretch.from]
+  spec after = old @original.points[@stretch.to..]
+  claim thread.points.size >= before.size + after.size
+  claim thread.points.starts_with(before) and thread.points.ends_with(after)
+
+  // If the line goes on beyond the stretch, the piece that joins them stays too.
+  claim if thread.points != @original.points {
+    (before.is_empty() or thread.points.get(before.size) == @stretch.knots.first()?.home)
+      and (after.is_empty()
+        or thread.points.get(thread.points.size - after.size - 1) == @stretch.knots.last()?.home)
+  }
+
   thread = copy @original
   @knots = @stretch.knots.map(it => it.home)
   home = Vector.of(@held())
@@ -56,14 +79,24 @@ pub fn Pull.lead_to(edit self, hand: Vector, edit thread: Thread) -> Progress {
 
 // Where the knots are once each has made this part of its move.
 fn Pull.moved(self, moves: [Vector], part: F64) -> List<Point> {
-  List.filled_by(moves.size, i => (Vector.of(@stretch.knots[i].home) + moves[i] * part).point())
+  List.filled_by(@stretch.knots.size, i => {
+    home = @stretch.knots[i].home
+    if @is_anchor(i) { home } else { (Vector.of(home) + moves[i] * part).point() }
+  })
+}
+
+// Whether the rest of the line is joined to this knot.
+fn Pull.is_anchor(self, knot: Int) -> Bool {
+  (knot == 0 and @stretch.from > 0)
+    or (knot == @stretch.knots.size - 1 and @stretch.to < @original.points.size)
 }
 
 // A straight stretch whose ends are fixed stays the same line if it's pulled along itself.
 fn Pull.only_slides(self, goal: Point) -> Bool {
-  (first, last) = (@stretch.knots[0], @stretch.knots[@stretch.knots.size - 1])
-  (first.share, last.share) == (0.0, 0.0)
-    and (@knots + [goal]).all(it => side(first.home, last.home, it) == 0)
+  last = @knots.size - 1
+  @is_anchor(0)
+    and @is_anchor(last)
+    and (@knots + [goal]).all(it => side(@knots[0], @knots[last], it) == 0)
 }
 
 // How much of the moves the spool has ink for, from 0 to 1.

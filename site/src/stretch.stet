@@ -1,6 +1,6 @@
 // The stretch of line that a press takes hold of. Distances along the line are measured in ink.
 import ./geometry { Area, Point, ink_between, side, squared_distance }
-import ./line { ink_along }
+import ./line { ink_along, length }
 import ./pen { stride }
 import ./vector { Vector }
 
@@ -50,14 +50,27 @@ pub data Stretch {
   held: Int,
 }
 
+// Whether the stretch has all the points within 10 cm of a place along the line, and no others.
+pub spec fn Stretch.is_around(self, points: [Point], place: Place) -> Bool {
+  next = place.piece + 1
+  0 <= @from <= next <= @to <= points.size
+    and length(points[@from..next] + [place.point]) <= 1000
+    and length([place.point] + points[next..@to]) <= 1000
+    and (@from == 0 or length(points[@from - 1..next] + [place.point]) > 1000)
+    and (@to == points.size or length([place.point] + points[next..@to + 1]) > 1000)
+}
+
 pub fn Stretch.around(points: [Point], place: Place) -> Stretch {
   require 0 <= place.piece < points.size
+  claim result.is_around(points, place)
 
   next = place.piece + 1
   (a, b) = (points[place.piece], points[min(next, points.size - 1)])
   held = [a, b].first_where(it => ink_between(it, place.point) < shortest_piece) else place.point
   back = Arm.along(points[..next].reversed(), place.point, b)
   ahead = Arm.along(points[next..], place.point, a)
+  proof line.length_walked_back(points[..next], place.point, back.points.size)
+  proof line.length_walked_back(points[..next], place.point, min(back.points.size + 1, next))
   knots_back = back.knots(held).reversed()
   Stretch {
     from: next - back.points.size,
@@ -72,8 +85,15 @@ data Arm { points: List<Point>, anchor: Point? }
 
 // `place` is on the piece from `behind` to the first of `onward`.
 fn Arm.along(onward: [Point], place: Point, behind: Point) -> Arm {
+  spec count = result.points.size
+  claim count <= onward.size and length([place] + onward[..count]) <= reach
+  claim count == onward.size or length([place] + onward[..count + 1]) > reach
+
   var walked = 0, last = place
   for i, point in onward {
+    invariant walked == length([place] + onward[..i]) and walked <= reach
+    invariant last == if i == 0 { place } else { onward[i - 1] }
+
     further = walked + ink_between(last, point)
     if further > reach {
       anchor = cut(if i == 0 { behind } else { last }, point, walked, further)
@@ -117,6 +137,8 @@ fn share_at(way_out: F64) -> F64 { (1.0 - way_out * way_out) * (1.0 - way_out * 
 
 // The same course, with no point repeated, and with long pieces divided into ones like the pen's.
 pub fn evenly_spaced(corners: [Point]) -> List<Point> {
+  claim result.first() == corners.first() and result.last() == corners.last()
+
   var points = List<Point>()
   for corner in corners {
     if points.last() is some(last) {
@@ -131,9 +153,9 @@ pub fn evenly_spaced(corners: [Point]) -> List<Point> {
 }
 
 fn between(a: Point, b: Point) -> List<Point> {
-  length = ink_between(a, b)
-  if length <= longest_piece { return [] }
-  parts = (F64(length) / stride).ceil().to_int_clamped(2, length)
+  ink = ink_between(a, b)
+  if ink <= longest_piece { return [] }
+  parts = (F64(ink) / stride).ceil().to_int_clamped(2, ink)
   (start, way) = (Vector.of(a), Vector.of(b) - Vector.of(a))
   List.filled_by(parts - 1, i => (start + way * (F64(i + 1) / F64(parts))).point())
 }
