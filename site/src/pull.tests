@@ -171,3 +171,20 @@ test "in the open, the place gets wherever it's led, unless that's straight alon
     }
   }
 }
+
+test "anywhere on drawing A, corners and ends too, a short pull in any direction gets there" {
+  set_time_limit(2m)
+  for place in evenly_spaced(zigzag).chunks(5).map(it => it[0]) + zigzag {
+    for turn in 0..16 {
+      goal = (Vector.of(place) + Vector.at_angle(F64(turn) * math.pi / 8.0) * 500.0).point()
+      var thread = through(zigzag)
+      expect drag(edit thread, place, goal) is :moved and distance_from(thread.points, goal) < 2.0
+    }
+  }
+}
+
+test "an end that's pushed back along its own line stops before it would fold over" {
+  var thread = through(zigzag)
+  expect drag(edit thread, at(5000, 4000), at(3500, 4000)) is :blocked
+  expect thread.points.last_items(25).all(it => it.y == 4000 and it.x < 4300)
+}
