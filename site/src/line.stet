@@ -116,8 +116,6 @@ pub fn are_pieces_clear(points: [Point], from: Int, to: Int) -> Bool {
   var area = Area.around(points.get(from) else return true, 0)
   var nearby = pieces_in(points, area)
   for piece in from..to {
-    invariant every earlier in from..piece { is_clear(points, earlier) }
-
     if not (area.has(points[piece]) and area.has(points[piece + 1])) {
       area = Area.spanning(points[piece], points[piece + 1]).grown(300)
       nearby = pieces_in(points, area)

@@ -69,8 +69,11 @@ pub fn Stretch.around(points: [Point], place: Place) -> Stretch {
   held = [a, b].first_where(it => ink_between(it, place.point) < shortest_piece) else place.point
   back = Arm.along(points[..next].reversed(), place.point, b)
   ahead = Arm.along(points[next..], place.point, a)
+
+  // The back arm was measured in reverse, as far as its last point and the one beyond.
   proof line.length_walked_back(points[..next], place.point, back.points.size)
   proof line.length_walked_back(points[..next], place.point, min(back.points.size + 1, next))
+
   knots_back = back.knots(held).reversed()
   Stretch {
     from: next - back.points.size,
