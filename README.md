@@ -34,10 +34,10 @@ after a reload and in any tab, and the note under the sheet says so. Redoing a C
 Clear. The rest of Undo is forgotten on a reload, or when another tab saves.
 
 On a phone that's held sideways, the sheet, its note, the ink that's left, Draw, Push slack, Pull,
-Undo and Step back are all in view together, and so is the whole gallery once she has chosen, with
-its words clear of her. The other tools scroll beside the sheet. On an upright phone, "Your line,
-from afar" is in view under the sheet, and at 390 by 844 so are Pull, Undo and Step back. At every
-size, Tab reaches the tools in the order that they're shown.
+Undo and Step back are all in view together, and so is the whole gallery once she has chosen. The
+note about working on a portrait again is clear of her. The other tools scroll beside the sheet. On
+an upright phone, "Your line, from afar" is in view under the sheet, and at 390 by 844 so are Pull,
+Undo and Step back. At every size, Tab reaches the tools in the order that they're shown.
 
 The drawing is saved in the browser after each gesture, every two seconds during one, and when the
 page is hidden or left, which ends the gesture. Every tab shows the same drawing. If a saved drawing
@@ -61,7 +61,8 @@ about 3 mm short of another strand, as the bare nib does, and the note says whic
 of the stretch meets a strand or the sheet's edge, that part stops, and the place goes on.
 
 **Letting go** is one step to undo, unless nothing has moved. Escape before then puts back exactly
-the line that was there. Anything else that cuts a pull short counts as letting go.
+the line that was there. Anything else that cuts a pull short counts as letting go. A straight
+stretch that's slid along itself hasn't moved.
 
 ## Your wall
 
@@ -101,6 +102,11 @@ line is ever hung, and the visitor doesn't judge one.
   and a push may take longer. The page gives up the lost time, and never freezes to make it up.
 - **At 10 to 12 cm a second, the freehand nib's curls may or may not catch,** on any screen, so two
   strokes that differ by a hair can come out dark and thin.
+- **A pull doesn't shove other strands aside, or fold the line back along itself.** So among curls
+  it moves only a few millimeters, and straight along the line it stops after about 7 cm.
+- **A pull's stretch can end up to 1 cm early,** so that it ends exactly on the line. Points are on a
+  grid of 0.1 mm, so a slanted piece of over 1 cm may have no point that's exactly on it. The rest of
+  that one piece then shifts by up to 0.05 mm. The pen and a pull both leave shorter pieces.
 - **The wall is judged afresh after each reload.** It appears at once, but 60 full portraits took 11
   seconds to fill in on four cores, and a portrait can't be chosen until its turn has come.
 - **If the browser refuses a tab's save, and another tab then saves,** the first can't save again
@@ -116,18 +122,23 @@ line is ever hung, and the visitor doesn't judge one.
   of points, each joined to the next, so it can't have a gap. Every edit is checked in exact
   arithmetic, and one that would tangle the line is refused. A saved drawing or a cleared line is
   checked in the same way, and opens whole or not at all. What's proved is that those checks miss
-  nothing. Drawing on, bending a piece, cutting a corner and trading ends are refused only if they'd
-  break a rule. (thread.stet, line.stet, saved.stet)
+  nothing. Drawing on, bending a piece, cutting a corner, trading ends and replacing a stretch are
+  refused only if they'd break a rule. (thread.stet, line.stet, saved.stet)
 - **It stays within its whole-number allowance of ink.** Each straight piece costs its length,
   rounded up to a tenth of a millimeter on a sheet of 60 by 75 cm, and the ink that's counted as
   used is exactly the sum of those. No edit changes the allowance, which is only set when a drawing
   is begun or opened, from its seed and its level of likeness. (thread.stet, saved.stet, app.stet)
 - **No moment of a push leaves the line longer than it was at the start,** so pushing slack takes
   nothing from the spool. (slack.stet)
-- **From 30 frames a second up, a gesture loses no time, and no frame has to make up much.** A
-  gesture goes forward in ticks of 16 ms. A frame is given every tick that's due, but never more than
-  three, and all of the hand's motions that have been noted, in order. Noting them, and carrying out
-  what a frame is given, are only tested. (pace.stet)
+- **A pull moves only the stretch that was taken hold of.** Wherever the hand goes, every point
+  that's more than 10 cm of ink along the line from the held place stays, in the same order, and so
+  do the two ends where the stretch joins the rest. The pull's own copy of the line from before never
+  changes. Finding the nearest place, putting those two ends on the line, and that the stretch does
+  follow the hand are only tested. (stretch.stet, pull.stet)
+- **From 30 frames a second up, a stroke or a push loses no time, and no frame has to make up
+  much.** Each goes forward in ticks of 16 ms. A frame is given every tick that's due, but never more
+  than three, and all of the hand's motions that have been noted, in order. Noting them, and carrying
+  out what a frame is given, are only tested. (pace.stet)
 - **The visitor chooses the face that's closest to the blurred drawing.** Closest means the least
   sum of squared differences, once each picture has been blurred, brought to the same brightness
   and contrast, and rounded. A tie goes to the first. (sitting.stet, visitor.stet)
@@ -157,6 +168,8 @@ All of this is only tested.
 | That the rounding doesn't pick the face | Each likeness is within 0.002 of a point of what it is with no rounding, so only a closer call than that could go the other way. (plain_visitor.tests) |
 | That the gallery shows the verdict and the faces that it was given | Page tests, including calls that the sitter wins or loses by under 0.05 of a point. (gallery.tests) |
 | That the gallery is given the studio's own drawing and lineup, that the studio's thread has this sitter's allowance, or that nothing else draws during a push | Each is checked after every event of every page test, but not in a release. (visit.stet, studio.stet) |
+| That a pull holds the nearest place, and that its stretch ends on the line | The place is compared with what exact fractions give, ties included. The ends are checked on the example portrait, and on long pieces of any slope. (stretch.tests, pull.tests) |
+| That one Undo, or Escape, gives back exactly the line from before a pull | That both go back to the same line is checked after every event of every page test. Saved lines are compared, also once the pull itself has been saved, and on a full portrait. (studio.stet, pulling.tests, test/full_pull.py) |
 | That the lineup doesn't give the sitter away | The sitter is in each place, and is the most or least typical, about equally often. (sitting.tests) |
 | That the sheet shows the line, with no gap or stale strand | After curling, pushing and undoing, it's compared with the saved line, and pixel for pixel with that line painted afresh, allowing for the browser's smoothing. (canvas.tests, tiles.tests, test/whole_sheet.py) |
 | That the same hand leaves as dark a line on any screen | For generated hands and frames, motions fall between the same ticks as with no screen. In the built page, one hand's ink and a push's time are compared at 30, 45, 60 and 120 frames a second. (pace.tests, test/frame_rates.py) |
@@ -169,6 +182,10 @@ These are only tested too:
 
 - The pen gets where it's led, the line curls to the right darkness, and as much slack moves as
   the page says.
+- A pulled place gets where it's led, or stops for a strand or the spool, and the line bends less
+  the farther it is from there. (leeway.tests, pull.tests)
+- On a portrait of 20,000 points, a pull costs the page less than twice what the bare nib does for
+  each move of the hand. (test/full_pull.py)
 - A careful portrait is recognized among cousins. Closer lineups are meant to be harder.
 - The page shows the true ink. Undo, saving, downloading, touch and the keyboard work, and an
   interrupted gesture does no harm, even if it's another tab that interrupts it.
@@ -190,7 +207,7 @@ It's all in site/src, but for the scripts in test/ and slow/, which drive the bu
 | Part | Files |
 |-|-|
 | The line and its rules | geometry, line, thread, and their lemmas |
-| What proposes edits to it | stroke, pen, curl, strands, slack, and pace, which times them |
+| What proposes edits to it | stroke, pen, curl, strands, slack, and pace, which times them; pull, stretch, leeway |
 | Faces | face, portrait, features, hair, shading, tones |
 | The verdict | exhibit, sitting, visitor, blur |
 | The wall's rules and storage | hooks, card, rack, moving |
