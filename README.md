@@ -106,7 +106,7 @@ line is ever hung, and the visitor doesn't judge one.
   it moves only a few millimeters, and straight along the line it stops after about 7 cm.
 - **A pull's stretch can end up to 1 cm early,** so that it ends exactly on the line. Points are on a
   grid of 0.1 mm, so a slanted piece of over 1 cm may have no point that's exactly on it. The rest of
-  that one piece then shifts by up to 0.05 mm. The pen and a pull both leave shorter pieces.
+  that one piece then shifts by up to 0.05 mm. The pen and a pull make pieces of about 4 mm.
 - **The wall is judged afresh after each reload.** It appears at once, but 60 full portraits took 11
   seconds to fill in on four cores, and a portrait can't be chosen until its turn has come.
 - **If the browser refuses a tab's save, and another tab then saves,** the first can't save again
