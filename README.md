@@ -122,41 +122,44 @@ line is ever hung, and the visitor doesn't judge one.
   of points, each joined to the next, so it can't have a gap. Every edit is checked in exact
   arithmetic, and one that would tangle the line is refused. A saved drawing or a cleared line is
   checked in the same way, and opens whole or not at all. What's proved is that those checks miss
-  nothing. Drawing on, bending a piece, cutting a corner, trading ends and replacing a stretch are
-  refused only if they'd break a rule. (thread.stet, line.stet, saved.stet)
+  nothing. A tool may still stop short of what they'd allow. (thread.stet, line.stet, saved.stet)
 - **It stays within its whole-number allowance of ink.** Each straight piece costs its length,
   rounded up to a tenth of a millimeter on a sheet of 60 by 75 cm, and the ink that's counted as
   used is exactly the sum of those. No edit changes the allowance, which is only set when a drawing
   is begun or opened, from its seed and its level of likeness. (thread.stet, saved.stet, app.stet)
 - **No moment of a push leaves the line longer than it was at the start,** so pushing slack takes
   nothing from the spool. (slack.stet)
-- **A pull moves only the stretch that was taken hold of.** Wherever the hand goes, every point
-  that's more than 10 cm of ink along the line from the held place stays, in the same order, and so
-  do the two ends where the stretch joins the rest. The pull's own copy of the line from before never
-  changes. Finding the nearest place, putting those two ends on the line, and that the stretch does
-  follow the hand are only tested. (stretch.stet, pull.stet)
+- **A pull moves only the stretch that was taken hold of.** What's proved is about the line's
+  points: those over 10 cm along it from the held place stay where they were, in the same order. A
+  stretch can also end between two points. It's only tested that such an end is on the line and
+  within 10 cm, that the nearest place is held, and that it follows the hand. (stretch.stet,
+  pull.stet)
 - **From 30 frames a second up, a stroke or a push loses no time, and no frame has to make up
-  much.** Each goes forward in ticks of 16 ms. A frame is given every tick that's due, but never more
-  than three, and all of the hand's motions that have been noted, in order. Noting them, and carrying
-  out what a frame is given, are only tested. (pace.stet)
+  much.** The work is done in ticks of 16 ms. What's proved is the plan for each frame: it has the
+  ticks that are due, which are never more than three, and the hand's motions in order. Recording
+  those motions, and carrying out the plan, are only tested. (pace.stet)
 - **The visitor chooses the face that's closest to the blurred drawing.** Closest means the least
   sum of squared differences, once each picture has been blurred, brought to the same brightness
   and contrast, and rounded. A tie goes to the first. (sitting.stet, visitor.stet)
 - **She's never told who sat.** With the same drawing and lineup, her verdict is the same whoever
   the sitter is. The gallery is given the drawing, the lineup and the verdict as one value, and no
   code on the page can put another verdict in it. (sitting.stet, exhibit.stet)
-- **The wall says of each portrait just what the visitor would.** A stored portrait gets a card if,
-  and only if, it passes a saved drawing's checks and has a meter of ink. The card's ink and verdict
-  are those of that line, the gallery is given the same, and the record counts the cards exactly.
-  (card.stet)
-- **Of the portraits that are stored, each is on the wall once, unless it's on the easel.** The wall
-  has the copy that was hung last, and the newest come first. (hooks.stet)
-- **A drawing that's to be hung isn't replaced until the browser has said that it's stored,** and
-  its older copies stay until then. Hanging or dropping one removes no other's copy, and nothing is
-  taken down without a yes. (moving.stet, rack.stet, app.stet)
+- **The wall gives each portrait the verdict that the visitor would.** A stored portrait is judged
+  if, and only if, it passes a saved drawing's checks and has a meter of ink. Its ink and verdict are
+  those of its own line, on the wall and in the gallery, and the record counts the verdicts exactly.
+  The "% alike" and the sitter's picture beside it are only tested. (card.stet)
+- **Each stored portrait is on the wall once, unless it's on the easel.** The wall has the copy that
+  was hung last, and the newest come first. (hooks.stet)
+- **A drawing that's to be hung stays on the easel until the browser has said that it's stored,**
+  and its older copies stay until then. Hanging or dropping a drawing picks only its own copies to
+  remove, and "Take it down" does nothing without a yes. (moving.stet, rack.stet, app.stet)
+
+The last two rules go by each drawing's id. Giving a drawing one id for life, and listing, writing
+and removing the right files, are only tested. So it isn't proved that no portrait is lost or
+doubled, and REVIEWS.md has a case where one is doubled.
 
 The proofs are about calls that return, so they don't rule out a panic. Those about the verdict, a
-saved drawing and a card assume that the painting, blurring and opening return.
+saved drawing and a hung portrait assume that the painting, blurring and opening return.
 
 ### Where the proofs stop
 
@@ -175,7 +178,7 @@ All of this is only tested.
 | That the same hand leaves as dark a line on any screen | For generated hands and frames, motions fall between the same ticks as with no screen. In the built page, one hand's ink and a push's time are compared at 30, 45, 60 and 120 frames a second. (pace.tests, test/frame_rates.py) |
 | That a drawing opens as it was saved, with the same sitter and allowance | Lines read back as written, and the lineups, pictures and allowances of a spread of seeds are on record. (svg_path.tests, saved.tests, old_drawings.tests) |
 | That a meter is what gets hung, that the line that comes back is the one that went up, and that a move leaves each drawing in one place, through a crash or a race between tabs | Lines are compared before and after. The browser is killed at six moments of a move, and refuses the easel's save or the wall's. Two tabs make moves within 0 to 10 ms of each other. A browser has no lock on the easel, so if two tabs save within a few milliseconds, the later one's drawing is left there. (moving.tests, test/killed_move.py, test/racing_tabs.py) |
-| That the wall shows the cards and the record that it was given, for the text that's stored now, and that its buttons act on that portrait | Page tests read back each figure, line and sitter, in one tab and in two, and with damaged portraits. (wall.tests, hung_gallery.tests, moving.tests) |
+| That the wall shows the verdicts and the record that it was given, for the text that's stored now, and that its buttons act on that portrait | Page tests read back each figure, line and sitter, in one tab and in two, and with damaged portraits. (wall.tests, hung_gallery.tests, moving.tests) |
 | That paper shows between strands | Away from the sheet's edges, it does between nearly all. The proof is about the middle of the line, and the ink is 2.4 mm wide, so two strands can still look as if they touch. (stroke.tests) |
 
 These are only tested too:
@@ -183,7 +186,8 @@ These are only tested too:
 - The pen gets where it's led, the line curls to the right darkness, and as much slack moves as
   the page says.
 - A pulled place gets where it's led, or stops for a strand or the spool, and the line bends less
-  the farther it is from there. (leeway.tests, pull.tests)
+  the farther it is from there. REVIEWS.md has a case where it stops for neither. (leeway.tests,
+  pull.tests)
 - On a portrait of 20,000 points, a pull costs the page less than twice what the bare nib does for
   each move of the hand. (test/full_pull.py)
 - A careful portrait is recognized among cousins. Closer lineups are meant to be harder.
