@@ -68,3 +68,77 @@ wall or was taken down.**
   once. At 13 window sizes, a second click on "Take it down" doesn't land on its yes.
 
 Phones were only emulated. I didn't kill the browser, or race two tabs.
+
+## 2027-01-08, of 4c34304
+
+A second review of the same code, which looked where the first didn't. Its two bugs are still open.
+Here are three more, all seen in Chromium. Drawing A is as above, and sizes are the window's.
+
+### Bugs
+
+**1. Wiping the easel's storage during a first visit deletes a portrait from the wall.**
+
+- **Input.** In a fresh browser, meet your sitter, draw over a meter, and call a new sitter. Do that
+  again, so that two portraits hang. Don't reload. In another tab on the same site, run
+  `localStorage.clear()`, as another page that's served from that address might. Back in the first
+  tab, look at the wall, call a new sitter, and reload.
+- **Right answer.** A blank sheet, and both portraits on the wall. The wipe left both of their files
+  alone, and README.md says that a portrait stays "until you clear it or take it down".
+- **What it did.** The first sitter came back with a blank sheet, and the first portrait was missing
+  from the wall. The dialog for a new sitter gave no warning, and then that portrait's file was
+  deleted for good.
+- **How often.** It's narrow. With one reload before the wipe, both portraits were kept.
+
+**2. In a short window, the warning that "Work on it again" drops a line can't be seen.**
+
+- **Input.** Hang A. Open the example portrait, and Clear it. At 1093 by 500, which is about what a
+  1366 by 768 laptop leaves at 125%, choose A on the wall, and click "Work on it again".
+- **Right answer.** The note "Working on it again drops the short or cleared line on your easel" is
+  in view, or can at least be scrolled to. README.md says that "a note says which", and it's the
+  only warning, since the button doesn't ask.
+- **What it did.** The note was 13 pixels below the window, and the page wouldn't scroll. The buttons
+  showed, and the click lost the cleared portrait for good.
+- **Where else.** The note can't be reached either at 1280 by 540, and at 568 by 320, a small
+  sideways phone, where "Take it down" is cut off too. It's whole at 1280 by 600.
+
+**3. On a large phone that's held sideways, Step back is out of view.**
+
+- **Input.** Open A at 998 by 448, 960 by 432 or 1096 by 411.
+- **Right answer.** README.md says that on a sideways phone, Undo and Step back are in view with the
+  sheet, "and so is the whole gallery once she has chosen". Step back is in view at 956 by 440.
+- **What it did.** It used the layout for a desktop, with Step back over 80 pixels below the window.
+  At 998 by 368, as under a browser's bars, Undo was out of view too. At 998 by 448 the gallery's
+  buttons were cut off. Here the page does scroll.
+
+### For the owner to decide
+
+- **Should a portrait that's been undone go without a word?** Draw it in one stroke, and Undo. Redo
+  would bring it back, but neither "New sitter" nor "Work on it again" warns of it, as both do for a
+  cleared line. After a new sitter, it's gone.
+- **Should "Work on it again" ask before it drops a cleared portrait?** At 844 by 390, with two
+  portraits hung, the button appears where the second one's plaque was. Two taps there, 0.3 seconds
+  apart, lost a cleared portrait. Two taps 0.2 seconds apart didn't.
+- **Should a failed read look like damage?** While I made the browser's reads fail, two sound
+  portraits each said "This portrait can't be opened", with only "Take it down" on offer. Both were
+  back the next time that the wall was opened.
+
+### Tried, and found right
+
+- **The pen.** 1,920 random strokes with the guided and freehand nibs, half of them free to leave the
+  sheet. Each ended, within 1 cm of the hand. Lingering for 29 seconds in a corner, on an edge or on
+  the face levels off, and the pen gets out again.
+- **Pushing slack.** 90 pushes on the example portrait, with no panic. I read the figures for 20, and
+  what the long ones reported matched the ink that arrived.
+- **The proved rules, in the built page.** Of 300 small saved lines, many of which touch or retrace
+  themselves, it opened just the 115 that a separate exact check allows. For 16 lineups, a separate
+  comparison of the pictures on show picked the same face, with each likeness within 0.4 of a point.
+- **Crashes and races.** I killed the browser after taking down, clearing, dropping, hanging again
+  and a refused save, and restarted it with two tabs. I also raced "Take it down" against "Work on it
+  again". No portrait was lost or doubled. A step made in the instant before a kill could be lost.
+- **Storage.** With all storage blocked, drawing works and the page says what it can't keep. The wall
+  fills in without its worker. The download has the exact line.
+- **Screens and keys.** The studio, the sitter's dialog, the close-up and both galleries at 37 sizes.
+  Every button could be clicked, though the galleries' were partly cut off in some windows of 540
+  pixels high or less. Escape closes dialogs, and the shortcuts work with nothing focused.
+
+Phones were only emulated, and I tried no browser but Chromium.
