@@ -7,6 +7,7 @@ import ./sitting { Sitting }
 import ./wording { meters }
 import ./wall_helpers {
   a, b, c, call_sitter, card_a, card_b, card_c, cards, choose, hang, on_easel, open, record, spool,
+  wall_of, work_on,
 }
 
 with test_tabs
@@ -85,20 +86,6 @@ test "a tab that has missed another's new sitter can't draw over it or hang over
   if each(false, true) { call_sitter(tab) } else { draw(tab, [(5000.0, 5000.0)]) }
   expect on_easel(tab) == theirs and spool(tab) == "25.00 m of 26 m left"
   expect tab.stored_file("wall/1/a") is none and not tab.is_visible("Nothing has moved")
-}
-
-fn work_on(tab: BrowserTab, place: Int) {
-  tab.click("Your wall")
-  choose(tab, place)
-  tab.click("Work on it again")
-  expect becomes_true(5s, () => tab.count(css("#sheet, dialog")) == 1)
-}
-
-fn wall_of(tab: BrowserTab) -> List<Text> {
-  tab.click("Your wall")
-  shown = cards(tab)
-  tab.click("Back to the studio")
-  shown
 }
 
 test "a portrait that's worked on again changes places with the easel's, and is judged afresh" {

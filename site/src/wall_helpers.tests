@@ -55,3 +55,17 @@ pub fn choose(tab: BrowserTab, place: Int) {
 }
 
 pub fn spool(tab: BrowserTab) -> Text { tab.texts(css(".spool p"))[0] }
+
+pub fn work_on(tab: BrowserTab, place: Int) {
+  tab.click("Your wall")
+  choose(tab, place)
+  tab.click("Work on it again")
+  expect becomes_true(5s, () => tab.count(css("#sheet, dialog")) == 1)
+}
+
+pub fn wall_of(tab: BrowserTab) -> List<Text> {
+  tab.click("Your wall")
+  shown = cards(tab)
+  tab.click("Back to the studio")
+  shown
+}
