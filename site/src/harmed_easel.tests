@@ -1,8 +1,8 @@
 // Whatever happens to what's saved of the easel, the wall stays as it was.
 import json
 import test_tabs { BrowserTab, css, open_blank_tab, role }
-import ./page_helpers { draw, open_studio }
-import ./wall_helpers { a, call_sitter, card_a, cards, choose, spool, wall_of }
+import ./page_helpers { draw, open_studio, open_with }
+import ./wall_helpers { a, call_sitter, card_a, cards, choose, spool, wall_of, work_on }
 
 with test_tabs
 
@@ -63,4 +63,73 @@ test "damage to the easel doesn't bring back the first version's drawing" {
   tab.reload()
   expect tab.has_text(role(:status), "Your saved drawing couldn’t be opened.")
   expect_blank_sheet_and(tab, if is_taken_down { [] } else { [card_a] })
+}
+
+// An earlier version that's still open saves its new sitter with no id.
+type Harm = removed | wiped | cut_short | replaced_by_an_earlier_version
+
+fn do_harm(tab: BrowserTab, harm: Harm) {
+  match harm {
+    :removed => tab.store(:unsent, "drawing", none)
+    :wiped => wipe(tab)
+    :cut_short => tab.store(:unsent, "drawing", (tab.stored(:unsent, "drawing") else "")[..30])
+    :replaced_by_an_earlier_version =>
+      tab.store(:unsent, "drawing", `{"seed":7,"company":"doubles"}`)
+  }
+}
+
+// Tries each harm, both as the open page hears of it and after a reload.
+fn expect_any_harm_to_leave(tab: BrowserTab, wall: List<Text>) {
+  do_harm(tab, each(Harm.all))
+  if each(false, true) {
+    tab.reload()
+    if tab.is_visible("Meet your sitter") { tab.click("Meet your sitter") }
+  }
+
+  expect_blank_sheet_and(tab, wall)
+}
+
+test "any harm leaves a first visit's portrait on the wall" {
+  set_time_limit(5m)
+  tab = open_studio()
+  draw_and_hang(tab, 1000.0)
+  wall = wall_of(tab)
+  expect wall.size == 1
+  expect_any_harm_to_leave(tab, wall)
+}
+
+test "any harm leaves the first version's drawing on the wall, once" {
+  set_time_limit(5m)
+  tab = open_first_version()
+  call_sitter(tab)
+  expect_any_harm_to_leave(tab, [card_a])
+}
+
+test "any harm leaves the first version's drawing gone, once it's been taken down" {
+  set_time_limit(5m)
+  tab = open_first_version()
+  call_sitter(tab)
+  take_down_first(tab)
+  expect_any_harm_to_leave(tab, [])
+}
+
+fn open_with_a_brought_back() -> BrowserTab {
+  tab = open_with(a)
+  call_sitter(tab)
+  work_on(tab, 1)
+  tab
+}
+
+test "any harm puts a portrait that was being worked on back on the wall" {
+  set_time_limit(5m)
+  expect_any_harm_to_leave(open_with_a_brought_back(), [card_a])
+}
+
+test "but it stays on the easel if an earlier version saves it with no id" {
+  set_time_limit(2m)
+  tab = open_with_a_brought_back()
+  tab.store(:unsent, "drawing", json.encode(a))
+  expect spool(tab) == "47.60 m of 49 m left" and wall_of(tab).is_empty()
+  call_sitter(tab)
+  expect wall_of(tab) == [card_a]
 }
