@@ -40,11 +40,19 @@ an upright phone, "Your line, from afar" is in view under the sheet, and at 390 
 Undo and Step back. At every size, Tab reaches the tools in the order that they're shown.
 
 The drawing is saved in the browser after each gesture, every two seconds during one, and when the
-page is hidden or left, which ends the gesture. Every tab shows the same drawing. If a saved drawing
-can't be opened, the page says so and starts afresh, and the next save leaves a copy under the key
-"drawing.unread". If it had come from the wall, it's back there as it last hung. One from an earlier
-version of the page stays under its own key. A cleared line is checked like any saved one, and if
-it's damaged, the sheet opens blank with the same sitter and nothing to undo.
+page is hidden or left, which ends the gesture. Every tab shows the same drawing. A cleared line is
+checked like any saved one, and if it's damaged, the sheet opens blank with the same sitter and
+nothing to undo.
+
+If the saved drawing is wiped or can't be opened, you get a blank sheet and a new sitter, and the
+wall stays as it was. A drawing that had come from the wall is back there as it last hung.
+
+- If it can't be opened, the page says so, and the next save leaves a copy under the key
+  "drawing.unread". A tab that's already showing the drawing keeps it, and can save it again.
+- If the whole local storage was wiped, a reload may bring the drawing back to the easel, unless
+  you've since drawn, called a sitter, moved a portrait or taken one down.
+- A drawing from the page's first version opens only until there's been a newer one. Its text stays
+  under its own key.
 
 ## Pulling
 
@@ -156,7 +164,7 @@ line is ever hung, and the visitor doesn't judge one.
 
 The last two rules go by each drawing's id. Giving a drawing one id for life, and listing, writing
 and removing the right files, are only tested. So it isn't proved that no portrait is lost or
-doubled, and REVIEWS.md has a case where one is doubled.
+doubled.
 
 The proofs are about calls that return, so they don't rule out a panic. Those about the verdict, a
 saved drawing and a hung portrait assume that the painting, blurring and opening return.
@@ -178,6 +186,7 @@ All of this is only tested.
 | That the same hand leaves as dark a line on any screen | For generated hands and frames, motions fall between the same ticks as with no screen. In the built page, one hand's ink and a push's time are compared at 30, 45, 60 and 120 frames a second. (pace.tests, test/frame_rates.py) |
 | That a drawing opens as it was saved, with the same sitter and allowance | Lines read back as written, and the lineups, pictures and allowances of a spread of seeds are on record. (svg_path.tests, saved.tests, old_drawings.tests) |
 | That a meter is what gets hung, that the line that comes back is the one that went up, and that a move leaves each drawing in one place, through a crash or a race between tabs | Lines are compared before and after. The browser is killed at six moments of a move, and refuses the easel's save or the wall's. Two tabs make moves within 0 to 10 ms of each other. A browser has no lock on the easel, so if two tabs save within a few milliseconds, the later one's drawing is left there. (moving.tests, test/killed_move.py, test/racing_tabs.py) |
+| That harm to the easel doesn't lose or double a portrait, or bring back one that was taken down | The saved drawing is removed, wiped, cut short or replaced, with and without a reload, after each of four pasts. Text that still reads as a drawing with an id is believed. (harmed_easel.tests, test/wiped_easel.py) |
 | That the wall shows the verdicts and the record that it was given, for the text that's stored now, and that its buttons act on that portrait | Page tests read back each figure, line and sitter, in one tab and in two, and with damaged portraits. (wall.tests, hung_gallery.tests, moving.tests) |
 | That paper shows between strands | Away from the sheet's edges, it does between nearly all. The proof is about the middle of the line, and the ink is 2.4 mm wide, so two strands can still look as if they touch. (stroke.tests) |
 

@@ -80,8 +80,10 @@ fn do_harm(tab: BrowserTab, harm: Harm) {
 
 // Tries each harm, both as the open page hears of it and after a reload.
 fn expect_any_harm_to_leave(tab: BrowserTab, wall: List<Text>) {
-  do_harm(tab, each(Harm.all))
-  if each(false, true) {
+  harm = each(Harm.all)
+  is_kept_until_a_reload = harm is :cut_short and tab.is_enabled("Clear")
+  do_harm(tab, harm)
+  if is_kept_until_a_reload or each(false, true) {
     tab.reload()
     if tab.is_visible("Meet your sitter") { tab.click("Meet your sitter") }
   }
@@ -125,10 +127,10 @@ test "any harm puts a portrait that was being worked on back on the wall" {
   expect_any_harm_to_leave(open_with_a_brought_back(), [card_a])
 }
 
-test "but it stays on the easel if an earlier version saves it with no id" {
+test "an open page keeps it on the easel if its text is damaged, or is saved with no id" {
   set_time_limit(2m)
   tab = open_with_a_brought_back()
-  tab.store(:unsent, "drawing", json.encode(a))
+  tab.store(:unsent, "drawing", each("nonsense", json.encode(a)))
   expect spool(tab) == "47.60 m of 49 m left" and wall_of(tab).is_empty()
   call_sitter(tab)
   expect wall_of(tab) == [card_a]

@@ -29,10 +29,11 @@ pub type Saving = done | overtaken | refused
 
 const most_seeds = 1_000_000_000
 
-var first_sitter = Saved { seed: Random.below(most_seeds), company: :neighbors }
+// A slot has to have a default, but only a drawing that it has found is ever opened.
+const nothing_saved = Saved { seed: 0, company: :neighbors }
 
-// Earlier versions of the page saved here. This stands in until there's a newer drawing.
-live older = storage.slot("drawing", @first_sitter, from_text: Saved.from_text)
+// Earlier versions of the page saved here.
+live older = storage.slot("drawing", nothing_saved, from_text: Saved.from_text)
 
 // This is the one area that outlasts a crash of the browser.
 live saved = storage.slot(
@@ -46,16 +47,22 @@ live saved = storage.slot(
 pub live is_unreadable = @saved.is_unreadable or (@saved.found is none and @older.is_unreadable)
 pub live has_saved_work = @saved.found is not none or @older.found is not none or @is_unreadable
 
-// The easel's id is kept here too, for a drawing that's put there without one.
+// The easel's id and sitter are kept here too, for a drawing that's put there without an id.
 const id_key = "drawing.id"
+const sitter_key = "drawing.sitter"
 
-pub var id = id_of(@saved.value)
-pub var company = @saved.value.company
-var seed = @saved.value.seed
+// This is set beside the older drawing once there's been a newer one, since by then it may be on
+// the wall, or taken down.
+const retired_key = "drawing.retired"
+
+var first_opened = drawing_to_open()
+pub var id = id_of(@first_opened)
+pub var company = @first_opened.company
+var seed = @first_opened.seed
 pub live sitting = Sitting(@seed, @company)
 pub live face = portrait.paint(@sitting.face(), 240)
 
-pub var thread = thread_of(@saved.value)
+pub var thread = thread_of(@first_opened)
 pub var tool = Tool.pen
 pub var nib = Nib.guided
 pub var gesture = Gesture.resting
@@ -78,7 +85,7 @@ tested claim if @gesture is :pulling(pull) { @before_gesture == pull.original }
 pub var hand: Point? = none
 
 // Each gesture that changes the line is one step to undo.
-var history = history_of(@saved.value)
+var history = history_of(@first_opened)
 var before_gesture: Thread? = none
 pub live can_undo = @history.can_undo() or @before_gesture is not none
 pub live can_redo = @history.can_redo()
@@ -151,6 +158,12 @@ pub fn on_easel() -> Saved {
 
 pub fn save() -> ignorable Saving { store(on_easel()) }
 
+// Until the easel is next saved, the browser has a spare copy of a drawing that was wiped from it,
+// which a reload may bring back.
+pub fn give_up_lost_drawing() {
+  if @saved.found is none { save() }
+}
+
 fn store(next: Saved) -> Saving {
   known = copy @saved.value
   was_known = @saved.change(it => {
@@ -161,22 +174,43 @@ fn store(next: Saved) -> Saving {
 
   if not was_known { return :overtaken }
   if @saved.has_failed { return :refused }
-  if Storage.get(:unsent, id_key) != next.id { _ = Storage.set(:unsent, id_key, next.id) }
+  for (key, text) in [(id_key, next.id), (sitter_key, some(sitter_of(next)))] {
+    if Storage.get(:unsent, key) != text { _ = Storage.set(:unsent, key, text) }
+  }
+
   :done
 }
 
+// A drawing that's missing or damaged gives way to a new sitter, whose id is no portrait's.
+fn drawing_to_open() -> Saved {
+  if @saved.found is some(drawing) { return drawing }
+  is_retired = @saved.is_unreadable
+    or Storage.get(:unsent, id_key) is not none
+    or Storage.get(:local, retired_key) is not none
+  if not is_retired and @older.found is some(drawing) { drawing } else { new_sitter(:neighbors) }
+}
+
+task retire_the_older_drawing {
+  run while @older.found is not none and (@saved.found is not none or @saved.is_unreadable)
+
+  _ = Storage.set(:local, retired_key, "true")
+}
+
 // Every tab gives a drawing the same id, and so does a page that's opened after a crash. One that
-// stands in for an unreadable drawing gets its own, so that any copy of that shows on the wall.
+// has no id is the drawing that was last on the easel, unless it's of another sitter.
 fn id_of(drawing: Saved) -> Text {
   if drawing.id is some(own) { return own }
-  if @saved.is_unreadable { return page.uuid() }
-  Storage.get(:unsent, id_key) else "{drawing.company.name}-{drawing.seed}"
+  sitter = sitter_of(drawing)
+  last = Storage.get(:unsent, id_key) else return sitter
+  if (Storage.get(:unsent, sitter_key) else sitter) == sitter { last } else { "{last}+{sitter}" }
 }
+
+fn sitter_of(drawing: Saved) -> Text { "{drawing.company.name}-{drawing.seed}" }
 
 // Every tab shows the same drawing, so that one that was left open can't overwrite newer work.
 fn follow_another_tab() {
   visit.leave()
-  open(@saved.value)
+  open(drawing_to_open())
 }
 
 fn open(drawing: Saved) {

@@ -82,6 +82,7 @@ pub action take_down(hook: Hook) {
     is_destructive: true,
   )
 
+  if is_sure { studio.give_up_lost_drawing() }
   if is_sure and not await rack.take_down(hook) { refusal.tell(:taking_down) }
   fill_in.restart()
 }
