@@ -1,7 +1,7 @@
 // What the person needs is in view on a phone, with no scrolling.
 import json
 import test_tabs { BoundingBox, BrowserTab, becomes_true, css, open_blank_tab, role, wait }
-import ./page_helpers { draw, expect_pulled_up, has_line_at }
+import ./page_helpers { draw, expect_pulled_up, has_line_at, open_with }
 import ./saved { Saved }
 import ./wall_helpers { call_sitter, choose }
 
@@ -136,6 +136,34 @@ test "the note about working on a portrait again is in view, and clear of the vi
     tab.resize(window.width, window.height)
     window.expect_in_view(tab, [css(".visitor"), css("#fate")])
   }
+}
+
+test "in a short window, so is the note that it drops a cleared line, with all five buttons" {
+  set_time_limit(2m)
+  tab = open_with(wall_helpers.a)
+  call_sitter(tab)
+  wall_helpers.open(tab, wall_helpers.b)
+  tab.click("Clear")
+  tab.click("Your wall")
+  choose(tab, 1)
+  expect tab.has_text(css("#fate"), "drops the short or cleared line")
+  for (width, height) in [(1093, 500), (1280, 540), (998, 448), (568, 320)] {
+    window = Phone { width, height }
+    tab.resize(width, height)
+    window.expect_in_view(tab, [css(".visitor"), css("#fate")])
+    window.expect_in_view(tab, [css("#fate"), css(".exits button")])
+  }
+}
+
+test "a large phone that's held sideways has the studio and the gallery in view too" {
+  set_time_limit(3m)
+  (width, height) = each((960, 432), (998, 448), (998, 368), (1096, 411))
+  phone = Phone { width, height }
+  tab = phone.open(wall_helpers.a)
+  phone.expect_studio_in_view(tab)
+  tab.click("Step back")
+  tab.click("Skip to her choice")
+  phone.expect_gallery_in_view(tab)
 }
 
 fn Phone.expect_gallery_in_view(self, tab: BrowserTab) {
