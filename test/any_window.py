@@ -1,0 +1,90 @@
+#!/usr/bin/env python3
+"""Tries the studio and both galleries in windows of many sizes, from 568 by 320 up."""
+import random
+
+from chromium import browser, site_and_profile
+from portraits import A, B, choose, hang
+
+LOOKING = """{
+    const all = selector => [...document.querySelectorAll(selector)]
+    const box = it => it.getBoundingClientRect()
+    const overlap = (a, b) => a.left < b.right && b.left < a.right && a.top < b.bottom && b.top < a.bottom
+    const name = it => it.innerText || it.className
+
+    // This is the part of the window that's left for an element by the boxes that cut it off.
+    const view_of = element => {
+        let view = { left: 0, top: 0, right: innerWidth, bottom: innerHeight }
+        for (let it = element.parentElement; it != document.body; it = it.parentElement) {
+            if (getComputedStyle(it).overflowY == 'visible' || getComputedStyle(it).display == 'contents') continue
+            view = { ...view, top: Math.max(view.top, box(it).top), bottom: Math.min(view.bottom, box(it).bottom) }
+        }
+        return view
+    }
+    const is_whole = element => {
+        const [it, view] = [box(element), view_of(element)]
+        return it.left >= view.left && it.right <= view.right && it.top >= view.top - 0.5 && it.bottom <= view.bottom + 0.5
+            && element.scrollHeight <= element.clientHeight + (element.matches('button') ? 0 : Infinity)
+    }
+
+    window.faults_at_a_glance = (selector, labels = []) => {
+        scrollTo(0, 0)
+        const wanted = [...all(selector), ...labels.map(label => all('button').find(it => name(it).trim() == label))]
+        return wanted.flatMap((it, i) => [
+            ...is_whole(it) ? [] : [`${name(it)} isn't in view`],
+            ...wanted.slice(0, i).filter(other => overlap(box(it), box(other))).map(other => `${name(it)} covers ${name(other)}`),
+        ])
+    }
+
+    window.faults_on_scrolling = () => {
+        const [[button], [note], [visitor]] = ['[aria-describedby=fate]', '#fate', '.visitor'].map(all)
+        const faults = new Set(), unseen = new Set(all('.exits button'))
+        for (let y = 0; y < document.documentElement.scrollHeight - innerHeight + 4; y += 4) {
+            scrollTo(0, y)
+            for (const it of unseen) if (is_whole(it)) unseen.delete(it)
+            if (!button || !overlap(box(button), view_of(button))) continue
+            if (!is_whole(note)) faults.add("the note isn't in view with its button")
+            if (overlap(box(note), box(visitor))) faults.add('the note covers the visitor')
+        }
+        return [...faults, ...[...unseen].map(it => `${name(it)} is cut off`)]
+    }
+}"""
+
+STUDIO = "faults_at_a_glance('#sheet, .advice, .spool', ['Draw', 'Push slack', 'Pull', 'Undo', 'Step back'])"
+GALLERY = "faults_at_a_glance('.speech > *, .wall .frame, .wall figcaption, .rosette, .exits > *')"
+SCROLLING = "faults_on_scrolling()"
+
+lots = random.Random(1)
+WINDOWS = [(width, height) for width in [568, 640, 704, 960, 1100, 1101, 2560] for height in [320, 479, 480, 550, 640, 1440]]
+WINDOWS += [(lots.randint(568, 1400), lots.randint(320, 700)) for _ in range(250)]
+SIDEWAYS = [(width, height) for width, height in WINDOWS if width <= 1100 and (height < 480 or width >= 2 * height)]
+
+
+def faults_in(tab, screen, windows, check):
+    tab.run(LOOKING)
+    for width, height in windows:
+        tab.call("Emulation.setDeviceMetricsOverride", width=width, height=height, deviceScaleFactor=1, mobile=False)
+        tab.run("new Promise(requestAnimationFrame)")
+        if faults := tab.run(check):
+            yield f"{screen} at {width} by {height}: {faults}"
+
+
+def faults_in_gallery(tab, screen):
+    tab.wait_until("document.querySelector('.gallery.decided')")
+    yield from faults_in(tab, screen, WINDOWS, SCROLLING)
+    yield from faults_in(tab, screen, SIDEWAYS, GALLERY)
+
+
+with site_and_profile() as (address, profile), browser(profile, in_real_time=True) as tab:
+    tab.call("Emulation.setEmulatedMedia", features=[{"name": "prefers-reduced-motion", "value": "reduce"}])
+    tab.open_drawing(address, A)
+    faults = [*faults_in(tab, "the studio", SIDEWAYS, STUDIO)]
+    tab.click("Step back")
+    tab.click("Skip to her choice")
+    faults += faults_in_gallery(tab, "the gallery")
+
+    hang(tab, address, A)
+    tab.open_drawing(address, B)
+    tab.click("Clear")
+    choose(tab, 0)
+    faults += faults_in_gallery(tab, "a hung portrait")
+    assert not faults, "\n".join([f"{len(faults)} faults", *faults])
