@@ -33,11 +33,15 @@ Clear doesn't ask. While the sheet stays blank after it, Undo brings the line ba
 after a reload and in any tab, and the note under the sheet says so. Redoing a Clear counts as a
 Clear. The rest of Undo is forgotten on a reload, or when another tab saves.
 
-On a phone that's held sideways, the sheet, its note, the ink that's left, Draw, Push slack, Pull,
-Undo and Step back are all in view together, and so is the whole gallery once she has chosen. The
-note about working on a portrait again is clear of her. The other tools scroll beside the sheet. On
-an upright phone, "Your line, from afar" is in view under the sheet, and at 390 by 844 so are Pull,
-Undo and Step back. At every size, Tab reaches the tools in the order that they're shown.
+On a phone that's held sideways, 544 to 1100 pixels wide, the sheet, its note, the ink that's left,
+Draw, Push slack, Pull, Undo and Step back are all in view together, and so is the whole gallery once
+she has chosen. The other tools scroll beside the sheet. That's the layout for any such window that's
+under 480 high, or at least twice as wide as it's high. On an upright phone, "Your line, from afar" is
+in view under the sheet, and at 390 by 844 so are Pull, Undo and Step back. At every size, Tab reaches
+the tools in the order that they're shown.
+
+In any window of 568 by 320 or more, each button of either gallery is in view or can be scrolled to.
+Whenever "Work on it again" is in view, so is its whole note, clear of the visitor.
 
 The drawing is saved in the browser after each gesture, every two seconds during one, and when the
 page is hidden or left, which ends the gesture. Every tab shows the same drawing. A cleared line is
@@ -206,8 +210,9 @@ These are only tested too:
   and damage to it harms nothing else. (clearing.tests)
 - A gesture that's under way outlasts a reload, a close or a switch of tabs, and what's been saved
   outlasts a crash of the browser. (leaving.tests, test/killed_browser.py)
-- What's needed is in view on a phone, at four sizes sideways and one upright, and none of it covers
-  the rest. Tab follows the tools at five sizes. (phones.tests)
+- What's needed is in view on a phone, at eight sizes sideways and one upright, and none of it covers
+  the rest. Tab follows the tools at six sizes. The rules for sideways phones, the galleries' buttons
+  and the note are tried in nearly 300 more windows. (phones.tests, test/any_window.py)
 - With 60 full portraits, the studio is about as fast, and the wall appears within a second and can
   be scrolled and left while it fills in. (slow/full_wall.py, which `stet test` doesn't run)
 - The pictures come back if the browser wipes them, as it does when it loses the GPU, and they can be

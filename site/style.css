@@ -512,9 +512,9 @@ h1 em { color: var(--red); white-space: nowrap }
 .plaque b { font: italic 1.1em var(--font-heading) }
 .plaque.recognized { background: #ecd49a }
 
-/* Narrow screens */
+/* Narrow screens, and the widest phones when they're held sideways */
 
-@media (width < 60rem) {
+@media (width < 60rem), (width <= 68.75rem) and (aspect-ratio >= 2) {
   .studio {
     grid-template: "title" "easel" "tools" "pictures" 1fr / minmax(0, 38rem);
     gap: 0.6rem;
@@ -534,7 +534,9 @@ h1 em { color: var(--red); white-space: nowrap }
   .step-back { margin-top: 0.4rem }
   .pictures { grid-template-columns: 1fr 1fr }
   .pictures figure { max-width: none }
+}
 
+@media (width < 60rem), (height < 37.5rem) {
   .candidate figcaption {
     flex-direction: column;
     gap: 0;
@@ -611,7 +613,7 @@ h1 em { color: var(--red); white-space: nowrap }
 /* On a phone that's held sideways, a drag on the sheet can't scroll, so the page fits the window.
    Only the tools scroll. */
 
-@media (34rem <= width < 60rem) and (height < 30rem) {
+@media (34rem <= width < 60rem) and (height < 30rem), (60rem <= width <= 68.75rem) and (aspect-ratio >= 2) {
   .studio {
     --sheet-width: min((100dvh - 1rem) * 0.8, 100vw - 21.5rem);
     --picture-width: min((100dvh - 9rem) * 0.4, 100vw - var(--sheet-width) - 19rem);
@@ -644,7 +646,11 @@ h1 em { color: var(--red); white-space: nowrap }
   .corrections button { padding-inline: 0.3rem }
   .step-back { gap: 0.3rem; margin: 0 }
   .step-back button { order: -1; height: 2.5rem; font-size: 1rem }
+}
 
+/* In a short window of any width, the gallery shrinks to fit. */
+
+@media (width >= 34rem) and (height < 30rem), (width >= 44rem) and (height < 37.5rem) {
   .gallery {
     --wall-width: min(96vw, (100dvh - 10rem) * 3.2);
     grid-template-rows: minmax(4rem, 1fr) auto 1fr;
@@ -660,6 +666,7 @@ h1 em { color: var(--red); white-space: nowrap }
   .drawing figcaption { padding: 0.1rem 0.3rem; font-size: 0.7rem; white-space: nowrap }
   .drawing em { font-size: 0.75rem }
   .candidate { margin-top: 1.7rem }
+  .candidate figcaption { margin-top: max(0.4rem, var(--unit) * 0.8) }
   .candidate b { font-size: 1rem }
   .likeness { font-size: 0.7rem; white-space: nowrap }
   .rosette { top: -1.7rem; padding: 0 0.5rem; font-size: 0.75rem }
@@ -669,8 +676,18 @@ h1 em { color: var(--red); white-space: nowrap }
   .exits { gap: 0.25rem 0.4rem; padding: 0.4rem 0.5rem }
   .exits p { font-size: 0.75rem }
   .hung .exits { padding-block: 0 0.25rem }
-  .exits button { height: 2.5rem; padding-inline: 0.6rem; font-size: 0.875rem }
   .exits svg { display: none }
+
+  /* There's only room for one row, so a button's words wrap before the row does. */
+  .exits button {
+    flex: 1 1 0;
+    max-width: max-content;
+    height: 2.5rem;
+    padding-inline: 0.6rem;
+    font-size: 0.875rem;
+    line-height: 1.1;
+    white-space: normal;
+  }
 }
 
 @media (34rem <= width < 40rem) and (height < 30rem) {

@@ -67,8 +67,9 @@ pub view Easel() {
 }
 
 // These are the two layouts for phones in style.css.
-const phones =
-  "(width < 44rem) and (orientation: portrait), (34rem <= width < 60rem) and (height < 30rem)"
+const upright = "(width < 44rem) and (orientation: portrait)"
+const sideways = "(34rem <= width < 60rem) and (height < 30rem), (60rem <= width <= 68.75rem) and (aspect-ratio >= 2)"
+const phones = "{upright}, {sideways}"
 
 // On a phone, what's needed most comes first. A style could move it there, but Tab wouldn't follow.
 view Toolbox() {

@@ -274,7 +274,9 @@ test "Tab reaches the tools in the order that they're shown, as the window chang
   tab.click("Bare")
   for y in [5000.0, 6000.0] { draw(tab, [(5000.0, y)]) }
   tab.click("Undo")
-  for (width, height) in [(390, 844), (1366, 800), (667, 375), (820, 1180), (520, 320)] {
+  for (width, height) in [
+    (390, 844), (1366, 800), (667, 375), (820, 1180), (520, 320), (998, 448),
+  ] {
     tab.resize(width, height)
     boxes = tab_through_tools(tab)
     expect boxes.size == 13
