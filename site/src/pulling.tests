@@ -1,7 +1,7 @@
 // The Pull tool on the page. The numbered cases are those of its ticket.
 import test_tabs { BrowserTab, css, open_tab, role, wait }
 import ./geometry { Point }
-import ./helpers { at, zigzag }
+import ./helpers { at, distance_from, zigzag }
 import ./page_helpers {
   darkness, draw, expect_pulled_up, has_line_at, meters_left, open_with, point_at, saved_line,
 }
@@ -218,4 +218,25 @@ test "another tab's save ends a pull, and Escape then doesn't undo that tab's wo
   tab.press("escape")
   expect_pulled_up(tab)
   expect red_dot(tab) == [some("5000"), some("4000")]
+}
+
+test "a strand that's been pulled along itself follows the hand when it's pulled again" {
+  set_time_limit(2m)
+  tab = open_to_pull()
+  draw(tab, [(3000.0, 4000.0), (3600.0, 4050.0)])
+  first = saved_line(tab)
+  (hand, place) = each((3300.0, at(3310, 5030)), (3500.0, at(3510, 5030)))
+  draw(tab, [(3800.0, 4000.0), (hand, 5000.0)])
+  expect distance_from(saved_line(tab), place) < 20.0
+  expect tab.texts(role(:status)) == ["Take hold of a strand, and drag it aside."]
+  tab.click("Undo")
+  expect saved_line(tab) == first
+}
+
+test "a fresh strand that's pulled at another still stops short of it, and says why" {
+  set_time_limit(2m)
+  tab = open_to_pull()
+  draw(tab, [(3000.0, 3000.0), (3000.0, 1500.0)])
+  expect distance_from(saved_line(tab), at(3000, 2028)) < 2.0
+  expect tab.texts(role(:status)) == ["Your own line is in the way, so it goes no farther."]
 }
