@@ -1,4 +1,5 @@
 import math
+import random
 import ./geometry { X, Y }
 import ./helpers { at, distance_from, example_line, level_line, zigzag }
 import ./thread { Allowance }
@@ -187,4 +188,54 @@ test "an end that's pushed back along its own line stops before it would fold ov
   var thread = through(zigzag)
   expect drag(edit thread, at(5000, 4000), at(3500, 4000)) is :blocked
   expect thread.points.last_items(25).all(it => it.y == 4000 and it.x < 4300)
+}
+
+// Whether the only line within 1 cm of a way is the strand that it starts on, which has no fold
+// there, and is at 20 degrees to it or more.
+fn is_bare_paper(points: [Point], from: Point, to: Point) -> Bool {
+  (start, end) = (Vector.of(from), Vector.of(to))
+  spots = evenly_spaced(points)
+  marks = marks_along(spots)
+  held = spots.find(from) else return false
+  for i, point in spots {
+    spot = Vector.of(point)
+    (aside, away) = ((spot - spot.nearest_on(start, end)).length(), (spot - start).length())
+    is_folded = (marks[i] - marks[held]).abs() > 1.5 * away
+    if aside < 100.0 and (is_folded or aside < away * 0.34) { return false }
+  }
+
+  true
+}
+
+fn nearest_point(thread: Thread, to: Vector) -> Point {
+  evenly_spaced(thread.points).min_by(it => (Vector.of(it) - to).length()) else panic("no line")
+}
+
+// Pulls along a strand bunch it up, kink it and fold it. Each strand here gets from one to four.
+test "however a strand has been pulled, a place on it follows the hand across bare paper" {
+  set_time_limit(5m)
+  var rng = random.new(1), tried = 0, stuck = 0
+  middle = Vector { x: 3000.0, y: 3750.0 }
+  for round in 0..1000 {
+    along = Vector.at_angle(if round % 3 == 0 { 0.0 } else { rng.float() * math.pi })
+    var thread = through([(middle - along * 2500.0).point(), (middle + along * 2500.0).point()])
+    for _ in 0..=round % 4 {
+      place = nearest_point(thread, middle + along * (rng.float() * 600.0 - 300.0))
+      way = along.turned((rng.float() - 0.5) * 0.4) * (rng.float() * 2400.0 - 1200.0)
+      _ = drag(edit thread, place, (Vector.of(place) + way).point())
+    }
+
+    for _ in 0..20 {
+      place = nearest_point(thread, middle + along * (rng.float() * 2400.0 - 1200.0))
+      var pull = hold(thread, place), pulled = copy thread
+      way = Vector.at_angle(rng.float() * 2.0 * math.pi) * (100.0 + rng.float() * 1400.0)
+      goal = (Vector.of(pull.held()) + way).point()
+      if not is_bare_paper(thread.points, pull.held(), goal) { continue }
+      tried += 1
+      progress = pull.lead_to(Vector.of(place) + way, edit pulled)
+      if progress is not :moved or distance_from(pulled.points, goal) > 10.0 { stuck += 1 }
+    }
+  }
+
+  expect (stuck, tried) is (0, 14_000..=20_000)
 }
