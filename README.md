@@ -70,7 +70,8 @@ less the farther it is from that place, and the rest of the line stays exactly w
 **As far as it can.** The place goes straight from where it was toward where the hand would put it,
 so only where the hand is now counts, and not how it got there. It stops when the spool is empty, or
 about 3 mm short of another strand, as the bare nib does, and the note says which. If another part
-of the stretch meets a strand or the sheet's edge, that part stops, and the place goes on.
+of the stretch meets a strand or the sheet's edge, that part stops, and the place goes on. A strand
+that's been pulled before follows the hand as a fresh one does.
 
 **Letting go** is one step to undo, unless nothing has moved. Escape before then puts back exactly
 the line that was there. Anything else that cuts a pull short counts as letting go. A straight
@@ -115,10 +116,12 @@ line is ever hung, and the visitor doesn't judge one.
 - **At 10 to 12 cm a second, the freehand nib's curls may or may not catch,** on any screen, so two
   strokes that differ by a hair can come out dark and thin.
 - **A pull doesn't shove other strands aside, or fold the line back along itself.** So among curls
-  it moves only a few millimeters, and straight along the line it stops after about 7 cm.
+  it moves only a few millimeters, and straight along the line it stops after about 7 cm. A strand,
+  fold or sharp kink that's within about 9 mm of the place's way can stop it too.
 - **A pull's stretch can end up to 1 cm early,** so that it ends exactly on the line. Points are on a
   grid of 0.1 mm, so a slanted piece of over 1 cm may have no point that's exactly on it. The rest of
-  that one piece then shifts by up to 0.05 mm. The pen and a pull make pieces of about 4 mm.
+  that one piece then shifts by up to 0.05 mm. The pen and a pull make pieces of about 4 mm, and
+  a pull smooths out any wrinkle of under 1.5 mm in its stretch.
 - **The wall is judged afresh after each reload.** It appears at once, but 60 full portraits took 11
   seconds to fill in on four cores, and a portrait can't be chosen until its turn has come.
 - **If the browser refuses a tab's save, and another tab then saves,** the first can't save again
@@ -199,8 +202,8 @@ These are only tested too:
 - The pen gets where it's led, the line curls to the right darkness, and as much slack moves as
   the page says.
 - A pulled place gets where it's led, or stops for a strand or the spool, and the line bends less
-  the farther it is from there. REVIEWS.md has a case where it stops for neither. (leeway.tests,
-  pull.tests)
+  the farther it is from there. That's tried on strands that have been pulled up to four times
+  before. (leeway.tests, pull.tests)
 - On a portrait of 20,000 points, a pull costs the page less than twice what the bare nib does for
   each move of the hand. (test/full_pull.py)
 - A careful portrait is recognized among cousins. Closer lineups are meant to be harder.

@@ -1,14 +1,16 @@
 // How far each knot of a stretch can go when it's pulled. They all go the same way, like cars in
 // lanes, so the one rule is that nothing may catch up with what's ahead of it. This only proposes.
-import ./geometry { Area, Point, sheet_height, sheet_width }
+import ./geometry { Area, Point, ink_between, sheet_height, sheet_width }
 import ./line
 import ./pen { clearance }
 import ./stretch { Stretch }
 import ./vector { Vector }
 
 // Parts that are close along the line can't help being close on the sheet. They keep this much
-// apart for each piece between them, up to the clearance.
-const room_per_piece = 5
+// apart for each piece between them, up to the clearance. A short piece counts for less, or a line
+// that's been bunched up would already be too close to itself.
+const room_per_piece = 5.0
+const room_per_length = 1.0 / 6.0
 
 // If the limits haven't settled by now, the thread's own check still has the last word.
 const most_rounds = 100
@@ -99,11 +101,12 @@ fn trail_off(edit drives: List<F64>, held: Int) {
 fn limits_on(points: [Point], stretch: Stretch, offset: Vector) -> List<Limit> {
   whole = points[..stretch.from] + stretch.knots.map(it => it.home) + points[stretch.to..]
   way = offset / offset.length()
-  spots = List.filled_by(stretch.knots.size, i => Spot.of(stretch.knots[i].home, i, way))
+  rooms = rooms_along(stretch)
+  spots = List.filled_by(stretch.knots.size, i => Spot.of(stretch.knots[i].home, i, rooms, way))
   var limits = List<Limit>()
   for piece in line.pieces_in(whole, area_swept(stretch, offset)) {
-    a = Spot.of(whole[piece], piece - stretch.from, way)
-    b = Spot.of(whole[piece + 1], a.number + 1, way)
+    a = Spot.of(whole[piece], piece - stretch.from, rooms, way)
+    b = Spot.of(whole[piece + 1], a.number + 1, rooms, way)
     for spot in spots { keep_apart(spot, a, b, edit limits) }
     for end in [a, b] {
       if 0 <= end.number < spots.size { continue }
@@ -112,6 +115,17 @@ fn limits_on(points: [Point], stretch: Stretch, offset: Vector) -> List<Limit> {
   }
 
   limits
+}
+
+// The room for all the pieces between the first knot and each other.
+fn rooms_along(stretch: Stretch) -> List<F64> {
+  var rooms: List<F64> = [0.0]
+  for i in 1..stretch.knots.size {
+    length = F64(ink_between(stretch.knots[i - 1].home, stretch.knots[i].home))
+    rooms.push(rooms[i - 1] + min(length * room_per_length, room_per_piece))
+  }
+
+  rooms
 }
 
 fn area_swept(stretch: Stretch, offset: Vector) -> Area {
@@ -123,19 +137,24 @@ fn area_swept(stretch: Stretch, offset: Vector) -> Area {
   area.grown(2 * clearance)
 }
 
-// A point of the line, turned so that x is its lane, and the pull is toward greater y.
-data Spot { at: Vector, number: Int }
+// A point of the line, turned so that x is its lane, and the pull is toward greater y. Two
+// of them keep apart by the difference in their `room`.
+data Spot { at: Vector, number: Int, room: F64 }
 
-fn Spot.of(point: Point, number: Int, way: Vector) -> Spot {
+fn Spot.of(point: Point, number: Int, rooms: [F64], way: Vector) -> Spot {
   here = Vector.of(point)
-  Spot { at: Vector { x: here.x * way.y - here.y * way.x, y: here.dot(way) }, number }
+  knot = number.clamp(0, rooms.size - 1)
+  Spot {
+    at: Vector { x: here.x * way.y - here.y * way.x, y: here.dot(way) },
+    number,
+    room: rooms[knot] + F64(number - knot) * room_per_piece,
+  }
 }
 
 // Adds the limits between a point and the part of a piece that's in its lane.
 fn keep_apart(spot: Spot, a: Spot, b: Spot, edit limits: List<Limit>) {
   if not is_in_lane(spot, a, b, F64(clearance)) or a.number <= spot.number <= b.number { return }
-  pieces_between = max(a.number - spot.number, spot.number - b.number)
-  room = F64(min(pieces_between * room_per_piece, clearance))
+  room = min(max(a.room - spot.room, spot.room - b.room), F64(clearance))
 
   // The lane is narrower beside a piece that's already close, so that they can part or slide by.
   half_width = min(room, (spot.at - spot.at.nearest_on(a.at, b.at)).length() * 0.7)

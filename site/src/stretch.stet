@@ -124,7 +124,8 @@ fn cut(inner: Point, outer: Point, near: Int, far: Int) -> Point {
 }
 
 fn Arm.knots(self, held: Point) -> List<Knot> {
-  homes = evenly_spaced([held] + @points + (if @anchor is some(it) { [it].list() } else { [] }))
+  course = [held] + @points + (if @anchor is some(it) { [it].list() } else { [] })
+  homes = evenly_spaced(thinned(course))
   span = if @anchor is none { max(ink_along(homes), reach) } else { ink_along(homes) }
   var knots = List<Knot>(), walked = 0
   for i, home in homes {
@@ -133,6 +134,19 @@ fn Arm.knots(self, held: Point) -> List<Knot> {
   }
 
   knots
+}
+
+// A pull along the line bunches its points up. This leaves out those that make too short a piece.
+fn thinned(course: [Point]) -> List<Point> {
+  [first, .., last] = course else return course.list()
+  var kept: List<Point> = [first]
+  for point in course {
+    if [kept[kept.size - 1], last].all(it => ink_between(it, point) >= shortest_piece) {
+      kept.push(point)
+    }
+  }
+
+  kept + [last]
 }
 
 // This falls from 1 to 0, and is level at both ends, so that a pull leaves no corner.
