@@ -29,6 +29,10 @@ push takes about as long on any.
 
 The keyboard works too, and "How it works" lists the keys.
 
+A second click or tap, on the same spot within half a second, doesn't draw on a sheet, press a button
+or close a dialog that the first one brought up. The same spot is within 10 pixels for a mouse, and
+24 for a finger or a pen. Any other press acts at once, so a double click on Undo undoes two steps.
+
 Clear doesn't ask. While the sheet stays blank after it, Undo brings the line back exactly, even
 after a reload and in any tab, and the note under the sheet says so. Redoing a Clear counts as a
 Clear. The rest of Undo is forgotten on a reload, or when another tab saves.
@@ -216,6 +220,8 @@ These are only tested too:
 - What's needed is in view on a phone, at eight sizes sideways and one upright, and none of it covers
   the rest. Tab follows the tools at six sizes. The rules for sideways phones, the galleries' buttons
   and the note are tried in nearly 300 more windows. (phones.tests, test/any_window.py)
+- A double click or tap doesn't carry through at any change of screen, and other presses act at once.
+  (test/double_press.py, test/double_press_tour.py)
 - With 60 full portraits, the studio is about as fast, and the wall appears within a second and can
   be scrolled and left while it fills in. (slow/full_wall.py, which `stet test` doesn't run)
 - The pictures come back if the browser wipes them, as it does when it loses the GPU, and they can be
@@ -232,7 +238,7 @@ It's all in site/src, but for the scripts in test/ and slow/, which drive the bu
 | Faces | face, portrait, features, hair, shading, tones |
 | The verdict | exhibit, sitting, visitor, blur |
 | The wall's rules and storage | hooks, card, rack, moving |
-| The page's state | studio, visit, wall, saved, svg_path |
+| The page's state | studio, visit, wall, saved, svg_path, double_press |
 | Its views | app, welcome, easel, sheet, toolbox, gallery, figure, close_up, sitter_dialog, wall_room, hung_gallery, refusal, canvas, tiles |
 
 The easel is one saved text, and each hung portrait is a file in the browser, under "wall/NUMBER/ID".

@@ -1,4 +1,5 @@
 import widgets/dialog
+import ./double_press  // Its task starts with the page.
 import ./easel { Easel }
 import ./gallery { VisitGallery }
 import ./hung_gallery { HungGallery }
