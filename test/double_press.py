@@ -54,6 +54,9 @@ def check_other_presses(tab, address):
     """One that's elsewhere, or later, acts at once. So does a second on the sheet, and a key."""
     set_up(tab, "mouse")
     tab.visit(address)
+
+    # The button moves when the pictures under it arrive.
+    tab.wait_until("[...document.images].every(it => it.complete)")
     spot = spot_on(tab, "Meet your sitter", across=0.1)
     press_twice(tab, "mouse", spot, 150)
     assert "Undo" in tab.texts("button:disabled"), "a second click drew, after one on the welcome"
