@@ -5,6 +5,7 @@ import ./page_helpers { darkness, draw, meters_left, open_with, open_studio, sav
 import ./saved { Saved }
 import ./sitting { Sitting }
 import ./svg_path
+import ./wall_helpers
 
 with test_tabs
 
@@ -214,4 +215,41 @@ test "the frame holds the person's own line, both sharp and blurred" {
   tab.click("Step back")
   expect darkness(tab, ".haze", 500.0, 250.0) > 50 and darkness(tab, ".haze", 2200.0, 3300.0) == 0
   expect page_helpers.has_line_at(tab, 500.0, 200.0)
+}
+
+const like_none = "Your line is like none of them, so she took the least unlike."
+
+fn expect_like_none(tab: BrowserTab) {
+  expect tab.texts(css(".likeness")) == List.filled(6, Text("0.0% alike"))
+  expect tab.texts(css(".speech > *"))
+    == ["“It’s number 2.”", "{like_none} Your sitter is number 2."]
+  expect tab.texts(css(".candidate:has(.rosette) b")) == ["2"]
+}
+
+test "a line that's like no face gets no praise, though the wall counts it as recognized" {
+  set_time_limit(2m)
+  tab = open_with(Saved { seed: 12, company: :cousins, line: "m0,0 6000,0 0,100 -6000,0" })
+  tab.click("Step back")
+  tab.click("Skip to her choice")
+  expect_like_none(tab)
+  tab.click("Keep drawing")
+  wall_helpers.call_sitter(tab)
+  tab.click("Your wall")
+  expect wall_helpers.cards(tab) == ["Recognized 0.0% alike Cousins 1.21 m of ink"]
+  expect wall_helpers.record(tab) == ["Cousins: 1 of 1 recognized"]
+  wall_helpers.choose(tab, 1)
+  expect_like_none(tab)
+}
+
+test "a line that's like some of them still gets advice" {
+  set_time_limit(2m)
+  tab = open_with(wall_helpers.a)
+  tab.click("Step back")
+  tab.click("Skip to her choice")
+  expect tab.texts(css(".speech > *")) == [
+    "“It’s number 6.”",
+    "Not quite. Your sitter is number 2. See how the two differ, and work on that.",
+  ]
+  expect tab.texts(css(":is(.noticed, :has(> .rosette)) .likeness"))
+    == ["9.7% alike", "26.7% alike"]
 }
