@@ -253,3 +253,25 @@ test "a line that's like some of them still gets advice" {
   expect tab.texts(css(":is(.noticed, :has(> .rosette)) .likeness"))
     == ["9.7% alike", "26.7% alike"]
 }
+
+// With seed 134 the best likeness is 0.018, which shows as 0.0, and with seed 59 it's 0.056.
+test "she says that a line is like none of them just when all six show 0.0%, right or wrong" {
+  set_time_limit(3m)
+  (seed, y, best, is_right) = each(
+    (12, 0, "0.0", true),
+    (1, 0, "0.0", false),
+    (134, 500, "0.0", true),
+    (59, 500, "0.1", false),
+  )
+
+  tab = open_with(Saved { seed, company: :cousins, line: "m0,{y} 6000,0 0,100 -6000,0" })
+  tab.click("Step back")
+  tab.click("Skip to her choice")
+  expect tab.texts(css(".noticed .likeness")) == ["{best}% alike"]
+  expect (tab.count(css(".noticed .rosette")) == 1) == is_right
+  is_like_none = tab.texts(css(".likeness")).all(it => it == "0.0% alike")
+  sitter = tab.texts(css(".candidate:has(.rosette) b"))[0]
+  expect is_like_none == (best == "0.0")
+  expect (tab.texts(css(".speech p")) == ["{like_none} Your sitter is number {sitter}."])
+    == is_like_none
+}
