@@ -19,6 +19,10 @@ It's written in Stet, whose pages are experimental. It has only been tried in Ch
 4. **Step back.** A visitor tries to pick your sitter from six similar faces. You can then keep
    drawing, follow the thread from end to end, download it as an SVG, or try a closer lineup.
 
+If all six faces show 0.0% alike, she still takes the closest, and the wall counts her choice like any
+other. But the gallery says that the line is like none of them and that she took the least unlike, in
+place of its praise or advice. It still shows who sat.
+
 The guided nib curls until the line matches the gray beneath it, and the freehand nib curls for as
 long as you linger. With either, you can wander anywhere: where the pen would cross the line, the
 two strands trade ends and bounce apart, which leaves one uncrossed line. The bare nib has no such
@@ -188,7 +192,7 @@ All of this is only tested.
 |-|-|
 | That pictures really are blurred and evened out | A plain visitor, who shares none of that code, has to get exactly the same distances. (plain_visitor.tests) |
 | That the rounding doesn't pick the face | Each likeness is within 0.002 of a point of what it is with no rounding, so only a closer call than that could go the other way. (plain_visitor.tests) |
-| That the gallery shows the verdict and the faces that it was given | Page tests, including calls that the sitter wins or loses by under 0.05 of a point. (gallery.tests) |
+| That the gallery shows the verdict and the faces that it was given | Page tests, including calls that the sitter wins or loses by under 0.05 of a point, and lines that are like none of the faces or barely like one. (gallery.tests) |
 | That the gallery is given the studio's own drawing and lineup, that the studio's thread has this sitter's allowance, or that nothing else draws during a push | Each is checked after every event of every page test, but not in a release. (visit.stet, studio.stet) |
 | That a pull holds the nearest place, and that its stretch ends on the line | The place is compared with what exact fractions give, ties included. The ends are checked on the example portrait, and on long pieces of any slope. (stretch.tests, pull.tests) |
 | That one Undo, or Escape, gives back exactly the line from before a pull | That both go back to the same line is checked after every event of every page test. Saved lines are compared, also once the pull itself has been saved, and on a full portrait. (studio.stet, pulling.tests, test/full_pull.py) |

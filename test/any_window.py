@@ -82,6 +82,11 @@ with site_and_profile() as (address, profile), browser(profile, in_real_time=Tru
     tab.click("Skip to her choice")
     faults += faults_in_gallery(tab, "the gallery")
 
+    # She has the most to say about a line that's like none of the faces.
+    hang(tab, address, {"seed": 12, "company": "cousins", "line": "m0,0 6000,0 0,100 -6000,0"})
+    choose(tab, 0)
+    faults += faults_in_gallery(tab, "a line that's like no face")
+
     hang(tab, address, A)
     tab.open_drawing(address, B)
     tab.click("Clear")

@@ -11,7 +11,7 @@ import ./studio
 import ./thread { Thread }
 import ./visit { Moment }
 import ./wall
-import ./wording { meters }
+import ./wording { alike, meters }
 
 // How far along the wall each face hangs, as a percentage. style.css has the same layout.
 const hooks = [6.5, 19.0, 31.5, 68.5, 81.0, 93.5]
@@ -57,7 +57,11 @@ view Speech(exhibit: Exhibit, moment: Moment) {
     }
     :decided => {
       <h1>"“It’s number {exhibit.verdict.choice + 1}.”"</h1>
-      if exhibit.is_recognized() {
+      if is_like_none(exhibit) {
+        <p>
+          "Your line is like none of them, so she took the least unlike. Your sitter is number {exhibit.sitting.sitter + 1}."
+        </p>
+      } else if exhibit.is_recognized() {
         <p><strong>"She’s right."</strong> " Your sitter was recognized from a single line."</p>
       } else {
         <p>
@@ -67,6 +71,11 @@ view Speech(exhibit: Exhibit, moment: Moment) {
       }
     }
   }
+}
+
+// This goes by the figure as it's shown. No face is more alike than the one that she chose.
+fn is_like_none(exhibit: Exhibit) -> Bool {
+  alike(exhibit.verdict.likeness(exhibit.verdict.choice)) == alike(0.0)
 }
 
 view Drawing(thread: Thread) {
@@ -94,7 +103,7 @@ view Candidate(exhibit: Exhibit, moment: Moment, place: Int, is_noticed: Bool) {
     <figcaption>
       <b>"{place + 1}"</b>
       if moment is :decided {
-        <span class="likeness">"{exhibit.verdict.likeness(place).to_fixed(1)}% alike"</span>
+        <span class="likeness">{alike(exhibit.verdict.likeness(place))}</span>
       }
     </figcaption>
     if moment is :decided and place == exhibit.sitting.sitter {

@@ -6,7 +6,7 @@ import ./geometry { sheet_height, sheet_width }
 import ./hooks { Hook }
 import ./strands { thread_width }
 import ./wall
-import ./wording { company_name, meters }
+import ./wording { alike, company_name, meters }
 
 pub view WallRoom() {
   <main class="wall-room dark">
@@ -73,7 +73,7 @@ view Portrait(hook: Hook, card: Card) {
         <b>
           if card.is_recognized() { "Recognized" } else { "Not recognized" }
         </b>
-        <span>"{card.likeness().to_fixed(1)}% alike"</span>
+        <span>{alike(card.likeness())}</span>
         <span>{company_name(card.drawing.company)}</span>
         <span>"{meters(card.ink)} of ink"</span>
       </span>

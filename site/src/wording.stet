@@ -5,6 +5,8 @@ import ./stroke { Nib }
 // Lengths are rounded down, so that the page never promises ink that isn't there.
 pub fn meters(ink: Int) -> Text { "{ink / 10_000}.{(ink % 10_000 / 100).zero_pad(2)} m" }
 
+pub fn alike(likeness: F64) -> Text { "{likeness.to_fixed(1)}% alike" }
+
 pub table nib_name(nib: Nib) -> Str {
   :guided   => "Guided"
   :freehand => "Freehand"
