@@ -37,9 +37,10 @@ A second click or tap, on the same spot within half a second, doesn't draw on a 
 or close a dialog that the first one brought up. The same spot is within 10 pixels for a mouse, and
 24 for a finger or a pen. Any other press acts at once, so a double click on Undo undoes two steps.
 
-Clear doesn't ask. While the sheet stays blank after it, Undo brings the line back exactly, even
-after a reload and in any tab, and the note under the sheet says so. Redoing a Clear counts as a
-Clear. The rest of Undo is forgotten on a reload, or when another tab saves.
+Undo goes back 40 steps. Clear doesn't ask. While the sheet stays blank after it, Undo brings the line
+back exactly, even after a reload and in any tab, and the note under the sheet says so. Redoing a
+Clear counts as a Clear. The rest of Undo is forgotten on a reload, or when another tab saves. So
+after Clear and one new mark, a reload loses the cleared line.
 
 On a phone that's held sideways, 544 to 1100 pixels wide, the sheet, its note, the ink that's left,
 Draw, Push slack, Pull, Undo and Step back are all in view together, and so is the whole gallery once
@@ -52,9 +53,9 @@ In any window of 568 by 320 or more, each button of either gallery is in view or
 Whenever "Work on it again" is in view, so is its whole note, clear of the visitor.
 
 The drawing is saved in the browser after each gesture, every two seconds during one, and when the
-page is hidden or left, which ends the gesture. Every tab shows the same drawing. A cleared line is
-checked like any saved one, and if it's damaged, the sheet opens blank with the same sitter and
-nothing to undo.
+page is hidden or left, which ends the gesture. A step made in the instant before a crash can be lost.
+Every tab shows the same drawing. A cleared line is checked like any saved one, and if it's damaged,
+the sheet opens blank with the same sitter and nothing to undo.
 
 If the saved drawing is wiped or can't be opened, you get a blank sheet and a new sitter, and the
 wall stays as it was. A drawing that had come from the wall is back there as it last hung.
@@ -81,6 +82,10 @@ about 3 mm short of another strand, as the bare nib does, and the note says whic
 of the stretch meets a strand or the sheet's edge, that part stops, and the place goes on. A strand
 that's been pulled before follows the hand as a fresh one does.
 
+So a held place can spring back as the hand goes on, if it's stopped sooner on its new way.
+And only the held place keeps 3 mm from other strands. The rest of the stretch can come closer, though
+it never crosses one.
+
 **Letting go** is one step to undo, unless nothing has moved. Escape before then puts back exactly
 the line that was there. Anything else that cuts a pull short counts as letting go. A straight
 stretch that's slid along itself hasn't moved.
@@ -89,8 +94,9 @@ stretch that's slid along itself hasn't moved.
 
 **Hanging.** Calling a new sitter hangs the drawing on your wall if it uses at least a meter of ink,
 whether or not you've stepped back. A shorter or cleared line is dropped, and the dialog says which
-it will be. If the browser won't store the portrait, it stays on the easel with its sitter, and the
-page says so and offers the download. The wall has no limit of its own.
+it will be. An undone line is dropped without a warning. If the browser won't store the portrait, it
+stays on the easel with its sitter, and the page says so and offers the download. The wall has no
+limit of its own.
 
 **Looking.** "Your wall" opens it from the studio, and from the gallery once she has chosen. The last
 portrait hung comes first. Each has its line, sitter, company, ink and likeness, and her verdict on
@@ -101,17 +107,20 @@ all. Looking changes nothing in the studio.
 or download it.
 
 - "Work on it again" moves it to the easel, with its own sitter and allowance and nothing to undo.
-  The drawing that was there is hung or dropped, as for a new sitter, and a note says which. If
-  either can't be stored, nothing moves.
+  The drawing that was there is hung or dropped, as for a new sitter, and a note says which. It
+  doesn't ask. If either can't be stored, nothing moves.
 - "Take it down" asks first, and is final.
 
 **Keeping.** A drawing of a meter or more is in exactly one place, the easel or the wall, until you
-clear it or take it down. No reload, crash or second tab loses or doubles it. Every tab shows the
-same wall, and one that's showing a portrait goes back to the wall if that portrait leaves it.
+clear it, undo it or take it down. No reload, crash or second tab loses or doubles it. Whatever
+happens to the easel, no portrait on the wall is lost or doubled, and none that you took down comes
+back. Every tab shows the same wall, and one that's showing a portrait goes back to the wall if that
+portrait leaves it.
 
 A hung portrait is checked like any saved drawing. One that's damaged is an empty frame, which isn't
 in the record, and stays until it's taken down. Less than a meter counts as damage, since no such
-line is ever hung, and the visitor doesn't judge one.
+line is ever hung, and the visitor doesn't judge one. A portrait that can't be read just then looks
+damaged until the wall is next opened.
 
 ## Limits
 

@@ -1,5 +1,7 @@
 # Reviews
 
+The five bugs below have since been fixed, and README.md has the owner's answers to the questions.
+
 ## 2027-01-08, of b681ce0
 
 Two bugs, both seen in Chromium. Places are in centimeters from the sheet's top left corner.
