@@ -21,7 +21,8 @@ It's written in Stet, whose pages are experimental. It has only been tried in Ch
 
 If all six faces show 0.0% alike, she still takes the closest, and the wall counts her choice like any
 other. But the gallery says that the line is like none of them and that she took the least unlike, in
-place of its praise or advice. It still shows who sat.
+place of its praise or advice. It still shows who sat. "Next sitter" suggests a closer lineup whenever
+she's right, even about a line like that.
 
 The guided nib curls until the line matches the gray beneath it, and the freehand nib curls for as
 long as you linger. With either, you can wander anywhere: where the pen would cross the line, the
@@ -64,6 +65,8 @@ wall stays as it was. A drawing that had come from the wall is back there as it 
   "drawing.unread". A tab that's already showing the drawing keeps it, and can save it again.
 - If the whole local storage was wiped, a reload may bring the drawing back to the easel, unless
   you've since drawn, called a sitter, moved a portrait or taken one down.
+- Saved text that still reads as a drawing is believed. So an old copy that's put back by hand can
+  bring back a portrait that was taken down, or replace a newer one when it's hung.
 - A drawing from the page's first version opens only until there's been a newer one. Its text stays
   under its own key.
 
