@@ -1,4 +1,4 @@
-import ./wall_helpers { a, b }
+import ./drawings { a, b }
 
 test "a damaged portrait has no card" {
   too_long = "m0,0" + " 6000,0 0,50 -6000,0 0,50".repeat(41)

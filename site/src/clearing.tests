@@ -1,23 +1,16 @@
 // A Clear can be undone for as long as the sheet stays blank.
 import json
 import test_tabs { BrowserTab, css, open_tab, role }
-import ./geometry { Point }
-import ./helpers { at }
+import ./drawings { a, points_of_a }
 import ./page_helpers { draw, has_line_at, open_with, saved_line }
 import ./saved { Saved }
 
 with test_tabs
 
-const zigzag = "m1000,2000 4000,0 0,1000 -4000,0 0,1000 4000,0"
-
-const corners: List<Point> = [
-  at(1000, 2000), at(5000, 2000), at(5000, 3000), at(1000, 3000), at(1000, 4000), at(5000, 4000),
-]
-
 const clear_note = "The sheet is clear. Undo brings your line back."
 
 fn open_and_clear() -> BrowserTab {
-  tab = open_with(Saved { seed: 1, company: :cousins, line: zigzag })
+  tab = open_with(a)
   tab.click("Clear")
   tab
 }
@@ -27,8 +20,8 @@ fn expect_cleared(tab: BrowserTab) {
   expect not has_line_at(tab, 3000.0, 3000.0) and tab.texts(role(:status)) == [clear_note]
 }
 
-fn expect_zigzag(tab: BrowserTab) {
-  expect tab.texts(css(".spool p")) == ["47.60 m of 49 m left"] and saved_line(tab) == corners
+fn expect_a(tab: BrowserTab) {
+  expect tab.texts(css(".spool p")) == ["47.60 m of 49 m left"] and saved_line(tab) == points_of_a
   expect has_line_at(tab, 3000.0, 3000.0) and not tab.is_visible(clear_note)
 }
 
@@ -45,7 +38,7 @@ test "Undo brings a cleared line back after a reload, and so it does after a Red
     tab.reload()
     expect_cleared(tab)
     tab.click("Undo")
-    expect_zigzag(tab)
+    expect_a(tab)
     tab.click("Redo")
     expect_cleared(tab)
   }
@@ -53,12 +46,12 @@ test "Undo brings a cleared line back after a reload, and so it does after a Red
 
 test "a line that's cleared in one tab can be brought back in another" {
   set_time_limit(2m)
-  first = open_with(Saved { seed: 1, company: :cousins, line: zigzag })
+  first = open_with(a)
   second = open_tab("/")
   first.click("Clear")
   expect_cleared(second)
   second.click("Undo")
-  for tab in [first, second] { expect_zigzag(tab) }
+  for tab in [first, second] { expect_a(tab) }
   expect first.is_disabled("Undo")
 }
 
@@ -103,7 +96,7 @@ test "the cleared line outlasts whatever leaves the sheet blank" {
   expect_cleared(tab)
   tab.reload()
   tab.click("Undo")
-  expect_zigzag(tab)
+  expect_a(tab)
 }
 
 test "a reload keeps the last Clear, and forgets the rest of Undo" {
@@ -123,7 +116,7 @@ test "a damaged cleared line gives a blank sheet, the same sitter and nothing to
   damaged = each(json.quote("m0,0 4000,4000 0,-4000 -4000,4000"), json.quote(too_long), "[7]")
   tab = open_and_clear()
   text = tab.stored(:unsent, "drawing") else ""
-  tab.store(:unsent, "drawing", text.replace(json.quote(zigzag), damaged))
+  tab.store(:unsent, "drawing", text.replace(json.quote(a.line), damaged))
   expect_nothing_to_undo(tab)
   tab.reload()
   expect_nothing_to_undo(tab)
@@ -134,7 +127,7 @@ test "a damaged cleared line gives a blank sheet, the same sitter and nothing to
 
 test "nothing that's in the cleared line's place can change how a drawing opens" {
   cleared = each(`"nonsense"`, `"m0,0 9000,0"`, `""`, `"\ud800"`, "7", "null", `{"line":"m0,0"}`)
-  line = each("", zigzag)
+  line = each("", a.line)
   text = `{"seed":1,"company":"cousins","line":"` + line + `","cleared":` + cleared + "}"
   drawing = Saved.from_text(text) else panic("the drawing didn't open")
   expect (drawing.seed, drawing.company, drawing.line) == (1, :cousins, line)

@@ -1,5 +1,6 @@
 import json
 import test_tabs { BrowserTab, css, role, wait }
+import ./drawings { a, like_no_face }
 import ./helpers { at, level_line, swept_portrait }
 import ./page_helpers { darkness, draw, meters_left, open_with, open_studio, saved_line }
 import ./saved { Saved }
@@ -228,7 +229,7 @@ fn expect_like_none(tab: BrowserTab) {
 
 test "a line that's like no face gets no praise, though the wall counts it as recognized" {
   set_time_limit(2m)
-  tab = open_with(Saved { seed: 12, company: :cousins, line: "m0,0 6000,0 0,100 -6000,0" })
+  tab = open_with(like_no_face)
   tab.click("Step back")
   tab.click("Skip to her choice")
   expect_like_none(tab)
@@ -243,7 +244,7 @@ test "a line that's like no face gets no praise, though the wall counts it as re
 
 test "a line that's like some of them still gets advice" {
   set_time_limit(2m)
-  tab = open_with(wall_helpers.a)
+  tab = open_with(a)
   tab.click("Step back")
   tab.click("Skip to her choice")
   expect tab.texts(css(".speech > *")) == [

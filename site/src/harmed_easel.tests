@@ -1,8 +1,9 @@
 // Whatever happens to what's saved of the easel, the wall stays as it was.
 import json
 import test_tabs { BrowserTab, css, open_blank_tab, role }
+import ./drawings { a }
 import ./page_helpers { draw, open_studio, open_with }
-import ./wall_helpers { a, call_sitter, card_a, cards, choose, spool, wall_of, work_on }
+import ./wall_helpers { call_sitter, card_a, cards, choose, spool, wall_of, work_on }
 
 with test_tabs
 

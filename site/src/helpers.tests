@@ -15,6 +15,10 @@ pub fn example_line() -> List<Point> {
 
 pub fn at(x: X, y: Y) -> Point { Point { x, y } }
 
+pub fn through(points: [Point], allowance: Allowance = 1_000_000) -> Thread {
+  Thread.of(points, allowance) else panic("the test's own line breaks a rule")
+}
+
 pub fn flat_gray(tone: F64) -> Tones { Tones.painted(4, _ => tone) }
 
 // A straight line from left to right, in pieces like the pen's.
@@ -51,11 +55,6 @@ pub fn swept_portrait(face: Tones, allowance: Allowance) -> Thread {
 
   thread
 }
-
-// The line of the tickets' drawing A.
-pub const zigzag: List<Point> = [
-  at(1000, 2000), at(5000, 2000), at(5000, 3000), at(1000, 3000), at(1000, 4000), at(5000, 4000),
-]
 
 // How far a place is from the nearest part of a line.
 pub fn distance_from(points: [Point], place: Point) -> F64 {

@@ -1,9 +1,10 @@
 import json
 import test_tabs { BrowserTab, css, open_tab, wait }
+import ./drawings { a, b, c }
 import ./page_helpers { has_line_at, open_with }
 import ./saved { Saved }
 import ./wall_helpers {
-  a, b, c, call_sitter, card_a, card_b, card_c, cards, choose, hang, on_easel, open, record, spool,
+  call_sitter, card_a, card_b, card_c, cards, choose, hang, on_easel, open, record, spool,
 }
 
 with test_tabs

@@ -1,4 +1,5 @@
-import ./helpers { at, zigzag }
+import ./drawings { points_of_a }
+import ./helpers { at }
 import ./stretch { nearest_place }
 
 // How far each knot goes, to the nearest unit.
@@ -17,12 +18,12 @@ fn along_top(gone: Map<Point, F64>, xs: [geometry.X]) -> List<F64?> {
 }
 
 test "with nothing in the way, each knot goes its share" {
-  gone = pull(zigzag, at(3000, 2000), 0.0, -500.0)
+  gone = pull(points_of_a, at(3000, 2000), 0.0, -500.0)
   expect along_top(gone, [2000, 2400, 3000, 3200, 4000]) == [0.0, 205.0, 500.0, 461.0, 0.0]
 }
 
 test "the held place stops short of a strand, however far beyond it the hand is" {
-  gone = pull(zigzag, at(3000, 2000), 0.0, each(980.0, 1500.0, 5000.0))
+  gone = pull(points_of_a, at(3000, 2000), 0.0, each(980.0, 1500.0, 5000.0))
   expect gone.get(at(3000, 2000)) == 972.0
 }
 

@@ -1,13 +1,14 @@
 import json
 import test_tabs { BrowserTab, becomes_true, css, open_tab, role, wait }
+import ./drawings { a, b, c }
 import ./page_helpers { draw, open_with, saved_line }
 import ./saved { Saved }
 import ./line { ink_along }
 import ./sitting { Sitting }
 import ./wording { meters }
 import ./wall_helpers {
-  a, b, c, call_sitter, card_a, card_b, card_c, cards, choose, hang, on_easel, open, record, spool,
-  wall_of, work_on,
+  call_sitter, card_a, card_b, card_c, cards, choose, hang, on_easel, open, record, spool, wall_of,
+  work_on,
 }
 
 with test_tabs

@@ -1,7 +1,8 @@
 import json
 import test_tabs { BrowserTab, css, open_tab, wait }
+import ./drawings { points_of_a }
 import ./geometry { Point }
-import ./helpers { at, distance_from, zigzag }
+import ./helpers { at, distance_from }
 import ./saved { Saved }
 import ./svg_path
 
@@ -61,6 +62,6 @@ pub fn expect_pulled_up(tab: BrowserTab) {
   line = saved_line(tab)
   expect distance_from(line, at(3000, 1500)) < 2.0 and has_line_at(tab, 3000.0, 1500.0)
   expect line.starts_with([at(1000, 2000), at(2000, 2000)])
-  expect line.ends_with([at(4000, 2000)] + zigzag[1..])
+  expect line.ends_with([at(4000, 2000)] + points_of_a[1..])
   expect 47.5 <= meters_left(tab) <= 47.57
 }

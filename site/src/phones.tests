@@ -1,13 +1,12 @@
 // What the person needs is in view on a phone, with no scrolling.
 import json
 import test_tabs { BoundingBox, BrowserTab, becomes_true, css, open_blank_tab, role, wait }
+import ./drawings { a, b }
 import ./page_helpers { draw, expect_pulled_up, has_line_at, open_with }
 import ./saved { Saved }
 import ./wall_helpers { call_sitter, choose }
 
 with test_tabs
-
-const zigzag = "m1000,2000 4000,0 0,1000 -4000,0 0,1000 4000,0"
 
 data Phone { width: Int, height: Int }
 
@@ -59,7 +58,7 @@ fn Phone.expect_studio_in_view(self, tab: BrowserTab) {
 test "sideways, the sheet and the main tools are in view together" {
   set_time_limit(3m)
   phone = each(sideways)
-  tab = phone.open(Saved { seed: 1, company: :cousins, line: zigzag })
+  tab = phone.open(a)
   phone.expect_studio_in_view(tab)
 
   // This gives the longest note and the longest hint.
@@ -93,7 +92,7 @@ test "sideways, the whole gallery is in view as soon as she has chosen" {
 
   // She's wrong about the first of these, which takes the most words, and right about the second.
   (seed, words) = each((1, "Not quite."), (20, "She’s right."))
-  tab = phone.open(Saved { seed, company: :cousins, line: zigzag })
+  tab = phone.open(Saved { ..a, seed })
   tab.click("Step back")
   tab.click("Skip to her choice")
   expect tab.texts(css(".speech strong")) == [words]
@@ -105,7 +104,7 @@ test "sideways, the whole gallery is in view as soon as she has chosen" {
 test "sideways, so is a hung portrait's, however far the wall was scrolled" {
   set_time_limit(3m)
   phone = each(sideways)
-  tab = phone.open(Saved { seed: 1, company: :cousins, line: zigzag })
+  tab = phone.open(a)
   tab.click("New sitter")
   phone.expect_in_view(tab, [css(".sitters p", showing: "will hang on your wall")])
   tab.click("Cancel")
@@ -126,9 +125,9 @@ test "sideways, so is a hung portrait's, however far the wall was scrolled" {
 // The note is as wide as the gallery, so this holds whichever face she stands at.
 test "the note about working on a portrait again is in view, and clear of the visitor" {
   set_time_limit(2m)
-  tab = sideways[1].open(wall_helpers.a)
+  tab = sideways[1].open(a)
   call_sitter(tab)
-  wall_helpers.open(tab, wall_helpers.b)
+  wall_helpers.open(tab, b)
   tab.click("Your wall")
   choose(tab, 1)
   expect tab.has_text(css("#fate"), "Working on it again hangs the drawing")
@@ -140,9 +139,9 @@ test "the note about working on a portrait again is in view, and clear of the vi
 
 test "in a short window, so is the note that it drops a cleared line, with all five buttons" {
   set_time_limit(2m)
-  tab = open_with(wall_helpers.a)
+  tab = open_with(a)
   call_sitter(tab)
-  wall_helpers.open(tab, wall_helpers.b)
+  wall_helpers.open(tab, b)
   tab.click("Clear")
   tab.click("Your wall")
   choose(tab, 1)
@@ -159,7 +158,7 @@ test "a large phone that's held sideways has the studio and the gallery in view 
   set_time_limit(3m)
   (width, height) = each((960, 432), (998, 448), (998, 368), (1096, 411))
   phone = Phone { width, height }
-  tab = phone.open(wall_helpers.a)
+  tab = phone.open(a)
   phone.expect_studio_in_view(tab)
   tab.click("Step back")
   tab.click("Skip to her choice")
@@ -186,7 +185,7 @@ fn expect_pictures_in_view(tab: BrowserTab) {
 
 test "upright, the line from afar, Undo and Step back are in view with the whole sheet" {
   set_time_limit(2m)
-  tab = upright.open(Saved { seed: 1, company: :cousins, line: zigzag })
+  tab = upright.open(a)
   expect_pictures_in_view(tab)
   tab.click("Step back")
   tab.click("Skip to her choice")
@@ -199,7 +198,7 @@ test "upright, they're in view after scrolling down the wall" {
   tab = upright.open(none)
   tab.store(:unsent, "drawing", json.encode(Saved { seed: 1, company: :cousins }))
   for number in 1..=8 {
-    tab.store_file("wall/{number}/{number}", json.encode(wall_helpers.a).bytes)
+    tab.store_file("wall/{number}/{number}", json.encode(a).bytes)
   }
 
   tab.reload()
@@ -229,7 +228,7 @@ fn Phone.expect_pull_in_view(self, tab: BrowserTab) {
 test "Pull is in view with all the rest, and works by touch" {
   set_time_limit(3m)
   phone = each(sideways.list() + [upright])
-  tab = phone.open(Saved { seed: 1, company: :cousins, line: zigzag })
+  tab = phone.open(a)
   tab.tap("Pull")
   cm = tab.bounding_box(css("#sheet")).width / 60.0
   tab.finger_down(css("#sheet"), 30.0 * cm, 21.0 * cm)
@@ -249,7 +248,7 @@ test "Pull is in view with all the rest, and works by touch" {
 test "the three tools fit the narrowest phones" {
   set_time_limit(2m)
   (width, height) = each((320, 568), (544, 320), (640, 360))
-  tab = Phone { width, height }.open(Saved { seed: 1, company: :cousins, line: zigzag })
+  tab = Phone { width, height }.open(a)
   expect not tab.overflows_horizontally(css(".tool-row"))
 }
 
@@ -270,7 +269,7 @@ fn tab_through_tools(tab: BrowserTab) -> List<BoundingBox> {
 
 test "Tab reaches the tools in the order that they're shown, as the window changes size" {
   set_time_limit(3m)
-  tab = upright.open(Saved { seed: 1, company: :cousins, line: zigzag })
+  tab = upright.open(a)
   tab.click("Bare")
   for y in [5000.0, 6000.0] { draw(tab, [(5000.0, y)]) }
   tab.click("Undo")

@@ -1,12 +1,9 @@
 import math
 import random
+import ./drawings { points_of_a }
 import ./geometry { X, Y }
-import ./helpers { at, distance_from, example_line, level_line, zigzag }
+import ./helpers { at, distance_from, example_line, level_line, through }
 import ./thread { Allowance }
-
-fn through(points: [Point], allowance: Allowance = 1_000_000) -> Thread {
-  Thread.of(points, allowance) else panic("the test's own line breaks a rule")
-}
 
 fn hold(thread: Thread, at: Point) -> Pull {
   Pull.of(thread, at) else panic("the test's own press missed")
@@ -18,15 +15,15 @@ fn drag(edit thread: Thread, from: Point, to: Point) -> Progress {
 }
 
 test "the held place moves as the hand does, and the rest of the line stays" {
-  var thread = through(zigzag)
+  var thread = through(points_of_a)
   expect drag(edit thread, at(3000, 2100), at(3300, 1600)) is :moved
   expect thread.points.has(at(3300, 1500))
   expect thread.points.starts_with([at(1000, 2000), at(2000, 2000)])
-  expect thread.points.ends_with([at(4000, 2000)] + zigzag[1..])
+  expect thread.points.ends_with([at(4000, 2000)] + points_of_a[1..])
 }
 
 test "either end can be pulled, and so can a dot" {
-  var thread = through(zigzag)
+  var thread = through(points_of_a)
   expect drag(edit thread, at(900, 2000), at(400, 1000)) is :moved
   expect drag(edit thread, at(5000, 4000), at(5900, 4000)) is :moved
   expect thread.points[0] == at(500, 1000) and thread.tip() == at(5900, 4000)
@@ -36,12 +33,12 @@ test "either end can be pulled, and so can a dot" {
 }
 
 test "a hand that comes back to where it pressed leaves exactly the line that it had" {
-  var thread = through(zigzag)
+  var thread = through(points_of_a)
   var pull = hold(thread, at(3000, 2100))
   _ = pull.lead_to(Vector { x: 2000.0, y: 6000.0 }, edit thread)
-  expect thread.points != zigzag
+  expect thread.points != points_of_a
   _ = pull.lead_to(Vector { x: 3000.2, y: 2099.8 }, edit thread)
-  expect thread == through(zigzag)
+  expect thread == through(points_of_a)
 }
 
 test "so does one that slides a straight stretch along itself, or can't move it at all" {
@@ -52,14 +49,14 @@ test "so does one that slides a straight stretch along itself, or can't move it 
 }
 
 test "the place follows the sheet's edge while the hand is beyond it" {
-  var thread = through(zigzag)
+  var thread = through(points_of_a)
   var pull = hold(thread, at(3000, 1800))
   expect pull.lead_to(Vector { x: 3400.0, y: -900.0 }, edit thread) is :moved
   expect pull.held() == at(3400, 0) and thread.points.has(at(3400, 0))
 }
 
 test "a pull stops with paper showing between it and the next strand" {
-  var thread = through(zigzag)
+  var thread = through(points_of_a)
   expect drag(edit thread, at(3000, 2000), at(3000, 3500)) is :blocked
   expect thread.points.has(at(3000, 2972))
 }
@@ -71,7 +68,7 @@ test "it can't hop over the line's end, though there's room beyond" {
 }
 
 test "a pull goes as far as the ink does, and one that gives ink back needs none" {
-  var thread = through(zigzag, allowance: 14_500)
+  var thread = through(points_of_a, allowance: 14_500)
   var pull = hold(thread, at(3000, 2000))
   expect pull.lead_to(Vector { x: 3000.0, y: 0.0 }, edit thread) is :dry
   expect thread.spare() < 10 and 1300 < pull.held().y < 1350
@@ -111,7 +108,7 @@ test "any pulls move only what was held, less the farther out, and leave a line 
   tugs: Tugs,
 ) {
   set_time_limit(3m)
-  var thread = through(if is_portrait { example_line()[3000..4500].list() } else { zigzag })
+  var thread = through(if is_portrait { example_line()[3000..4500].list() } else { points_of_a })
   for (pick, right, down) in tugs {
     before = copy thread.points
     index = Int(pick) * 37 % before.size
@@ -175,17 +172,17 @@ test "in the open, the place gets wherever it's led, unless that's straight alon
 
 test "anywhere on drawing A, corners and ends too, a short pull in any direction gets there" {
   set_time_limit(2m)
-  for place in evenly_spaced(zigzag).chunks(5).map(it => it[0]) + zigzag {
+  for place in evenly_spaced(points_of_a).chunks(5).map(it => it[0]) + points_of_a {
     for turn in 0..16 {
       goal = (Vector.of(place) + Vector.at_angle(F64(turn) * math.pi / 8.0) * 500.0).point()
-      var thread = through(zigzag)
+      var thread = through(points_of_a)
       expect drag(edit thread, place, goal) is :moved and distance_from(thread.points, goal) < 2.0
     }
   }
 }
 
 test "an end that's pushed back along its own line stops before it would fold over" {
-  var thread = through(zigzag)
+  var thread = through(points_of_a)
   expect drag(edit thread, at(5000, 4000), at(3500, 4000)) is :blocked
   expect thread.points.last_items(25).all(it => it.y == 4000 and it.x < 4300)
 }

@@ -1,13 +1,14 @@
 // The Pull tool on the page. The numbered cases are those of its ticket.
 import test_tabs { BrowserTab, css, open_tab, role, wait }
+import ./drawings { a, points_of_a }
 import ./geometry { Point }
-import ./helpers { at, distance_from, zigzag }
+import ./helpers { at, distance_from }
 import ./page_helpers {
   darkness, draw, expect_pulled_up, has_line_at, meters_left, open_with, point_at, saved_line,
 }
 import ./saved { Saved }
 import ./svg_path
-import ./wall_helpers { a, call_sitter, cards }
+import ./wall_helpers { call_sitter, cards }
 
 with test_tabs
 
@@ -26,7 +27,7 @@ fn hold(tab: BrowserTab, from: (F64, F64), to: (F64, F64)) {
 }
 
 fn expect_untouched(tab: BrowserTab) {
-  expect saved_line(tab) == zigzag and meters_left(tab) == 47.6 and tab.is_disabled("Undo")
+  expect saved_line(tab) == points_of_a and meters_left(tab) == 47.6 and tab.is_disabled("Undo")
   expect has_line_at(tab, 3000.0, 2000.0) and has_line_at(tab, 3000.0, 4000.0)
   expect tab.count(css(".stretch")) == 0
 }
@@ -142,7 +143,7 @@ test "5: the keyboard pulls the line's end, with its red dot, and the pen carrie
   for key in ["p", "space", "down", "down", "down", "down", "down", "space"] { tab.press(key) }
   pulled = saved_line(tab)
   expect red_dot(tab) == [some("5000"), some("4500")] and pulled.last() == at(5000, 4500)
-  expect pulled.starts_with(zigzag[..5] + [at(4000, 4000)])
+  expect pulled.starts_with(points_of_a[..5] + [at(4000, 4000)])
 
   tab.click("Draw")
   tab.click("Bare")

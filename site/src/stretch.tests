@@ -1,20 +1,21 @@
+import ./drawings { points_of_a }
 import ./geometry { X, Y }
-import ./helpers { at, example_line, zigzag }
+import ./helpers { at, example_line }
 
 test "a press takes hold of the nearest place, up to exactly 3 cm away" {
-  expect nearest_place(zigzag, at(3000, 2100)) == Place { piece: 0, point: at(3000, 2000) }
-  expect nearest_place(zigzag, at(3000, 2700)) == Place { piece: 2, point: at(3000, 3000) }
-  expect nearest_place(zigzag, at(3000, 2699)) is none
-  expect nearest_place(zigzag, at(5180, 4240)) == Place { piece: 4, point: at(5000, 4000) }
-  expect nearest_place(zigzag, at(5181, 4240)) is none
+  expect nearest_place(points_of_a, at(3000, 2100)) == Place { piece: 0, point: at(3000, 2000) }
+  expect nearest_place(points_of_a, at(3000, 2700)) == Place { piece: 2, point: at(3000, 3000) }
+  expect nearest_place(points_of_a, at(3000, 2699)) is none
+  expect nearest_place(points_of_a, at(5180, 4240)) == Place { piece: 4, point: at(5000, 4000) }
+  expect nearest_place(points_of_a, at(5181, 4240)) is none
   expect nearest_place([], at(0, 0)) is none
   expect nearest_place([at(0, 0)], at(0, 300)) == Place { piece: 0, point: at(0, 0) }
   expect nearest_place([at(0, 0)], at(1, 300)) is none
 }
 
 test "a tie goes to the place that's earlier along the line" {
-  expect nearest_place(zigzag, at(4800, 2200))?.point == at(4800, 2000)
-  expect nearest_place(zigzag.reversed(), at(4800, 2200))?.point == at(5000, 2200)
+  expect nearest_place(points_of_a, at(4800, 2200))?.point == at(4800, 2000)
+  expect nearest_place(points_of_a.reversed(), at(4800, 2200))?.point == at(5000, 2200)
 
   // These two strands are parallel, and of different lengths.
   slanted = [at(100, 100), at(800, 400), at(1500, 900), at(100, 300)]
@@ -67,13 +68,13 @@ fn outline(stretch: Stretch) -> List<Point> {
 }
 
 test "the stretch runs for 10 cm each way along the line, round corners and up to its ends" {
-  expect outline(taken_at(zigzag, at(3000, 2100)))
+  expect outline(taken_at(points_of_a, at(3000, 2100)))
     == [at(2000, 2000), at(3000, 2000), at(4000, 2000)]
-  expect outline(taken_at(zigzag, at(5000, 2300)))
+  expect outline(taken_at(points_of_a, at(5000, 2300)))
     == [at(4300, 2000), at(5000, 2300), at(4700, 3000)]
-  expect outline(taken_at(zigzag, at(1400, 2000)))
+  expect outline(taken_at(points_of_a, at(1400, 2000)))
     == [at(1000, 2000), at(1400, 2000), at(2400, 2000)]
-  expect outline(taken_at(zigzag, at(5100, 4000)))
+  expect outline(taken_at(points_of_a, at(5100, 4000)))
     == [at(4000, 4000), at(5000, 4000), at(5000, 4000)]
   expect taken_at([at(9, 9)], at(0, 0)).knots == [Knot { home: at(9, 9), share: 1.0 }]
 }

@@ -1,8 +1,4 @@
-import ./helpers { at }
-
-fn through(points: [Point], allowance: Allowance = 100_000) -> Thread {
-  Thread.of(points, allowance) else panic("the test's own line breaks a rule")
-}
+import ./helpers { at, through }
 
 test "the pen can't cross, touch or retrace its line" {
   var thread = through([at(0, 0), at(100, 0), at(100, 100)])

@@ -1,10 +1,11 @@
 import json
 import test_tabs { css, open_tab }
+import ./drawings { a, b, c }
 import ./helpers { at }
 import ./page_helpers { darkness, draw, open_with, saved_line }
 import ./saved { Saved }
 import ./sitting { Sitting }
-import ./wall_helpers { a, b, c, call_sitter, card_a, card_b, card_c, cards, hang, record }
+import ./wall_helpers { call_sitter, card_a, card_b, card_c, cards, hang, record }
 import ./portrait
 
 with test_tabs

@@ -2,16 +2,6 @@ import json
 import test_tabs { BrowserTab, becomes_true, css, role, wait }
 import ./saved { Saved }
 
-// The three drawings of the ticket's cases.
-pub const a = Saved {
-  seed: 1,
-  company: :cousins,
-  line: "m1000,2000 4000,0 0,1000 -4000,0 0,1000 4000,0",
-}
-
-pub const b = Saved { seed: 2, company: :cousins, line: "m1500,5000 0,-3500 3000,0 0,3500" }
-pub const c = Saved { ..b, company: :doubles }
-
 // Makes a drawing the saved one, and leaves the wall as it is.
 pub fn open(tab: BrowserTab, drawing: Saved) {
   tab.store(:unsent, "drawing", json.encode(drawing))
