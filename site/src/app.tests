@@ -1,5 +1,7 @@
 import test_tabs { css, open_blank_tab, role, wait }
-import ./page_helpers { darkness, draw, has_line_at, meters_left, point_at, open_studio }
+import ./page_helpers {
+  darkness, draw, has_line_at, meters_left, open_studio, point_at, step_back_to_her_choice,
+}
 
 with test_tabs
 
@@ -213,7 +215,6 @@ test "each screen fits a phone" {
   expect not tab.overflows_horizontally(css("html"))
     and tab.bounding_box(css("#sheet")).width > 320.0
   draw(tab, [(500.0, 500.0), (5500.0, 500.0), (5500.0, 7000.0)])
-  tab.click("Step back")
-  tab.click("Skip to her choice")
+  step_back_to_her_choice(tab)
   expect not tab.overflows_horizontally(css("html"))
 }

@@ -1,9 +1,7 @@
-import ./drawings { a, b }
+import ./drawings { a, b, crossed_line, too_long_for_a }
 
 test "a damaged portrait has no card" {
-  too_long = "m0,0" + " 6000,0 0,50 -6000,0 0,50".repeat(41)
-  line =
-    each("m0,0 4000,4000 0,-4000 -4000,4000", "m0,0 9000,0", "nonsense", "m0,0 10,0", "", too_long)
+  line = each(crossed_line, "m0,0 9000,0", "nonsense", "m0,0 10,0", "", too_long_for_a)
   expect Card.from_text(json.encode(Saved { ..a, line })) is none
   expect Card.from_text(each("", "[7]", `{"seed":1,"company":"triplets"}`)) is none
 }

@@ -1,8 +1,10 @@
 // A Clear can be undone for as long as the sheet stays blank.
 import json
 import test_tabs { BrowserTab, css, open_tab, role }
-import ./drawings { a, points_of_a }
-import ./page_helpers { draw, has_line_at, open_with, saved_line }
+import ./drawings { a, crossed_line, points_of_a, too_long_for_a }
+import ./page_helpers {
+  draw, has_line_at, open_with, saved_drawing, saved_line, saved_text, spool, store_text,
+}
 import ./saved { Saved }
 
 with test_tabs
@@ -16,12 +18,12 @@ fn open_and_clear() -> BrowserTab {
 }
 
 fn expect_cleared(tab: BrowserTab) {
-  expect tab.texts(css(".spool p")) == ["49.00 m of 49 m left"]
+  expect spool(tab) == "49.00 m of 49 m left"
   expect not has_line_at(tab, 3000.0, 3000.0) and tab.texts(role(:status)) == [clear_note]
 }
 
 fn expect_a(tab: BrowserTab) {
-  expect tab.texts(css(".spool p")) == ["47.60 m of 49 m left"] and saved_line(tab) == points_of_a
+  expect spool(tab) == "47.60 m of 49 m left" and saved_line(tab) == points_of_a
   expect has_line_at(tab, 3000.0, 3000.0) and not tab.is_visible(clear_note)
 }
 
@@ -112,17 +114,16 @@ test "a reload keeps the last Clear, and forgets the rest of Undo" {
 
 test "a damaged cleared line gives a blank sheet, the same sitter and nothing to undo" {
   set_time_limit(3m)
-  too_long = "m0,0" + " 6000,0 0,50 -6000,0 0,50".repeat(41)
-  damaged = each(json.quote("m0,0 4000,4000 0,-4000 -4000,4000"), json.quote(too_long), "[7]")
+  damaged = each(json.quote(crossed_line), json.quote(too_long_for_a), "[7]")
   tab = open_and_clear()
-  text = tab.stored(:unsent, "drawing") else ""
-  tab.store(:unsent, "drawing", text.replace(json.quote(a.line), damaged))
+  text = saved_text(tab) else ""
+  store_text(tab, text.replace(json.quote(a.line), damaged))
   expect_nothing_to_undo(tab)
   tab.reload()
   expect_nothing_to_undo(tab)
-  expect tab.texts(css(".spool p")) == ["49.00 m of 49 m left"]
+  expect spool(tab) == "49.00 m of 49 m left"
   draw(tab, [(3000.0, 6000.0)])
-  expect json.decode<Saved>(tab.stored(:unsent, "drawing") else "").seed == 1
+  expect saved_drawing(tab).seed == 1
 }
 
 test "nothing that's in the cleared line's place can change how a drawing opens" {

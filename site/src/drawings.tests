@@ -18,3 +18,8 @@ pub const c = Saved { ..b, company: :doubles }
 
 // This runs along the top edge, where all six faces are bare paper.
 pub const like_no_face = Saved { seed: 12, company: :cousins, line: "m0,0 6000,0 0,100 -6000,0" }
+
+pub const crossed_line = "m0,0 4000,4000 0,-4000 -4000,4000"
+
+// This takes 49.61 m, and drawing A's sitter allows 49.
+pub const too_long_for_a = "m0,0" + " 6000,0 0,50 -6000,0 0,50".repeat(41)

@@ -1,12 +1,14 @@
-import json
 import test_tabs { BrowserTab, css, role, wait }
 import ./drawings { a, like_no_face }
 import ./helpers { at, level_line, swept_portrait }
-import ./page_helpers { darkness, draw, meters_left, open_with, open_studio, saved_line }
+import ./page_helpers {
+  darkness, draw, has_line_at, meters_left, open_studio, open_with, saved_line,
+  step_back_to_her_choice, store_drawing,
+}
 import ./saved { Saved }
 import ./sitting { Sitting }
 import ./svg_path
-import ./wall_helpers
+import ./wall_helpers { call_sitter, cards, choose, record }
 
 with test_tabs
 
@@ -49,8 +51,7 @@ test "the face that's marked as the sitter is the one that was on the sheet" {
   ]
   tones = places.map(((x, y)) => darkness(tab, "#sitter", x, y))
   scribble(tab)
-  tab.click("Step back")
-  tab.click("Skip to her choice")
+  step_back_to_her_choice(tab)
   wait(4s)
   differences = [1, 2, 3, 4, 5, 6].map(number => {
     var total = 0
@@ -88,12 +89,11 @@ test "the drawing is as it was after a visit, and the next visit starts from the
   tab = open_studio()
   scribble(tab)
   left = meters_left(tab)
-  tab.click("Step back")
-  tab.click("Skip to her choice")
+  step_back_to_her_choice(tab)
   wait(4s)
   expect tab.count(css(".rosette")) == 1
   tab.click("Keep drawing")
-  expect meters_left(tab) == left and page_helpers.has_line_at(tab, 3000.0, 1000.0)
+  expect meters_left(tab) == left and has_line_at(tab, 3000.0, 1000.0)
   tab.click("Step back")
   expect tab.is_visible("Skip to her choice") and tab.count(css(".rosette")) == 0
 }
@@ -104,8 +104,7 @@ fn hang_portrait_of(place: Int) -> BrowserTab {
   expect sitting.sitter == 0
   thread = swept_portrait(portrait.paint(sitting.lineup[place], 120), sitting.allowance(:cousins))
   tab = open_with(Saved { seed: 11, company: :cousins, line: svg_path.of(thread.points) })
-  tab.click("Step back")
-  tab.click("Skip to her choice")
+  step_back_to_her_choice(tab)
   verdict = sitting.verdict_on(thread.points)
   expect tab.texts(css(".likeness"))
     == [0, 1, 2, 3, 4, 5].map(i => "{verdict.likeness(i).to_fixed(1)}% alike")
@@ -149,8 +148,7 @@ test "the closest of calls goes to the closest face, whether or not that's the s
   expect likenesses[sitter - 1] >= runner_up
 
   tab = open_with(Saved { seed, company: :doubles, line: arch })
-  tab.click("Step back")
-  tab.click("Skip to her choice")
+  step_back_to_her_choice(tab)
   expect tab.texts(css(".speech h1")) == ["“It’s number {chosen}.”"]
   expect tab.texts(css(".speech strong"))
     == [if chosen == sitter { "She’s right." } else { "Not quite." }]
@@ -162,8 +160,7 @@ test "the closest of calls goes to the closest face, whether or not that's the s
 test "a sitter who is closest by a fortieth of a point is recognized" {
   set_time_limit(2m)
   tab = open_with(Saved { seed: 18, company: :doubles, line: arch })
-  tab.click("Step back")
-  tab.click("Skip to her choice")
+  step_back_to_her_choice(tab)
   expect tab.texts(css(".speech h1")) == ["“It’s number 4.”"]
   expect tab.texts(css(".speech strong")) == ["She’s right."]
 }
@@ -171,14 +168,12 @@ test "a sitter who is closest by a fortieth of a point is recognized" {
 test "a second visit judges the drawing as it is now" {
   set_time_limit(2m)
   tab = open_with(Saved { seed: 345, company: :doubles, line: arch })
-  tab.click("Step back")
-  tab.click("Skip to her choice")
+  step_back_to_her_choice(tab)
   first = tab.texts(css(".likeness"))
   tab.click("Keep drawing")
   tab.click("Bare")
   draw(tab, [(3000.0, 6800.0), (5000.0, 6800.0)])
-  tab.click("Step back")
-  tab.click("Skip to her choice")
+  step_back_to_her_choice(tab)
   verdict = Sitting(345, :doubles).verdict_on(saved_line(tab))
   expect tab.texts(css(".likeness")) != first
   expect tab.texts(css(".likeness"))
@@ -190,7 +185,7 @@ test "the visit ends if another tab changes the drawing" {
   tab = open_with(Saved { seed: 345, company: :doubles, line: arch })
   tab.click("Step back")
   expect tab.is_visible("Skip to her choice")
-  tab.store(:unsent, "drawing", json.encode(Saved { seed: 79, company: :doubles, line: arch }))
+  store_drawing(tab, Saved { seed: 79, company: :doubles, line: arch })
   expect tab.is_visible("Step back") and not tab.is_visible("Skip to her choice")
 }
 
@@ -198,8 +193,7 @@ test "the red trace runs from the start of the line to its end" {
   set_time_limit(2m)
   line = svg_path.of(level_line(0, 6000, 1000) + level_line(0, 6000, 2000).reversed())
   tab = open_with(Saved { seed: 1, company: :cousins, line })
-  tab.click("Step back")
-  tab.click("Skip to her choice")
+  step_back_to_her_choice(tab)
   tab.click("Follow the thread")
   wait(900ms)
   expect darkness(tab, ".trace", 1000.0, 1000.0) == 255
@@ -215,7 +209,7 @@ test "the frame holds the person's own line, both sharp and blurred" {
   tab.set_reduced_motion(true)
   tab.click("Step back")
   expect darkness(tab, ".haze", 500.0, 250.0) > 50 and darkness(tab, ".haze", 2200.0, 3300.0) == 0
-  expect page_helpers.has_line_at(tab, 500.0, 200.0)
+  expect has_line_at(tab, 500.0, 200.0)
 }
 
 const like_none = "Your line is like none of them, so she took the least unlike."
@@ -230,23 +224,21 @@ fn expect_like_none(tab: BrowserTab) {
 test "a line that's like no face gets no praise, though the wall counts it as recognized" {
   set_time_limit(2m)
   tab = open_with(like_no_face)
-  tab.click("Step back")
-  tab.click("Skip to her choice")
+  step_back_to_her_choice(tab)
   expect_like_none(tab)
   tab.click("Keep drawing")
-  wall_helpers.call_sitter(tab)
+  call_sitter(tab)
   tab.click("Your wall")
-  expect wall_helpers.cards(tab) == ["Recognized 0.0% alike Cousins 1.21 m of ink"]
-  expect wall_helpers.record(tab) == ["Cousins: 1 of 1 recognized"]
-  wall_helpers.choose(tab, 1)
+  expect cards(tab) == ["Recognized 0.0% alike Cousins 1.21 m of ink"]
+  expect record(tab) == ["Cousins: 1 of 1 recognized"]
+  choose(tab, 1)
   expect_like_none(tab)
 }
 
 test "a line that's like some of them still gets advice" {
   set_time_limit(2m)
   tab = open_with(a)
-  tab.click("Step back")
-  tab.click("Skip to her choice")
+  step_back_to_her_choice(tab)
   expect tab.texts(css(".speech > *")) == [
     "“It’s number 6.”",
     "Not quite. Your sitter is number 2. See how the two differ, and work on that.",
@@ -266,8 +258,7 @@ test "she says that a line is like none of them just when all six show 0.0%, rig
   )
 
   tab = open_with(Saved { seed, company: :cousins, line: "m0,{y} 6000,0 0,100 -6000,0" })
-  tab.click("Step back")
-  tab.click("Skip to her choice")
+  step_back_to_her_choice(tab)
   expect tab.texts(css(".noticed .likeness")) == ["{best}% alike"]
   expect (tab.count(css(".noticed .rosette")) == 1) == is_right
   is_like_none = tab.texts(css(".likeness")).all(it => it == "0.0% alike")

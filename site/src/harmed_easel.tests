@@ -1,9 +1,11 @@
 // Whatever happens to what's saved of the easel, the wall stays as it was.
 import json
-import test_tabs { BrowserTab, css, open_blank_tab, role }
+import test_tabs { BrowserTab, css, role }
 import ./drawings { a }
-import ./page_helpers { draw, open_studio, open_with }
-import ./wall_helpers { call_sitter, card_a, cards, choose, spool, wall_of, work_on }
+import ./page_helpers {
+  draw, open_studio, open_with, open_with_first_version_text, saved_text, spool, store_text,
+}
+import ./wall_helpers { call_sitter, card_a, cards, choose, wall_of, work_on }
 
 with test_tabs
 
@@ -14,11 +16,8 @@ fn draw_and_hang(tab: BrowserTab, y: F64) {
   call_sitter(tab)
 }
 
-// This is how the first version saved a drawing.
 fn open_first_version() -> BrowserTab {
-  tab = open_blank_tab()
-  tab.store(:local, "drawing", json.encode(a))
-  tab.visit("/")
+  tab = open_with_first_version_text(json.encode(a))
   expect spool(tab) == "47.60 m of 49 m left"
   tab
 }
@@ -60,7 +59,7 @@ test "damage to the easel doesn't bring back the first version's drawing" {
   call_sitter(tab)
   is_taken_down = each(false, true)
   if is_taken_down { take_down_first(tab) }
-  tab.store(:unsent, "drawing", "nonsense")
+  store_text(tab, "nonsense")
   tab.reload()
   expect tab.has_text(role(:status), "Your saved drawing couldn’t be opened.")
   expect_blank_sheet_and(tab, if is_taken_down { [] } else { [card_a] })
@@ -71,11 +70,10 @@ type Harm = removed | wiped | cut_short | replaced_by_an_earlier_version
 
 fn do_harm(tab: BrowserTab, harm: Harm) {
   match harm {
-    :removed => tab.store(:unsent, "drawing", none)
+    :removed => store_text(tab, none)
     :wiped => wipe(tab)
-    :cut_short => tab.store(:unsent, "drawing", (tab.stored(:unsent, "drawing") else "")[..30])
-    :replaced_by_an_earlier_version =>
-      tab.store(:unsent, "drawing", `{"seed":7,"company":"doubles"}`)
+    :cut_short => store_text(tab, (saved_text(tab) else "")[..30])
+    :replaced_by_an_earlier_version => store_text(tab, `{"seed":7,"company":"doubles"}`)
   }
 }
 
@@ -131,7 +129,7 @@ test "any harm puts a portrait that was being worked on back on the wall" {
 test "an open page keeps it on the easel if its text is damaged, or is saved with no id" {
   set_time_limit(2m)
   tab = open_with_a_brought_back()
-  tab.store(:unsent, "drawing", each("nonsense", json.encode(a)))
+  store_text(tab, each("nonsense", json.encode(a)))
   expect spool(tab) == "47.60 m of 49 m left" and wall_of(tab).is_empty()
   call_sitter(tab)
   expect wall_of(tab) == [card_a]

@@ -1,11 +1,9 @@
 import json
 import test_tabs { BrowserTab, css, open_tab, wait }
-import ./drawings { a, b, c }
-import ./page_helpers { has_line_at, open_with }
+import ./drawings { a, b, c, crossed_line }
+import ./page_helpers { has_line_at, open_with, reopen_with, saved_drawing, spool }
 import ./saved { Saved }
-import ./wall_helpers {
-  call_sitter, card_a, card_b, card_c, cards, choose, hang, on_easel, open, record, spool,
-}
+import ./wall_helpers { call_sitter, card_a, card_b, card_c, cards, choose, hang, record }
 
 with test_tabs
 
@@ -17,7 +15,7 @@ test "a hung portrait has its own lineup, thread and download, and looking chang
   set_time_limit(2m)
   tab = open_tab("/")
   hang(tab, [a])
-  open(tab, b)
+  reopen_with(tab, b)
   tab.click("Clear")
   tab.click("Your wall")
   choose(tab, 1)
@@ -35,7 +33,7 @@ test "a hung portrait has its own lineup, thread and download, and looking chang
   tab.click("Back to the studio")
   expect spool(tab) == "26.00 m of 26 m left" and not has_line_at(tab, 3000.0, 1500.0)
   tab.click("Undo")
-  expect spool(tab) == "25.00 m of 26 m left" and on_easel(tab).line == b.line
+  expect spool(tab) == "25.00 m of 26 m left" and saved_drawing(tab).line == b.line
 }
 
 test "taking a portrait down asks first, and then every tab goes back to the wall" {
@@ -72,7 +70,7 @@ test "a damaged portrait is an empty frame until it's taken down, and harms no o
   set_time_limit(3m)
   tab = open_tab("/")
   hang(tab, [a, b])
-  crossed = json.encode(Saved { ..a, line: "m0,0 4000,4000 0,-4000 -4000,4000" })
+  crossed = json.encode(Saved { ..a, line: crossed_line })
   tab.store_file("wall/1/cousins-1", if each(true, false) { crossed.bytes } else { [255, 0] })
   tab.click("Your wall")
   expect cards(tab) == [card_b, empty_frame] and record(tab) == ["Cousins: 1 of 1 recognized"]

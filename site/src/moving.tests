@@ -1,15 +1,17 @@
 import json
-import test_tabs { BrowserTab, becomes_true, css, open_tab, role, wait }
+import test_tabs { BrowserTab, open_tab, role, wait }
 import ./drawings { a, b, c }
-import ./page_helpers { draw, open_with, saved_line }
-import ./saved { Saved }
 import ./line { ink_along }
-import ./sitting { Sitting }
-import ./wording { meters }
-import ./wall_helpers {
-  call_sitter, card_a, card_b, card_c, cards, choose, hang, on_easel, open, record, spool, wall_of,
-  work_on,
+import ./page_helpers {
+  draw, open_with, reopen_with, saved_drawing, saved_line, spool, step_back_to_her_choice,
+  store_text,
 }
+import ./saved { Saved }
+import ./sitting { Sitting }
+import ./wall_helpers {
+  call_sitter, card_a, card_b, card_c, cards, choose, hang, record, wall_of, work_on,
+}
+import ./wording { meters }
 
 with test_tabs
 
@@ -28,7 +30,7 @@ test "a new sitter stores a line of just a meter, as the dialog said" {
   expect tab.stored_file("wall/1/cousins-2") is none
   call_sitter(tab)
   expect stored_line(tab, "wall/1/cousins-2") == b.line
-  expect on_easel(tab).line == "" and on_easel(tab).company is :siblings
+  expect saved_drawing(tab).line == "" and saved_drawing(tab).company is :siblings
 }
 
 test "a shorter or cleared line is dropped, as the dialog said" {
@@ -41,7 +43,7 @@ test "a shorter or cleared line is dropped, as the dialog said" {
   call_sitter(tab)
   expect tab.stored_file("wall/1/cousins-2") is none
 
-  open(tab, Saved { ..a, id: "a" })
+  reopen_with(tab, Saved { ..a, id: "a" })
   tab.click("Clear")
   tab.click("New sitter")
   expect tab.has_text(role(:dialog), "The line that you cleared will be gone for good.")
@@ -61,11 +63,11 @@ test "a portrait that can't be stored stays on the easel, and can be downloaded"
   wait(1s)
   expect tab.downloads()[0].text().contains(` d="` + b.line + `"/>`)
   tab.click("Close")
-  expect spool(tab) == "25.00 m of 26 m left" and on_easel(tab).line == b.line
+  expect spool(tab) == "25.00 m of 26 m left" and saved_drawing(tab).line == b.line
 
   tab.set_storage_full(false)
   call_sitter(tab)
-  expect on_easel(tab).line == "" and not tab.is_visible("Nothing has moved")
+  expect saved_drawing(tab).line == "" and not tab.is_visible("Nothing has moved")
 }
 
 test "a new sitter still comes to a blank sheet when nothing can be stored" {
@@ -83,9 +85,9 @@ test "a tab that has missed another's new sitter can't draw over it or hang over
   set_time_limit(2m)
   tab = open_with(Saved { ..a, id: "a" })
   theirs = Saved { ..b, id: "b" }
-  tab.store(:unsent, "drawing", json.encode(theirs), is_heard: false)
+  store_text(tab, json.encode(theirs), is_heard: false)
   if each(false, true) { call_sitter(tab) } else { draw(tab, [(5000.0, 5000.0)]) }
-  expect on_easel(tab) == theirs and spool(tab) == "25.00 m of 26 m left"
+  expect saved_drawing(tab) == theirs and spool(tab) == "25.00 m of 26 m left"
   expect tab.stored_file("wall/1/a") is none and not tab.is_visible("Nothing has moved")
 }
 
@@ -93,16 +95,17 @@ test "a portrait that's worked on again changes places with the easel's, and is 
   set_time_limit(3m)
   tab = open_tab("/")
   hang(tab, [a, b])
-  open(tab, c)
+  reopen_with(tab, c)
   work_on(tab, 2)
-  expect on_easel(tab).line == a.line and spool(tab) == "47.60 m of 49 m left"
+  expect saved_drawing(tab).line == a.line and spool(tab) == "47.60 m of 49 m left"
   expect tab.is_disabled("Undo") and tab.is_disabled("Redo")
   tab.click("Your wall")
   expect cards(tab) == [card_c, card_b]
   expect record(tab) == ["Cousins: 1 of 1 recognized", "Doubles: 0 of 1 recognized"]
   tab.click("Back to the studio")
 
-  for words in ["Step back", "Skip to her choice", "Keep drawing", "Freehand"] { tab.click(words) }
+  step_back_to_her_choice(tab)
+  for words in ["Keep drawing", "Freehand"] { tab.click(words) }
   draw(tab, [(5000.0, 5000.0), (5000.0, 6500.0), (1000.0, 6500.0)], pause: 600ms)
   longer = saved_line(tab)
   call_sitter(tab)
@@ -133,23 +136,23 @@ test "nothing moves if either drawing can't be stored" {
   hang(tab, [a])
 
   // With a blank sheet, it's only the easel's save that's refused.
-  if each(false, true) { open(tab, Saved { ..b, id: "b" }) }
-  before = (spool(tab), on_easel(tab))
+  if each(false, true) { reopen_with(tab, Saved { ..b, id: "b" }) }
+  before = (spool(tab), saved_drawing(tab))
   tab.set_storage_full(true)
   work_on(tab, 1)
   expect tab.is_visible("Nothing has moved")
   for words in ["Close", "Back to the wall", "Back to the studio"] { tab.click(words) }
-  expect (spool(tab), on_easel(tab)) == before and wall_of(tab) == [card_a]
+  expect (spool(tab), saved_drawing(tab)) == before and wall_of(tab) == [card_a]
   tab.set_storage_full(false)
   tab.reload()
-  expect (spool(tab), on_easel(tab)) == before and wall_of(tab) == [card_a]
+  expect (spool(tab), saved_drawing(tab)) == before and wall_of(tab) == [card_a]
 }
 
 test "a tab that shows a portrait goes back to the wall when another works on it" {
   set_time_limit(2m)
   first = open_tab("/")
   hang(first, [a])
-  open(first, b)
+  reopen_with(first, b)
   second = open_tab("/")
   second.click("Your wall")
   choose(second, 1)
@@ -165,7 +168,7 @@ test "each drawing is in one place if the easel's last save is lost" {
   set_time_limit(2m)
   tab = open_tab("/")
   hang(tab, [a])
-  open(tab, b)
+  reopen_with(tab, b)
   before = ["drawing", "drawing.id"].map(name => (name, tab.stored(:unsent, name)))
   work_on(tab, 1)
   for (name, text) in before { tab.store(:unsent, name, text) }
@@ -180,7 +183,7 @@ test "a portrait that's damaged on the easel is back on the wall as it last hung
   tab = open_with(a)
   call_sitter(tab)
   work_on(tab, 1)
-  tab.store(:unsent, "drawing", "nonsense")
+  store_text(tab, "nonsense")
   tab.reload()
   call_sitter(tab)
   expect wall_of(tab) == [card_a]

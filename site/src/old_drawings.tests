@@ -6,9 +6,11 @@
 // the old drawings.
 import codec
 import sha256
-import test_tabs { BrowserTab, css, open_blank_tab }
+import test_tabs { BrowserTab, css }
 import ./face { Face, Feature }
-import ./page_helpers { darkness, has_line_at }
+import ./page_helpers {
+  darkness, has_line_at, open_with_first_version_text, spool, step_back_to_her_choice,
+}
 import ./portrait
 import ./saved { Saved }
 import ./sitting { Company, Sitting }
@@ -62,21 +64,17 @@ test "each drawing still opens with the same allowance" {
 // This is how the first version saved a drawing. Its line takes all 28 meters of its allowance.
 fn open_full_drawing(and_then: Str) -> BrowserTab {
   line = "m250,1000" + " 5500,0 0,100 -5500,0 0,100".repeat(25) + and_then
-  tab = open_blank_tab()
-  tab.store(:local, "drawing", `{"seed":123456789,"company":"doubles","line":"` + line + `"}`)
-  tab.visit("/")
-  tab
+  open_with_first_version_text(`{"seed":123456789,"company":"doubles","line":"` + line + `"}`)
 }
 
 test "an old drawing that used all of its ink opens whole, over the same sitter" with test_tabs {
   set_time_limit(2m)
   tab = open_full_drawing("")
-  expect tab.texts(css(".spool p")) == ["0.00 m of 28 m left"]
+  expect spool(tab) == "0.00 m of 28 m left"
   expect has_line_at(tab, 3000.0, 1000.0) and has_line_at(tab, 3000.0, 5900.0)
   places = [(3010.0, 1510.0), (1210.0, 3010.0), (2210.0, 3560.0), (3010.0, 5110.0)]
   expect places.map(((x, y)) => darkness(tab, ".guide", x, y)) == [213, 179, 219, 34]
-  tab.click("Step back")
-  tab.click("Skip to her choice")
+  step_back_to_her_choice(tab)
   expect tab.texts(css(".candidate:has(.rosette) b")) == ["2"]
 }
 
@@ -86,7 +84,7 @@ test "once an old drawing is changed, it's the new one that opens" with test_tab
   old_text = tab.stored(:local, "drawing")
   tab.click("Clear")
   tab.reload()
-  expect tab.texts(css(".spool p")) == ["28.00 m of 28 m left"]
+  expect spool(tab) == "28.00 m of 28 m left"
 
   // An earlier version of the page still finds what it saved.
   expect tab.stored(:local, "drawing") == old_text

@@ -1,5 +1,6 @@
+// Steps that many page tests take in the studio, and ways to read what it shows and has saved.
 import json
-import test_tabs { BrowserTab, css, open_tab, wait }
+import test_tabs { BrowserTab, css, open_blank_tab, open_tab, wait }
 import ./drawings { points_of_a }
 import ./geometry { Point }
 import ./helpers { at, distance_from }
@@ -14,14 +15,42 @@ pub fn open_studio() -> BrowserTab {
 
 pub fn open_with(drawing: Saved) -> BrowserTab {
   tab = open_tab("/")
-  tab.store(:unsent, "drawing", json.encode(drawing))
-  tab.reload()
+  reopen_with(tab, drawing)
   tab
 }
 
+// This leaves the wall as it is.
+pub fn reopen_with(tab: BrowserTab, drawing: Saved) {
+  store_drawing(tab, drawing)
+  tab.reload()
+}
+
+// The page's first version saved its drawing in another area.
+pub fn open_with_first_version_text(text: Str) -> BrowserTab {
+  tab = open_blank_tab()
+  tab.store(:local, "drawing", text)
+  tab.visit("/")
+  tab
+}
+
+// To the page, each of these two is a save by another tab.
+pub fn store_drawing(tab: BrowserTab, drawing: Saved) { store_text(tab, json.encode(drawing)) }
+
+pub fn store_text(tab: BrowserTab, text: Str?, is_heard: Bool = true) {
+  tab.store(:unsent, "drawing", text, is_heard: is_heard)
+}
+
+pub fn saved_text(tab: BrowserTab) -> Text? { tab.stored(:unsent, "drawing") }
+
+pub fn saved_drawing(tab: BrowserTab) -> Saved { json.decode<Saved>(saved_text(tab) else "") }
+
 pub fn saved_line(tab: BrowserTab) -> List<Point> {
-  saved = json.decode<Saved>(tab.stored(:unsent, "drawing") else "")
-  svg_path.read(saved.line) else panic("the saved line can't be read")
+  svg_path.read(saved_drawing(tab).line) else panic("the saved line can't be read")
+}
+
+pub fn step_back_to_her_choice(tab: BrowserTab) {
+  tab.click("Step back")
+  tab.click("Skip to her choice")
 }
 
 // Places here are in the sheet's own units, whatever its size on the screen.
@@ -45,6 +74,11 @@ pub fn draw(tab: BrowserTab, places: [(F64, F64)], pause: Duration = 150ms) {
 pub fn darkness(tab: BrowserTab, canvas: Str, x: F64, y: F64) -> Int {
   scale = tab.bounding_box(css(canvas)).width / 6000.0
   tab.color_at(css(canvas), x * scale, y * scale).a
+}
+
+pub fn spool(tab: BrowserTab) -> Text {
+  [words] = tab.texts(css(".spool p")) else panic("the studio has one spool")
+  words
 }
 
 pub fn meters_left(tab: BrowserTab) -> F64 {

@@ -2,39 +2,38 @@
 import json
 import test_tabs { BoundingBox, BrowserTab, becomes_true, css, open_blank_tab, role, wait }
 import ./drawings { a, b }
-import ./page_helpers { draw, expect_pulled_up, has_line_at, open_with }
+import ./page_helpers {
+  draw, expect_pulled_up, has_line_at, open_with, reopen_with, step_back_to_her_choice,
+  store_drawing,
+}
 import ./saved { Saved }
 import ./wall_helpers { call_sitter, choose }
 
 with test_tabs
 
-data Phone { width: Int, height: Int }
+data WindowSize { width: Int, height: Int }
 
-// The last two are what's left of the first two under a browser's bars.
+// These are phones. The last two are what's left of the first two under a browser's bars.
 const sideways = [
-  Phone { width: 844, height: 390 },
-  Phone { width: 667, height: 375 },
-  Phone { width: 750, height: 340 },
-  Phone { width: 667, height: 320 },
+  WindowSize { width: 844, height: 390 },
+  WindowSize { width: 667, height: 375 },
+  WindowSize { width: 750, height: 340 },
+  WindowSize { width: 667, height: 320 },
 ]
 
-const upright = Phone { width: 390, height: 844 }
+const upright = WindowSize { width: 390, height: 844 }
 
-fn Phone.open(self, drawing: Saved?) -> BrowserTab {
+fn WindowSize.open_touch_screen(self, drawing: Saved?) -> BrowserTab {
   tab = open_blank_tab()
   tab.resize(@width, @height)
   tab.add_touch_screen()
   tab.visit("/")
-  if drawing is some(it) {
-    tab.store(:unsent, "drawing", json.encode(it))
-    tab.reload()
-  }
-
+  if drawing is some(it) { reopen_with(tab, it) }
   tab
 }
 
 // Everything that matches these is wholly in the window, and none covers another.
-fn Phone.expect_in_view(self, tab: BrowserTab, targets: [Text]) {
+fn WindowSize.expect_in_view(self, tab: BrowserTab, targets: [Text]) {
   var seen = List<(Text, BoundingBox)>()
   for target in targets {
     for box in tab.bounding_boxes(target) {
@@ -47,7 +46,7 @@ fn Phone.expect_in_view(self, tab: BrowserTab, targets: [Text]) {
   }
 }
 
-fn Phone.expect_studio_in_view(self, tab: BrowserTab) {
+fn WindowSize.expect_studio_in_view(self, tab: BrowserTab) {
   @expect_in_view(tab, [
     css("#sheet"), role(:status), css(".spool"), "Draw", "Push slack", "Pull", "Undo", "Step back",
     css("#from-afar"), "How it works", "Your wall",
@@ -57,81 +56,80 @@ fn Phone.expect_studio_in_view(self, tab: BrowserTab) {
 
 test "sideways, the sheet and the main tools are in view together" {
   set_time_limit(3m)
-  phone = each(sideways)
-  tab = phone.open(a)
-  phone.expect_studio_in_view(tab)
+  window = each(sideways)
+  tab = window.open_touch_screen(a)
+  window.expect_studio_in_view(tab)
 
   // This gives the longest note and the longest hint.
   tab.click("Clear")
-  phone.expect_studio_in_view(tab)
+  window.expect_studio_in_view(tab)
   tab.click("Undo")
   tab.click("Push slack")
   draw(tab, [(500.0, 6500.0), (5000.0, 6500.0)])
   expect tab.has_text(role(:status), "Nothing moved.")
-  phone.expect_studio_in_view(tab)
+  window.expect_studio_in_view(tab)
 }
 
 test "sideways, the studio is in view after scrolling the welcome, and the other tools work" {
   set_time_limit(2m)
-  phone = each(sideways[0], sideways[1])
-  tab = phone.open(none)
+  window = each(sideways[0], sideways[1])
+  tab = window.open_touch_screen(none)
   tab.click("Meet your sitter")
-  phone.expect_studio_in_view(tab)
+  window.expect_studio_in_view(tab)
   tab.click("Bare")
   draw(tab, [(1000.0, 7300.0), (5000.0, 7300.0)])
   expect has_line_at(tab, 3000.0, 7300.0)
   tab.click("New sitter")
   tab.click("Doubles")
   expect tab.has_text(css(".step-back"), "six doubles")
-  phone.expect_in_view(tab, [css("#sheet"), role(:status)])
+  window.expect_in_view(tab, [css("#sheet"), role(:status)])
 }
 
 test "sideways, the whole gallery is in view as soon as she has chosen" {
   set_time_limit(3m)
-  phone = each(sideways)
+  window = each(sideways)
 
   // She's wrong about the first of these, which takes the most words, and right about the second.
   (seed, words) = each((1, "Not quite."), (20, "She’s right."))
-  tab = phone.open(Saved { ..a, seed })
-  tab.click("Step back")
-  tab.click("Skip to her choice")
+  tab = window.open_touch_screen(Saved { ..a, seed })
+  step_back_to_her_choice(tab)
   expect tab.texts(css(".speech strong")) == [words]
-  phone.expect_gallery_in_view(tab)
+  window.expect_gallery_in_view(tab)
   tab.click("Keep drawing")
-  phone.expect_studio_in_view(tab)
+  window.expect_studio_in_view(tab)
 }
 
 test "sideways, so is a hung portrait's, however far the wall was scrolled" {
   set_time_limit(3m)
-  phone = each(sideways)
-  tab = phone.open(a)
+  window = each(sideways)
+  tab = window.open_touch_screen(a)
   tab.click("New sitter")
-  phone.expect_in_view(tab, [css(".sitters p", showing: "will hang on your wall")])
+  window.expect_in_view(tab, [css(".sitters p", showing: "will hang on your wall")])
   tab.click("Cancel")
   call_sitter(tab)
   draw(tab, [(3000.0, 3000.0)])
   tab.click("Your wall")
   tab.scroll_by(css(".record"), 0.0, 200.0)
   expect not tab.overflows_horizontally(css("html"))
-  phone.expect_in_view(tab, ["Back to the studio"])
+  window.expect_in_view(tab, ["Back to the studio"])
   choose(tab, 1)
-  phone.expect_gallery_in_view(tab)
-  phone.expect_in_view(tab, [css(".wall figcaption"), css("#fate"), css(".exits button")])
+  window.expect_gallery_in_view(tab)
+  window.expect_in_view(tab, [css(".wall figcaption"), css("#fate"), css(".exits button")])
   tab.click("Work on it again")
   expect becomes_true(5s, () => tab.is_visible("Step back"))
-  phone.expect_studio_in_view(tab)
+  window.expect_studio_in_view(tab)
 }
 
 // The note is as wide as the gallery, so this holds whichever face she stands at.
 test "the note about working on a portrait again is in view, and clear of the visitor" {
   set_time_limit(2m)
-  tab = sideways[1].open(a)
+  tab = sideways[1].open_touch_screen(a)
   call_sitter(tab)
-  wall_helpers.open(tab, b)
+  reopen_with(tab, b)
   tab.click("Your wall")
   choose(tab, 1)
   expect tab.has_text(css("#fate"), "Working on it again hangs the drawing")
-  for window in sideways.list() + [upright, Phone { width: 1366, height: 650 }] {
+  for window in sideways.list() + [upright, WindowSize { width: 1366, height: 650 }] {
     tab.resize(window.width, window.height)
     window.expect_in_view(tab, [css(".visitor"), css("#fate")])
   }
@@ -141,13 +139,13 @@ test "in a short window, so is the note that it drops a cleared line, with all f
   set_time_limit(2m)
   tab = open_with(a)
   call_sitter(tab)
-  wall_helpers.open(tab, b)
+  reopen_with(tab, b)
   tab.click("Clear")
   tab.click("Your wall")
   choose(tab, 1)
   expect tab.has_text(css("#fate"), "drops the short or cleared line")
   for (width, height) in [(1093, 500), (1280, 540), (998, 448), (568, 320)] {
-    window = Phone { width, height }
+    window = WindowSize { width, height }
     tab.resize(width, height)
     window.expect_in_view(tab, [css(".visitor"), css("#fate")])
     window.expect_in_view(tab, [css("#fate"), css(".exits button")])
@@ -157,15 +155,14 @@ test "in a short window, so is the note that it drops a cleared line, with all f
 test "a large phone that's held sideways has the studio and the gallery in view too" {
   set_time_limit(3m)
   (width, height) = each((960, 432), (998, 448), (998, 368), (1096, 411))
-  phone = Phone { width, height }
-  tab = phone.open(a)
-  phone.expect_studio_in_view(tab)
-  tab.click("Step back")
-  tab.click("Skip to her choice")
-  phone.expect_gallery_in_view(tab)
+  window = WindowSize { width, height }
+  tab = window.open_touch_screen(a)
+  window.expect_studio_in_view(tab)
+  step_back_to_her_choice(tab)
+  window.expect_gallery_in_view(tab)
 }
 
-fn Phone.expect_gallery_in_view(self, tab: BrowserTab) {
+fn WindowSize.expect_gallery_in_view(self, tab: BrowserTab) {
   expect tab.count(css(".likeness")) == 6 and tab.count(css(".exits button")) == 5
   @expect_in_view(tab, [
     css(".speech > *"), css(".wall .frame"), css(".wall figcaption"), css(".rosette"),
@@ -185,18 +182,17 @@ fn expect_pictures_in_view(tab: BrowserTab) {
 
 test "upright, the line from afar, Undo and Step back are in view with the whole sheet" {
   set_time_limit(2m)
-  tab = upright.open(a)
+  tab = upright.open_touch_screen(a)
   expect_pictures_in_view(tab)
-  tab.click("Step back")
-  tab.click("Skip to her choice")
+  step_back_to_her_choice(tab)
   tab.click("Keep drawing")
   expect_pictures_in_view(tab)
 }
 
 test "upright, they're in view after scrolling down the wall" {
   set_time_limit(2m)
-  tab = upright.open(none)
-  tab.store(:unsent, "drawing", json.encode(Saved { seed: 1, company: :cousins }))
+  tab = upright.open_touch_screen(none)
+  store_drawing(tab, Saved { seed: 1, company: :cousins })
   for number in 1..=8 {
     tab.store_file("wall/{number}/{number}", json.encode(a).bytes)
   }
@@ -215,20 +211,20 @@ test "upright, they're in view after scrolling down the wall" {
 
 test "upright, they're in view on a first visit" {
   set_time_limit(2m)
-  tab = upright.open(none)
+  tab = upright.open_touch_screen(none)
   tab.click("Meet your sitter")
   expect_pictures_in_view(tab)
 }
 
-fn Phone.expect_pull_in_view(self, tab: BrowserTab) {
+fn WindowSize.expect_pull_in_view(self, tab: BrowserTab) {
   if self == upright { expect_pictures_in_view(tab) } else { @expect_studio_in_view(tab) }
   expect not tab.overflows_horizontally(css(".tool-row"))
 }
 
 test "Pull is in view with all the rest, and works by touch" {
   set_time_limit(3m)
-  phone = each(sideways.list() + [upright])
-  tab = phone.open(a)
+  window = each(sideways.list() + [upright])
+  tab = window.open_touch_screen(a)
   tab.tap("Pull")
   cm = tab.bounding_box(css("#sheet")).width / 60.0
   tab.finger_down(css("#sheet"), 30.0 * cm, 21.0 * cm)
@@ -236,19 +232,19 @@ test "Pull is in view with all the rest, and works by touch" {
   tab.finger_up()
   wait(300ms)
   expect_pulled_up(tab)
-  phone.expect_pull_in_view(tab)
+  window.expect_pull_in_view(tab)
 
   // This gives the longest note.
   tab.tap("Clear")
   tab.tap(css("#sheet"))
   expect tab.has_text(role(:status), "Nothing was near enough. The sheet is clear.")
-  phone.expect_pull_in_view(tab)
+  window.expect_pull_in_view(tab)
 }
 
 test "the three tools fit the narrowest phones" {
   set_time_limit(2m)
   (width, height) = each((320, 568), (544, 320), (640, 360))
-  tab = Phone { width, height }.open(a)
+  tab = WindowSize { width, height }.open_touch_screen(a)
   expect not tab.overflows_horizontally(css(".tool-row"))
 }
 
@@ -269,7 +265,7 @@ fn tab_through_tools(tab: BrowserTab) -> List<BoundingBox> {
 
 test "Tab reaches the tools in the order that they're shown, as the window changes size" {
   set_time_limit(3m)
-  tab = upright.open(a)
+  tab = upright.open_touch_screen(a)
   tab.click("Bare")
   for y in [5000.0, 6000.0] { draw(tab, [(5000.0, y)]) }
   tab.click("Undo")

@@ -1,11 +1,13 @@
 import json
 import test_tabs { BrowserTab, css, open_tab, role, wait }
 import ./blur
+import ./drawings { crossed_line }
 import ./geometry
 import ./helpers { at, example_line, ink_near }
 import ./line { ink_along }
 import ./page_helpers {
-  darkness, draw, has_line_at, meters_left, open_with, open_studio, point_at, saved_line,
+  darkness, draw, has_line_at, meters_left, open_studio, open_with, point_at, saved_line,
+  saved_text, spool, store_drawing, store_text,
 }
 import ./vector { Vector }
 import ./wording { meters }
@@ -46,7 +48,7 @@ test "a first stroke is kept if the page is reloaded before the pen is lifted" {
 
 test "a saved line that crosses itself, or can't be read, gives a blank sheet" {
   set_time_limit(2m)
-  line = each("m0,0 4000,4000 0,-4000 -4000,4000", "nonsense")
+  line = each(crossed_line, "nonsense")
   tab = open_with(Saved { seed: 1, company: :cousins, line })
   expect tab.is_disabled("Clear") and not has_line_at(tab, 1000.0, 1000.0)
 }
@@ -57,7 +59,7 @@ fn is_kept(tab: BrowserTab, text: Str) -> Bool {
 
 test "a drawing that can't be opened isn't overwritten by the next stroke" {
   set_time_limit(2m)
-  crossed = Saved { seed: 1, company: :cousins, line: "m0,0 4000,4000 0,-4000 -4000,4000" }
+  crossed = Saved { seed: 1, company: :cousins, line: crossed_line }
   tab = open_with(crossed)
   draw_a_line(tab)
   expect is_kept(tab, json.encode(crossed))
@@ -73,7 +75,7 @@ test "whatever can't be opened is kept, and the page says so" {
   )
 
   tab = open_with(Saved { seed: 2, company: :doubles })
-  tab.store(:unsent, "drawing", text)
+  store_text(tab, text)
   if each(false, true) { tab.reload() }
   expect tab.has_text(role(:status), "Your saved drawing couldn’t be opened.")
   draw_a_line(tab)
@@ -86,12 +88,7 @@ test "a second tab follows the first, and can't undo over its work" {
   set_time_limit(2m)
   tab = open_studio()
   draw_a_line(tab)
-  tab.store(:unsent, "drawing", json.encode(Saved {
-    seed: 1,
-    company: :doubles,
-    line: "m0,3000 6000,0",
-  }))
-
+  store_drawing(tab, Saved { seed: 1, company: :doubles, line: "m0,3000 6000,0" })
   expect has_line_at(tab, 3000.0, 3000.0) and not has_line_at(tab, 3000.0, 1000.0)
   expect tab.is_disabled("Undo") and tab.has_text(css(".step-back"), "six doubles")
 }
@@ -111,13 +108,13 @@ test "another tab's drawing ends a stroke or a push, and gets nothing from it" {
   expect meters_left(tab) != left
 
   theirs = json.encode(Saved { seed: 1, company: :doubles, line: "m0,3000 2000,10 4000,-10" })
-  tab.store(:unsent, "drawing", theirs)
+  store_text(tab, theirs)
   left_to_them = meters_left(tab)
   point_at(tab, 2000.0, 5000.0)
   wait(300ms)
   if not is_pushing { tab.pointer_up() }
   wait(2s)
-  expect tab.stored(:unsent, "drawing") == theirs
+  expect saved_text(tab) == theirs
   expect meters_left(tab) == left_to_them and tab.is_disabled("Undo")
 
   // The pen then carries on from the end of their line.
@@ -183,7 +180,7 @@ test "the pen stops when the spool is empty, and slack can refill it" {
   }
 
   tab = open_with(Saved { seed: 1, company: :doubles, line: svg_path.of(thread.points) })
-  expect tab.texts(css(".spool p")) == ["0.{thread.spare() / 100} m of {allowance / 10_000} m left"]
+  expect spool(tab) == "0.{thread.spare() / 100} m of {allowance / 10_000} m left"
   tab.click("Freehand")
   draw(tab, [(3000.0, 6500.0)], pause: 2s)
   draw(tab, [(200.0, 7300.0)])

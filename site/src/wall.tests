@@ -2,11 +2,11 @@ import json
 import test_tabs { css, open_tab }
 import ./drawings { a, b, c }
 import ./helpers { at }
-import ./page_helpers { darkness, draw, open_with, saved_line }
+import ./page_helpers { darkness, draw, open_with, reopen_with, saved_line, saved_text }
+import ./portrait
 import ./saved { Saved }
 import ./sitting { Sitting }
 import ./wall_helpers { call_sitter, card_a, card_b, card_c, cards, hang, record }
-import ./portrait
 
 with test_tabs
 
@@ -32,7 +32,7 @@ test "shorter and cleared lines leave the wall empty, and it says how to fill it
   set_time_limit(2m)
   tab = open_tab("/")
   hang(tab, [Saved { ..b, line: b.line.replace(" 0,3500", " 0,3499") }])
-  wall_helpers.open(tab, a)
+  reopen_with(tab, a)
   tab.click("Clear")
   call_sitter(tab)
   tab.click("Your wall")
@@ -56,7 +56,7 @@ test "the gallery leads to the wall, and the studio is then as it was" {
   longest = saved_line(tab)
   tab.click("Undo")
   tab.click("Push slack")
-  before = (tab.screen(), tab.stored(:unsent, "drawing"))
+  before = (tab.screen(), saved_text(tab))
   tab.click("Step back")
   expect tab.count("Your wall") == 0
   tab.click("Skip to her choice")
@@ -64,7 +64,7 @@ test "the gallery leads to the wall, and the studio is then as it was" {
   expect cards(tab).is_empty()
   tab.press("ctrl+z")
   tab.click("Back to the studio")
-  expect (tab.screen(), tab.stored(:unsent, "drawing")) == before
+  expect (tab.screen(), saved_text(tab)) == before
   tab.click("Redo")
   expect saved_line(tab) == longest
 }

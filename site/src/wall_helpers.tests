@@ -1,16 +1,7 @@
-import json
+// Steps that move drawings to and from the wall, and read what it shows.
 import test_tabs { BrowserTab, becomes_true, css, role, wait }
+import ./page_helpers { reopen_with }
 import ./saved { Saved }
-
-// Makes a drawing the saved one, and leaves the wall as it is.
-pub fn open(tab: BrowserTab, drawing: Saved) {
-  tab.store(:unsent, "drawing", json.encode(drawing))
-  tab.reload()
-}
-
-pub fn on_easel(tab: BrowserTab) -> Saved {
-  json.decode<Saved>(tab.stored(:unsent, "drawing") else "")
-}
 
 pub fn call_sitter(tab: BrowserTab) {
   tab.click("New sitter")
@@ -20,7 +11,7 @@ pub fn call_sitter(tab: BrowserTab) {
 
 pub fn hang(tab: BrowserTab, drawings: [Saved]) {
   for drawing in drawings {
-    open(tab, drawing)
+    reopen_with(tab, drawing)
     call_sitter(tab)
   }
 }
@@ -43,8 +34,6 @@ pub fn choose(tab: BrowserTab, place: Int) {
   _ = cards(tab)
   tab.click(css(".portraits > li:nth-child({place}) button"))
 }
-
-pub fn spool(tab: BrowserTab) -> Text { tab.texts(css(".spool p"))[0] }
 
 pub fn work_on(tab: BrowserTab, place: Int) {
   tab.click("Your wall")
