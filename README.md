@@ -230,12 +230,12 @@ These are only tested too:
 - The page shows the true ink. Undo, saving, downloading, touch and the keyboard work, and an
   interrupted gesture does no harm, even if it's another tab that interrupts it.
 - It's the cleared line that's saved and that Undo brings back, after a reload and in another tab,
-  and damage to it harms nothing else. (clearing.tests)
+  and damage to it harms nothing else. (undoing.tests)
 - A gesture that's under way outlasts a reload, a close or a switch of tabs, and what's been saved
   outlasts a crash of the browser. (leaving.tests, test/killed_browser.py)
 - What's needed is in view on a phone, at eight sizes sideways and one upright, and none of it covers
   the rest. Tab follows the tools at six sizes. The rules for sideways phones, the galleries' buttons
-  and the note are tried in nearly 300 more windows. (phones.tests, test/any_window.py)
+  and the note are tried in nearly 300 more windows. (layouts.tests, test/any_window.py)
 - A double click or tap doesn't carry through at any change of screen, and other presses act at once.
   (test/double_press.py, test/double_press_tour.py)
 - With 60 full portraits, the studio is about as fast, and the wall appears within a second and can

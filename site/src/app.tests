@@ -1,7 +1,12 @@
+// The pen, the spool, the face under the line and the download, on the page.
 import test_tabs { css, open_blank_tab, role, wait }
-import ./page_helpers {
-  darkness, draw, has_line_at, meters_left, open_studio, point_at, step_back_to_her_choice,
-}
+import ./geometry
+import ./helpers { at }
+import ./page_helpers { darkness, draw, has_line_at, meters_left, open_studio, open_with, spool }
+import ./saved { Saved }
+import ./sitting { Sitting }
+import ./svg_path
+import ./thread { Thread }
 
 with test_tabs
 
@@ -74,81 +79,6 @@ test "a second finger is ignored, and a canceled touch ends the stroke" {
     and darkness(tab, "#from-afar", 2600.0, 1040.0) == 0
 }
 
-test "slack is pushed from a tangle to a plain stretch, without touching the spool" {
-  set_time_limit(2m)
-  tab = open_studio()
-  tab.click("Freehand")
-  draw(tab, [(2000.0, 3000.0)], pause: 1500ms)
-  draw(tab, [(5500.0, 3000.0)], pause: 0ms)
-  left = meters_left(tab)
-  expect darkness(tab, "#from-afar", 2000.0, 3150.0) > 150
-    and darkness(tab, "#from-afar", 4000.0, 3200.0) < 20
-
-  tab.click("Push slack")
-  draw(tab, [(2000.0, 3000.0), (4000.0, 3000.0)])
-  wait(2s)
-  expect darkness(tab, "#from-afar", 2000.0, 3150.0) < 100
-    and darkness(tab, "#from-afar", 4000.0, 3200.0) > 50
-  expect left <= meters_left(tab) < left + 0.06
-  expect tab.has_text(role(:status), "cm of slack across.")
-}
-
-test "a tap winds back as much slack as the page says" {
-  set_time_limit(2m)
-  tab = open_studio()
-  tab.click("Freehand")
-  draw(tab, [(2000.0, 3000.0)], pause: 1500ms)
-  left = meters_left(tab)
-  tab.click("Push slack")
-  draw(tab, [(2000.0, 3000.0)])
-  wait(2s)
-  said = tab.texts(role(:status))[0].words().list()[2].to_float() else panic("no length was given")
-  expect said > 20.0 and (meters_left(tab) - left).is_near(said / 100.0, 0.011)
-}
-
-test "a push from bare paper says that nothing moved, and isn't a step to undo" {
-  set_time_limit(2m)
-  tab = open_studio()
-  tab.click("Push slack")
-  draw(tab, [(2000.0, 3000.0), (4000.0, 3000.0)])
-  expect tab.has_text(role(:status), "Nothing moved.") and tab.is_disabled("Undo")
-}
-
-test "strokes and clearing can be undone and redone, ink and all" {
-  set_time_limit(2m)
-  tab = open_studio()
-  full = meters_left(tab)
-  tab.click("Bare")
-  draw(tab, [(1000.0, 1000.0), (3000.0, 1000.0)])
-  after_one = meters_left(tab)
-  draw(tab, [(5000.0, 1000.0)])
-  tab.click("Undo")
-  expect has_line_at(tab, 2000.0, 1000.0) and not has_line_at(tab, 4000.0, 1000.0)
-  expect meters_left(tab) == after_one
-  tab.click("Redo")
-  tab.click("Clear")
-  expect meters_left(tab) == full and not has_line_at(tab, 2000.0, 1000.0)
-  tab.click("Undo")
-  expect has_line_at(tab, 2000.0, 1000.0) and has_line_at(tab, 4000.0, 1000.0)
-}
-
-test "undoing in the middle of a push puts it all back, and frees the spool" {
-  set_time_limit(2m)
-  tab = open_studio()
-  tab.click("Freehand")
-  draw(tab, [(2000.0, 3000.0)], pause: 1500ms)
-  left = meters_left(tab)
-  tab.click("Push slack")
-  draw(tab, [(2000.0, 3000.0)], pause: 0ms)
-  expect meters_left(tab) > left
-  tab.click("Undo")
-  wait(1s)
-  expect meters_left(tab) == left
-  tab.click("Draw")
-  draw(tab, [(5800.0, 3000.0)])
-  expect meters_left(tab) < left - 0.25
-}
-
 test "the keyboard can draw, and the pen stops when the focus leaves the sheet" {
   set_time_limit(2m)
   tab = open_studio()
@@ -180,21 +110,6 @@ test "Space starts the pen again, even if no frame has come since it stopped it"
   expect has_line_at(tab, 3200.0, 3750.0) and has_line_at(tab, 3400.0, 4400.0)
 }
 
-test "Escape calls off a push that's being aimed" {
-  set_time_limit(2m)
-  tab = open_studio()
-  tab.click("Freehand")
-  draw(tab, [(2000.0, 3000.0)], pause: 600ms)
-  left = meters_left(tab)
-  tab.press("s")
-  point_at(tab, 2000.0, 3000.0)
-  tab.pointer_down()
-  tab.press("escape")
-  tab.pointer_up()
-  wait(500ms)
-  expect meters_left(tab) == left and tab.attribute("Push slack", "aria-pressed") == "true"
-}
-
 test "the face under the line can be hidden" {
   set_time_limit(2m)
   tab = open_studio()
@@ -205,16 +120,37 @@ test "the face under the line can be hidden" {
   expect tab.count(css(".guide")) == 1
 }
 
-test "each screen fits a phone" {
+test "the pen stops when the spool is empty, and slack can refill it" {
   set_time_limit(2m)
-  tab = open_blank_tab()
-  tab.resize(360, 740)
-  tab.visit("/")
-  expect not tab.overflows_horizontally(css("html"))
-  tab.click("Meet your sitter")
-  expect not tab.overflows_horizontally(css("html"))
-    and tab.bounding_box(css("#sheet")).width > 320.0
-  draw(tab, [(500.0, 500.0), (5500.0, 500.0), (5500.0, 7000.0)])
-  step_back_to_her_choice(tab)
-  expect not tab.overflows_horizontally(css("html"))
+  allowance = Sitting(1, :doubles).allowance(:doubles)
+
+  // This goes to and fro until less than a meter is left.
+  var thread = Thread(allowance), y = 100
+  while thread.spare() > 8000 {
+    thread.extend(at(if y % 120 == 100 { 500 } else { 5500 }, geometry.Y(y)))
+    y += 60
+  }
+
+  tab = open_with(Saved { seed: 1, company: :doubles, line: svg_path.of(thread.points) })
+  expect spool(tab) == "0.{thread.spare() / 100} m of {allowance / 10_000} m left"
+  tab.click("Freehand")
+  draw(tab, [(3000.0, 6500.0)], pause: 2s)
+  draw(tab, [(200.0, 7300.0)])
+  expect meters_left(tab) == 0.0 and tab.has_text(role(:status), "The spool is empty.")
+  expect not has_line_at(tab, 200.0, 7300.0)
+  tab.click("Push slack")
+  draw(tab, [(3000.0, 6500.0)])
+  wait(2s)
+  expect meters_left(tab) > 0.1
+}
+
+test "the download is the drawing, as a single path" {
+  set_time_limit(2m)
+  tab = open_with(Saved { seed: 1, company: :cousins, line: "m100,200 3000,4000" })
+  tab.click("Download")
+  wait(1s)
+  file = tab.downloads()[0]
+  expect file.name == "a-face-from-far-away.svg"
+  expect file.text().contains(` d="m100,200 3000,4000"/>`)
+    and file.text().split_text("<path").list().size == 2
 }

@@ -134,3 +134,14 @@ test "an open page keeps it on the easel if its text is damaged, or is saved wit
   call_sitter(tab)
   expect wall_of(tab) == [card_a]
 }
+
+test "a portrait that's damaged on the easel is back on the wall as it last hung" {
+  set_time_limit(2m)
+  tab = open_with(a)
+  call_sitter(tab)
+  work_on(tab, 1)
+  store_text(tab, "nonsense")
+  tab.reload()
+  call_sitter(tab)
+  expect wall_of(tab) == [card_a]
+}

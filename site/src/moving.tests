@@ -177,14 +177,3 @@ test "each drawing is in one place if the easel's last save is lost" {
   call_sitter(tab)
   expect wall_of(tab) == [card_b, card_a]
 }
-
-test "a portrait that's damaged on the easel is back on the wall as it last hung" {
-  set_time_limit(2m)
-  tab = open_with(a)
-  call_sitter(tab)
-  work_on(tab, 1)
-  store_text(tab, "nonsense")
-  tab.reload()
-  call_sitter(tab)
-  expect wall_of(tab) == [card_a]
-}

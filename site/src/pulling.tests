@@ -1,4 +1,4 @@
-// The Pull tool on the page. The numbered cases are those of its ticket.
+// The Pull tool on the page.
 import test_tabs { BrowserTab, css, open_tab, role, wait }
 import ./drawings { a, points_of_a }
 import ./geometry { Point }
@@ -40,7 +40,7 @@ fn red_dot(tab: BrowserTab) -> List<Text?> {
   ["cx", "cy"].map(it => tab.attribute(css(".tip"), it))
 }
 
-test "1 and 2: a pull bends the strand, is one step to undo, and is saved and hung" {
+test "a pull bends the strand, is one step to undo, and is saved and hung" {
   set_time_limit(2m)
   tab = open_to_pull()
   draw(tab, [(3000.0, 2100.0), (3100.0, 1900.0), (3000.0, 1600.0)])
@@ -75,7 +75,7 @@ test "while it's held, the stretch is marked, and the spool and the view from af
   expect darkness(tab, "#from-afar", 3000.0, 2000.0) == 0
 }
 
-test "3: a press that's too far away says so, and one that moves nothing leaves nothing to undo" {
+test "a press that's too far away says so, and one that moves nothing leaves nothing to undo" {
   set_time_limit(2m)
   tab = open_to_pull()
   draw(tab, [(3000.0, 2500.0), (3000.0, 1500.0)])
@@ -99,7 +99,7 @@ test "on a cleared sheet, the note says why, and still that Undo brings the line
   expect_untouched(tab)
 }
 
-test "4: Escape puts the line back, even once the pull has been saved" {
+test "Escape puts the line back, even once the pull has been saved" {
   set_time_limit(2m)
   tab = open_to_pull()
   hold(tab, (3000.0, 4000.0), (3000.0, 5000.0))
@@ -135,7 +135,7 @@ test "a pull that's called off keeps the step to redo, and Undo during one takes
   expect_pulled_up(tab)
 }
 
-test "5: the keyboard pulls the line's end, with its red dot, and the pen carries on from there" {
+test "the keyboard pulls the line's end, with its red dot, and the pen carries on from there" {
   set_time_limit(2m)
   tab = open_with(a)
   for _ in 0..3 { tab.press("tab") }
@@ -154,7 +154,7 @@ test "5: the keyboard pulls the line's end, with its red dot, and the pen carrie
 }
 
 // The hand reaches the edge before the line does, if it took hold from above.
-test "6: a place that's led off the sheet stops at its edge" {
+test "a place that's led off the sheet stops at its edge" {
   set_time_limit(2m)
   tab = open_to_pull(Saved { ..a, line: "m1000,300 4000,0 0,7000" })
 

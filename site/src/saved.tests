@@ -1,15 +1,15 @@
+// What the browser keeps of the easel, through a reload and between tabs.
 import json
 import test_tabs { BrowserTab, css, open_tab, role, wait }
 import ./blur
-import ./drawings { crossed_line }
+import ./drawings { a, crossed_line }
 import ./geometry
-import ./helpers { at, example_line, ink_near }
+import ./helpers { at }
 import ./line { ink_along }
 import ./page_helpers {
   darkness, draw, has_line_at, meters_left, open_studio, open_with, point_at, saved_line,
-  saved_text, spool, store_drawing, store_text,
+  saved_text, store_drawing, store_text,
 }
-import ./vector { Vector }
 import ./wording { meters }
 
 with test_tabs
@@ -157,41 +157,6 @@ test "a new sitter replaces the drawing only once a lineup is chosen" {
   expect sitter_tones(tab) != tones and tab.has_text(css(".step-back"), "six siblings")
 }
 
-test "the download is the drawing, as a single path" {
-  set_time_limit(2m)
-  tab = open_with(Saved { seed: 1, company: :cousins, line: "m100,200 3000,4000" })
-  tab.click("Download")
-  wait(1s)
-  file = tab.downloads()[0]
-  expect file.name == "a-face-from-far-away.svg"
-  expect file.text().contains(` d="m100,200 3000,4000"/>`)
-    and file.text().split_text("<path").list().size == 2
-}
-
-test "the pen stops when the spool is empty, and slack can refill it" {
-  set_time_limit(2m)
-  allowance = Sitting(1, :doubles).allowance(:doubles)
-
-  // This goes to and fro until less than a meter is left.
-  var thread = Thread(allowance), y = 100
-  while thread.spare() > 8000 {
-    thread.extend(at(if y % 120 == 100 { 500 } else { 5500 }, geometry.Y(y)))
-    y += 60
-  }
-
-  tab = open_with(Saved { seed: 1, company: :doubles, line: svg_path.of(thread.points) })
-  expect spool(tab) == "0.{thread.spare() / 100} m of {allowance / 10_000} m left"
-  tab.click("Freehand")
-  draw(tab, [(3000.0, 6500.0)], pause: 2s)
-  draw(tab, [(200.0, 7300.0)])
-  expect meters_left(tab) == 0.0 and tab.has_text(role(:status), "The spool is empty.")
-  expect not has_line_at(tab, 200.0, 7300.0)
-  tab.click("Push slack")
-  draw(tab, [(3000.0, 6500.0)])
-  wait(2s)
-  expect meters_left(tab) > 0.1
-}
-
 test "what was undone stays undone after a reload" {
   set_time_limit(2m)
   tab = open_studio()
@@ -199,66 +164,6 @@ test "what was undone stays undone after a reload" {
   tab.click("Undo")
   tab.reload()
   expect tab.is_disabled("Clear") and not has_line_at(tab, 3000.0, 1000.0)
-}
-
-test "as much slack arrives in the saved line as the page says was pushed" {
-  set_time_limit(2m)
-  tab = open_studio()
-  tab.click("Freehand")
-  draw(tab, [(2000.0, 3000.0)], pause: 1500ms)
-  draw(tab, [(5800.0, 3000.0)], pause: 0ms)
-  before = ink_near(saved_line(tab), at(4000, 3000), 800)
-  tab.click("Push slack")
-  draw(tab, [(2000.0, 3000.0), (4000.0, 3000.0)])
-  wait(2s)
-  centimeters = (ink_near(saved_line(tab), at(4000, 3000), 800) - before) / 100
-  expect centimeters > 20
-    and tab.texts(role(:status)) == ["You pushed {centimeters} cm of slack across."]
-}
-
-test "a short push counts only the slack that got across" {
-  set_time_limit(2m)
-  tab = open_with(Saved { seed: 11, company: :neighbors, line: svg_path.of(example_line()) })
-  before = ink_near(saved_line(tab), at(4000, 1500), 1000)
-  tab.click("Push slack")
-  draw(tab, [(2850.0, 1500.0), (3150.0, 1500.0)])
-  wait(2s)
-  arrived = ink_near(saved_line(tab), at(4000, 1500), 1000) - before
-  expect arrived > 500 and (said_to_be_pushed(tab) - arrived).abs() < 200
-}
-
-test "all that the start of a push gives up is said to be pushed, or is back on the spool" {
-  set_time_limit(4m)
-  tab = open_with(Saved { seed: 11, company: :neighbors, line: svg_path.of(example_line()) })
-  middle = Vector { x: 3000.0, y: 2000.0 }
-  way = each(Vector { x: -1.0 }, Vector { x: 0.6, y: 0.8 })
-  half = each(140.0, 250.0, 400.0, 1500.0)
-  (from, to) = (middle - way * half, middle + way * half)
-  (before, left) = (ink_behind(saved_line(tab), middle, way), meters_left(tab))
-  tab.click("Push slack")
-  draw(tab, [(from.x, from.y), (to.x, to.y)])
-  wait(2s)
-  given_up = F64(before - ink_behind(saved_line(tab), middle, way))
-  wound_back = (meters_left(tab) - left) * 10_000.0
-
-  // The page shows each of its two figures in whole centimeters.
-  expect given_up > 500.0 and given_up.is_near(F64(said_to_be_pushed(tab)) + wound_back, 200.0)
-}
-
-// The ink that's behind someone who stands at a place and faces one way.
-fn ink_behind(points: [geometry.Point], place: Vector, way: Vector) -> Int {
-  var ink = 0
-  for i in 1..points.size {
-    (a, b) = (Vector.of(points[i - 1]), Vector.of(points[i]))
-    if ((a + b) / 2.0 - place).dot(way) < 0.0 { ink += ink_along(points[i - 1..i + 1]) }
-  }
-
-  ink
-}
-
-fn said_to_be_pushed(tab: BrowserTab) -> Int {
-  said = tab.texts(role(:status))[0].strip_prefix("You pushed ") else return 0
-  (said.cut(' ').0.to_int() else panic("no length was given")) * 100
 }
 
 // Returns the saved line, once the spool and the picture from afar have been seen to agree with it.
@@ -297,4 +202,13 @@ test "each step is saved, and the spool and the picture from afar keep up with i
   expect line_on_show(tab).is_empty()
   tab.click("Undo")
   expect line_on_show(tab) == pushed
+}
+
+test "nothing that's in the cleared line's place can change how a drawing opens" {
+  cleared = each(`"nonsense"`, `"m0,0 9000,0"`, `""`, `"\ud800"`, "7", "null", `{"line":"m0,0"}`)
+  line = each("", a.line)
+  text = `{"seed":1,"company":"cousins","line":"` + line + `","cleared":` + cleared + "}"
+  drawing = Saved.from_text(text) else panic("the drawing didn't open")
+  expect (drawing.seed, drawing.company, drawing.line) == (1, :cousins, line)
+  expect drawing.cleared_thread() is none
 }

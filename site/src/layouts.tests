@@ -1,4 +1,4 @@
-// What the person needs is in view on a phone, with no scrolling.
+// What the person needs is in view in a small window, and Tab follows the tools in any.
 import json
 import test_tabs { BoundingBox, BrowserTab, becomes_true, css, open_blank_tab, role, wait }
 import ./drawings { a, b }
@@ -281,4 +281,18 @@ test "Tab reaches the tools in the order that they're shown, as the window chang
       expect (width, i, is_next) is (_, _, true)
     }
   }
+}
+
+test "each screen fits a phone" {
+  set_time_limit(2m)
+  tab = open_blank_tab()
+  tab.resize(360, 740)
+  tab.visit("/")
+  expect not tab.overflows_horizontally(css("html"))
+  tab.click("Meet your sitter")
+  expect not tab.overflows_horizontally(css("html"))
+    and tab.bounding_box(css("#sheet")).width > 320.0
+  draw(tab, [(500.0, 500.0), (5500.0, 500.0), (5500.0, 7000.0)])
+  step_back_to_her_choice(tab)
+  expect not tab.overflows_horizontally(css("html"))
 }

@@ -1,11 +1,11 @@
-// A Clear can be undone for as long as the sheet stays blank.
+// Undo, Redo and Clear. A Clear can be undone for as long as the sheet stays blank.
 import json
 import test_tabs { BrowserTab, css, open_tab, role }
 import ./drawings { a, crossed_line, points_of_a, too_long_for_a }
 import ./page_helpers {
-  draw, has_line_at, open_with, saved_drawing, saved_line, saved_text, spool, store_text,
+  draw, has_line_at, meters_left, open_studio, open_with, saved_drawing, saved_line, saved_text,
+  spool, store_text,
 }
-import ./saved { Saved }
 
 with test_tabs
 
@@ -30,6 +30,24 @@ fn expect_a(tab: BrowserTab) {
 fn expect_nothing_to_undo(tab: BrowserTab) {
   expect tab.is_disabled("Undo") and tab.is_disabled("Clear")
   expect tab.texts(role(:status)) == ["Press on the face and wander. Go slowly where it’s dark."]
+}
+
+test "strokes and clearing can be undone and redone, ink and all" {
+  set_time_limit(2m)
+  tab = open_studio()
+  full = meters_left(tab)
+  tab.click("Bare")
+  draw(tab, [(1000.0, 1000.0), (3000.0, 1000.0)])
+  after_one = meters_left(tab)
+  draw(tab, [(5000.0, 1000.0)])
+  tab.click("Undo")
+  expect has_line_at(tab, 2000.0, 1000.0) and not has_line_at(tab, 4000.0, 1000.0)
+  expect meters_left(tab) == after_one
+  tab.click("Redo")
+  tab.click("Clear")
+  expect meters_left(tab) == full and not has_line_at(tab, 2000.0, 1000.0)
+  tab.click("Undo")
+  expect has_line_at(tab, 2000.0, 1000.0) and has_line_at(tab, 4000.0, 1000.0)
 }
 
 test "Undo brings a cleared line back after a reload, and so it does after a Redo" {
@@ -124,13 +142,4 @@ test "a damaged cleared line gives a blank sheet, the same sitter and nothing to
   expect spool(tab) == "49.00 m of 49 m left"
   draw(tab, [(3000.0, 6000.0)])
   expect saved_drawing(tab).seed == 1
-}
-
-test "nothing that's in the cleared line's place can change how a drawing opens" {
-  cleared = each(`"nonsense"`, `"m0,0 9000,0"`, `""`, `"\ud800"`, "7", "null", `{"line":"m0,0"}`)
-  line = each("", a.line)
-  text = `{"seed":1,"company":"cousins","line":"` + line + `","cleared":` + cleared + "}"
-  drawing = Saved.from_text(text) else panic("the drawing didn't open")
-  expect (drawing.seed, drawing.company, drawing.line) == (1, :cousins, line)
-  expect drawing.cleared_thread() is none
 }
