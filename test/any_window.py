@@ -2,8 +2,8 @@
 """Tries the studio and both galleries in windows of many sizes, from 568 by 320 up."""
 import random
 
-from chromium import browser, site_and_profile
-from portraits import A, B, choose, hang
+from drawings import A, B, LIKE_NO_FACE
+from page import find, fresh_page
 
 LOOKING = """{
     const all = selector => [...document.querySelectorAll(selector)]
@@ -26,9 +26,9 @@ LOOKING = """{
             && element.scrollHeight <= element.clientHeight + (element.matches('button') ? 0 : Infinity)
     }
 
-    window.faults_at_a_glance = (selector, labels = []) => {
+    window.faults_at_a_glance = (selector, buttons = []) => {
         scrollTo(0, 0)
-        const wanted = [...all(selector), ...labels.map(label => all('button').find(it => name(it).trim() == label))]
+        const wanted = [...all(selector), ...buttons]
         return wanted.flatMap((it, i) => [
             ...is_whole(it) ? [] : [`${name(it)} isn't in view`],
             ...wanted.slice(0, i).filter(other => overlap(box(it), box(other))).map(other => `${name(it)} covers ${name(other)}`),
@@ -49,7 +49,8 @@ LOOKING = """{
     }
 }"""
 
-STUDIO = "faults_at_a_glance('#sheet, .advice, .spool', ['Draw', 'Push slack', 'Pull', 'Undo', 'Step back'])"
+MAIN_TOOLS = ", ".join(map(find, ["Draw", "Push slack", "Pull", "Undo", "Step back"]))
+STUDIO = f"faults_at_a_glance('#sheet, .advice, .spool', [{MAIN_TOOLS}])"
 GALLERY = "faults_at_a_glance('.speech > *, .wall .frame, .wall figcaption, .rosette, .exits > *')"
 SCROLLING = "faults_on_scrolling()"
 
@@ -62,34 +63,32 @@ SIDEWAYS = [(width, height) for width, height in WINDOWS if width <= 1100 and (h
 def faults_in(tab, screen, windows, check):
     tab.run(LOOKING)
     for width, height in windows:
-        tab.call("Emulation.setDeviceMetricsOverride", width=width, height=height, deviceScaleFactor=1, mobile=False)
+        tab.resize(width, height)
         tab.run("new Promise(requestAnimationFrame)")
         if faults := tab.run(check):
             yield f"{screen} at {width} by {height}: {faults}"
 
 
 def faults_in_gallery(tab, screen):
-    tab.wait_until("document.querySelector('.gallery.decided')")
     yield from faults_in(tab, screen, WINDOWS, SCROLLING)
     yield from faults_in(tab, screen, SIDEWAYS, GALLERY)
 
 
-with site_and_profile() as (address, profile), browser(profile, in_real_time=True) as tab:
+with fresh_page(in_real_time=True) as tab:
     tab.call("Emulation.setEmulatedMedia", features=[{"name": "prefers-reduced-motion", "value": "reduce"}])
-    tab.open_drawing(address, A)
+    tab.open_drawing(A)
     faults = [*faults_in(tab, "the studio", SIDEWAYS, STUDIO)]
-    tab.click("Step back")
-    tab.click("Skip to her choice")
+    tab.step_back_to_her_choice()
     faults += faults_in_gallery(tab, "the gallery")
 
     # She has the most to say about a line that's like none of the faces.
-    hang(tab, address, {"seed": 12, "company": "cousins", "line": "m0,0 6000,0 0,100 -6000,0"})
-    choose(tab, 0)
+    tab.hang(LIKE_NO_FACE)
+    tab.choose(0)
     faults += faults_in_gallery(tab, "a line that's like no face")
 
-    hang(tab, address, A)
-    tab.open_drawing(address, B)
+    tab.hang(A)
+    tab.open_drawing(B)
     tab.click("Clear")
-    choose(tab, 0)
+    tab.choose(0)
     faults += faults_in_gallery(tab, "a hung portrait")
     assert not faults, "\n".join([f"{len(faults)} faults", *faults])

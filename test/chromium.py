@@ -1,4 +1,4 @@
-"""Serves the built page, and drives Chromium, for the scripts beside this."""
+"""Serves the built site, and drives Chromium. What's particular to this page is in page.py."""
 import contextlib
 import functools
 import http.server
@@ -11,6 +11,7 @@ import subprocess
 import sys
 import tempfile
 import threading
+import time
 import zlib
 
 SITE = pathlib.Path(os.environ["SITE"])
@@ -44,7 +45,7 @@ class Tab:
     """One tab, reached by the DevTools protocol over Chromium's descriptors 3 and 4."""
 
     def __init__(self, chromium, in_real_time=False):
-        self.chromium, self.count, self.session = chromium, 0, {}
+        self.chromium, self.count, self.session, self.hand = chromium, 0, {}, "mouse"
         target = self.call("Target.createTarget", url="about:blank")
         self.session = self.call("Target.attachToTarget", flatten=True, **target)
         self.call("Emulation.setFocusEmulationEnabled", enabled=True)
@@ -71,58 +72,6 @@ class Tab:
         assert "exceptionDetails" not in reply, reply
         return reply["result"].get("value")
 
-    def wait_frames(self, count):
-        self.run(f"window.pass_time?.({count} * frame_ms)")
-
-    def wait_until(self, condition):
-        while not self.run(f"Boolean({condition})"):
-            self.wait_frames(1)
-        self.wait_frames(2)
-
-    def visit(self, address):
-        self.run("window.is_old = true")
-        self.call("Page.navigate", url=address)
-        self.wait_until("!window.is_old && document.querySelector('main')")
-
-    def click(self, label):
-        self.run(f"[...document.querySelectorAll('button')].find(it => it.innerText.trim() == '{label}').click()")
-
-    def drag(self, *places, pause_ms=240, rest_ms=1920):
-        """Drags through places on the sheet, in its own units, and rests for as long as a push can take."""
-        box = self.run("document.querySelector('#sheet').getBoundingClientRect().toJSON()")
-        events = [("Pressed", places[0]), *[("Moved", it) for it in places[1:]], ("Released", places[-1])]
-        for kind, (x, y) in events:
-            at = {"x": box["x"] + x / 6000 * box["width"], "y": box["y"] + y / 7500 * box["height"]}
-            self.call("Input.dispatchMouseEvent", type="mouse" + kind, button="left", clickCount=1, **at)
-            self.run(f"pass_time({pause_ms})")
-        self.run(f"pass_time({rest_ms})")
-
-    def saved_line(self):
-        key = next(it for it in self.run("Object.keys(localStorage)") if it.endswith(":unsent/drawing"))
-        return json.loads(self.run(f"localStorage['{key}']"))["line"]
-
-    def open_drawing(self, address, drawing):
-        """Makes a drawing the saved one, as an earlier version of the page did, and opens it."""
-        self.visit(address)
-        if self.run("Boolean(document.querySelector('.welcome'))"):
-            self.click("Meet your sitter")
-            self.wait_until("document.querySelector('#sheet')")
-            self.call_sitter()
-        key = next(it for it in self.run("Object.keys(localStorage)") if it.endswith(":unsent/drawing"))
-        self.run(f"localStorage['{key}'] = {json.dumps(json.dumps(drawing))}")
-        self.visit(address)
-
-    def call_sitter(self):
-        self.click("New sitter")
-        self.wait_until("document.querySelector('.companies')")
-        self.run("document.querySelector('.companies button').click()")
-        self.wait_until("!document.querySelector('.companies')")
-
-    def quit(self):
-        """Closes the browser properly, which writes all that it holds to disk."""
-        self.call("Browser.close")
-        self.chromium.wait()
-
     def texts(self, selector):
         return self.run(f"[...document.querySelectorAll('{selector}')].map(it => it.textContent)")
 
@@ -137,6 +86,60 @@ class Tab:
             return [...new Uint8Array(await new Response(packed).arrayBuffer())]
         }})()""")))
 
+    def pass_time(self, ms):
+        """Moves the page's clock, which a tab that's in real time doesn't have."""
+        self.run(f"pass_time({ms})")
+
+    def pass_real_time_too(self, ms):
+        """The browser counts taps by the real clock, so that has to move as well as the page's."""
+        end = time.monotonic() + ms / 1000
+        self.pass_time(ms)
+        time.sleep(max(end - time.monotonic(), 0))
+
+    def wait_frames(self, count):
+        self.run(f"window.pass_time?.({count} * frame_ms)")
+
+    def wait_until(self, condition):
+        while not self.run(f"Boolean({condition})"):
+            self.wait_frames(1)
+        self.wait_frames(2)
+
+    def busy_ms(self, step, clock):
+        """How long the page's thread works during a step. The clock "timeTicks" is the real one, and
+        "threadTicks" only runs while that thread does."""
+        def so_far():
+            return next(it["value"] for it in self.call("Performance.getMetrics")["metrics"] if it["name"] == "TaskDuration")
+
+        self.call("Performance.enable", timeDomain=clock)
+        before = so_far()
+        step()
+        spent = so_far() - before
+        self.call("Performance.disable")
+        return 1000 * spent
+
+    def resize(self, width, height, is_phone=False):
+        self.call("Emulation.setDeviceMetricsOverride", width=width, height=height, deviceScaleFactor=1, mobile=is_phone)
+
+    def use(self, hand):
+        """From now on, presses are by a "mouse" in a desktop's window, or by a "finger" on a sideways phone."""
+        self.hand = hand
+        width, height = (1280, 900) if hand == "mouse" else (844, 390)
+        self.resize(width, height, is_phone=hand == "finger")
+        self.call("Emulation.setTouchEmulationEnabled", enabled=hand == "finger")
+
+    def press(self, spot, count=1):
+        if self.hand == "mouse":
+            for kind in ["mousePressed", "mouseReleased"]:
+                self.call("Input.dispatchMouseEvent", type=kind, button="left", clickCount=count, **spot)
+        else:
+            self.call("Input.dispatchTouchEvent", type="touchStart", touchPoints=[spot])
+            self.call("Input.dispatchTouchEvent", type="touchEnd", touchPoints=[])
+
+    def quit(self):
+        """Closes the browser properly, which writes all that it holds to disk."""
+        self.call("Browser.close")
+        self.chromium.wait()
+
 
 @contextlib.contextmanager
 def site_and_profile():
@@ -150,8 +153,8 @@ def site_and_profile():
 
 
 @contextlib.contextmanager
-def browser(profile, in_real_time=False):
-    """Gives a tab in a new browser, which is then killed with no warning."""
+def browser(profile):
+    """Gives a new browser, which is then killed with no warning."""
     names = [os.environ.get("CHROME_PATH", ""), "chromium", "chromium-browser", "google-chrome"]
     program = next(filter(None, map(shutil.which, names)), None) or sys.exit("this needs Chromium")
     flags = ["--headless", "--remote-debugging-pipe", "--window-size=1280,900", f"--user-data-dir={profile}"]
@@ -161,7 +164,7 @@ def browser(profile, in_real_time=False):
     command = ["sh", "-c", 'exec "$@" 3<&0 4>&1 >/dev/null 2>&1', "sh", program, *flags]
     with subprocess.Popen(command, stdin=subprocess.PIPE, stdout=subprocess.PIPE, start_new_session=True) as chromium:
         try:
-            yield Tab(chromium, in_real_time)
+            yield chromium
         finally:
             with contextlib.suppress(ProcessLookupError):
                 os.killpg(chromium.pid, signal.SIGKILL)

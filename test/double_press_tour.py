@@ -2,9 +2,8 @@
 """Presses twice at each change of screen, which has to give the screens that pressing once does."""
 import time
 
-from chromium import browser, site_and_profile
-from hands import find, pass_time, press, set_up, spot_on, wait
-from portraits import A
+from drawings import A
+from page import fresh_page
 
 # Each of these brings up a screen or a dialog, or closes one.
 TOUR = [
@@ -21,20 +20,20 @@ def screen_of(tab):
     return tab.texts("h1, h2, button"), tab.texts("[aria-pressed=true]"), shows_face, tab.saved_line()
 
 
-with site_and_profile() as (address, profile), browser(profile) as tab:
-    tab.open_drawing(address, A)
+with fresh_page() as tab:
+    tab.open_drawing(A)
     for hand in ["mouse", "finger"]:
-        set_up(tab, hand)
+        tab.use(hand)
         tab.wait_frames(2)
         screens = []
         for target in TOUR:
-            tab.run(f"{find(target)}.click()")
+            tab.click(target)
             screens.append(screen_of(tab))
 
         for across, slip in [(0.1, 3), (0.9, -3)]:
             for target, screen in zip(TOUR, screens):
-                spot = spot_on(tab, target, across)
-                press(tab, hand, spot)
+                spot = tab.spot_on(target, across)
+                tab.press(spot)
 
                 # The page's clock stands still meanwhile, so that a slow disk doesn't widen the gap.
                 while not tab.run(SETTLED):
@@ -42,9 +41,9 @@ with site_and_profile() as (address, profile), browser(profile) as tab:
 
                 # The browser isn't told that this is a second click, and it's too late for a second tap.
                 if hand == "finger":
-                    wait(tab, 380)
+                    tab.pass_real_time_too(380)
                 else:
-                    pass_time(tab, 380)
-                press(tab, hand, {**spot, "x": spot["x"] + slip})
-                pass_time(tab, 520)
+                    tab.pass_time(380)
+                tab.press({**spot, "x": spot["x"] + slip})
+                tab.pass_time(520)
                 assert screen_of(tab) == screen, f"a second press by {hand} got through, after one on {target}"

@@ -3,17 +3,12 @@
 
 The times are those of the page's own thread, so other work on the machine hardly counts.
 """
-import itertools
 import math
 
-from chromium import browser, site_and_profile
-from portraits import full_portrait
+from drawings import full_portrait, points_of
+from page import fresh_page
 
 MOVES = 60
-
-
-def points_of(path):
-    return list(itertools.accumulate(complex(*map(int, step.split(","))) for step in path[1:].split()))
 
 
 def with_open_space(drawing):
@@ -21,22 +16,14 @@ def with_open_space(drawing):
     return {**drawing, "line": drawing["line"].replace(" 0,100", " 0,50")}
 
 
-def busy_ms(tab):
-    return 1000 * next(it["value"] for it in tab.call("Performance.getMetrics")["metrics"] if it["name"] == "TaskDuration")
-
-
-def ms_per_move(tab, address, tool, drawing, start, end):
+def ms_per_move(tab, tool, drawing, start, end):
     """Sweeps the hand out to `end`, with a move in each frame."""
-    tab.open_drawing(address, drawing)
+    tab.open_drawing(drawing)
     tab.click(tool)
     tab.run("window.pass_time = ms => new Promise(ms ? requestAnimationFrame : it => it())")
     way = [start + (end - start) * i / MOVES + 300 * math.sin(i * math.pi / 10) for i in range(MOVES + 1)]
-    tab.call("Performance.enable", timeDomain="threadTicks")
-    before = busy_ms(tab)
-    tab.drag(*[(it.real, it.imag) for it in way], pause_ms=1, rest_ms=1)
-    spent = (busy_ms(tab) - before) / MOVES
-    tab.call("Performance.disable")
-    return spent
+    places = [(it.real, it.imag) for it in way]
+    return tab.busy_ms(lambda: tab.drag(*places, pause_ms=1, rest_ms=1), "threadTicks") / MOVES
 
 
 def expect_only_a_stretch_moved(tab, drawing, start):
@@ -49,17 +36,17 @@ def expect_only_a_stretch_moved(tab, drawing, start):
     assert tab.saved_line() == drawing["line"]
 
 
-with site_and_profile() as (address, profile), browser(profile, in_real_time=True) as tab:
+with fresh_page(in_real_time=True) as tab:
     full = full_portrait(0)
     roomy = with_open_space(full)
     nearly_dry = {**roomy, "line": roomy["line"] + " 0,3700 5800,0"}
-    drawing_ms = ms_per_move(tab, address, "Bare", roomy, 100 + 3760j, 3500 + 7000j)
+    drawing_ms = ms_per_move(tab, "Bare", roomy, 100 + 3760j, 3500 + 7000j)
     for drawing, start, end, note in [
         (full, 1000 + 200j, 5900 + 7400j, "Your own line is in the way"),
         (roomy, 3000 + 3660j, 3500 + 7000j, "Take hold of a strand"),
         (nearly_dry, 3000 + 3660j, 3500 + 7000j, "The spool is empty"),
     ]:
-        pulling_ms = ms_per_move(tab, address, "Pull", drawing, start, end)
+        pulling_ms = ms_per_move(tab, "Pull", drawing, start, end)
         print(f"{note}: {pulling_ms:.1f} ms for each move, against {drawing_ms:.1f} for the bare nib")
         assert tab.texts(".advice")[0].startswith(note) and pulling_ms < 2 * drawing_ms
         expect_only_a_stretch_moved(tab, drawing, start)

@@ -1,6 +1,6 @@
 #!/usr/bin/env python3
 """Looks for dark ink on a dark ground, when the system forces its own dark colors on the page."""
-from chromium import browser, site_and_profile
+from page import fresh_page
 
 DARK_THEME = [{"name": "forced-colors", "value": "active"}, {"name": "prefers-color-scheme", "value": "dark"}]
 
@@ -15,14 +15,14 @@ GROUND = """picture => {
 
 
 def expect_paper_behind_pictures(tab, screen):
-    tab.wait_until(f"document.querySelector('{screen}')")
+    tab.wait_for(screen)
     grounds = tab.run(f"[...document.querySelectorAll('canvas, img, .frame svg')].map({GROUND})")
     assert grounds and min(grounds) > 200, f"the lightness behind the pictures in {screen} is {grounds}"
 
 
-with site_and_profile() as (address, profile), browser(profile) as tab:
+with fresh_page() as tab:
     tab.call("Emulation.setEmulatedMedia", features=DARK_THEME)
-    tab.visit(address)
+    tab.load()
     expect_paper_behind_pictures(tab, ".welcome")
     tab.click("Meet your sitter")
     expect_paper_behind_pictures(tab, ".studio")
@@ -30,7 +30,7 @@ with site_and_profile() as (address, profile), browser(profile) as tab:
     tab.click("Step back")
     expect_paper_behind_pictures(tab, ".gallery")
     tab.click("Skip to her choice")
-    tab.wait_until("document.querySelector('.decided')")
+    tab.wait_for(".decided")
     tab.click("Follow the thread")
     expect_paper_behind_pictures(tab, ".close-up")
     tab.click("Close")

@@ -3,30 +3,31 @@
 import shutil
 import time
 
-from chromium import browser, site_and_profile
-from portraits import A, B, choose, hang, open_wall, whereabouts
+from chromium import site_and_profile
+from drawings import A, B
+from page import page_in
 
 with site_and_profile() as (address, folder):
-    with browser(f"{folder}/start", in_real_time=True) as tab:
-        hang(tab, address, A)
-        tab.open_drawing(address, B)
+    with page_in(f"{folder}/start", address, in_real_time=True) as tab:
+        tab.hang(A)
+        tab.open_drawing(B)
         tab.quit()
 
     for ms in [0, 30, 60, 120, 250, 2000]:
         profile = shutil.copytree(f"{folder}/start", f"{folder}/{ms}", symlinks=True)
-        with browser(profile, in_real_time=True) as tab:
-            tab.visit(address)
-            choose(tab, 0)
+        with page_in(profile, address, in_real_time=True) as tab:
+            tab.load()
+            tab.choose(0)
             tab.click("Work on it again")
             if ms == 2000:
-                tab.wait_until("document.querySelector('#sheet')")
+                tab.wait_for("#sheet")
             time.sleep(ms / 1000)
 
-        with browser(profile, in_real_time=True) as tab:
-            tab.visit(address)
+        with page_in(profile, address, in_real_time=True) as tab:
+            tab.load()
 
             # What a crash took comes back from IndexedDB a moment after the page opens.
-            open_wall(tab)
+            tab.open_wall()
             time.sleep(1)
-            found = whereabouts(tab)
+            found = tab.whereabouts()
             assert found == ("A", "B") or (found == ("B", "A") and ms < 2000), f"killed after {ms} ms: {found}"

@@ -5,10 +5,11 @@ A page test reads one pixel at a time, and can't wipe a canvas, so this drives C
 """
 import collections
 import itertools
-import json
 import re
 
-from chromium import SITE, browser, site_and_profile
+from chromium import SITE
+from drawings import points_of
+from page import fresh_page
 
 WIDTH, HEIGHT = 1440, 1800
 
@@ -23,9 +24,8 @@ def squares_along(a, b):
 
 def pieces_by_square(path):
     """The pieces of a saved line, under each square of 100 units that their ink may reach."""
-    steps = [complex(*map(int, step.split(","))) for step in path[1:].split()]
     squares = collections.defaultdict(list)
-    for a, b in itertools.pairwise(itertools.accumulate(steps)):
+    for a, b in itertools.pairwise(points_of(path)):
         for square in itertools.product(squares_along(a.real, b.real), squares_along(a.imag, b.imag)):
             squares[square].append((a, b))
     return squares
@@ -52,12 +52,9 @@ def expect_same_line(shown, afresh, path):
         assert shown[i] > covered - 128, f"a gap: {where}"
 
 
-def check(tab, address):
+def check(tab):
     line = re.search(r' d="([^"]*)"', (SITE / "example.svg").read_text())[1]
-    tab.visit(address)
-    drawing = json.dumps({"seed": 11, "company": "neighbors", "line": line})
-    tab.run(f"localStorage.drawing = {json.dumps(drawing)}")
-    tab.visit(address)
+    tab.open_first_version({"seed": 11, "company": "neighbors", "line": line})
     at_first = tab.ink(".line")
 
     tab.click("Freehand")
@@ -69,7 +66,7 @@ def check(tab, address):
     tab.wait_frames(2)
     shown = tab.ink(".line")
     assert shown != at_first
-    tab.visit(address)
+    tab.load()
     expect_same_line(shown, tab.ink(".line"), tab.saved_line())
 
     # A browser wipes its canvases when it loses the GPU, and then sends each of them this event.
@@ -81,5 +78,5 @@ def check(tab, address):
         assert any(before) and tab.ink(canvas) == before, f"{canvas} wasn't painted again"
 
 
-with site_and_profile() as (address, profile), browser(profile) as tab:
-    check(tab, address)
+with fresh_page() as tab:
+    check(tab)
