@@ -5,7 +5,7 @@ Scribble one line that never crosses itself, until it blurs into a portrait from
     stet run --watch       # serves the page at http://127.0.0.1:8080
     stet test --scripts    # runs the tests, which need Chromium and Python
     stet prove             # proves the claims
-    stet build && SITE=site/tmp/site slow/full_wall.py    # times a wall of 60, in three minutes
+    stet build && SITE=site/tmp/site slow/full_wall.py    # times a wall of 60, in a few minutes
 
 It's written in Stet, whose pages are experimental. It has only been tried in Chromium.
 

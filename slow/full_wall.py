@@ -5,12 +5,16 @@
 """
 import pathlib
 import signal
+import statistics
 import sys
 import time
 
 sys.path.insert(0, str(pathlib.Path(__file__).parent.parent / "test"))
+from chromium import site_and_profile
 from drawings import A, full_portrait
-from page import fresh_page
+from page import page_in
+
+ROUNDS = 9
 
 # Opens the wall, and scrolls down it in every frame until it has filled in.
 WATCH = """(async () => {
@@ -40,7 +44,7 @@ REACHED = """[...document.querySelectorAll('.portrait')].filter(it => {
 def seconds(step):
     start = time.monotonic()
     step()
-    return round(time.monotonic() - start, 2)
+    return time.monotonic() - start
 
 
 def time_studio(tab):
@@ -49,33 +53,54 @@ def time_studio(tab):
     opening = min(seconds(tab.load) for _ in range(5))
     tab.click("Freehand")
     tab.run("window.pass_time = ms => new Promise(resolve => setTimeout(resolve, ms))")
-    busy_ms = tab.busy_ms(lambda: tab.drag((5000, 5000), (3000, 5000), (3000, 6000), pause_ms=700, rest_ms=300), "timeTicks")
-    return opening, round(busy_ms / 1000, 2)
+    drawing = tab.busy_ms(lambda: tab.drag((5000, 5000), (3000, 5000), (3000, 6000), pause_ms=700, rest_ms=300), "timeTicks")
+
+    # A page that stayed open could slow the other browser too, and so hide its own cost.
+    tab.call("Page.navigate", url="about:blank")
+    return {"open": opening, "draw": drawing}
 
 
-with fresh_page(in_real_time=True) as tab:
-    signal.alarm(900)
-    with_none = time_studio(tab)
-    for number in range(60):
-        tab.hang(full_portrait(number))
-    with_sixty = time_studio(tab)
-    print(f"seconds to open the studio and to draw: {with_none} with none, and {with_sixty} with 60")
-    assert all(now < then * 1.5 for then, now in zip(with_none, with_sixty))
+def check_the_studio(with_none, with_sixty):
+    """A machine's speed drifts, so each timing is compared only with one that's seconds from it. The two
+    browsers take turns to go first, and the middle round counts, so that one hiccup decides nothing."""
+    rounds = []
+    for number in range(ROUNDS):
+        order = [with_none, with_sixty] if number % 2 else [with_sixty, with_none]
+        rounds.append({tab: time_studio(tab) for tab in order})
+    for job in ["open", "draw"]:
+        ratios = sorted(it[with_sixty][job] / it[with_none][job] for it in rounds)
+        ratio = statistics.median(ratios)
+        print(f"with 60, it takes {ratio:.2f} times as long to {job} as with none ({ratios[0]:.2f} to {ratios[-1]:.2f})")
+        assert ratio < 1.5
 
-    for width, height in [(1366, 800), (390, 844), (667, 375)]:
-        tab.resize(width, height)
-        tab.load()
-        tab.click("Your wall")
-        tab.wait_for(".portrait")
-        leaving = seconds(lambda: (tab.click("Back to the studio"), tab.wait_for("#sheet")))
-        tab.load()
-        appeared, longest, filled = tab.run(WATCH)
-        print(f"{width} wide: appeared in {appeared} ms, filled in {filled}, longest frame {longest}, left in {leaving} s")
-        assert appeared < 1000 and longest < 250 and leaving < 1
-        assert tab.texts(".record li") == ["Neighbors: 60 of 60 recognized"] and tab.run(REACHED) == 60
-        assert tab.run("document.documentElement.scrollWidth <= document.documentElement.clientWidth")
 
+def check_the_wall(tab, width, height):
+    tab.resize(width, height)
+    tab.load()
+    tab.click("Your wall")
+    tab.wait_for(".portrait")
+    leaving = seconds(lambda: (tab.click("Back to the studio"), tab.wait_for("#sheet")))
+    tab.load()
+    appeared, longest, filled = tab.run(WATCH)
+    print(f"{width} wide: appeared in {appeared} ms, filled in {filled}, longest frame {longest}, left in {leaving:.2f} s")
+    assert appeared < 1000 and longest < 250 and leaving < 1
+    assert tab.texts(".record li") == ["Neighbors: 60 of 60 recognized"] and tab.run(REACHED) == 60
+    assert tab.run("document.documentElement.scrollWidth <= document.documentElement.clientWidth")
+
+
+def check_a_move(tab):
     showing = seconds(lambda: (tab.click(".portrait"), tab.wait_for(".gallery")))
     moving = seconds(tab.work_on_it_again)
-    print(f"a portrait was shown in {showing} s, and moved to the easel in {moving}")
+    print(f"a portrait was shown in {showing:.2f} s, and moved to the easel in {moving:.2f}")
     assert tab.spool() == "0.98 m of 63 m left"
+
+
+with site_and_profile() as (address, folder), page_in(f"{folder}/sixty", address, in_real_time=True) as tab:
+    signal.alarm(900)
+    for number in range(60):
+        tab.hang(full_portrait(number))
+    with page_in(f"{folder}/none", address, in_real_time=True) as with_none:
+        check_the_studio(with_none, tab)
+    for width, height in [(1366, 800), (390, 844), (667, 375)]:
+        check_the_wall(tab, width, height)
+    check_a_move(tab)
