@@ -267,3 +267,16 @@ test "she says that a line is like none of them just when all six show 0.0%, rig
   expect (tab.texts(css(".speech p")) == ["{like_none} Your sitter is number {sitter}."])
     == is_like_none
 }
+
+test "a closer lineup is suggested whenever she's right, even about a line that's like no face" {
+  set_time_limit(2m)
+  (seed, chosen, highlighted, suggested) =
+    each((12, 2, "Next sitter", "Siblings"), (1, 6, "Keep drawing", "Cousins"))
+  tab = open_with(Saved { ..like_no_face, seed })
+  step_back_to_her_choice(tab)
+  expect tab.texts(css(".speech > *"))
+    == ["“It’s number {chosen}.”", "{like_none} Your sitter is number 2."]
+  expect tab.texts(css(".exits .primary")) == [highlighted]
+  tab.click("Next sitter")
+  expect tab.texts(css(".companies .primary b")) == [suggested] and tab.is_focused(suggested)
+}

@@ -296,3 +296,36 @@ test "each screen fits a phone" {
   step_back_to_her_choice(tab)
   expect not tab.overflows_horizontally(css("html"))
 }
+
+const phone_order: List<Text> = [
+  "Undo", "Redo", "Clear", "Step back", "Guided", "Freehand", "Bare", "New sitter", "Download",
+]
+
+const desk_order: List<Text> = [
+  "Guided", "Freehand", "Bare", "Undo", "Redo", "Clear", "New sitter", "Download", "Step back",
+]
+
+// Only the sideways layout has the note beside the sheet.
+test "Tab's order changes at the same pixel as the layout does, and skips a disabled button" {
+  set_time_limit(3m)
+  tab = open_with(a)
+  for (width, height, is_sideways) in [
+    (1100, 550, true), (1101, 550, false), (959, 479, true), (1100, 551, false), (544, 479, true),
+    (959, 480, false), (1100, 320, true), (543, 479, false),
+  ] {
+    tab.resize(width, height)
+    (sheet, note) = (tab.bounding_box(css("#sheet")), tab.bounding_box(role(:status)))
+    expect (width, height, note.x > sheet.x + sheet.width) == (width, height, is_sideways)
+    order = if is_sideways { phone_order } else { desk_order }
+    expect tab.texts(css(".tools button"))[3..] == order
+
+    var reached = List<Text>()
+    tab.focus("Pull")
+    for _ in 0..8 {
+      tab.press("tab")
+      reached.extend(tab.texts(css("button:focus")))
+    }
+
+    expect reached == order.filter(it => it != "Undo" and it != "Redo")
+  }
+}

@@ -1,5 +1,5 @@
 import json
-import test_tabs { BrowserTab, open_tab, role, wait }
+import test_tabs { BrowserTab, becomes_true, css, open_tab, role, wait }
 import ./drawings { a, b, c }
 import ./line { ink_along }
 import ./page_helpers {
@@ -51,6 +51,21 @@ test "a shorter or cleared line is dropped, as the dialog said" {
   tab.click("Cancel")
   call_sitter(tab)
   expect tab.stored_file("wall/1/a") is none and tab.is_disabled("Undo")
+}
+
+test "an undone line is dropped without a word, and can't be redone for the new sitter" {
+  set_time_limit(2m)
+  tab = open_tab("/")
+  hang(tab, [a])
+  tab.click("Bare")
+  draw(tab, [(200.0, 1000.0), (5800.0, 1000.0), (5800.0, 7000.0)], pause: 300ms)
+  expect ink_along(saved_line(tab)) > 10_000
+  tab.click("Undo")
+  tab.click("New sitter")
+  expect tab.texts(css("dialog p")) == ["Who should stand with them in the lineup?"]
+  tab.click("Doubles")
+  expect becomes_true(5s, () => tab.has_text(css(".step-back"), "six doubles"))
+  expect tab.is_disabled("Undo") and tab.is_disabled("Redo") and wall_of(tab) == [card_a]
 }
 
 test "a portrait that can't be stored stays on the easel, and can be downloaded" {

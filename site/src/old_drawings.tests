@@ -5,15 +5,19 @@
 // update the record. Give Saved a field that says which version drew it, and keep the old way for
 // the old drawings.
 import codec
+import json
 import sha256
-import test_tabs { BrowserTab, css }
+import test_tabs { BrowserTab, css, open_tab }
+import ./drawings { a, b }
 import ./face { Face, Feature }
 import ./page_helpers {
-  darkness, has_line_at, open_with_first_version_text, spool, step_back_to_her_choice,
+  darkness, has_line_at, open_with, open_with_first_version_text, reopen_with, saved_drawing, spool,
+  step_back_to_her_choice, store_text,
 }
 import ./portrait
 import ./saved { Saved }
 import ./sitting { Company, Sitting }
+import ./wall_helpers { call_sitter, card_a, card_b, wall_of }
 
 // The seeds are spread over all those that the page gives out.
 fn fingerprint(count: Int, describe: fn(Int, Company) -> Text) -> Text {
@@ -94,4 +98,49 @@ test "one that's a single unit over its allowance isn't let in" with test_tabs {
   set_time_limit(2m)
   tab = open_full_drawing(" 0,1")
   expect tab.has_text(css(".advice"), "couldn’t be opened") and tab.is_disabled("Clear")
+}
+
+// A page that's open in another tab may be of a version that saves no id.
+test "a drawing with no id gets the one that it always has" with test_tabs {
+  set_time_limit(2m)
+  tab = open_with(a)
+  tab.click("Clear")
+  expect saved_drawing(tab).id == "cousins-1"
+  for (drawing, id) in [(a, "cousins-1"), (b, "cousins-1+cousins-2"), (b, "cousins-1+cousins-2")] {
+    reopen_with(tab, drawing)
+    tab.click("Clear")
+    expect saved_drawing(tab).id == id
+  }
+
+  // The first version with ids didn't note whose they were.
+  tab.store(:unsent, "drawing.sitter", none)
+  reopen_with(tab, a)
+  tab.click("Clear")
+  expect saved_drawing(tab).id == "cousins-1+cousins-2"
+}
+
+// This is what the page stored in January 2027, on hanging A and B, bringing A back and clearing
+// it.
+test "a stored wall opens as it did, with a portrait that was cleared on the easel" with test_tabs {
+  set_time_limit(2m)
+  tab = open_tab("/")
+  (text_a, text_b) = (json.quote(a.line), json.quote(b.line))
+  tab.store_file(
+    "wall/1/x",
+    (`{"seed":1,"company":"cousins","line":` + text_a + `,"id":"x"}`).bytes,
+  )
+  tab.store_file(
+    "wall/2/y",
+    (`{"seed":2,"company":"cousins","line":` + text_b + `,"id":"y"}`).bytes,
+  )
+  store_text(tab, `{"seed":1,"company":"cousins","line":"","cleared":` + text_a + `,"id":"x"}`)
+  tab.store(:unsent, "drawing.id", "x")
+  tab.store(:unsent, "drawing.sitter", "cousins-1")
+  tab.reload()
+  expect spool(tab) == "49.00 m of 49 m left" and tab.is_disabled("Clear")
+  expect wall_of(tab) == [card_b]
+  tab.click("Undo")
+  expect spool(tab) == "47.60 m of 49 m left" and saved_drawing(tab).line == a.line
+  call_sitter(tab)
+  expect wall_of(tab) == [card_a, card_b]
 }

@@ -8,6 +8,7 @@ import ./page_helpers {
 }
 import ./saved { Saved }
 import ./svg_path
+import ./vector { Vector }
 import ./wall_helpers { call_sitter, cards }
 
 with test_tabs
@@ -240,4 +241,27 @@ test "a fresh strand that's pulled at another still stops short of it, and says 
   draw(tab, [(3000.0, 3000.0), (3000.0, 1500.0)])
   expect distance_from(saved_line(tab), at(3000, 2028)) < 2.0
   expect tab.texts(role(:status)) == ["Your own line is in the way, so it goes no farther."]
+}
+
+fn distance_from_grip(tab: BrowserTab, place: Point) -> F64 {
+  grip = ["cx", "cy"].map(it => tab.attribute(css(".grip"), it)?.to_float() else panic("no grip"))
+  (Vector { x: grip[0], y: grip[1] } - Vector.of(place)).length()
+}
+
+test "a held place springs back if it's stopped sooner on its new way" {
+  set_time_limit(2m)
+  tab = open_to_pull()
+  hold(tab, (3000.0, 4000.0), (4400.0, 4200.0))
+  expect distance_from_grip(tab, at(4400, 4200)) <= 20.0
+  point_at(tab, 4600.0, 4200.0)
+  expect distance_from_grip(tab, at(3700, 4090)) <= 20.0
+  expect tab.texts(role(:status)) == ["Your own line is in the way, so it goes no farther."]
+  tab.pointer_up()
+  by_the_long_way = saved_line(tab)
+  expect distance_from(by_the_long_way, at(3660, 4090)) <= 20.0
+
+  tab.click("Undo")
+  expect_untouched(tab)
+  draw(tab, [(3000.0, 4000.0), (4600.0, 4200.0)])
+  expect saved_line(tab) == by_the_long_way
 }

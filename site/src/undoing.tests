@@ -2,6 +2,8 @@
 import json
 import test_tabs { BrowserTab, css, open_tab, role }
 import ./drawings { a, crossed_line, points_of_a, too_long_for_a }
+import ./geometry { Point }
+import ./helpers { at, distance_from }
 import ./page_helpers {
   draw, has_line_at, meters_left, open_studio, open_with, saved_drawing, saved_line, saved_text,
   spool, store_text,
@@ -142,4 +144,24 @@ test "a damaged cleared line gives a blank sheet, the same sitter and nothing to
   expect spool(tab) == "49.00 m of 49 m left"
   draw(tab, [(3000.0, 6000.0)])
   expect saved_drawing(tab).seed == 1
+}
+
+test "Undo goes back 40 steps and no more, and Redo comes all the way forward" {
+  set_time_limit(4m)
+  tab = open_with(a)
+  tab.set_frame_rate(10)
+  tab.click("Pull")
+  var lines = List<List<Point>>()
+  for y in 4000..6250 by 50 {
+    draw(tab, [(5000.0, F64(y)), (5000.0, F64(y + 50))], pause: 0ms)
+    lines.push(saved_line(tab))
+  }
+
+  expect lines.size == 45
+  for _ in 0..40 { tab.click("Undo") }
+  expect saved_line(tab) == lines[4] and tab.is_disabled("Undo")
+  expect distance_from(lines[4].last_items(1), at(5000, 4250)) <= 20.0
+  for _ in 0..40 { tab.click("Redo") }
+  expect saved_line(tab) == lines[44] and tab.is_disabled("Redo")
+  expect distance_from(lines[44].last_items(1), at(5000, 6250)) <= 20.0
 }
