@@ -3,6 +3,7 @@ import icons { Icon }
 import ./blur
 import ./canvas { LineCanvas, TonesCanvas }
 import ./close_up { CloseUp }
+import ./download
 import ./exhibit { Exhibit }
 import ./figure { Figure }
 import ./portrait
@@ -119,7 +120,7 @@ pub view Exits(thread: Thread, way_back: view(), children: view()) {
   <div class="exits">
     way_back()
     <button on.click={@is_close = true}><Icon name={icons.zoom_in}/>"Follow the thread"</button>
-    <button on.click={studio.download(thread)}><Icon name={icons.download}/>"Download"</button>
+    <button on.click={download.as_svg(thread)}><Icon name={icons.download}/>"Download"</button>
     children()
   </div>
   if @is_close {

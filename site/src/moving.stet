@@ -1,6 +1,7 @@
 // Moves drawings between the easel and the wall. The wall leaves out whatever is on the easel, so
 // nothing that's done to a drawing's stored copies shows until the one save that replaces it there.
 // A crash or another tab can cut in at any step, and each drawing is still in one place.
+import ./easel_store
 import ./hooks { Hook }
 import ./rack
 import ./refusal
@@ -67,7 +68,7 @@ fn put_away(drawing: Saved, id: Text, is_hung: Bool, wanted: Hook?) -> Bool {
   studio.on_easel() == drawing
 }
 
-fn went_through(saving: studio.Saving) -> Bool {
+fn went_through(saving: easel_store.Saving) -> Bool {
   if saving is :refused { refuse() } else { saving is :done }
 }
 

@@ -1,5 +1,6 @@
 // Says that the browser wouldn't store a portrait, or remove one.
 import widgets/dialog
+import ./download
 import ./studio
 
 pub type Refused = storing | taking_down
@@ -25,7 +26,7 @@ pub view RefusalDialog() {
     <footer>
       <button on.click={@refused = none}>"Close"</button>
       if @refused == :storing and studio.thread.ink > 0 {
-        <button class="primary" on.click={studio.download(studio.thread)}>
+        <button class="primary" on.click={download.as_svg(studio.thread)}>
           "Download your drawing"
         </button>
       }

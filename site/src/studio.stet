@@ -1,9 +1,8 @@
 // The state of the studio: who's sitting, the drawing so far, and what the hand is doing to it.
-import browser
 import json
 import page
-import storage
 import extra/undo
+import ./easel_store { Saving }
 import ./geometry { Point, squared_distance }
 import ./pace { Deed, Pace }
 import ./pen { Progress }
@@ -24,36 +23,11 @@ pub type Gesture = resting | drawing(Stroke) | aiming(from: Point) | pushing(Pus
 // What the page last had to tell the person about their drawing.
 pub type Notice = quiet | blocked | dry | pushed(ink: Int) | wound_back(ink: Int) | stuck | missed
 
-// A tab that hadn't heard of another's save is overtaken. It saves nothing, and follows that tab.
-pub type Saving = done | overtaken | refused
-
 const most_seeds = 1_000_000_000
 
-// A slot has to have a default, but only a drawing that it has found is ever opened.
-const nothing_saved = Saved { seed: 0, company: :neighbors }
-
-// Earlier versions of the page saved here.
-live older = storage.slot("drawing", nothing_saved, from_text: Saved.from_text)
-
-// This is the one area that outlasts a crash of the browser.
-live saved = storage.slot(
-  "drawing",
-  @older.value,
-  from_text: Saved.from_text,
-  area: :unsent,
-  on.outside_change: follow_another_tab(),
-)
-
-pub live is_unreadable = @saved.is_unreadable or (@saved.found is none and @older.is_unreadable)
-pub live has_saved_work = @saved.found is not none or @older.found is not none or @is_unreadable
-
-// The easel's id and sitter are kept here too, for a drawing that's put there without an id.
-const id_key = "drawing.id"
-const sitter_key = "drawing.sitter"
-
-// This is set beside the older drawing once there's been a newer one, since by then it may be on
-// the wall, or taken down.
-const retired_key = "drawing.retired"
+live store = easel_store.connect(on.outside_change: follow_another_tab())
+pub live has_saved_work = @store.has_any_work
+pub live is_unreadable = @store.is_unreadable
 
 var first_opened = drawing_to_open()
 pub var id = id_of(@first_opened)
@@ -134,16 +108,12 @@ pub fn start_afresh(company: Company) {
 
 // Puts another drawing on the easel, but only if that can be saved.
 pub fn swap_for(next: Saved) -> Saving {
-  saving = store(next)
+  saving = @store.write(next)
   if saving is :done { open(next) }
 
   // A slot holds on to what it failed to save, so it's given back what's still on the easel.
   if saving is :refused { save() }
   saving
-}
-
-pub fn download(line: Thread) {
-  Files.download(File([svg_path.picture(line.points)], "a-face-from-far-away.svg"))
 }
 
 pub fn on_easel() -> Saved {
@@ -156,61 +126,24 @@ pub fn on_easel() -> Saved {
   }
 }
 
-pub fn save() -> ignorable Saving { store(on_easel()) }
+pub fn save() -> ignorable Saving { @store.write(on_easel()) }
 
 // Until the easel is next saved, the browser has a spare copy of a drawing that was wiped from it,
 // which a reload may bring back.
 pub fn give_up_lost_drawing() {
-  if @saved.found is none { save() }
+  if not @store.has_drawing { save() }
 }
-
-fn store(next: Saved) -> Saving {
-  known = copy @saved.value
-  was_known = @saved.change(it => {
-    if it != known { return false }
-    it = copy next
-    true
-  })
-
-  if not was_known { return :overtaken }
-  if @saved.has_failed { return :refused }
-  for (key, text) in [(id_key, next.id), (sitter_key, some(sitter_of(next)))] {
-    if Storage.get(:unsent, key) != text { _ = Storage.set(:unsent, key, text) }
-  }
-
-  :done
-}
-
-// A drawing that's missing or damaged gives way to a new sitter, whose id is no portrait's.
-fn drawing_to_open() -> Saved {
-  if @saved.found is some(drawing) { return drawing }
-  is_retired = @saved.is_unreadable
-    or Storage.get(:unsent, id_key) is not none
-    or Storage.get(:local, retired_key) is not none
-  if not is_retired and @older.found is some(drawing) { drawing } else { new_sitter(:neighbors) }
-}
-
-task retire_the_older_drawing {
-  run while @older.found is not none and (@saved.found is not none or @saved.is_unreadable)
-
-  _ = Storage.set(:local, retired_key, "true")
-}
-
-// Every tab gives a drawing the same id, and so does a page that's opened after a crash. One that
-// has no id is the drawing that was last on the easel, unless it's of another sitter.
-fn id_of(drawing: Saved) -> Text {
-  if drawing.id is some(own) { return own }
-  sitter = sitter_of(drawing)
-  last = Storage.get(:unsent, id_key) else return sitter
-  if (Storage.get(:unsent, sitter_key) else sitter) == sitter { last } else { "{last}+{sitter}" }
-}
-
-fn sitter_of(drawing: Saved) -> Text { "{drawing.company.name}-{drawing.seed}" }
 
 // Every tab shows the same drawing, so that one that was left open can't overwrite newer work.
 fn follow_another_tab() {
   visit.leave()
   open(drawing_to_open())
+}
+
+fn drawing_to_open() -> Saved { @store.read().drawing_to_open() else new_sitter(:neighbors) }
+
+fn id_of(drawing: Saved) -> Text {
+  drawing.id else panic("a drawing is given its id before it opens")
 }
 
 fn open(drawing: Saved) {

@@ -1,5 +1,6 @@
 // The controls beside the sheet.
 import icons { Icon }
+import ./download
 import ./sitter_dialog { SitterDialog }
 import ./stroke { Nib }
 import ./studio
@@ -93,7 +94,7 @@ pub view Extras() {
     <button
       class="ghost"
       disabled={studio.thread.ink == 0}
-      on.click={studio.download(studio.thread)}
+      on.click={download.as_svg(studio.thread)}
     >
       <Icon name={icons.download}/>"Download"
     </button>
