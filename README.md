@@ -205,9 +205,9 @@ All of this is only tested.
 | That pictures really are blurred and evened out | A plain visitor, who shares none of that code, has to get exactly the same distances. (plain_visitor.tests) |
 | That the rounding doesn't pick the face | Each likeness is within 0.002 of a point of what it is with no rounding, so only a closer call than that could go the other way. (plain_visitor.tests) |
 | That the gallery shows the verdict and the faces that it was given | Page tests, including calls that the sitter wins or loses by under 0.05 of a point, and lines that are like none of the faces or barely like one. (gallery.tests) |
-| That the gallery is given the studio's own drawing and lineup, that the studio's thread has this sitter's allowance, or that nothing else draws during a push | Each is checked after every event of every page test, but not in a release. (visit.stet, studio.stet) |
+| That the gallery is given the studio's own drawing and lineup, that the studio's thread has this sitter's allowance, or that nothing else draws during a push | Each is checked after every event of every page test, but not in a release. (visit.stet, studio.stet, gestures.stet) |
 | That a pull holds the nearest place, and that its stretch ends on the line | The place is compared with what exact fractions give, ties included. The ends are checked on the example portrait, and on long pieces of any slope. (stretch.tests, pull.tests) |
-| That one Undo, or Escape, gives back exactly the line from before a pull | That both go back to the same line is checked after every event of every page test. Saved lines are compared, also once the pull itself has been saved, and on a full portrait. (studio.stet, pulling.tests, test/full_pull.py) |
+| That one Undo, or Escape, gives back exactly the line from before a pull | That both go back to the same line is checked after every event of every page test. Saved lines are compared, also once the pull itself has been saved, and on a full portrait. (gestures.stet, pulling.tests, test/full_pull.py) |
 | That the lineup doesn't give the sitter away | The sitter is in each place, and is the most or least typical, about equally often. (sitting.tests) |
 | That the sheet shows the line, with no gap or stale strand | After curling, pushing and undoing, it's compared with the saved line, and pixel for pixel with that line painted afresh, allowing for the browser's smoothing. (canvas.tests, tiles.tests, test/whole_sheet.py) |
 | That the same hand leaves as dark a line on any screen | For generated hands and frames, motions fall between the same ticks as with no screen. In the built page, one hand's ink and a push's time are compared at 30, 45, 60 and 120 frames a second. (pace.tests, test/frame_rates.py) |

@@ -5,6 +5,7 @@ import widgets/shortcuts
 import ./blur
 import ./canvas { TonesCanvas }
 import ./geometry { Point }
+import ./gestures
 import ./sheet { Sheet }
 import ./studio
 import ./toolbox { Corrections, Extras, Nibs, PullHint, SlackHint, Spool, StepBack, Tools }
@@ -33,11 +34,11 @@ fn run(command: Command) {
   match command {
     :undo => studio.go_back()
     :redo => studio.go_forward()
-    :draw => studio.choose_tool(:pen)
-    :push_slack => studio.choose_tool(:slack)
-    :pull => studio.choose_tool(:pull)
+    :draw => gestures.choose_tool(:pen)
+    :push_slack => gestures.choose_tool(:slack)
+    :pull => gestures.choose_tool(:pull)
     :toggle_face => @shows_face = not @shows_face
-    :call_off => studio.call_off()
+    :call_off => gestures.call_off()
   }
 }
 
@@ -89,7 +90,7 @@ view Toolbox() {
       <Corrections/>
       <StepBack/>
     }
-    match studio.tool {
+    match gestures.tool {
       :pen => <Nibs/>
       :slack => <SlackHint/>
       :pull => <PullHint/>
@@ -126,12 +127,12 @@ view Help(on.close) {
 
 fn advice() -> Text {
   if studio.cleared is not none {
-    why = if studio.notice is :missed { "Nothing was near enough. " } else { "" }
+    why = if gestures.notice is :missed { "Nothing was near enough. " } else { "" }
     return "{why}The sheet is clear. Undo brings your line back."
   }
 
-  match studio.notice {
-    :blocked if studio.tool is :pull => "Your own line is in the way, so it goes no farther."
+  match gestures.notice {
+    :blocked if gestures.tool is :pull => "Your own line is in the way, so it goes no farther."
     :blocked => "Your own line is in the way. Go around it, or undo."
     :dry => "The spool is empty. Push slack to where it’s needed."
     :pushed(ink) => "You pushed {ink / 100} cm of slack across."
@@ -140,9 +141,9 @@ fn advice() -> Text {
     :missed => "Nothing was near enough. Press within 3 cm of the line."
     :quiet if studio.is_unreadable =>
       "Your saved drawing couldn’t be opened. A copy stays in this browser."
-    :quiet if studio.tool is :slack => "Drag from where it’s too dark to where it’s too light."
-    :quiet if studio.tool is :pull => "Take hold of a strand, and drag it aside."
-    :quiet if studio.thread.points.is_empty() =>
+    :quiet if gestures.tool is :slack => "Drag from where it’s too dark to where it’s too light."
+    :quiet if gestures.tool is :pull => "Take hold of a strand, and drag it aside."
+    :quiet if studio.draft.thread.points.is_empty() =>
       "Press on the face and wander. Go slowly where it’s dark."
     :quiet => "The pen never lifts: it carries on from the red dot."
   }
@@ -155,8 +156,8 @@ view Pictures() {
   // Blurring is too slow to do in every frame.
   task keep_up {
     loop {
-      await until studio.thread.points != @glimpsed
-      @glimpsed = studio.thread.points
+      await until studio.draft.thread.points != @glimpsed
+      @glimpsed = studio.draft.thread.points
       await sleep(120ms)
     }
   }

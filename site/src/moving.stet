@@ -2,6 +2,7 @@
 // nothing that's done to a drawing's stored copies shows until the one save that replaces it there.
 // A crash or another tab can cut in at any step, and each drawing is still in one place.
 import ./easel_store
+import ./gestures
 import ./hooks { Hook }
 import ./rack
 import ./refusal
@@ -13,9 +14,9 @@ import ./visit
 // What becomes of the drawing on the easel when another takes its place.
 pub type Fate = hung | dropped | blank
 
-pub live fate: Fate = if studio.thread.ink >= least_ink {
+pub live fate: Fate = if studio.draft.thread.ink >= least_ink {
   :hung
-} else if studio.thread.points.is_empty() and studio.cleared is none {
+} else if studio.draft.thread.points.is_empty() and studio.cleared is none {
   :blank
 } else {
   :dropped
@@ -41,7 +42,7 @@ pub fn work_on_again(hook: Hook, portrait: Saved) -> Bool {
 // Gives true if the easel's drawing can now be replaced, by a new sitter or by the portrait that's
 // wanted from the wall. It can't if either has been changed or moved in the meantime.
 fn make_way_for(wanted: Hook?) -> Bool {
-  studio.finish_gesture()
+  gestures.finish()
   await put_away(studio.on_easel(), copy studio.id, @fate is :hung, wanted)
 }
 

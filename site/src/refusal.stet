@@ -25,8 +25,8 @@ pub view RefusalDialog() {
     }
     <footer>
       <button on.click={@refused = none}>"Close"</button>
-      if @refused == :storing and studio.thread.ink > 0 {
-        <button class="primary" on.click={download.as_svg(studio.thread)}>
+      if @refused == :storing and studio.draft.thread.ink > 0 {
+        <button class="primary" on.click={download.as_svg(studio.draft.thread)}>
           "Download your drawing"
         </button>
       }

@@ -1,6 +1,7 @@
 // The sheet of paper: the face in pale gray, the line over it, and marks that follow the hand.
 import ./canvas { LineCanvas, TonesCanvas }
 import ./geometry { Point, sheet_height, sheet_width }
+import ./gestures
 import ./slack
 import ./stretch
 import ./studio
@@ -14,17 +15,17 @@ fn place_of(event: PointerEvent) -> Vector {
 // The arrow keys stand in for the pointer, and Space puts it down or picks it up.
 fn steer(event: KeyEvent) {
   middle = Point { x: sheet_width / 2, y: sheet_height / 2 }
-  hand = studio.hand else (studio.thread.tip() else middle)
+  hand = gestures.hand else (studio.draft.thread.tip() else middle)
   if direction_of(event.key) is some(direction) {
     next = (Vector.of(hand) + direction * (if event.shift { 400.0 } else { 100.0 })).point()
-    studio.move_hand(Vector.of(next), event.time_stamp)
+    gestures.move_hand(Vector.of(next), event.time_stamp)
   } else if event.key != " " {
     return
   } else if not event.repeat {
-    if studio.is_pressing {
-      studio.release(event.time_stamp)
+    if gestures.is_pressing {
+      gestures.release(event.time_stamp)
     } else {
-      studio.press(hand, event.time_stamp)
+      gestures.press(hand, event.time_stamp)
     }
   }
 
@@ -46,26 +47,26 @@ pub view Sheet(shows_face: Bool) {
   fn press(event: PointerEvent) {
     if event.button != 0 or @pointer is not none { return }
     @pointer = event.id
-    studio.press(place_of(event).point(), event.time_stamp)
+    gestures.press(place_of(event).point(), event.time_stamp)
   }
 
   fn follow(event: PointerEvent) {
     if @pointer is none or @pointer == event.id {
-      studio.move_hand(place_of(event), event.time_stamp)
+      gestures.move_hand(place_of(event), event.time_stamp)
     }
   }
 
   fn lift(event: PointerEvent) {
     if @pointer != event.id { return }
     @pointer = none
-    studio.release(event.time_stamp)
-    if event.touch { studio.withdraw_hand() }
+    gestures.release(event.time_stamp)
+    if event.touch { gestures.withdraw_hand() }
   }
 
   fn lose_hand() {
     @pointer = none
-    studio.interrupt()
-    studio.withdraw_hand()
+    gestures.interrupt()
+    gestures.withdraw_hand()
   }
 
   // A button that's let go in another window is never reported.
@@ -86,14 +87,19 @@ pub view Sheet(shows_face: Bool) {
     on.pointermove={follow(event)}
     on.pointerup={lift(event)}
     on.pointercancel={if @pointer == event.id { lose_hand() }}
-    on.pointerleave={if not studio.is_pressing { studio.withdraw_hand() }}
+    on.pointerleave={if not gestures.is_pressing { gestures.withdraw_hand() }}
     on.keydown={steer(event)}
     on.blur={lose_hand()}
   >
     if shows_face { <TonesCanvas class="guide" tones={studio.face}/> }
-    <LineCanvas class="line" points={studio.thread.points} role="img" aria-label="Your drawing"/>
+    <LineCanvas
+      class="line"
+      points={studio.draft.thread.points}
+      role="img"
+      aria-label="Your drawing"
+    />
     <svg viewBox="0 0 {sheet_width} {sheet_height}" aria-hidden="true">
-      match studio.tool {
+      match gestures.tool {
         :pen => <PenMarks/>
         :slack => <SlackMarks/>
         :pull => <PullMarks/>
@@ -103,11 +109,11 @@ pub view Sheet(shows_face: Bool) {
 }
 
 view PenMarks() {
-  live tip = studio.thread.tip()
-  live is_resting = studio.gesture is :resting
+  live tip = studio.draft.thread.tip()
+  live is_resting = gestures.gesture is :resting
 
-  if studio.hand is some(hand) {
-    <circle class="ring" cx={hand.x} cy={hand.y} r={studio.nib.radius}/>
+  if gestures.hand is some(hand) {
+    <circle class="ring" cx={hand.x} cy={hand.y} r={gestures.nib.radius}/>
     if @is_resting and @tip is some(tip) {
       <line class="lead" x1={tip.x} y1={tip.y} x2={hand.x} y2={hand.y}/>
     }
@@ -116,25 +122,25 @@ view PenMarks() {
 }
 
 view RedDot() {
-  if studio.thread.tip() is some(tip) { <circle class="tip" cx={tip.x} cy={tip.y} r="55"/> }
+  if studio.draft.thread.tip() is some(tip) { <circle class="tip" cx={tip.x} cy={tip.y} r="55"/> }
 }
 
 view PullMarks() {
-  if studio.gesture is :pulling(pull) {
+  if gestures.gesture is :pulling(pull) {
     <path class="stretch" d={svg_path.of(pull.knots)}/>
     <circle class="grip" cx={pull.held().x} cy={pull.held().y} r="110"/>
   }
-  if studio.hand is some(hand) {
+  if gestures.hand is some(hand) {
     <circle class="ring" cx={hand.x} cy={hand.y} r={stretch.grasp}/>
   }
   <RedDot/>
 }
 
 view SlackMarks() {
-  match studio.gesture {
-    :aiming(from) => <Flow from={from} to={studio.destination}/>
+  match gestures.gesture {
+    :aiming(from) => <Flow from={from} to={gestures.destination}/>
     :pushing(push) => <Flow from={push.from} to={push.to}/>
-    else => if studio.hand is some(hand) {
+    else => if gestures.hand is some(hand) {
       <circle class="ring source" cx={hand.x} cy={hand.y} r={slack.radius}/>
     }
   }

@@ -17,14 +17,18 @@ pub view SitterDialog(suggested: Company, on.close) {
     match moving.fate {
       :hung => <p>
         "Your drawing will hang on your wall. "
-        <button class="link" on.click={download.as_svg(studio.thread)}>"Download it first"</button>
+        <button class="link" on.click={download.as_svg(studio.draft.thread)}>
+          "Download it first"
+        </button>
       </p>
       :dropped if studio.cleared is not none => <p>
         "The line that you cleared will be gone for good."
       </p>
       :dropped => <p>
         "This replaces your drawing for good. It’s under a meter, so it isn’t kept. "
-        <button class="link" on.click={download.as_svg(studio.thread)}>"Download it first"</button>
+        <button class="link" on.click={download.as_svg(studio.draft.thread)}>
+          "Download it first"
+        </button>
       </p>
       :blank => {}
     }

@@ -1,6 +1,7 @@
 // The controls beside the sheet.
 import icons { Icon }
 import ./download
+import ./gestures
 import ./sitter_dialog { SitterDialog }
 import ./stroke { Nib }
 import ./studio
@@ -8,8 +9,8 @@ import ./visit
 import ./wording { meters }
 
 pub view Spool() {
-  live allowance = studio.thread.allowance
-  live left = @allowance - studio.thread.ink
+  live allowance = studio.draft.thread.allowance
+  live left = @allowance - studio.draft.thread.ink
 
   <div class="spool">
     <p><strong id="ink-left">{meters(@left)}</strong> " of {@allowance / 10_000} m left"</p>
@@ -22,26 +23,26 @@ pub view Nibs() {
     <h2>"Nib"</h2>
     <div class="segmented" role="group" aria-label="Nib">
       for nib in Nib.all {
-        <button aria-pressed={studio.nib == nib} on.click={studio.choose_nib(nib)}>
+        <button aria-pressed={gestures.nib == nib} on.click={gestures.choose_nib(nib)}>
           {wording.nib_name(nib)}
         </button>
       }
     </div>
-    <p class="hint">{wording.nib_hint(studio.nib)}</p>
+    <p class="hint">{wording.nib_hint(gestures.nib)}</p>
   </div>
 }
 
 pub view Tools() {
   <div class="tool-row" role="group" aria-label="Tool">
-    <button aria-pressed={studio.tool is :pen} on.click={studio.choose_tool(:pen)}>
+    <button aria-pressed={gestures.tool is :pen} on.click={gestures.choose_tool(:pen)}>
       <Icon name={icons.pencil}/>
       "Draw"
     </button>
-    <button aria-pressed={studio.tool is :slack} on.click={studio.choose_tool(:slack)}>
+    <button aria-pressed={gestures.tool is :slack} on.click={gestures.choose_tool(:slack)}>
       <Icon name={icons.hand_grab}/>
       "Push slack"
     </button>
-    <button aria-pressed={studio.tool is :pull} on.click={studio.choose_tool(:pull)}>
+    <button aria-pressed={gestures.tool is :pull} on.click={gestures.choose_tool(:pull)}>
       <Icon name={icons.spline}/>
       "Pull"
     </button>
@@ -76,7 +77,7 @@ pub view Corrections() {
     </button>
     <button
       class="ghost"
-      disabled={studio.thread.points.is_empty()}
+      disabled={studio.draft.thread.points.is_empty()}
       on.click={studio.clear_sheet()}
     >
       <Icon name={icons.eraser}/>"Clear"
@@ -93,8 +94,8 @@ pub view Extras() {
     </button>
     <button
       class="ghost"
-      disabled={studio.thread.ink == 0}
-      on.click={download.as_svg(studio.thread)}
+      disabled={studio.draft.thread.ink == 0}
+      on.click={download.as_svg(studio.draft.thread)}
     >
       <Icon name={icons.download}/>"Download"
     </button>

@@ -1,5 +1,6 @@
 // The state of a visit to the gallery. The verdict is reached at once, and then acted out.
 import ./exhibit { Exhibit }
+import ./gestures
 import ./sitting { least_ink, lineup_size }
 import ./studio
 
@@ -11,16 +12,16 @@ pub var moment = Moment.stepping_back
 
 // What hangs in the gallery is the studio's own drawing and lineup.
 tested claim if @exhibit is some(exhibit) {
-  exhibit.thread == studio.thread and exhibit.sitting == studio.sitting
+  exhibit.thread == studio.draft.thread and exhibit.sitting == studio.sitting
 }
 
-pub live can_begin = studio.thread.ink >= least_ink
+pub live can_begin = studio.draft.thread.ink >= least_ink
 
 pub fn begin() {
-  studio.finish_gesture()
-  studio.withdraw_hand()
+  gestures.finish()
+  gestures.withdraw_hand()
   if not @can_begin { return }
-  @exhibit = Exhibit(studio.sitting, studio.thread)
+  @exhibit = Exhibit(studio.sitting, studio.draft.thread)
   @moment = :stepping_back
 }
 

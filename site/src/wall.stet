@@ -4,6 +4,7 @@ import worker
 import widgets/dialog
 import ./card { Card }
 import ./exhibit { Exhibit }
+import ./gestures
 import ./hooks { Hook }
 import ./rack
 import ./refusal
@@ -37,8 +38,8 @@ var last_chosen: Hook? = none
 pub live left_off_at = @hanging.first_where(hook => hook == @last_chosen)
 
 pub fn open() {
-  studio.finish_gesture()
-  studio.withdraw_hand()
+  gestures.finish()
+  gestures.withdraw_hand()
   visit.leave()
   @listing = :loading
   @last_chosen = none
