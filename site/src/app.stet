@@ -20,10 +20,11 @@ claim never uses Thread.of except [Saved.thread]
 
 // The easel's drawing isn't replaced until it's been put away, and no portrait is taken down
 // without a yes. Nothing else touches the wall.
-claim before studio.swap_for(_) { moving.put_away returned true }
-claim before studio.start_afresh(_) { moving.put_away returned true }
+claim before studio.swap_for(_) { moving.put_away returned :done }
+claim before studio.start_afresh(_) { moving.put_away returned :done }
 claim before rack.take_down(_) { dialog.confirm returned true }
 claim never uses rack.replace_copies except [moving.put_away]
+claim never uses rack.take_down except [moving.take_down]
 claim never uses Storage.set_file except [rack.replace_copies, rack.take_down]
 
 view Page() {

@@ -6,7 +6,8 @@ import ./wall { Choice }
 
 pub view HungGallery(choice: Choice) {
   fn work_on_again() {
-    if await moving.work_on_again(choice.hook, choice.drawing) { wall.leave() }
+    outcome = await moving.work_on_again(choice.hook, choice.drawing)
+    if outcome is :done { wall.leave() }
   }
 
   <Gallery exhibit={choice.exhibit} moment={:decided} class="hung">

@@ -65,9 +65,7 @@ pub fn on_easel() -> Saved { @draft.to_saved() }
 
 pub fn save() -> ignorable Saving { @store.write(on_easel()) }
 
-// Until the easel is next saved, the browser has a spare copy of a drawing that was wiped from it,
-// which a reload may bring back.
-pub fn give_up_lost_drawing() {
+pub fn save_if_missing() {
   if not @store.has_drawing { save() }
 }
 

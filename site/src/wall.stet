@@ -6,8 +6,8 @@ import ./card { Card }
 import ./exhibit { Exhibit }
 import ./gestures
 import ./hooks { Hook }
+import ./moving
 import ./rack
-import ./refusal
 import ./saved { Saved }
 import ./studio
 import ./visit
@@ -83,8 +83,7 @@ pub action take_down(hook: Hook) {
     is_destructive: true,
   )
 
-  if is_sure { studio.give_up_lost_drawing() }
-  if is_sure and not await rack.take_down(hook) { refusal.tell(:taking_down) }
+  if is_sure { await moving.take_down(hook) }
   fill_in.restart()
 }
 
