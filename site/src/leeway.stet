@@ -151,29 +151,57 @@ fn Spot.of(point: Point, number: Int, rooms: [F64], way: Vector) -> Spot {
   }
 }
 
-// Adds the limits between a point and the part of a piece that's in its lane.
+// Adds the limits between a spot and the piece from a to b. The piece is straight, so it's enough
+// to have one at each end of the part that's in the spot's lane.
 fn keep_apart(spot: Spot, a: Spot, b: Spot, edit limits: List<Limit>) {
-  if not is_in_lane(spot, a, b, F64(clearance)) or a.number <= spot.number <= b.number { return }
-  room = min(max(a.room - spot.room, spot.room - b.room), F64(clearance))
+  // No lane is wider than the clearance, so this rules out most pieces before any more is worked
+  // out.
+  if not is_in_lane(spot, a, b, F64(clearance)) { return }
+  if a.number <= spot.number <= b.number { return }
 
-  // The lane is narrower beside a piece that's already close, so that they can part or slide by.
-  half_width = min(room, (spot.at - spot.at.nearest_on(a.at, b.at)).length() * 0.7)
+  room = room_between(spot, a, b)
+  half_width = half_width_of_lane(spot, a, b, room)
   if not is_in_lane(spot, a, b, half_width) { return }
-  along = b.at - a.at
   for edge in [-half_width, half_width] {
-    part = if along.x == 0.0 {
-      if edge < 0.0 { 0.0 } else { 1.0 }
-    } else {
-      ((spot.at.x + edge - a.at.x) / along.x).clamp(0.0, 1.0)
-    }
-
-    gap = a.at.y + along.y * part - spot.at.y
-    (point, piece, slack) = (F64(spot.number), F64(a.number) + part, max(gap.abs() - room, 0.0))
-    (behind, ahead) = if gap > 0.0 { (point, piece) } else { (piece, point) }
-    limits.push(Limit { behind, ahead, slack })
+    limits.push(limit_between(spot, a, b, part_at_edge(spot, a, b, edge), room))
   }
+}
+
+// How far apart a spot and a piece have to stay.
+fn room_between(spot: Spot, a: Spot, b: Spot) -> F64 {
+  min(max(a.room - spot.room, spot.room - b.room), F64(clearance))
+}
+
+// A lane reaches as far to each side as the room. But a piece that's already closer than that would
+// be in it even when it's beside the spot, and the two could neither part nor slide by. So the lane
+// narrows with the distance. At 0.7, which is about the sine of 45 degrees, the piece's nearest
+// place is in the lane only if it's more ahead or behind than beside.
+const lane_per_distance = 0.7
+
+fn half_width_of_lane(spot: Spot, a: Spot, b: Spot, room: F64) -> F64 {
+  min(room, (spot.at - spot.at.nearest_on(a.at, b.at)).length() * lane_per_distance)
 }
 
 fn is_in_lane(spot: Spot, a: Spot, b: Spot, half_width: F64) -> Bool {
   min(a.at.x, b.at.x) - half_width <= spot.at.x <= max(a.at.x, b.at.x) + half_width
+}
+
+// How far along a piece, from 0 to 1, it comes nearest to one edge of a spot's lane. A piece that
+// runs straight down the lane has one end for each edge.
+fn part_at_edge(spot: Spot, a: Spot, b: Spot, edge: F64) -> F64 {
+  across = b.at.x - a.at.x
+  if across == 0.0 {
+    return if edge < 0.0 { 0.0 } else { 1.0 }
+  }
+
+  ((spot.at.x + edge - a.at.x) / across).clamp(0.0, 1.0)
+}
+
+// Of a spot and the place that's `part` of the way along a piece, whichever is behind may close the
+// gap between them, all but the room.
+fn limit_between(spot: Spot, a: Spot, b: Spot, part: F64, room: F64) -> Limit {
+  gap = a.at.y + (b.at.y - a.at.y) * part - spot.at.y
+  (point, place) = (F64(spot.number), F64(a.number) + part)
+  (behind, ahead) = if gap > 0.0 { (point, place) } else { (place, point) }
+  Limit { behind, ahead, slack: max(gap.abs() - room, 0.0) }
 }
