@@ -251,7 +251,7 @@ It's all in site/src, but for the scripts in test/ and slow/, which drive the bu
 |-|-|
 | The line and its rules | geometry, line, thread, and their lemmas |
 | What proposes edits to it | stroke, pen, curl, strands, slack, and pace, which times them; pull, stretch, leeway |
-| Faces | face, portrait, features, hair, shading, tones |
+| Faces | face, painter, features, hair, shading, tones |
 | The verdict | exhibit, sitting, visitor, blur |
 | The wall's rules and storage | hooks, card, rack, moving |
 | The page's state | studio, visit, wall, saved, svg_path, double_press |

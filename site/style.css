@@ -212,7 +212,7 @@ h1 em { color: var(--red); white-space: nowrap }
 .step-back { display: grid; gap: 0.5rem; margin-top: auto }
 .step-back button { height: 3.25rem; font-size: 1.1rem }
 
-/* The gallery. The wall is measured in hundredths of its own width. */
+/* The gallery. The lineup is measured in hundredths of its own width. */
 
 .gallery, .wall-room {
   --gold: #d9b56a;
@@ -222,8 +222,8 @@ h1 em { color: var(--red); white-space: nowrap }
 }
 
 .gallery {
-  --wall-width: min(96vw, 160dvh);
-  --unit: calc(var(--wall-width) / 100);
+  --lineup-width: min(96vw, 160dvh);
+  --unit: calc(var(--lineup-width) / 100);
   display: grid;
   grid-template: minmax(8rem, 1fr) auto minmax(calc(var(--unit) * 17), 1.1fr) / 100%;
   height: 100dvh;
@@ -250,7 +250,7 @@ h1 em { color: var(--red); white-space: nowrap }
   animation: step-back 3s cubic-bezier(0.5, 0, 0.2, 1);
 }
 
-/* These are the pool of light on the wall, and the floor. */
+/* These are the pool of light behind the lineup, and the floor. */
 .room::before, .room::after { content: ""; position: absolute; inset-inline: 0 }
 
 .room::before {
@@ -266,7 +266,7 @@ h1 em { color: var(--red); white-space: nowrap }
   background: linear-gradient(#0007, #0000 6rem), var(--boards);
 }
 
-.wall {
+.lineup {
   position: relative;
   z-index: 1;
   display: grid;
@@ -274,7 +274,7 @@ h1 em { color: var(--red); white-space: nowrap }
   column-gap: 1.5%;
   justify-content: center;
   align-items: start;
-  width: var(--wall-width);
+  width: var(--lineup-width);
   margin: auto;
 }
 
@@ -461,18 +461,18 @@ h1 em { color: var(--red); white-space: nowrap }
 .record ul { display: flex; flex-wrap: wrap; gap: 0 2.5rem; justify-content: center; color: var(--gold) }
 
 .wall-room .portraits {
-  --place-width: clamp(9.5rem, 47vmin, 14rem);
+  --space-width: clamp(9.5rem, 47vmin, 14rem);
   display: grid;
-  grid-template-columns: repeat(auto-fit, var(--place-width));
+  grid-template-columns: repeat(auto-fit, var(--space-width));
   justify-content: center;
   padding: 0.5rem max(0rem, var(--margin) - 2rem) 2rem;
 }
 
-/* Each place has its size from the start, so that the rows stay put as the wall fills in. */
+/* Each space has its size from the start, so that the rows stay put as the wall fills in. */
 
 .portraits > li {
   box-sizing: border-box;
-  min-height: calc((var(--place-width) - 1.5rem) * 1.25 + 7.5rem);
+  min-height: calc((var(--space-width) - 1.5rem) * 1.25 + 7.5rem);
   padding: 1rem 0.75rem 0;
   text-align: center;
 }
@@ -561,7 +561,7 @@ h1 em { color: var(--red); white-space: nowrap }
 
 @media (width < 34rem), (width < 44rem) and (height >= 30rem) {
   .gallery {
-    --wall-width: min(88vw, 24rem);
+    --lineup-width: min(88vw, 24rem);
     grid-template-rows: minmax(7.5rem, auto) auto 1fr;
     height: auto;
     min-height: 100dvh;
@@ -570,7 +570,7 @@ h1 em { color: var(--red); white-space: nowrap }
   .speech p { font-size: 0.9rem }
   .room { transform-origin: 50% 18% }
   .room::after { top: calc(100% + 0.5rem) }
-  .wall { grid-template-columns: repeat(3, 1fr); gap: 0.4rem 0.9rem }
+  .lineup { grid-template-columns: repeat(3, 1fr); gap: 0.4rem 0.9rem }
   .drawing { grid-area: 1 / 1 / auto / -1; width: 46%; margin: auto }
   .drawing .frame { outline-width: 6px }
   .drawing .line { filter: blur(1.2px) }
@@ -652,7 +652,7 @@ h1 em { color: var(--red); white-space: nowrap }
 
 @media (width >= 34rem) and (height < 30rem), (width >= 44rem) and (height < 37.5rem) {
   .gallery {
-    --wall-width: min(96vw, (100dvh - 10rem) * 3.2);
+    --lineup-width: min(96vw, (100dvh - 10rem) * 3.2);
     grid-template-rows: minmax(4rem, 1fr) auto 1fr;
     min-height: 18rem;
   }

@@ -51,7 +51,7 @@ LOOKING = """{
 
 MAIN_TOOLS = ", ".join(map(find, ["Draw", "Push slack", "Pull", "Undo", "Step back"]))
 STUDIO = f"faults_at_a_glance('#sheet, .advice, .spool', [{MAIN_TOOLS}])"
-GALLERY = "faults_at_a_glance('.speech > *, .wall .frame, .wall figcaption, .rosette, .exits > *')"
+GALLERY = "faults_at_a_glance('.speech > *, .lineup .frame, .lineup figcaption, .rosette, .exits > *')"
 SCROLLING = "faults_on_scrolling()"
 
 lots = random.Random(1)

@@ -1,9 +1,9 @@
 // What the wall says of a portrait. Nothing of this is stored, so it can't be out of date.
 import json
 import ./exhibit { Exhibit }
-import ./portrait
+import ./painter
 import ./saved { Saved }
-import ./sitting { Company, Place, Sitting, least_ink }
+import ./sitting { Company, Position, Sitting, least_ink }
 import ./tones { Tones }
 import ./visitor { Verdict }
 
@@ -12,7 +12,7 @@ pub type Card {
   pub readonly drawing: Saved,
   pub readonly ink: Int,
   pub readonly face: Tones,
-  sitter: Place,
+  sitter: Position,
   verdict: Verdict,
 }
   claim @drawing.thread() is some(thread)
@@ -34,7 +34,7 @@ pub fn Card.from_text(text: Str) -> Card? {
   Card {
     drawing,
     ink: thread.ink,
-    face: portrait.paint(sitting.face(), 60),
+    face: painter.paint(sitting.face(), 60),
     sitter: sitting.sitter,
     verdict: sitting.verdict_on(thread.points),
   }

@@ -10,6 +10,7 @@ import ./sheet { Sheet }
 import ./studio
 import ./toolbox { Corrections, Extras, Nibs, PullHint, SlackHint, Spool, StepBack, Tools }
 import ./wall
+import ./wording { centimeters }
 
 type Command = undo | redo | draw | push_slack | pull | toggle_face | call_off
 
@@ -135,8 +136,8 @@ fn advice() -> Text {
     :blocked if gestures.tool is :pull => "Your own line is in the way, so it goes no farther."
     :blocked => "Your own line is in the way. Go around it, or undo."
     :dry => "The spool is empty. Push slack to where it’s needed."
-    :pushed(ink) => "You pushed {ink / 100} cm of slack across."
-    :wound_back(ink) => "You wound {ink / 100} cm back on the spool."
+    :pushed(ink) => "You pushed {centimeters(ink)} of slack across."
+    :wound_back(ink) => "You wound {centimeters(ink)} back on the spool."
     :stuck => "Nothing moved. Take slack from curls, and push it where there’s room."
     :missed => "Nothing was near enough. Press within 3 cm of the line."
     :quiet if studio.is_unreadable =>

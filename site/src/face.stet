@@ -1,4 +1,4 @@
-// What makes one face differ from another. portrait.stet turns that into a picture.
+// What makes one face differ from another. painter.stet turns that into a picture.
 import random { Rng }
 
 pub type Feature =

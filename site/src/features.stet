@@ -1,4 +1,4 @@
-// The eyes, brows, nose and mouth, and what's worn on them. Places are as in portrait.stet.
+// The eyes, brows, nose and mouth, and what's worn on them. Places are as in painter.stet.
 import ./face { Face }
 import ./hair
 import ./shading { above, below, cover, oval, smudge, squared }

@@ -1,4 +1,4 @@
-// The gallery's screen: the drawing on a wall between the faces of the lineup, and the visitor.
+// The gallery's screen: the drawing between the faces of the lineup, and the visitor.
 import icons { Icon }
 import ./blur
 import ./canvas { LineCanvas, TonesCanvas }
@@ -6,7 +6,7 @@ import ./close_up { CloseUp }
 import ./download
 import ./exhibit { Exhibit }
 import ./figure { Figure }
-import ./portrait
+import ./painter
 import ./sitter_dialog { SitterDialog }
 import ./studio
 import ./thread { Thread }
@@ -14,32 +14,33 @@ import ./visit { Moment }
 import ./wall
 import ./wording { alike, meters }
 
-// How far along the wall each face hangs, as a percentage. style.css has the same layout.
-const hooks = [6.5, 19.0, 31.5, 68.5, 81.0, 93.5]
+// How far across the lineup the middle of each face is, as a percentage. These follow from the
+// columns of `.lineup` in style.css.
+const face_centers = [6.5, 19.0, 31.5, 68.5, 81.0, 93.5]
 
 pub view Gallery(exhibit: Exhibit, moment: Moment, children: view(), ...main) {
   live attention = match moment {
     :stepping_back => none
-    :looking_at(place) => some(place)
+    :looking_at(position) => some(position)
     :decided => some(exhibit.verdict.choice)
   }
 
   <main class="gallery dark" class.decided={moment is :decided} ...>
     <div class="speech" role="status"><Speech exhibit={exhibit} moment={moment}/></div>
     <div class="room">
-      <div class="wall">
+      <div class="lineup">
         <Drawing thread={exhibit.thread}/>
-        for place in 0..exhibit.sitting.lineup.size {
+        for position in 0..exhibit.sitting.lineup.size {
           <Candidate
             exhibit={exhibit}
             moment={moment}
-            place={place}
-            is_noticed={@attention == place}
+            position={position}
+            is_noticed={@attention == position}
           />
         }
         <div
           class="visitor"
-          style.left="{if @attention is some(place) { hooks[place] } else { 35.0 }}%"
+          style.left="{if @attention is some(position) { face_centers[position] } else { 35.0 }}%"
         >
           <Figure/>
         </div>
@@ -93,21 +94,21 @@ view Drawing(thread: Thread) {
   </figure>
 }
 
-view Candidate(exhibit: Exhibit, moment: Moment, place: Int, is_noticed: Bool) {
-  live face = exhibit.sitting.lineup[place]
-  live picture = portrait.paint(@face, 160)
+view Candidate(exhibit: Exhibit, moment: Moment, position: Int, is_noticed: Bool) {
+  live face = exhibit.sitting.lineup[position]
+  live picture = painter.paint(@face, 160)
 
   <figure class="candidate" class.noticed={is_noticed}>
     <div class="frame">
-      <TonesCanvas tones={@picture} role="img" aria-label="Face {place + 1}"/>
+      <TonesCanvas tones={@picture} role="img" aria-label="Face {position + 1}"/>
     </div>
     <figcaption>
-      <b>"{place + 1}"</b>
+      <b>"{position + 1}"</b>
       if moment is :decided {
-        <span class="likeness">{alike(exhibit.verdict.likeness(place))}</span>
+        <span class="likeness">{alike(exhibit.verdict.likeness(position))}</span>
       }
     </figcaption>
-    if moment is :decided and place == exhibit.sitting.sitter {
+    if moment is :decided and position == exhibit.sitting.sitter {
       <span class="rosette">"Your sitter"</span>
     }
   </figure>

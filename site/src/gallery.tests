@@ -34,8 +34,8 @@ test "the visitor looks at each face, and nothing gives the sitter away until sh
   scribble(tab)
   tab.click("Step back")
   wait(3300ms)
-  for place in 1..=6 {
-    expect tab.texts(css(".noticed b")) == ["{place}"]
+  for number in 1..=6 {
+    expect tab.texts(css(".noticed b")) == ["{number}"]
     expect tab.count(css(".rosette")) == 0 and tab.count(css(".likeness")) == 0
     wait(750ms)
   }
@@ -73,7 +73,7 @@ test "each face on the wall is the one that the visitor judges in that place" {
   tab.click("Step back")
   places = [at(3020, 1520), at(1220, 3020), at(2220, 3580), at(3020, 5120), at(4520, 6820)]
   pictures = Sitting(11, :neighbors).lineup.map(face => {
-    tones = portrait.paint(face, 160)
+    tones = painter.paint(face, 160)
     places.map(place => (tones.at(place) * 255.0).to_int_clamped(0, 255))
   })
 
@@ -98,11 +98,11 @@ test "the drawing is as it was after a visit, and the next visit starts from the
   expect tab.is_visible("Skip to her choice") and tab.count(css(".rosette")) == 0
 }
 
-// Hangs a careful portrait of one face in a lineup whose sitter is the first.
-fn hang_portrait_of(place: Int) -> BrowserTab {
+// Steps back from a careful portrait of one face in a lineup whose sitter is the first.
+fn show_portrait_of(position: Int) -> BrowserTab {
   sitting = Sitting(11, :cousins)
   expect sitting.sitter == 0
-  thread = swept_portrait(portrait.paint(sitting.lineup[place], 120), sitting.allowance(:cousins))
+  thread = swept_portrait(painter.paint(sitting.lineup[position], 120), sitting.allowance(:cousins))
   tab = open_with(Saved { seed: 11, company: :cousins, line: svg_path.of(thread.points) })
   step_back_to_her_choice(tab)
   verdict = sitting.verdict_on(thread.points)
@@ -114,7 +114,7 @@ fn hang_portrait_of(place: Int) -> BrowserTab {
 
 test "a good likeness is recognized, and a closer lineup is suggested next" {
   set_time_limit(3m)
-  tab = hang_portrait_of(0)
+  tab = show_portrait_of(0)
   expect tab.has_text(role(:status), "It’s number 1.")
     and tab.has_text(role(:status), "She’s right.")
   tab.click("Next sitter")
@@ -125,7 +125,7 @@ test "a good likeness is recognized, and a closer lineup is suggested next" {
 
 test "a portrait of someone else in the lineup is taken for them" {
   set_time_limit(3m)
-  tab = hang_portrait_of(4)
+  tab = show_portrait_of(4)
   expect tab.has_text(role(:status), "It’s number 5.") and tab.texts(css(".noticed b")) == ["5"]
   expect tab.has_text(role(:status), "Your sitter is number 1.")
   tab.click("Next sitter")

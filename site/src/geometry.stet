@@ -2,6 +2,9 @@
 // millimeter, so whether two pieces of line meet never depends on rounding.
 part geometry_lemmas
 
+pub const units_per_centimeter = 100
+pub const units_per_meter = 100 * units_per_centimeter
+
 pub const sheet_width = 6000
 pub const sheet_height = 7500
 

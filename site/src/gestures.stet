@@ -1,5 +1,5 @@
 // What the hand is doing to the line, with which tool, and what the page has to say about it.
-import ./geometry { Point, squared_distance }
+import ./geometry { Point, squared_distance, units_per_centimeter }
 import ./pace { Deed, Pace }
 import ./pen { Progress }
 import ./pull { Pull }
@@ -164,7 +164,7 @@ fn tick() {
 
 fn outcome_of(push: Push) -> Notice {
   ink = push.delivered(studio.draft.thread)
-  if ink < 100 { return :stuck }
+  if ink < units_per_centimeter { return :stuck }
   if push.to is none { :wound_back(ink) } else { :pushed(ink) }
 }
 

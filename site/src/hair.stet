@@ -1,4 +1,4 @@
-// Hair is one mass behind the head, and another over its top. Places are as in portrait.stet.
+// Hair is one mass behind the head, and another over its top. Places are as in painter.stet.
 import ./face { Face }
 import ./shading { above, below, cover, oval, smudge, squared }
 import ./vector { Vector }

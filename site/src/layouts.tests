@@ -114,7 +114,7 @@ test "sideways, so is a hung portrait's, however far the wall was scrolled" {
   window.expect_in_view(tab, ["Back to the studio"])
   choose(tab, 1)
   window.expect_gallery_in_view(tab)
-  window.expect_in_view(tab, [css(".wall figcaption"), css("#fate"), css(".exits button")])
+  window.expect_in_view(tab, [css(".lineup figcaption"), css("#fate"), css(".exits button")])
   tab.click("Work on it again")
   expect becomes_true(5s, () => tab.is_visible("Step back"))
   window.expect_studio_in_view(tab)
@@ -165,7 +165,7 @@ test "a large phone that's held sideways has the studio and the gallery in view 
 fn WindowSize.expect_gallery_in_view(self, tab: BrowserTab) {
   expect tab.count(css(".likeness")) == 6 and tab.count(css(".exits button")) == 5
   @expect_in_view(tab, [
-    css(".speech > *"), css(".wall .frame"), css(".wall figcaption"), css(".rosette"),
+    css(".speech > *"), css(".lineup .frame"), css(".lineup figcaption"), css(".rosette"),
     css(".exits button"),
   ])
   @expect_in_view(tab, [css(".likeness")])
@@ -201,7 +201,7 @@ test "upright, they're in view after scrolling down the wall" {
   tab.click("Your wall")
   choose(tab, 8)
   expect not tab.overflows_horizontally(css("html"))
-  upright.expect_in_view(tab, [css(".speech > *"), css(".wall .frame"), css(".exits button")])
+  upright.expect_in_view(tab, [css(".speech > *"), css(".lineup .frame"), css(".exits button")])
   tab.click("Back to the wall")
   upright.expect_in_view(tab, ["Back to the studio", css("li:nth-child(8) > .portrait")])
   expect not tab.overflows_horizontally(css("html"))

@@ -14,7 +14,7 @@ import ./page_helpers {
   darkness, has_line_at, open_with, open_with_first_version_text, reopen_with, saved_drawing, spool,
   step_back_to_her_choice, store_text,
 }
-import ./portrait
+import ./painter
 import ./saved { Saved }
 import ./sitting { Company, Sitting }
 import ./wall_helpers { call_sitter, card_a, card_b, wall_of }
@@ -49,7 +49,7 @@ test "each seed still gives the same lineup, and the same sitter" {
 test "each sitter is still painted the same" {
   set_time_limit(2m)
   pictures = fingerprint(25, (seed, company) => {
-    portrait.paint(Sitting(seed, company).face(), 60).values.map(it => it.to_fixed(2)).join(" ")
+    painter.paint(Sitting(seed, company).face(), 60).values.map(it => it.to_fixed(2)).join(" ")
   })
 
   expect pictures == "c784ab040e92a8cb"

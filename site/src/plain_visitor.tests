@@ -3,7 +3,7 @@
 import ./face { Face }
 import ./geometry { Point }
 import ./helpers { at, example_line }
-import ./portrait
+import ./painter
 import ./sitting { Company, Sitting }
 import ./svg_path
 
@@ -57,7 +57,7 @@ fn rounded(shade: F64) -> Int {
 fn plain_distances(points: [Point], lineup: [Face]) -> List<Int> {
   drawing = evened(blurred(ink_in_squares(points)))
   lineup.map(face => {
-    picture = evened(blurred(portrait.paint(face, 80).values))
+    picture = evened(blurred(painter.paint(face, 80).values))
     var total = 0
     for i in 0..8000 { total += (rounded(drawing[i]) - rounded(picture[i])).pow(2) }
     total
@@ -84,7 +84,7 @@ test "so does a line along the edges of the sheet, or a single short stroke" {
 fn correlations(points: [Point], lineup: [Face]) -> List<F64> {
   drawing = evened(blurred(ink_in_squares(points)))
   lineup.map(face => {
-    picture = evened(blurred(portrait.paint(face, 80).values))
+    picture = evened(blurred(painter.paint(face, 80).values))
     var total = 0.0
     for i in 0..8000 { total += drawing[i] * picture[i] }
     100.0 * total / 8000.0

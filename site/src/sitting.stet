@@ -2,14 +2,13 @@
 import random
 import ./curl
 import ./face { Face }
-import ./geometry { Point, sheet_height, sheet_width }
-import ./portrait
+import ./geometry { Point, sheet_height, sheet_width, units_per_meter }
+import ./painter
 import ./strands { thread_width }
 import ./thread { Allowance }
 import ./visitor { Verdict }
 
 pub const lineup_size = 6
-pub const units_per_meter = 10_000
 
 // With less than this, there's nothing for a visitor to go on.
 pub const least_ink = units_per_meter
@@ -24,9 +23,10 @@ pub table Company | difference: F64 | ink: F64 {
 
 pub fn Company.harder(self) -> Company { Company.all[min(Int(self) + 1, Company.all.size - 1)] }
 
-pub type Place = Int where 0 <= it < lineup_size
+// Where a face stands in the lineup.
+pub type Position = Int where 0 <= it < lineup_size
 
-pub type Sitting { pub readonly lineup: List<Face>, pub readonly sitter: Place }
+pub type Sitting { pub readonly lineup: List<Face>, pub readonly sitter: Position }
   where lineup.size == lineup_size
 
 // The faces are all made alike, from one that isn't shown, before the sitter is drawn by lot. So
@@ -36,14 +36,14 @@ pub fn Sitting.new(seed: Int, company: Company) -> Sitting {
   ancestor = Face.random(edit rng)
   var lineup = List<Face>()
   for _ in 0..lineup_size { lineup.push(ancestor.relative(edit rng, company.difference)) }
-  Sitting { lineup, sitter: Place(rng.below(lineup_size)) }
+  Sitting { lineup, sitter: Position(rng.below(lineup_size)) }
 }
 
 pub fn Sitting.face(self) -> Face { @lineup[@sitter] }
 
 // The allowance is a whole number of meters.
 pub fn Sitting.allowance(self, company: Company) -> Allowance {
-  tones = portrait.paint(@face(), 40)
+  tones = painter.paint(@face(), 40)
   cover = tones.values.sum(curl.cover_for) / F64(tones.values.size)
   needed = cover * F64(sheet_width * sheet_height) / thread_width
   (needed * company.ink / F64(units_per_meter)).ceil().to_int_clamped(1, 1000) * units_per_meter
@@ -56,13 +56,16 @@ pub fn Sitting.verdict_on(self, points: [Point]) -> Verdict {
   }
 
   // A tie goes to the first.
-  claim every place in 0..result.choice {
-    visitor.unlikeness(points, @lineup[result.choice]) < visitor.unlikeness(points, @lineup[place])
+  claim every position in 0..result.choice {
+    visitor.unlikeness(points, @lineup[result.choice])
+      < visitor.unlikeness(points, @lineup[position])
   }
 
   // Each face's likeness is worked out from its own distance.
   claim result.distances.size == lineup_size
-  claim every place, face in @lineup { result.distances[place] == visitor.unlikeness(points, face) }
+  claim every position, face in @lineup {
+    result.distances[position] == visitor.unlikeness(points, face)
+  }
 
   visitor.choose(visitor.glimpse_of_line(points), @lineup.map(visitor.glimpse_of_face))
 }

@@ -5,7 +5,7 @@ test "the visitor picks out whichever face was drawn, and not the one that was m
   set_time_limit(120s)
   sitting = Sitting(11, :cousins)
   drawn = each(Int(sitting.sitter), (sitting.sitter + 1) % lineup_size)
-  thread = swept_portrait(portrait.paint(sitting.lineup[drawn], 120), sitting.allowance(:cousins))
+  thread = swept_portrait(painter.paint(sitting.lineup[drawn], 120), sitting.allowance(:cousins))
   expect sitting.verdict_on(thread.points).choice == drawn
 }
 
@@ -18,7 +18,7 @@ test "a tie goes to the first, even if the sitter is the other" {
   expect with_twins.verdict_on(line).choice == 2
 }
 
-test "the sitter stands in each place about equally often" {
+test "the sitter stands in each position about equally often" {
   var counts = [0; lineup_size]
   for seed in 0..600 { counts[Sitting(seed, :cousins).sitter] += 1 }
   expect counts.all(count => 70 <= count <= 130)

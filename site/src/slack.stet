@@ -58,7 +58,7 @@ pub fn Push.is_over(self) -> Bool {
   @drawn_off >= helping or @ticks >= most_ticks or @idle_ticks >= 12
 }
 
-// Works for a sixtieth of a second.
+// Works for one tick of 16 ms.
 pub fn Push.tick(edit self, edit thread: Thread, face: Tones) {
   // A push never takes ink from the spool.
   claim thread.ink <= max(old thread.ink, @ink_at_start)

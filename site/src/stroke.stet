@@ -18,7 +18,7 @@ const strides_per_tick = 24
 const strides_per_round = 4
 
 const least_to_curl = 600
-const hook_margin = 200
+const arc_margin = 200
 
 pub type Stroke {
   nib: Nib,
@@ -31,11 +31,11 @@ pub type Stroke {
 pub fn Stroke.new(thread: Thread, nib: Nib, start: Point) -> Stroke {
   var stroke = Stroke { nib, waypoints: Deque<Point>(), rng: random.new(thread.ink) }
 
-  // A dot or a stub can't curl, so a nib that curls adds a small hook, clear of the sheet's edges.
+  // A dot or a stub can't curl, so a nib that curls adds a small arc, clear of the sheet's edges.
   if thread.ink < least_to_curl and nib is not :bare {
     center = Vector {
-      x: F64(start.x.clamp(hook_margin, sheet_width - hook_margin)),
-      y: F64(start.y.clamp(hook_margin, sheet_height - hook_margin)),
+      x: F64(start.x.clamp(arc_margin, sheet_width - arc_margin)),
+      y: F64(start.y.clamp(arc_margin, sheet_height - arc_margin)),
     }
 
     for i in 0..5 {
@@ -55,7 +55,7 @@ pub fn Stroke.release(edit self) { @is_held = false }
 
 pub fn Stroke.is_over(self) -> Bool { not @is_held and @waypoints.is_empty() }
 
-// Draws for a sixtieth of a second, and returns how the pen's last stride went. The line gets the
+// Draws for one tick of 16 ms, and returns how the pen's last stride went. The line gets the
 // same curling in a tick however far it runs, so the slower the hand, the darker the line.
 pub fn Stroke.tick(edit self, edit thread: Thread, face: Tones) -> Progress {
   var progress = Progress.arrived, strides = 0, rounds = 0

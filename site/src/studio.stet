@@ -3,7 +3,7 @@ import page
 import ./draft { Draft }
 import ./easel_store { Saving }
 import ./gestures
-import ./portrait
+import ./painter
 import ./saved { Saved }
 import ./sitting { Company, Sitting }
 import ./thread { Thread }
@@ -26,7 +26,7 @@ pub live can_redo = @draft.can_redo()
 live seed = @draft.seed
 pub live company = @draft.company
 pub live sitting = Sitting(@seed, @company)
-pub live face = portrait.paint(@sitting.face(), 240)
+pub live face = painter.paint(@sitting.face(), 240)
 
 // Undo, a new sitter and another tab all replace the thread, and it has to be this sitter's.
 live allowance = @sitting.allowance(@company)

@@ -6,14 +6,14 @@ import ./sitter_dialog { SitterDialog }
 import ./stroke { Nib }
 import ./studio
 import ./visit
-import ./wording { meters }
+import ./wording { meters, whole_meters }
 
 pub view Spool() {
   live allowance = studio.draft.thread.allowance
   live left = @allowance - studio.draft.thread.ink
 
   <div class="spool">
-    <p><strong id="ink-left">{meters(@left)}</strong> " of {@allowance / 10_000} m left"</p>
+    <p><strong id="ink-left">{meters(@left)}</strong> " of {whole_meters(@allowance)} left"</p>
     <progress aria-label="Ink left" max={@allowance} value={@left}></progress>
   </div>
 }

@@ -4,7 +4,7 @@ import ./gestures
 import ./sitting { least_ink, lineup_size }
 import ./studio
 
-pub type Moment = stepping_back | looking_at(place: Int) | decided
+pub type Moment = stepping_back | looking_at(position: Int) | decided
 
 // This is none while the person is in the studio.
 pub var exhibit: Exhibit? = none
@@ -33,8 +33,8 @@ task act_out {
   run while @exhibit is not none and @moment is not :decided
 
   await sleep(3200ms)
-  for place in 0..lineup_size {
-    @moment = :looking_at(place)
+  for position in 0..lineup_size {
+    @moment = :looking_at(position)
     await sleep(750ms)
   }
 

@@ -2,7 +2,7 @@
 import ./blur
 import ./face { Face }
 import ./geometry { Point }
-import ./portrait
+import ./painter
 import ./tones { Tones }
 
 const cells = blur.columns * blur.rows
@@ -31,7 +31,7 @@ fn Glimpse.of(tones: Tones) -> Glimpse {
 pub fn glimpse_of_line(points: [Point]) -> Glimpse { Glimpse.of(blur.of_line(points)) }
 
 pub fn glimpse_of_face(face: Face) -> Glimpse {
-  Glimpse.of(blur.softened(portrait.paint(face, blur.columns)))
+  Glimpse.of(blur.softened(painter.paint(face, blur.columns)))
 }
 
 // The sum of the squared differences between the first `count` shades of two glimpses.

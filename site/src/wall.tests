@@ -3,7 +3,7 @@ import test_tabs { css, open_tab }
 import ./drawings { a, b, c }
 import ./helpers { at }
 import ./page_helpers { darkness, draw, open_with, reopen_with, saved_line, saved_text }
-import ./portrait
+import ./painter
 import ./saved { Saved }
 import ./sitting { Sitting }
 import ./wall_helpers { call_sitter, card_a, card_b, card_c, cards, hang, record }
@@ -20,10 +20,10 @@ test "the wall has each portrait, the last first, with her verdict and the recor
   expect record(tab) == ["Cousins: 1 of 2 recognized", "Doubles: 0 of 1 recognized"]
   places = [at(3050, 1550), at(1250, 3050), at(2250, 3550), at(3050, 5150)]
   for i, drawing in [c, b, a] {
-    place = ".portraits > li:nth-child({i + 1})"
-    expect tab.attribute(css("{place} path"), "d") == drawing.line
-    face = portrait.paint(Sitting(drawing.seed, drawing.company).face(), 60)
-    expect places.map(it => darkness(tab, "{place} canvas", F64(it.x), F64(it.y)))
+    space = ".portraits > li:nth-child({i + 1})"
+    expect tab.attribute(css("{space} path"), "d") == drawing.line
+    face = painter.paint(Sitting(drawing.seed, drawing.company).face(), 60)
+    expect places.map(it => darkness(tab, "{space} canvas", F64(it.x), F64(it.y)))
       == places.map(it => (face.at(it) * 255.0).to_int_clamped(0, 255))
   }
 }

@@ -29,15 +29,15 @@ pub fn cards(tab: BrowserTab) -> List<Text> {
 
 pub fn record(tab: BrowserTab) -> List<Text> { tab.texts(css(".record li")) }
 
-// Chooses a portrait on the wall, by its place there.
-pub fn choose(tab: BrowserTab, place: Int) {
+// Chooses a portrait on the wall, by its number there. The newest is 1.
+pub fn choose(tab: BrowserTab, number: Int) {
   _ = cards(tab)
-  tab.click(css(".portraits > li:nth-child({place}) button"))
+  tab.click(css(".portraits > li:nth-child({number}) button"))
 }
 
-pub fn work_on(tab: BrowserTab, place: Int) {
+pub fn work_on(tab: BrowserTab, number: Int) {
   tab.click("Your wall")
-  choose(tab, place)
+  choose(tab, number)
   tab.click("Work on it again")
   expect becomes_true(5s, () => tab.count(css("#sheet, dialog")) == 1)
 }

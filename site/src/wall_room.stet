@@ -19,7 +19,7 @@ pub view WallRoom() {
     <div class="record" aria-busy={wall.is_filling_in}><Record/></div>
     <ul class="portraits" aria-label="Your portraits" tabindex="-1">
       for hook in wall.hanging key hook.storage_key() {
-        <li><Place hook={hook}/></li>
+        <li><Space hook={hook}/></li>
       }
     </ul>
   </main>
@@ -43,7 +43,8 @@ view Record() {
   }
 }
 
-view Place(hook: Hook) {
+// One hook's share of the wall.
+view Space(hook: Hook) {
   if wall.frames.get(hook) is some(frame) {
     if frame.card is some(found) {
       <Portrait hook={hook} card={found}/>

@@ -1,9 +1,16 @@
 // The page's words for things.
+import ./geometry { units_per_centimeter, units_per_meter }
 import ./sitting { Company }
 import ./stroke { Nib }
 
 // Lengths are rounded down, so that the page never promises ink that isn't there.
-pub fn meters(ink: Int) -> Text { "{ink / 10_000}.{(ink % 10_000 / 100).zero_pad(2)} m" }
+pub fn meters(ink: Int) -> Text {
+  "{ink / units_per_meter}.{(ink % units_per_meter / units_per_centimeter).zero_pad(2)} m"
+}
+
+pub fn whole_meters(ink: Int) -> Text { "{ink / units_per_meter} m" }
+
+pub fn centimeters(ink: Int) -> Text { "{ink / units_per_centimeter} cm" }
 
 pub fn alike(likeness: F64) -> Text { "{likeness.to_fixed(1)}% alike" }
 
