@@ -1,3 +1,5 @@
+/* Each screen has a section, which ends with its layouts for smaller windows. */
+
 @import "stet/look";
 
 @palette { color: #b5362b }
@@ -63,6 +65,14 @@ h1 em { color: var(--red); white-space: nowrap }
 
 .receding span { background: var(--paper); box-shadow: 0 1px 3px #3a2c1444 }
 .receding img { display: block; width: 100%; filter: blur(1px) drop-shadow(0 0 0 var(--ink)) }
+
+/* In a narrow window, the example goes above the words. */
+@media (width < 44rem) {
+  .welcome { flex-direction: column; padding: 1.25rem }
+  .example { width: min(100%, 32dvh) }
+  .pitch { gap: 1rem }
+  .lede { font-size: 1.15rem }
+}
 
 /* The studio */
 
@@ -192,6 +202,106 @@ h1 em { color: var(--red); white-space: nowrap }
 
 .corrections button { flex: 1 }
 
+.step-back { display: grid; gap: 0.5rem; margin-top: auto }
+.step-back button { height: 3.25rem; font-size: 1.1rem }
+
+/* The studio's layouts. A rem is 16 pixels, unless the person has chosen larger text.
+
+   Wide        The rules above, in three columns.
+   Narrow      One column. The two layouts for phones start from this, and no window gets both.
+     Upright   The pictures come right under the sheet, beside the tools that are used most.
+     Sideways  A drag on the sheet can't scroll, so the page fits the window. Only the tools scroll.
+
+   Tab's order depends on --tool-order. easel.stet reads it, and for `phone` puts Undo and Step back
+   before the nibs. A layout that wants them there has to set it: if a style moved them instead, Tab
+   wouldn't follow. */
+
+:root { --tool-order: desk }
+
+/* Narrow */
+@media (width < 60rem), (width <= 68.75rem) and (aspect-ratio >= 2) {
+  .studio {
+    grid-template: "title" "easel" "tools" "pictures" 1fr / minmax(0, 38rem);
+    gap: 0.6rem;
+    padding: 0.8rem 0.9rem 1.5rem;
+  }
+
+  .studio > header { display: flex; justify-content: space-between; align-items: baseline }
+  .studio h1 { font-size: 1.45rem }
+  .sheet { max-width: max(60dvh, 18rem); margin: auto }
+  .advice { min-height: 3.2rem; font-size: 0.95rem }
+  .tools { gap: 0.9rem; padding-bottom: 0.8rem }
+  .tool-row { order: -1 }
+  .tool-row button { flex-direction: row; padding: 0.55rem }
+  .spool strong { font-size: 1.4rem }
+  .hint { min-height: 0 }
+  .corrections { margin-bottom: -0.3rem }
+  .step-back { margin-top: 0.4rem }
+  .pictures { grid-template-columns: 1fr 1fr }
+  .pictures figure { max-width: none }
+
+  /* Upright */
+  @media (width < 44rem) and (orientation: portrait) {
+    :root { --tool-order: phone }
+    .studio { grid-template: none / repeat(2, minmax(0, 19rem)); align-content: start; gap: 0.6rem 0.8rem }
+    .studio h1 { font-size: 1.2rem }
+    .studio nav { justify-content: end; column-gap: 0.7rem }
+    .tools { display: contents }
+    .studio > header, .easel, .tools > * { grid-area: auto / 1 / auto / -1 }
+    .pictures { grid-area: 3 / 1 / span 2; gap: 0.5rem }
+    .pictures figcaption { letter-spacing: 0; white-space: normal }
+    .tools > .tool-row { grid-area: 3 / 2; grid-template-columns: repeat(3, 1fr); gap: 0.25rem }
+    .tool-row button { flex-direction: column; justify-content: start; gap: 0.2rem; padding-inline: 0; font-size: 0.875rem; white-space: normal }
+    .tools > .spool { grid-area: 4 / 2 }
+    .corrections { padding-top: 0.3rem }
+    .step-back { margin-top: 0 }
+    .step-back button { order: -1; height: 2.75rem }
+  }
+
+  /* Sideways */
+  @media (34rem <= width <= 68.75rem) and ((height < 30rem) or (aspect-ratio >= 2)) {
+    :root { --tool-order: phone }
+
+    .studio {
+      --sheet-width: min((100dvh - 1rem) * 0.8, 100vw - 21.5rem);
+      --picture-width: min((100dvh - 9rem) * 0.4, 100vw - var(--sheet-width) - 19rem);
+      grid-template:
+        "title sheet advice" minmax(3.6rem, auto)
+        "pictures sheet tools" minmax(0, 1fr)
+        / max(5rem, var(--picture-width)) var(--sheet-width) minmax(0, 22rem);
+      gap: 0 0.6rem;
+      height: 100dvh;
+      padding: 0.5rem 0.5rem 0;
+    }
+
+    .studio > header { display: block }
+    .studio h1 { margin: 0; font-size: 0.9rem }
+    .studio h1 em { display: block }
+    .studio nav { display: grid; justify-items: start }
+    .studio > header button { font-size: 0.8rem }
+    .pictures canvas { max-width: calc((100dvh - 9rem) * 0.4) }
+    .easel { display: contents }
+    .sheet { grid-area: sheet; align-self: start; max-width: none; margin: 0 }
+    .advice { grid-area: advice; align-self: center; min-height: 0; padding: 0; font-size: 0.9rem }
+    .pictures { grid-template-columns: 1fr; gap: 0.4rem; overflow-y: auto }
+    .pictures figcaption { padding-top: 0.2rem; font-size: 0.65rem; letter-spacing: 0; white-space: normal }
+    .tools { gap: 0.5rem; padding: 0.25rem 0.25rem 0.5rem; overflow-y: auto }
+    .tools > * { flex: none }
+    .tool-row { gap: 0.25rem }
+    .tool-row button { gap: 0.25rem; padding: 0.5rem 0.3rem; font-size: 0.875rem }
+    .tool-row svg { width: 1.25rem; height: 1.25rem }
+    .corrections { margin: 0; padding: 0; border: none }
+    .corrections button { padding-inline: 0.3rem }
+    .step-back { gap: 0.3rem; margin: 0 }
+    .step-back button { order: -1; height: 2.5rem; font-size: 1rem }
+
+    /* On the smallest, the three tools only have room for their words. */
+    @media (width < 40rem) { .tool-row svg { display: none } }
+  }
+}
+
+/* Dialogs */
+
 .sitters, .help, .refusal { background: var(--paper); color: var(--ink) }
 .help p, .refusal p { margin-block: 0.8rem; color: inherit }
 .sitters h2, .help h2, .refusal h2 { font-size: 1.7rem; font-weight: 400 }
@@ -208,9 +318,6 @@ h1 em { color: var(--red); white-space: nowrap }
 }
 
 .companies b { font: 1.2rem var(--font-heading) }
-
-.step-back { display: grid; gap: 0.5rem; margin-top: auto }
-.step-back button { height: 3.25rem; font-size: 1.1rem }
 
 /* The gallery. The lineup is measured in hundredths of its own width. */
 
@@ -413,7 +520,102 @@ h1 em { color: var(--red); white-space: nowrap }
 @keyframes wander-in { 0%, 40% { left: -25% } }
 @keyframes ponder { from { rotate: -7deg } to { rotate: 7deg } }
 
-/* Your wall */
+/* The gallery's layouts
+
+   Large       The rules above, with the lineup in one row.
+   Small       Each likeness goes under its number. The next two start from this, and no window gets both.
+     Two rows  In a narrow window, the lineup hangs under the drawing, and the visitor stays beside that.
+     Short     In a short window, the one row shrinks to fit. */
+
+/* Small */
+@media (width < 60rem), (height < 37.5rem) {
+  .candidate figcaption {
+    flex-direction: column;
+    gap: 0;
+    align-items: center;
+    margin-top: 0.4rem;
+    font-size: 0.75rem;
+  }
+
+  .visitor { top: calc(var(--unit) * 23) }
+
+  /* Two rows */
+  @media (width < 34rem), (width < 44rem) and (height >= 30rem) {
+    .gallery {
+      --lineup-width: min(88vw, 24rem);
+      grid-template-rows: minmax(7.5rem, auto) auto 1fr;
+      height: auto;
+      min-height: 100dvh;
+    }
+
+    .speech p { font-size: 0.9rem }
+    .room { transform-origin: 50% 18% }
+    .room::after { top: calc(100% + 0.5rem) }
+    .lineup { grid-template-columns: repeat(3, 1fr); gap: 0.4rem 0.9rem }
+    .drawing { grid-area: 1 / 1 / auto / -1; width: 46%; margin: auto }
+    .drawing .frame { outline-width: 6px }
+    .drawing .line { filter: blur(1.2px) }
+    .drawing figcaption { margin-top: 0.7rem; padding: 0.2rem 0.4rem }
+    .candidate figcaption { flex-direction: row; gap: 0.4rem; align-items: baseline }
+    .rosette { top: -0.8rem }
+
+    .visitor {
+      top: calc(var(--unit) * 21);
+      left: 11% !important;
+      width: calc(var(--unit) * 19);
+      animation: none;
+    }
+
+    .exits { padding-top: 1.75rem }
+    .exits p { order: -1; min-height: 1em; margin-bottom: -0.3rem; font-size: 0.72rem }
+    .hung .exits { padding-block: 0.4rem 1.25rem }
+    .exits button { flex: auto; padding-inline: 0.5rem; font-size: 0.9rem }
+    .exits svg { display: none }
+  }
+
+  /* Short */
+  @media (width >= 34rem) and (height < 30rem), (width >= 44rem) and (height < 37.5rem) {
+    .gallery {
+      --lineup-width: min(96vw, (100dvh - 10rem) * 3.2);
+      grid-template-rows: minmax(4rem, 1fr) auto 1fr;
+      min-height: 18rem;
+    }
+
+    .speech { padding: 0.25rem 0.5rem }
+    .speech h1 { font-size: 1.5rem }
+    .speech p { margin-top: 0.2rem; font-size: 0.875rem }
+    .decided .room { animation: none }
+    .room::after { top: calc(100% + 0.2rem) }
+    .drawing { margin-top: var(--unit) }
+    .drawing figcaption { padding: 0.1rem 0.3rem; font-size: 0.7rem; white-space: nowrap }
+    .drawing em { font-size: 0.75rem }
+    .candidate { margin-top: 1.7rem }
+    .candidate figcaption { margin-top: max(0.4rem, var(--unit) * 0.8) }
+    .candidate b { font-size: 1rem }
+    .likeness { font-size: 0.7rem; white-space: nowrap }
+    .rosette { top: -1.7rem; padding: 0 0.5rem; font-size: 0.75rem }
+    .visitor { top: calc(var(--unit) * 13.75 + 4.6rem); width: calc(var(--unit) * 5) }
+    .hung .visitor { bottom: -0.8rem }
+    .hung .visitor svg { height: 100% }
+    .exits { gap: 0.25rem 0.4rem; padding: 0.4rem 0.5rem }
+    .exits p { font-size: 0.75rem }
+    .hung .exits { padding-block: 0 0.25rem }
+    .exits svg { display: none }
+
+    /* There's only room for one row, so a button's words wrap before the row does. */
+    .exits button {
+      flex: 1 1 0;
+      max-width: max-content;
+      height: 2.5rem;
+      padding-inline: 0.6rem;
+      font-size: 0.875rem;
+      line-height: 1.1;
+      white-space: normal;
+    }
+  }
+}
+
+/* Your wall, which has one layout for every window */
 
 :root:has(.wall-room) { scroll-padding-top: 4.5rem; background: #1d332c }
 
@@ -512,187 +714,7 @@ h1 em { color: var(--red); white-space: nowrap }
 .plaque b { font: italic 1.1em var(--font-heading) }
 .plaque.recognized { background: #ecd49a }
 
-/* Narrow screens, and the widest phones when they're held sideways */
-
-@media (width < 60rem), (width <= 68.75rem) and (aspect-ratio >= 2) {
-  .studio {
-    grid-template: "title" "easel" "tools" "pictures" 1fr / minmax(0, 38rem);
-    gap: 0.6rem;
-    padding: 0.8rem 0.9rem 1.5rem;
-  }
-
-  .studio > header { display: flex; justify-content: space-between; align-items: baseline }
-  .studio h1 { font-size: 1.45rem }
-  .sheet { max-width: max(60dvh, 18rem); margin: auto }
-  .advice { min-height: 3.2rem; font-size: 0.95rem }
-  .tools { gap: 0.9rem; padding-bottom: 0.8rem }
-  .tool-row { order: -1 }
-  .tool-row button { flex-direction: row; padding: 0.55rem }
-  .spool strong { font-size: 1.4rem }
-  .hint { min-height: 0 }
-  .corrections { margin-bottom: -0.3rem }
-  .step-back { margin-top: 0.4rem }
-  .pictures { grid-template-columns: 1fr 1fr }
-  .pictures figure { max-width: none }
-}
-
-@media (width < 60rem), (height < 37.5rem) {
-  .candidate figcaption {
-    flex-direction: column;
-    gap: 0;
-    align-items: center;
-    margin-top: 0.4rem;
-    font-size: 0.75rem;
-  }
-
-  .visitor { top: calc(var(--unit) * 23) }
-}
-
-@media (width < 44rem) {
-  .welcome { flex-direction: column; padding: 1.25rem }
-  .example { width: min(100%, 32dvh) }
-  .pitch { gap: 1rem }
-  .pitch h1 em { display: block }
-  .lede { font-size: 1.15rem }
-}
-
-/* Unless the phone is held sideways, the lineup hangs in two rows under the drawing, and the visitor
-   stays beside that. */
-
-@media (width < 34rem), (width < 44rem) and (height >= 30rem) {
-  .gallery {
-    --lineup-width: min(88vw, 24rem);
-    grid-template-rows: minmax(7.5rem, auto) auto 1fr;
-    height: auto;
-    min-height: 100dvh;
-  }
-
-  .speech p { font-size: 0.9rem }
-  .room { transform-origin: 50% 18% }
-  .room::after { top: calc(100% + 0.5rem) }
-  .lineup { grid-template-columns: repeat(3, 1fr); gap: 0.4rem 0.9rem }
-  .drawing { grid-area: 1 / 1 / auto / -1; width: 46%; margin: auto }
-  .drawing .frame { outline-width: 6px }
-  .drawing .line { filter: blur(1.2px) }
-  .drawing figcaption { margin-top: 0.7rem; padding: 0.2rem 0.4rem }
-  .candidate figcaption { flex-direction: row; gap: 0.4rem; align-items: baseline }
-  .rosette { top: -0.8rem }
-
-  .visitor {
-    top: calc(var(--unit) * 21);
-    left: 11% !important;
-    width: calc(var(--unit) * 19);
-    animation: none;
-  }
-
-  .exits { padding-top: 1.75rem }
-  .exits p { order: -1; min-height: 1em; margin-bottom: -0.3rem; font-size: 0.72rem }
-  .hung .exits { padding-block: 0.4rem 1.25rem }
-  .exits button { flex: auto; padding-inline: 0.5rem; font-size: 0.9rem }
-  .exits svg { display: none }
-}
-
-/* On an upright phone, the pictures come right under the sheet, beside the tools that are used most. */
-
-@media (width < 44rem) and (orientation: portrait) {
-  .studio { grid-template: none / repeat(2, minmax(0, 19rem)); align-content: start; gap: 0.6rem 0.8rem }
-  .studio h1 { font-size: 1.2rem }
-  .studio nav { justify-content: end; column-gap: 0.7rem }
-  .tools { display: contents }
-  .studio > header, .easel, .tools > * { grid-area: auto / 1 / auto / -1 }
-  .pictures { grid-area: 3 / 1 / span 2; gap: 0.5rem }
-  .pictures figcaption { letter-spacing: 0; white-space: normal }
-  .tools > .tool-row { grid-area: 3 / 2; grid-template-columns: repeat(3, 1fr); gap: 0.25rem }
-  .tool-row button { flex-direction: column; justify-content: start; gap: 0.2rem; padding-inline: 0; font-size: 0.875rem; white-space: normal }
-  .tools > .spool { grid-area: 4 / 2 }
-  .corrections { padding-top: 0.3rem }
-  .step-back { margin-top: 0 }
-  .step-back button { order: -1; height: 2.75rem }
-}
-
-/* On a phone that's held sideways, a drag on the sheet can't scroll, so the page fits the window.
-   Only the tools scroll. */
-
-@media (34rem <= width < 60rem) and (height < 30rem), (60rem <= width <= 68.75rem) and (aspect-ratio >= 2) {
-  .studio {
-    --sheet-width: min((100dvh - 1rem) * 0.8, 100vw - 21.5rem);
-    --picture-width: min((100dvh - 9rem) * 0.4, 100vw - var(--sheet-width) - 19rem);
-    grid-template:
-      "title sheet advice" minmax(3.6rem, auto)
-      "pictures sheet tools" minmax(0, 1fr)
-      / max(5rem, var(--picture-width)) var(--sheet-width) minmax(0, 22rem);
-    gap: 0 0.6rem;
-    height: 100dvh;
-    padding: 0.5rem 0.5rem 0;
-  }
-
-  .studio > header { display: block }
-  .studio h1 { margin: 0; font-size: 0.9rem }
-  .studio h1 em { display: block }
-  .studio nav { display: grid; justify-items: start }
-  .studio > header button { font-size: 0.8rem }
-  .pictures canvas { max-width: calc((100dvh - 9rem) * 0.4) }
-  .easel { display: contents }
-  .sheet { grid-area: sheet; align-self: start; max-width: none; margin: 0 }
-  .advice { grid-area: advice; align-self: center; min-height: 0; padding: 0; font-size: 0.9rem }
-  .pictures { grid-template-columns: 1fr; gap: 0.4rem; overflow-y: auto }
-  .pictures figcaption { padding-top: 0.2rem; font-size: 0.65rem; letter-spacing: 0; white-space: normal }
-  .tools { gap: 0.5rem; padding: 0.25rem 0.25rem 0.5rem; overflow-y: auto }
-  .tools > * { flex: none }
-  .tool-row { gap: 0.25rem }
-  .tool-row button { gap: 0.25rem; padding: 0.5rem 0.3rem; font-size: 0.875rem }
-  .tool-row svg { width: 1.25rem; height: 1.25rem }
-  .corrections { margin: 0; padding: 0; border: none }
-  .corrections button { padding-inline: 0.3rem }
-  .step-back { gap: 0.3rem; margin: 0 }
-  .step-back button { order: -1; height: 2.5rem; font-size: 1rem }
-}
-
-/* In a short window of any width, the gallery shrinks to fit. */
-
-@media (width >= 34rem) and (height < 30rem), (width >= 44rem) and (height < 37.5rem) {
-  .gallery {
-    --lineup-width: min(96vw, (100dvh - 10rem) * 3.2);
-    grid-template-rows: minmax(4rem, 1fr) auto 1fr;
-    min-height: 18rem;
-  }
-
-  .speech { padding: 0.25rem 0.5rem }
-  .speech h1 { font-size: 1.5rem }
-  .speech p { margin-top: 0.2rem; font-size: 0.875rem }
-  .decided .room { animation: none }
-  .room::after { top: calc(100% + 0.2rem) }
-  .drawing { margin-top: var(--unit) }
-  .drawing figcaption { padding: 0.1rem 0.3rem; font-size: 0.7rem; white-space: nowrap }
-  .drawing em { font-size: 0.75rem }
-  .candidate { margin-top: 1.7rem }
-  .candidate figcaption { margin-top: max(0.4rem, var(--unit) * 0.8) }
-  .candidate b { font-size: 1rem }
-  .likeness { font-size: 0.7rem; white-space: nowrap }
-  .rosette { top: -1.7rem; padding: 0 0.5rem; font-size: 0.75rem }
-  .visitor { top: calc(var(--unit) * 13.75 + 4.6rem); width: calc(var(--unit) * 5) }
-  .hung .visitor { bottom: -0.8rem }
-  .hung .visitor svg { height: 100% }
-  .exits { gap: 0.25rem 0.4rem; padding: 0.4rem 0.5rem }
-  .exits p { font-size: 0.75rem }
-  .hung .exits { padding-block: 0 0.25rem }
-  .exits svg { display: none }
-
-  /* There's only room for one row, so a button's words wrap before the row does. */
-  .exits button {
-    flex: 1 1 0;
-    max-width: max-content;
-    height: 2.5rem;
-    padding-inline: 0.6rem;
-    font-size: 0.875rem;
-    line-height: 1.1;
-    white-space: normal;
-  }
-}
-
-@media (34rem <= width < 40rem) and (height < 30rem) {
-  .tool-row svg { display: none }
-}
+/* Motion */
 
 @media (prefers-reduced-motion: reduce) {
   .gallery *, .sheet * { animation: none !important; transition: none !important }

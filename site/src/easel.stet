@@ -1,5 +1,6 @@
 // The studio's screen: the sheet, with the pictures to compare on one side and the tools on the
 // other.
+import browser
 import widgets/dialog
 import widgets/shortcuts
 import ./blur
@@ -68,19 +69,20 @@ pub view Easel() {
   </main>
 }
 
-// These are the two layouts for phones in style.css.
-const upright = "(width < 44rem) and (orientation: portrait)"
-const sideways = "(34rem <= width < 60rem) and (height < 30rem), (60rem <= width <= 68.75rem) and (aspect-ratio >= 2)"
-const phones = "{upright}, {sideways}"
+// It's style.css that decides which layout a window gets.
+fn has_phone_layout() -> Bool {
+  style = window.get_computed_style(document.document_element)
+  style.get_property_value("--tool-order").trim() == "phone"
+}
 
 // On a phone, what's needed most comes first. A style could move it there, but Tab wouldn't follow.
 view Toolbox() {
-  var is_phone = Window.matches_media(phones)
+  var is_phone = has_phone_layout()
 
   task follow_the_window {
     loop {
       await Window.wait_for(["resize"])
-      @is_phone = Window.matches_media(phones)
+      @is_phone = has_phone_layout()
     }
   }
 
